@@ -1,0 +1,52 @@
+// whichtrip --listen HOST:PORT
+//
+// A UDP server that assigns fare taps to trips and stops. A request changes nothing, so a client
+// that gets no reply just sends it again.
+import cli
+import io
+import net
+import serving
+import tasks
+import ./protocol
+
+data Options is cli.Cli {
+  listen: net.Address,  // where batches of taps arrive, by UDP
+}
+
+data Datagram { sender: net.Peer, bytes: List<u8> }
+
+fn next_datagram(socket: net.Socket) -> tasks.Next<Datagram> {
+  var bytes = List<u8>()
+  match Udp.receive(socket, edit bytes, protocol.max_datagram_size) {
+    :ok(_, sender) => :ok(Datagram { sender, bytes })
+    :refused | :timed_out => :not_yet
+    :closed | :canceled | :malformed => :done
+  }
+}
+
+fn handle_datagram(socket: net.Socket, datagram: Datagram) {
+  reply = protocol.reply(datagram.bytes, _ => :unmatched(:unknown_vehicle)) else return
+  _ = Udp.reply(socket, datagram.sender, reply)
+}
+
+// Returns true if it was canceled, and false if the socket failed.
+fn serve(socket: net.Socket) -> Bool {
+  tasks.workers<Datagram>(
+    limits: tasks.request_limits,
+    () => next_datagram(socket),
+    datagram => handle_datagram(socket, datagram),
+  )
+  tasks.is_canceled()
+}
+
+fn main() -> u8 {
+  Options { listen } = cli.read<Options>("whichtrip") catch e { return cli.report(e) }
+  _serving = serving.begin()
+  socket = net.listen_udp(listen.host, listen.port) catch e {
+    return io.report(1, "whichtrip: {e}")
+  }
+
+  Console.line("listening on {listen}")
+  was_told_to_stop = tasks.cancel_when(() => serve(socket), () => { _ = Signal.wait_for_term() })
+  if was_told_to_stop { 0 } else { io.report(1, "whichtrip: the socket failed") }
+}

@@ -1,0 +1,65 @@
+// Turns a request's datagram into its reply. Both are lines of CSV, which README.md describes.
+import csv
+import ./answer { Answer, Tap }
+
+pub const max_datagram_size = 65_507  // the most that UDP carries over IPv4
+pub const max_taps = 100
+const max_batch_id_size = 64
+
+// The client chooses a batch's id, so that it can tell which request a reply belongs to.
+data Batch { id: Str, lines: List<[u8]> }
+
+fn is_batch_id(id: [u8]) -> Bool {
+  1 <= id.size <= max_batch_id_size
+    and id.all(byte => byte.is_letter() or byte.is_digit() or byte is '-' | '_' | '.')
+}
+
+fn parse_batch(request: [u8]) -> Batch? {
+  lines = request.lines()
+  id = try (try lines.first()).strip_prefix("taps,")
+  if not is_batch_id(id) { return none }
+  Batch { id: try id.utf8(), lines: lines[1..].filter(line => not line.trim().is_empty()) }
+}
+
+// Each line is parsed alone, so that a stray quote can't swallow the taps after it.
+fn parse_tap(line: [u8]) -> Tap? {
+  rows = csv.rows(try line.utf8(), ',') catch _ { return none }
+  [row] = rows[..] else return none
+  [vehicle, time] = row[..] else return none
+  Tap { vehicle: vehicle.trim(), time: time.trim() }
+}
+
+fn cells(answer: Answer) -> List<Text> {
+  match answer {
+    :matched(found) => [
+      found.basis.name,
+      "{found.service_day}",
+      found.trip_id,
+      found.stop_id,
+      "{found.stop_sequence}",
+    ]
+    :unmatched(reason) => ["unmatched", reason.name]
+  }
+}
+
+fn answer_lines(lines: [[u8]], answer_tap: fn(Tap) -> Answer) -> List<Answer> {
+  lines.map(line => if parse_tap(line) is some(tap) {
+    answer_tap(tap)
+  } else {
+    :unmatched(:bad_tap)
+  })
+}
+
+fn results(batch_id: Str, answers: [Answer]) -> Text {
+  var text = "results,{batch_id},{answers.size}\n"
+  for answer in answers { csv.add_exact_row(edit text, cells(answer), ',', :lf) }
+  text
+}
+
+// Returns none for a datagram that isn't a request. Two servers that replied to each other's errors
+// would never stop.
+pub fn reply(request: [u8], answer_tap: fn(Tap) -> Answer) -> Text? {
+  batch = try parse_batch(request)
+  if batch.lines.size > max_taps { return "error,{batch.id},too_many_taps,{max_taps}\n" }
+  results(batch.id, answer_lines(batch.lines, answer_tap))
+}

@@ -1,0 +1,57 @@
+import time
+
+// Puts every tap at the stop that's named as its time is, on the trip that's named as its vehicle.
+fn echo(tap: Tap) -> Answer {
+  :matched(answer.Match {
+    basis: :observed,
+    service_day: time.Date { year: 2027, month: 1, day: 7 },
+    trip_id: tap.vehicle,
+    stop_id: tap.time,
+    stop_sequence: 3,
+  })
+}
+
+fn ask(request: [u8]) -> Text? { reply(request, echo) }
+
+test "results come in the order of the taps, and a repeated tap gets its own" {
+  expect ask("taps,b-1\n8101,noon\n8102,dusk\n8101,noon\n") == """
+    results,b-1,3
+    observed,2027-01-07,8101,noon,3
+    observed,2027-01-07,8102,dusk,3
+    observed,2027-01-07,8101,noon,3
+
+    """
+}
+
+test "a bad line spoils only itself" {
+  bad: List<u8> = each("8101", "8101,noon,extra", "\"8101,noon", "8101,no\ron").bytes.map(b => b)
+  expect ask(concat(["taps,b\n", bad, "\n8102,dusk"]))
+    == "results,b,2\nunmatched,bad_tap\nobserved,2027-01-07,8102,dusk,3\n"
+}
+
+expect ask(concat(["taps,b\n", [u8(0xff)], ",noon"])) == "results,b,1\nunmatched,bad_tap\n"
+expect ask("taps,b") == "results,b,0\n"
+
+test "CR LF, blank lines, spaces and quotes are accepted" {
+  expect ask("taps,b\r\n\r\n 8101 , noon\r\n  \n\"81,02\",\"Côte\"\r\n")
+    == "results,b,2\nobserved,2027-01-07,8101,noon,3\nobserved,2027-01-07,\"81,02\",Côte,3\n"
+}
+
+test "a batch holds up to 100 taps" {
+  expect ask("taps,b\n{"8101,2027-01-07T08:00:00\n".repeat(100)}")?.lines().size == 101
+  expect ask("taps,b\n{"8101,2027-01-07T08:00:00\n".repeat(101)}") == "error,b,too_many_taps,100\n"
+}
+
+test "a datagram that isn't a request gets no reply" {
+  expect ask(each("", "taps", "taps,", "taps,a b", "results,b,0\n", "error,b,too_many_taps,100\n"))
+    is none
+  expect ask("taps,{"x".repeat(64)}") is not none
+  expect ask("taps,{"x".repeat(65)}") is none
+}
+
+test "any lines get one result each" (lines: List<List<u8>>) {
+  taps = lines.first_items(max_taps).map(line => concat(["x", line.filter(byte => byte != '\n')]))
+  text = ask(concat(["taps,b\n", taps.join("\n")])) else panic("that's a request")
+  expect text.starts_with("results,b,{taps.size}\n")
+  expect csv.rows(text, ',').size == 1 + taps.size
+}
