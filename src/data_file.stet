@@ -1,0 +1,37 @@
+// Reads the CSV files in the data folder, and says where one is wrong.
+import csv
+import io
+import streams
+
+// What's wrong with a row, for `each_row` to report along with its line.
+pub data BadRow { problem: Text }
+
+pub data BadFile { name: Text, line: Int? = none, problem: Text }
+
+pub BadFile is Shown {
+  fn text(self) -> LogLine {
+    if @line is some(line) { "{@name}, line {line}: {@problem}" } else { "{@name}: {@problem}" }
+  }
+}
+
+// Calls `f` with each row. A door log can be gigabytes long, so it's read a line at a time.
+pub fn each_row<Row: csv.Csv + Owned>(folder: Path, name: Str, f: fn(Row) fails BadRow) {
+  file = io.open("{folder}/{name}")
+  var lines = streams.LineReader.new(max_line_bytes: 1 << 20), rows = csv.named_line_reader(',')
+  loop {
+    has_line = file.next_line(edit lines)
+    match if has_line { rows.add_line(lines.line_with_ending()) } else { rows.end() } {
+      :need_input => {}
+      :invalid(kind) => fail BadFile { name, line: rows.error_line(), problem: "{kind.message()}" }
+      :row => {
+        row = rows.decode<Row>(csv.RecordOptions { trim_cells: true }) catch e {
+          fail BadFile { name, line: rows.line, problem: "{e.column} {e.message}" }
+        }
+
+        f(row) catch e { fail BadFile { name, line: rows.line, problem: e.problem } }
+      }
+    }
+
+    if not has_line { return }
+  }
+}

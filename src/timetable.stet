@@ -1,0 +1,140 @@
+// The timetable, which is read from three files of the agency's GTFS feed.
+import csv { Csv }
+import time
+import tzdata
+import zone { Zone }
+import ./data_file { BadFile, BadRow, each_row }
+import ./instant { Instant, Seconds, hour, minute, part_way }
+import ./place { Place }
+
+// With this limit, the results of a full batch always fit in a datagram.
+pub const max_id_size = 128
+
+pub type Id = Text where 1 <= it.size <= max_id_size, "must be 1 to 128 bytes long"
+
+// The times count from the origin of a service day, so they pass 24 hours after midnight.
+pub data StopTime { stop_id: Id, sequence: Int, place: Place, arrival: Seconds, departure: Seconds }
+
+pub type Trip { pub readonly id: Id, pub readonly stops: List<StopTime> } where stops.size >= 2
+
+pub data Timetable { zone: Zone, trips: Map<Text, Trip> }
+
+data AgencyRow is Csv { agency_timezone: Text }
+data StopRow is Csv { stop_id: Id, stop_lat: F64?, stop_lon: F64? }
+
+data StopTimeRow is Csv {
+  trip_id: Id,
+  arrival_time: Text,
+  departure_time: Text,
+  stop_id: Id,
+  stop_sequence: u32,
+}
+
+data Times { arrival: Seconds, departure: Seconds }
+
+// GTFS lets a stop between two timed ones go without times.
+data ListedStop { stop_id: Id, sequence: Int, place: Place, times: Times? }
+
+// GTFS counts from twelve hours before noon, which isn't midnight on a day when the clocks change.
+pub fn Timetable.origin(self, service_day: time.Date) -> Instant {
+  noon = time.TimeOfDay { hour: 12, minute: 0, second: 0, ms: 0 }
+  match @zone.to_moment(zone.LocalTime { date: service_day, time: noon }) {
+    :unique(at) | :ambiguous(at, _) | :skipped(_, at) => at.seconds() - 12 * hour
+  }
+}
+
+// Reads a time such as 8:05:00 or 25:10:30.
+fn parse_time(text: Str) -> Seconds? {
+  [hours, minutes, seconds] = text.split(':').list()[..] else return none
+  if hours.size > 3 or minutes.size != 2 or seconds.size != 2 { return none }
+  h = Int(try hours.parse_digits(10))
+  m = Int(try minutes.parse_digits(10))
+  s = Int(try seconds.parse_digits(10))
+  if m < 60 and s < 60 { h * hour + m * minute + s } else { none }
+}
+
+// If just one of the two times is given, it stands for both.
+fn parse_times(row: StopTimeRow) -> Times? {
+  given = [row.arrival_time, row.departure_time].filter(text => not text.is_empty())
+  times = given.map(text => parse_time(text) else fail BadRow { problem: "{text} isn't HH:MM:SS" })
+  Times { arrival: try times.first(), departure: try times.last() }
+}
+
+fn bad_trip(id: Str, problem: Str) -> BadFile {
+  BadFile { name: "stop_times.txt", problem: "trip {id} {problem}" }
+}
+
+// Spaces the stops that have no times evenly between those that do.
+fn times_at(stops: [ListedStop], at: Size) -> Times? {
+  if stops[at].times is some(times) { return times }
+  before = try stops[..at].find_last_where(stop => stop.times is not none)
+  after = at + try stops[at..].find_where(stop => stop.times is not none)
+  from = (try stops[before].times).departure
+  to = (try stops[after].times).arrival
+  passing = part_way(from, to, at - before, after - before)
+  Times { arrival: passing, departure: passing }
+}
+
+fn make_trip(id: Id, take listed: List<ListedStop>) -> Trip {
+  listed.sort_by(stop => stop.sequence)
+  var stops = List<StopTime>()
+  for at, stop in listed {
+    Times { arrival, departure } =
+      times_at(listed, at) else fail bad_trip(id, "needs times at its first and last stops")
+    if stops.last() is some(previous) and previous.sequence == stop.sequence {
+      fail bad_trip(id, "repeats stop_sequence {stop.sequence}")
+    }
+
+    if departure < arrival or (stops.last() is some(previous) and arrival < previous.departure) {
+      fail bad_trip(id, "goes back in time at stop_sequence {stop.sequence}")
+    }
+
+    stops.push(StopTime {
+      stop_id: stop.stop_id,
+      sequence: stop.sequence,
+      place: stop.place,
+      arrival,
+      departure,
+    })
+  }
+
+  if stops.size < 2 { fail bad_trip(id, "has only one stop") }
+  Trip { id, stops }
+}
+
+fn read_zone(folder: Path) -> Zone {
+  var names = Set<Text>()
+  each_row<AgencyRow>(folder, "agency.txt", row => { names.add(row.agency_timezone) })
+  [name] = names.keys()[..] else fail BadFile { name: "agency.txt", problem: "needs one time zone" }
+  tzdata.load(name) else fail BadFile { name: "agency.txt", problem: "{name} isn't a time zone" }
+}
+
+// Leaves out what has no place, such as a station's inner passages.
+fn read_places(folder: Path) -> Map<Text, Place> {
+  var places = Map<Text, Place>()
+  each_row<StopRow>(folder, "stops.txt", row => {
+    if places.has(row.stop_id) { fail BadRow { problem: "stop {row.stop_id} is repeated" } }
+    if place.from_cells(row.stop_lat, row.stop_lon) is some(found) { places[row.stop_id] = found }
+  })
+
+  places
+}
+
+pub fn load(folder: Path) -> Timetable {
+  agency_zone = read_zone(folder)
+  places = read_places(folder)
+  var listed = Map<Id, List<ListedStop>>()
+  each_row<StopTimeRow>(folder, "stop_times.txt", row => {
+    listed.get_or_insert(row.trip_id, []).push(ListedStop {
+      stop_id: row.stop_id,
+      sequence: row.stop_sequence,
+      place: places.get(row.stop_id)
+        else fail BadRow { problem: "stops.txt has no place for stop {row.stop_id}" },
+      times: parse_times(row),
+    })
+  })
+
+  var trips = Map<Text, Trip>()
+  for id, stops in listed { trips[id] = make_trip(id, stops) }
+  Timetable { zone: agency_zone, trips }
+}
