@@ -15,9 +15,10 @@ pub type Id = Text where 1 <= it.size <= max_id_size, "must be 1 to 128 bytes lo
 // The times count from the origin of a service day, so they pass 24 hours after midnight.
 pub data StopTime { stop_id: Id, sequence: Int, place: Place, arrival: Seconds, departure: Seconds }
 
-pub type Trip { pub readonly id: Id, pub readonly stops: List<StopTime> } where stops.size >= 2
+pub type Trip { pub readonly id: Id, pub readonly stops: List<StopTime> }
+  claim @stops.size >= 2 and is_in_sequence(@stops)
 
-pub data Timetable { zone: Zone, trips: Map<Text, Trip> }
+pub data Timetable { zone: Zone, trips: Map<Text, Frozen<Trip>> }
 
 data AgencyRow is Csv { agency_timezone: Text }
 data StopRow is Csv { stop_id: Id, stop_lat: F64?, stop_lon: F64? }
@@ -30,10 +31,16 @@ data StopTimeRow is Csv {
   stop_sequence: u32,
 }
 
-data Times { arrival: Seconds, departure: Seconds }
+pub data Times { arrival: Seconds, departure: Seconds }
 
 // GTFS lets a stop between two timed ones go without times.
-data ListedStop { stop_id: Id, sequence: Int, place: Place, times: Times? }
+pub data ListedStop { stop_id: Id, sequence: Int, place: Place, times: Times? }
+
+pub spec fn is_in_sequence(stops: [StopTime]) -> Bool {
+  every i in 0..stops.size {
+    every j in 0..i { stops[j].sequence < stops[i].sequence }
+  }
+}
 
 // GTFS counts from twelve hours before noon, which isn't midnight on a day when the clocks change.
 pub fn Timetable.origin(self, service_day: time.Date) -> Instant {
@@ -75,13 +82,15 @@ fn times_at(stops: [ListedStop], at: Size) -> Times? {
   Times { arrival: passing, departure: passing }
 }
 
-fn make_trip(id: Id, take listed: List<ListedStop>) -> Trip {
+pub fn make_trip(id: Id, take listed: List<ListedStop>) -> Trip {
   listed.sort_by(stop => stop.sequence)
   var stops = List<StopTime>()
   for at, stop in listed {
+    invariant is_in_sequence(stops)
+
     Times { arrival, departure } =
       times_at(listed, at) else fail bad_trip(id, "needs times at its first and last stops")
-    if stops.last() is some(previous) and previous.sequence == stop.sequence {
+    if stops.last() is some(previous) and previous.sequence >= stop.sequence {
       fail bad_trip(id, "repeats stop_sequence {stop.sequence}")
     }
 
@@ -134,7 +143,7 @@ pub fn load(folder: Path) -> Timetable {
     })
   })
 
-  var trips = Map<Text, Trip>()
-  for id, stops in listed { trips[id] = make_trip(id, stops) }
+  var trips = Map<Text, Frozen<Trip>>()
+  for id, stops in listed { trips[id] = Frozen.of(make_trip(id, stops)) }
   Timetable { zone: agency_zone, trips }
 }

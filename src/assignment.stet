@@ -1,0 +1,26 @@
+// A trip that a vehicle was given to drive.
+import time
+import ./instant { Instant, Seconds, hour }
+import ./timetable { Trip }
+
+const max_layover: Seconds = 2 * hour
+
+// The trip's times count from `origin`.
+pub data Assignment { service_day: time.Date, trip: Frozen<Trip>, origin: Instant }
+
+// A trip's id comes round again on each day that it's in service.
+pub data DatedTrip { service_day: time.Date, trip_id: Text }
+
+pub fn Assignment.dated_trip(self) -> DatedTrip {
+  DatedTrip { service_day: @service_day, trip_id: @trip.id }
+}
+
+pub fn Assignment.departs(self) -> Instant { @origin + @trip.stops[0].departure }
+
+pub fn Assignment.arrives(self) -> Instant { @origin + @trip.stops[@trip.stops.size - 1].arrival }
+
+// Whether the bus waits in service between two of its trips. It may do so from one service day to
+// the next.
+pub fn is_layover(arriving: Assignment, departing: Assignment) -> Bool {
+  departing.departs() - arriving.arrives() <= max_layover
+}

@@ -1,0 +1,142 @@
+// Divides a vehicle's time among the stops of its trips. Estimates go in, and whatever they say,
+// the timeline keeps the rules about order, service days and layovers.
+import ./answer { Match }
+import ./assignment { Assignment, DatedTrip, is_layover }
+import ./instant { Instant }
+
+// One trip, as it was driven. A stop has the taps from its start until the next stop's, and the
+// last one has them until `end`. So a stop that starts when the next does has none.
+pub data Run { assignment: Assignment, starts: List<Instant>, end: Instant }
+
+pub type Timeline { runs: List<Run> = [], trips: Set<DatedTrip> = Set() }
+  claim every run in @runs {
+    run.is_in_order() and @trips.has(run.assignment.dated_trip())
+  }
+
+  // No trip is driven twice.
+  claim every i in 0..@runs.size {
+    every j in 0..i {
+      @runs[j].assignment.dated_trip() != @runs[i].assignment.dated_trip()
+    }
+  }
+
+  // A bus is on one trip at a time.
+  claim every i in 0..@runs.size {
+    every j in 0..i { @runs[j].end <= @runs[i].starts[0] }
+  }
+
+  claim every i in 1..@runs.size { keeps_layover(@runs[i - 1], @runs[i]) }
+
+spec fn Run.is_in_order(self) -> Bool {
+  @starts.size == @assignment.trip.stops.size and every i in 0..@starts.size {
+    @starts[i] <= @end and every j in 0..i { @starts[j] <= @starts[i] }
+  }
+}
+
+// In a layover, the departing trip takes over as soon as the bus reaches the last stop.
+spec fn keeps_layover(arriving: Run, departing: Run) -> Bool {
+  if is_layover(arriving.assignment, departing.assignment) {
+    arriving.end == arriving.reaches_last_stop() and departing.starts[0] == arriving.end
+  }
+}
+
+fn Run.reaches_last_stop(self) -> Instant { @starts[@starts.size - 1] }
+
+fn Run.covers(self, at: Instant) -> Bool { @starts[0] <= at < @end }
+
+// Puts off any stop that's estimated to start before the one ahead of it.
+fn Run.put_in_order(edit self) {
+  require @starts.size == @assignment.trip.stops.size
+  claim @is_in_order() and @starts[0] == old @starts[0]
+  claim identical(@assignment, old @assignment)
+
+  for stop in 1..@starts.size {
+    invariant every i in 0..stop {
+      every j in 0..i { @starts[j] <= @starts[i] }
+    }
+
+    @starts[stop] = max(@starts[stop], @starts[stop - 1])
+  }
+
+  @end = max(@end, @reaches_last_stop())
+}
+
+// Adds the vehicle's next trip.
+pub fn Timeline.add(edit self, take run: Run) {
+  require run.starts.size == run.assignment.trip.stops.size
+  require not @trips.has(run.assignment.dated_trip())
+
+  if edit @runs.last() is some(previous) {
+    if is_layover(previous.assignment, run.assignment) {
+      previous.end = previous.reaches_last_stop()
+      run.starts[0] = previous.end
+    } else {
+      run.starts[0] = max(run.starts[0], previous.end)
+    }
+  }
+
+  run.put_in_order()
+  @trips.add(run.assignment.dated_trip())
+  @runs.push(run)
+}
+
+fn Run.match_at(self, at: Instant) -> Match {
+  require @covers(at)
+
+  stop = @starts.partition_point(start => start <= at) - 1
+  trip = @assignment.trip
+  Match {
+    basis: :inferred,
+    service_day: @assignment.service_day,
+    trip_id: trip.id,
+    stop_id: trip.stops[stop].stop_id,
+    stop_sequence: trip.stops[stop].sequence,
+  }
+}
+
+// Returns none if the bus was out of service.
+pub fn Timeline.match_at(self, at: Instant) -> Match? {
+  claim (result is none) == not @runs.any(run => run.covers(at))
+  claim every run in @runs {
+    if run.covers(at) { result == run.match_at(at) }
+  }
+
+  run = try @runs.get(@runs.partition_point(run => run.end <= at))
+  if run.covers(at) { run.match_at(at) } else { none }
+}
+
+pub proof fn later_taps_never_map_to_earlier_stops(
+  timeline: Timeline,
+  first: Instant,
+  then: Instant,
+) {
+  require first <= then
+  claim if timeline.match_at(first) is some(a) and timeline.match_at(then) is some(b) {
+    if a.service_day == b.service_day and a.trip_id == b.trip_id {
+      a.stop_sequence <= b.stop_sequence
+    }
+  }
+}
+
+// All through a run, whatever the date has become.
+pub proof fn taps_keep_their_trips_service_day(timeline: Timeline, run: Size, at: Instant) {
+  require run < timeline.runs.size and timeline.runs[run].covers(at)
+  claim timeline.match_at(at) is some(found)
+    and found.trip_id == timeline.runs[run].assignment.trip.id
+    and found.service_day == timeline.runs[run].assignment.service_day
+}
+
+// From reaching one trip's last stop until the next trip's second stop starts.
+pub proof fn layovers_belong_to_the_departing_trip(timeline: Timeline, run: Size, at: Instant) {
+  require 1 <= run < timeline.runs.size
+
+  spec arriving = timeline.runs[run - 1]
+  spec departing = timeline.runs[run]
+  claim if is_layover(arriving.assignment, departing.assignment)
+      and arriving.reaches_last_stop() <= at < departing.starts[1] {
+    timeline.match_at(at) is some(found)
+      and found.trip_id == departing.assignment.trip.id
+      and found.service_day == departing.assignment.service_day
+      and found.stop_sequence == departing.assignment.trip.stops[0].sequence
+  }
+}

@@ -1,0 +1,39 @@
+// Helpers for tests. The town has one straight street, with stops A, B, C and so on 500 m apart.
+import time
+import ./answer { Match }
+import ./assignment { Assignment }
+import ./instant { Instant, hour, minute }
+import ./place { Place }
+import ./timetable { ListedStop, Times, make_trip }
+
+// Reads a time such as 8:05 or 24:10:30, which counts from the start of January 7.
+pub fn at(text: Str) -> Instant {
+  parts = text.split(':').map(part => part.to_int() else panic("that isn't a time"))
+  parts[0] * hour + parts[1] * minute + (parts.get(2) else 0)
+}
+
+pub fn place_along(meters: Int) -> Place { Place(45.0 + F64(meters) / 111_195.0, -75.0) }
+
+pub fn place_of(stop_id: Str) -> Place { place_along(500 * (Int(stop_id[0]) - Int('A'))) }
+
+// `stops` is written as "A 8:00, B 8:05", and they're numbered from 1.
+pub fn assigned(trip_id: Str, stops: Str, day: time.Day = 7) -> Assignment {
+  var listed = List<ListedStop>()
+  for stop in stops.split(',') {
+    [stop_id, due] = stop.words().list()[..] else panic("that isn't a stop and a time")
+    times = Times { arrival: at(due), departure: at(due) }
+    listed.push(ListedStop { stop_id, sequence: listed.size + 1, place: place_of(stop_id), times })
+  }
+
+  Assignment {
+    service_day: time.Date { year: 2027, month: 1, day },
+    trip: Frozen.of(make_trip(trip_id, listed)),
+    origin: (day - 7) * 24 * hour,
+  }
+}
+
+// Gives the trip, the stop and its number, as in "north B2 inferred".
+pub fn describe(found: Match?) -> Text {
+  known = found else return "out of service"
+  "{known.trip_id} {known.stop_id}{known.stop_sequence} {known.basis.name}"
+}
