@@ -16,6 +16,6 @@ pub data Match {
   stop_sequence: Int,
 }
 
-pub type Reason = bad_tap | unknown_vehicle
+pub type Reason = bad_tap | skipped_time | ambiguous_time | unknown_vehicle | not_in_service
 
 pub type Answer = matched(Match) | unmatched(Reason)

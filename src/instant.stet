@@ -1,4 +1,6 @@
 // Readers, door logs and timetables are all good to a second at best, so times are whole seconds.
+import time
+import zone { Zone }
 
 // Seconds since the start of 1970, in UTC.
 pub type Instant = Int
@@ -7,6 +9,25 @@ pub type Seconds = Int
 
 pub const minute: Seconds = 60
 pub const hour: Seconds = 60 * minute
+
+// When the clocks change, an hour of local time is skipped or repeated.
+pub type TimeError = not_a_time | skipped | repeated
+
+// Reads a time such as 2027-01-07T08:00:05, which is local unless it ends with an offset or Z.
+pub fn parse(text: Str, local: Zone) -> Instant fails TimeError {
+  if time.parse(text) is some(moment) { return moment.seconds() }
+
+  // With a Z on the end, RFC 3339's parser reads the date and time as they're written.
+  written = time.parse("{text}Z") else fail :not_a_time
+  match local.to_moment(zone.LocalTime {
+    date: time.date(written),
+    time: time.time_of_day(written),
+  }) {
+    :unique(moment) => moment.seconds()
+    :skipped(_, _) => fail :skipped
+    :ambiguous(_, _) => fail :repeated
+  }
+}
 
 // Returns the time that's `part / whole` of the way from `from` to `to`, rounded down.
 pub fn part_way(from: Instant, to: Instant, part: Int, whole: Int) -> Instant {

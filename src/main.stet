@@ -1,4 +1,4 @@
-// whichtrip --listen HOST:PORT
+// whichtrip --listen HOST:PORT --data FOLDER
 //
 // A UDP server that assigns fare taps to trips and stops. A request changes nothing, so a client
 // that gets no reply just sends it again.
@@ -8,9 +8,11 @@ import net
 import serving
 import tasks
 import ./protocol
+import ./records { Records }
 
 data Options is cli.Cli {
   listen: net.Address,  // where batches of taps arrive, by UDP
+  data: cli.File,       // the folder with the timetable and the vehicles' records
 }
 
 data Datagram { sender: net.Peer, bytes: List<u8> }
@@ -24,29 +26,31 @@ fn next_datagram(socket: net.Socket) -> tasks.Next<Datagram> {
   }
 }
 
-fn handle_datagram(socket: net.Socket, datagram: Datagram) {
-  reply = protocol.reply(datagram.bytes, _ => :unmatched(:unknown_vehicle)) else return
+fn handle_datagram(socket: net.Socket, known: Records, datagram: Datagram) {
+  reply = protocol.reply(datagram.bytes, tap => known.answer(tap)) else return
   _ = Udp.reply(socket, datagram.sender, reply)
 }
 
 // Returns true if it was canceled, and false if the socket failed.
-fn serve(socket: net.Socket) -> Bool {
+fn serve(socket: net.Socket, known: Records) -> Bool {
   tasks.workers<Datagram>(
     limits: tasks.request_limits,
     () => next_datagram(socket),
-    datagram => handle_datagram(socket, datagram),
+    datagram => handle_datagram(socket, known, datagram),
   )
   tasks.is_canceled()
 }
 
 fn main() -> u8 {
-  Options { listen } = cli.read<Options>("whichtrip") catch e { return cli.report(e) }
+  Options { listen, data: folder } = cli.read<Options>("whichtrip") catch e { return cli.report(e) }
+  known = records.load(folder.path()) catch e { return io.report(2, "whichtrip: {e}") }
   _serving = serving.begin()
   socket = net.listen_udp(listen.host, listen.port) catch e {
     return io.report(1, "whichtrip: {e}")
   }
 
-  Console.line("listening on {listen}")
-  was_told_to_stop = tasks.cancel_when(() => serve(socket), () => { _ = Signal.wait_for_term() })
+  Console.line("listening on {listen}, with {known.vehicle_count()} vehicles")
+  was_told_to_stop =
+    tasks.cancel_when(() => serve(socket, known), () => { _ = Signal.wait_for_term() })
   if was_told_to_stop { 0 } else { io.report(1, "whichtrip: the socket failed") }
 }

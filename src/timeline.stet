@@ -61,6 +61,8 @@ fn Run.put_in_order(edit self) {
   @end = max(@end, @reaches_last_stop())
 }
 
+pub fn Timeline.new() -> Timeline { Timeline {} }
+
 // Adds the vehicle's next trip.
 pub fn Timeline.add(edit self, take run: Run) {
   require run.starts.size == run.assignment.trip.stops.size

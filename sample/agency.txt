@@ -1,0 +1,2 @@
+agency_name,agency_url,agency_timezone
+Lakeview Transit,https://example.com,America/Toronto

@@ -1,0 +1,67 @@
+import system { FakeDisk }
+import ./data_file { BadFile }
+
+with Fs, Disk, FileInfo, FileControl = FakeDisk.new()
+
+const sample = embed "../sample/"
+
+// Loads the sample, with more rows at the end of one of its files.
+fn sample_with(file: Str, rows: Str) -> Records {
+  for (name, bytes) in sample {
+    Fs.files["sample/{name}"] = concat([bytes, if name == file { rows } else { "" }])
+  }
+
+  load("sample")
+}
+
+fn refusal(file: Str, rows: Str) -> Text {
+  _ = sample_with(file, rows) catch BadFile(e) { return e.problem }
+  "accepted"
+}
+
+fn Records.tap(self, vehicle: Str, time: Str) -> Text {
+  match @answer(Tap { vehicle, time }) {
+    :matched(found) => "{found.service_day} {found.trip_id} {found.stop_id} {found.basis.name}"
+    :unmatched(reason) => reason.name
+  }
+}
+
+test "a time is local unless it has an offset" {
+  records = sample_with("assignments.csv", "")
+  time = each(
+    "2027-01-08T00:06:00",
+    "2027-01-08 00:06:00.250",
+    "2027-01-08T05:06:00Z",
+    "2027-01-07T21:06:00-08:00",
+  )
+  expect records.tap("8102", time) == "2027-01-07 7-north-2350 COLLEGE inferred"
+}
+
+test "a tap that can't be matched says why" {
+  records = sample_with("assignments.csv", "")
+  expect records.tap("8102", each("", "2027-01-07", "2027-02-30T08:00:00", "08:00:00")) == "bad_tap"
+  expect records.tap("8102", "2027-03-14T02:30:00") == "skipped_time"
+  expect records.tap("8102", "2026-11-01T01:30:00") == "ambiguous_time"
+  expect records.tap("9999", "2027-01-07T08:00:00") == "unknown_vehicle"
+  expect records.tap("8102", each("0000-01-01T00:00:00", "9999-12-31T23:59:59")) == "not_in_service"
+}
+
+test "a trip is told apart from the same one on another day, in whatever order they're listed" {
+  records = sample_with("assignments.csv", "2027-01-06,8102,7-north-2350\n")
+  expect records.tap("8102", "2027-01-07T00:06:00") == "2027-01-06 7-north-2350 COLLEGE inferred"
+  expect records.tap("8102", "2027-01-08T00:06:00") == "2027-01-07 7-north-2350 COLLEGE inferred"
+}
+
+test "trips keep to local time on the days that the clocks change" {
+  day = each("2026-11-01", "2027-03-14")
+  records = sample_with("assignments.csv", "{day},8103,7-north-0800\n")
+  expect records.tap("8103", "{day}T08:10:00") == "{day} 7-north-0800 HOSPITAL inferred"
+}
+
+test "an assignment needs a known trip that no other bus has" {
+  expect refusal("assignments.csv", "2027-01-07,8101,7-north-0800\n") == "accepted"
+  expect refusal("assignments.csv", "2027-01-07,8103,7-north-0800\n")
+    == "vehicle 8101 already has trip 7-north-0800 on that day"
+  expect refusal("assignments.csv", "2027-01-07,8101,9-west\n")
+    == "trip 9-west isn't in the timetable"
+}
