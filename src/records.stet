@@ -2,17 +2,32 @@
 import csv { Csv }
 import time
 import zone { Zone }
-import ./answer { Answer, Tap }
+import ./answer { Answer, Match, Tap }
 import ./assignment { Assignment, DatedTrip }
-import ./data_file { BadRow, each_row }
+import ./data_file { BadFile, BadRow, each_row }
 import ./estimate
-import ./instant
+import ./instant { Instant }
+import ./reader_clock { Check, ReaderClock }
 import ./timeline { Timeline }
 import ./timetable { Id, Timetable }
 
-pub type Records { zone: Zone, vehicles: Map<Text, Timeline> }
+pub type Vehicle { clock: ReaderClock, timeline: Timeline }
+
+pub type Records { zone: Zone, vehicles: Map<Text, Vehicle> }
 
 data AssignmentRow is Csv { service_day: time.Date, vehicle: Id, trip_id: Id }
+data ClockRow is Csv { vehicle: Id, checked_at: Text, seconds_fast: i32 }
+
+fn time_in_row(text: Str, local: Zone) -> Instant {
+  instant.parse(text, local) catch e {
+    fail BadRow {
+      problem: match e {
+        :not_a_time => "{text} isn't a date and time"
+        :skipped | :repeated => "{text} needs an offset, since the clocks changed then"
+      },
+    }
+  }
+}
 
 // Returns each vehicle's trips, in order of departure.
 fn read_assignments(folder: Path, timetable: Timetable) -> Map<Text, List<Assignment>> {
@@ -42,11 +57,35 @@ fn read_assignments(folder: Path, timetable: Timetable) -> Map<Text, List<Assign
   by_vehicle
 }
 
+fn read_clocks(folder: Path, local: Zone) -> Map<Text, ReaderClock> {
+  var by_vehicle = Map<Text, List<Check>>()
+  each_row<ClockRow>(folder, "clocks.csv", row => {
+    actual = time_in_row(row.checked_at, local)
+    by_vehicle.get_or_insert(row.vehicle, [])
+      .push(Check { actual, shown: actual + row.seconds_fast })
+  })
+
+  var clocks = Map<Text, ReaderClock>()
+  for vehicle, checks in by_vehicle {
+    edit clock = clocks.get_or_insert(vehicle, ReaderClock.new())
+    for check in checks.sorted_by(each => each.actual) {
+      if clock.add(check) { continue }
+      problem = "vehicle {vehicle}'s clock doesn't move forward from one check to the next"
+      fail BadFile { name: "clocks.csv", problem }
+    }
+  }
+
+  clocks
+}
+
 pub fn load(folder: Path) -> Records {
   schedule = timetable.load(folder)
-  var vehicles = Map<Text, Timeline>()
+  var clocks = read_clocks(folder, schedule.zone), vehicles = Map<Text, Vehicle>()
   for vehicle, assignments in read_assignments(folder, schedule) {
-    vehicles[vehicle] = estimate.timeline_of(assignments)
+    vehicles[vehicle] = Vehicle {
+      clock: clocks.swap_remove(vehicle) else ReaderClock.new(),
+      timeline: estimate.timeline_of(assignments),
+    }
   }
 
   Records { zone: schedule.zone, vehicles }
@@ -54,8 +93,32 @@ pub fn load(folder: Path) -> Records {
 
 pub fn Records.vehicle_count(self) -> Size { @vehicles.size }
 
+// Takes the time that the vehicle's reader showed.
+fn Vehicle.match_at(self, shown: Instant) -> Match? { @timeline.match_at(@clock.correct(shown)) }
+
+// The timeline's rule holds for the times that the reader showed, too.
+pub proof fn later_readings_never_map_to_earlier_stops(
+  vehicle: Vehicle,
+  first: Instant,
+  then: Instant,
+) {
+  require first <= then
+  claim if vehicle.match_at(first) is some(a) and vehicle.match_at(then) is some(b) {
+    if a.service_day == b.service_day and a.trip_id == b.trip_id {
+      a.stop_sequence <= b.stop_sequence
+    }
+  }
+
+  reader_clock.correcting_keeps_taps_in_order(vehicle.clock, first, then)
+  timeline.later_taps_never_map_to_earlier_stops(
+    vehicle.timeline,
+    vehicle.clock.correct(first),
+    vehicle.clock.correct(then),
+  )
+}
+
 pub fn Records.answer(self, tap: Tap) -> Answer {
-  at = instant.parse(tap.time, @zone) catch e {
+  shown = instant.parse(tap.time, @zone) catch e {
     return :unmatched(match e {
       :not_a_time => :bad_tap
       :skipped => :skipped_time
@@ -63,6 +126,6 @@ pub fn Records.answer(self, tap: Tap) -> Answer {
     })
   }
 
-  timeline = @vehicles.get(tap.vehicle) else return :unmatched(:unknown_vehicle)
-  :matched(timeline.match_at(at) else return :unmatched(:not_in_service))
+  vehicle = @vehicles.get(tap.vehicle) else return :unmatched(:unknown_vehicle)
+  :matched(vehicle.match_at(shown) else return :unmatched(:not_in_service))
 }

@@ -1,5 +1,4 @@
 import system { FakeDisk }
-import ./data_file { BadFile }
 
 with Fs, Disk, FileInfo, FileControl = FakeDisk.new()
 
@@ -64,4 +63,20 @@ test "an assignment needs a known trip that no other bus has" {
     == "vehicle 8101 already has trip 7-north-0800 on that day"
   expect refusal("assignments.csv", "2027-01-07,8101,9-west\n")
     == "trip 9-west isn't in the timetable"
+}
+
+test "a reader's clock error is taken out before matching" {
+  records =
+    sample_with("clocks.csv", "8102,2027-01-09T04:00:00,3600\n8102,2027-01-01T04:00:00,3600\n")
+  expect records.tap("8102", "2027-01-08T00:50:00") == "2027-01-07 7-north-2350 STATION inferred"
+  expect records.tap("8102", "2027-01-07T23:50:00") == "not_in_service"
+}
+
+test "clock checks that can't be used are refused" {
+  expect refusal("clocks.csv", "8101,2027-01-07T04:01:00,0\n")
+    == "vehicle 8101's clock doesn't move forward from one check to the next"
+  expect refusal("clocks.csv", "8101,2027-01-07T04:02:00,0\n") == "accepted"
+  expect refusal("clocks.csv", "8101,Thursday,0\n") == "Thursday isn't a date and time"
+  expect refusal("clocks.csv", "8101,2026-11-01T01:30:00,0\n")
+    == "2026-11-01T01:30:00 needs an offset, since the clocks changed then"
 }
