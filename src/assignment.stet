@@ -1,9 +1,12 @@
 // A trip that a vehicle was given to drive.
 import time
-import ./instant { Instant, Seconds, hour }
+import ./instant { Instant, Seconds, hour, minute }
 import ./timetable { Trip }
 
 const max_layover: Seconds = 2 * hour
+
+// How long before its departure a bus that's entering service takes passengers.
+pub const boarding_lead: Seconds = 30 * minute
 
 // The trip's times count from `origin`.
 pub data Assignment { service_day: time.Date, trip: Frozen<Trip>, origin: Instant }

@@ -1,10 +1,7 @@
 // Estimates when a bus was at each stop of its trips, and so which taps each stop gets.
-import ./assignment { Assignment }
+import ./assignment { Assignment, boarding_lead }
 import ./instant { Instant, Seconds, minute, part_way }
 import ./timeline { Run, Timeline }
-
-// How long before its departure a bus that's entering service takes passengers.
-const boarding_lead: Seconds = 30 * minute
 
 // How long a passenger may take to tap after boarding.
 const tapping_time: Seconds = 2 * minute

@@ -1,5 +1,6 @@
 // Helpers for tests. The town has one straight street, with stops A, B, C and so on 500 m apart.
 import time
+import ./align { Opening }
 import ./answer { Match }
 import ./assignment { Assignment }
 import ./instant { Instant, hour, minute }
@@ -30,6 +31,15 @@ pub fn assigned(trip_id: Str, stops: Str, day: time.Day = 7) -> Assignment {
     trip: Frozen.of(make_trip(trip_id, listed)),
     origin: (day - 7) * 24 * hour,
   }
+}
+
+// `log` is written as "A 8:00, ? 8:05", where ? is no place. The doors stay open for 20 seconds.
+pub fn doors(log: Str) -> List<Opening> {
+  log.split(',').map(entry => {
+    [stop_id, time] = entry.words().list()[..] else panic("that isn't a stop and a time")
+    place: Place? = if stop_id == "?" { none } else { place_of(stop_id) }
+    Opening { opened: at(time), closed: at(time) + 20, place }
+  })
 }
 
 // Gives the trip, the stop and its number, as in "north B2 inferred".

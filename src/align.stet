@@ -1,0 +1,161 @@
+// Aligns one vehicle's door openings with the stops of its trips.
+//
+// Place alone can't do it, since a loop or the return trip passes the same stop again. Nor can time
+// alone, since a late bus is where the timetable has some other visit. So this searches, as the
+// Viterbi algorithm does, for the alignment that only moves forward and scores best. It gains for
+// each opening that it explains, and loses for distance from the stop and for changes in the bus's
+// delay. Skipping a stop is free, and so is being steadily late.
+import ./assignment { Assignment, boarding_lead, is_layover }
+import ./instant { Instant, Seconds, hour, minute }
+import ./place { Place }
+
+const max_meters_from_stop = 75
+const max_early: Seconds = 30 * minute
+const max_late: Seconds = 2 * hour
+
+// An opening earns more than the most that it can cost, so no delay is too odd to believe if
+// there's no other way to explain it.
+const points_per_opening = 1200
+const cost_per_meter = 2
+const max_surprise_cost = 1000
+
+// `place` is none if the bus had no fix on its position.
+pub data Opening { opened: Instant, closed: Instant, place: Place? }
+
+// One stop of one trip, as their positions in the vehicle's assignments and in that trip.
+pub data Call { run: Size, stop: Size }
+
+// The bus is on time if it's there between `from` and `until`. `slack` is all the waiting that the
+// timetable has given the vehicle up to then.
+data PlannedCall { call: Call, place: Place, from: Instant, until: Instant, slack: Seconds }
+
+// Says that an opening was at a call, by their positions, after the link that `previous` names.
+data Link { opening: Size, call: Size, previous: Size? }
+
+// An alignment of the openings so far, which leaves the bus at `call` with this delay.
+data Path { last_link: Size?, call: Size, delay: Seconds, score: Int }
+
+fn plan_calls(assignments: [Assignment]) -> List<PlannedCall> {
+  var calls = List<PlannedCall>(), slack = 0
+  for run, assignment in assignments {
+    var ready = assignment.departs() - boarding_lead
+    if run > 0 {
+      free_at = min(assignments[run - 1].arrives(), assignment.departs())
+      slack += assignment.departs() - free_at
+      if is_layover(assignments[run - 1], assignment) { ready = free_at }
+    }
+
+    for stop, due in assignment.trip.stops {
+      if stop > 0 { slack += due.departure - due.arrival }
+      calls.push(PlannedCall {
+        call: Call { run, stop },
+        place: due.place,
+        from: if stop == 0 { ready } else { assignment.origin + due.arrival },
+        until: assignment.origin + due.departure,
+        slack,
+      })
+    }
+  }
+
+  calls
+}
+
+// Negative if the bus is early.
+fn PlannedCall.delay(self, at: Instant) -> Seconds { at - at.clamp(@from, @until) }
+
+// Returns none if the opening can't have been at this call.
+fn PlannedCall.meters_from(self, opening: Opening) -> Int? {
+  if not (-max_early <= @delay(opening.opened) <= max_late) { return none }
+  @place.meters_to(try opening.place).round().to_int(0, max_meters_from_stop)
+}
+
+// Returns the points for putting an opening at a call, before any cost for its delay, or none if it
+// can't go there. Where one trip ends and the next begins, the opening is the departing trip's.
+fn points_at(calls: [PlannedCall], at: Size, opening: Opening) -> Int? {
+  meters = try calls[at].meters_from(opening)
+  if calls.get(at + 1) is some(next)
+      and next.call.stop == 0
+      and next.meters_from(opening) is not none {
+    return none
+  }
+
+  points_per_opening - cost_per_meter * meters
+}
+
+// The cost of finding the bus with this delay at a call, after `path`. Waits in the timetable bring
+// a bus back toward its schedule. Beyond ten minutes one surprise is hardly worse than another, so
+// a breakdown can be believed.
+fn surprise_cost(calls: [PlannedCall], path: Path, at: Size, delay: Seconds) -> Int {
+  slack = calls[at].slack - calls[path.call].slack
+  expected = path.delay - path.delay.clamp(-slack, slack)
+  surprise = (delay - expected).abs()
+  min(min(surprise, 10 * minute) + surprise / 20, max_surprise_cost)
+}
+
+// Returns the delay that the bus carries away from a call. It doesn't begin a trip early just
+// because it was ready early.
+fn PlannedCall.delay_after(self, opening: Opening) -> Seconds {
+  delay = @delay(opening.closed)
+  if @call.stop == 0 { max(delay, 0) } else { delay }
+}
+
+// Later openings are all at `first_open` or beyond, so any path that's no further along can take
+// them. Drops each path that's too far behind the best of those to ever overtake it.
+fn drop_hopeless(edit paths: List<Path>, first_open: Size) {
+  best = paths.filter_map(path => if path.call <= first_open { path.score } else { none }).max()
+    else panic("the best of those paths is always kept")
+  paths.retain(path => path.score + max_surprise_cost > best)
+}
+
+// Returns the call that each opening was at, if any. The assignments are in order of departure, and
+// the openings in order of time.
+pub fn align(assignments: [Assignment], openings: [Opening]) -> List<Call?> {
+  calls = plan_calls(assignments)
+  var links = List<Link>(), first_open = 0
+  var paths: List<Path> = [Path { last_link: none, call: 0, delay: 0, score: 0 }]
+  for index, opening in openings {
+    while first_open < calls.size and calls[first_open].delay(opening.opened) > max_late {
+      first_open += 1
+    }
+
+    drop_hopeless(edit paths, first_open)
+    var extended = List<Path>()
+    for at in first_open..calls.size {
+      delay = calls[at].delay(opening.opened)
+      if calls[at].call.stop == 0 and delay < -max_early { break }  // So are all later trips.
+      points = points_at(calls, at, opening) else continue
+      (best, score) = best_way_to(calls, paths, at, delay)
+      extended.push(Path {
+        last_link: links.size,
+        call: at,
+        delay: calls[at].delay_after(opening),
+        score: score + points,
+      })
+
+      links.push(Link { opening: index, call: at, previous: best.last_link })
+    }
+
+    paths.append(extended)
+  }
+
+  var found: List<Call?> = List.filled(openings.size, none)
+  var next = paths.max_by(path => path.score)?.last_link
+  while next is some(at) {
+    found[links[at].opening] = calls[links[at].call].call
+    next = links[at].previous
+  }
+
+  found
+}
+
+// Returns the best path to go on from, and its score once it has paid for the delay.
+fn best_way_to(calls: [PlannedCall], paths: [Path], at: Size, delay: Seconds) -> (Path, Int) {
+  var best: (Path, Int)? = none
+  for path in paths {
+    if path.call > at { continue }
+    score = path.score - surprise_cost(calls, path, at, delay)
+    if best is not some((_, to_beat)) or score > to_beat { best = (path, score) }
+  }
+
+  best else panic("a path that's no further than the first open call is always kept")
+}

@@ -1,0 +1,117 @@
+import ./town { assigned, at, doors, place_along }
+
+// Gives the trip and the stop's number for each opening in a log, or "-" if it's at none.
+fn aligned(assignments: [Assignment], openings: [Opening]) -> Text {
+  align(assignments, openings)
+    .map(found => {
+      call = found else return "-"
+      "{assignments[call.run].trip.id}{call.stop + 1}"
+    })
+    .join(" ")
+}
+
+fn there_and_back() -> List<Assignment> {
+  [
+    assigned("north", "A 8:00, B 8:04, C 8:08, D 8:12"),
+    assigned("south", "D 8:16, C 8:20, B 8:24, A 8:28"),
+  ]
+}
+
+fn circuits() -> List<Assignment> {
+  [
+    assigned("x", "A 8:00, B 8:05, C 8:10, A 8:20"),
+    assigned("y", "A 8:20, B 8:25, C 8:30, A 8:40"),
+    assigned("z", "A 8:40, B 8:45, C 8:50, A 9:00"),
+  ]
+}
+
+expect aligned([], doors("A 8:00")) == "-"
+expect aligned(there_and_back(), []) == ""
+
+test "stops can be skipped, and doors can open twice at one" {
+  expect aligned(there_and_back(), doors("A 8:00, C 8:08, C 8:09, B 8:24"))
+    == "north1 north3 north3 south3"
+}
+
+test "a late bus isn't taken for its own return trip" {
+  expect aligned(there_and_back(), doors("A 8:12, C 8:20")) == "north1 north3"
+  expect aligned(there_and_back(), doors("A 8:00, C 8:20")) == "north1 south2"
+}
+
+test "the two visits of a loop are told apart by the bus's delay" {
+  loop_trip = [assigned("t", "A 8:00, B 8:05, C 8:10, B 8:15, D 8:20")]
+  expect aligned(loop_trip, doors("A 8:10, B 8:15, D 8:30")) == "t1 t2 t5"
+  expect aligned(loop_trip, doors("A 8:00, B 8:15, D 8:20")) == "t1 t4 t5"
+  expect aligned(loop_trip, doors("B 8:15, C 8:20, B 8:25")) == "t2 t3 t4"
+}
+
+test "a bus that's a whole circuit late stays on its own trip" {
+  expect aligned(circuits(), doors("A 8:20, B 8:25, C 8:30, A 8:40, B 8:45, A 9:00, C 9:10"))
+    == "x1 x2 x3 y1 y2 z1 z3"
+}
+
+test "a trip that wasn't driven is passed over" {
+  expect aligned(circuits(), doors("A 8:00, B 8:05, C 8:10, B 8:45, C 8:50")) == "x1 x2 x3 z2 z3"
+}
+
+test "every opening at the terminal is the departing trip's" {
+  expect aligned(there_and_back(), doors("C 8:07, D 8:11, D 8:15, C 8:20"))
+    == "north3 south1 south1 south2"
+}
+
+test "an opening with no place, off the route or out of order is at no stop" {
+  expect aligned(there_and_back(), doors("A 8:00, ? 8:02, Z 8:03, B 8:04, A 8:06, C 8:08"))
+    == "north1 - - north2 - north3"
+}
+
+test "an opening may be 75 m from its stop, 30 minutes early or two hours late" {
+  north = there_and_back()[..1]
+  expect aligned(north, [Opening { ..doors("B 8:04")[0], place: place_along(575) }]) == "north2"
+  expect aligned(north, [Opening { ..doors("B 8:04")[0], place: place_along(576) }]) == "-"
+  expect aligned(north, doors(each("B 7:34", "B 10:04"))) == "north2"
+  expect aligned(north, doors(each("B 7:33:59", "B 10:04:01"))) == "-"
+}
+
+// Tries every way to put the openings at calls or leave them out.
+fn best_score(calls: [PlannedCall], openings: [Opening], path: Path) -> Int {
+  opening = openings.first() else return path.score
+  var best = best_score(calls, openings[1..], path)
+  for call in path.call..calls.size {
+    if step(calls, path, call, opening) is some(next) {
+      best = max(best, best_score(calls, openings[1..], next))
+    }
+  }
+
+  best
+}
+
+fn step(calls: [PlannedCall], path: Path, call: Size, opening: Opening) -> Path? {
+  cost = surprise_cost(calls, path, call, calls[call].delay(opening.opened))
+  score = path.score + (try points_at(calls, call, opening)) - cost
+  Path { last_link: none, call, delay: calls[call].delay_after(opening), score }
+}
+
+type Street = Int where 0 <= it <= 2
+type Wait = Int where 0 <= it <= 70
+
+test "the search finds as good an alignment as trying them all" (log: [(Street, Wait); 7]) {
+  // The last trip overlaps the one before it.
+  trips =
+    circuits() + [assigned("w", "C 11:30, B 11:50, A 12:10"), assigned("v", "A 11:40, C 11:45")]
+  var openings = List<Opening>(), now = at("7:40")
+  for (street, wait) in log {
+    now += wait * minute
+    openings.push(Opening { opened: now, closed: now + 20, place: place_along(500 * street) })
+  }
+
+  calls = plan_calls(trips)
+  start = Path { last_link: none, call: 0, delay: 0, score: 0 }
+  var path = start
+  for index, found in align(trips, openings) {
+    call = calls.find_where(planned => found == planned.call) else continue
+    expect call >= path.call
+    path = step(calls, path, call, openings[index]) else panic("the opening can't be there")
+  }
+
+  expect path.score == best_score(calls, openings, start)
+}
