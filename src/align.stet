@@ -88,7 +88,9 @@ fn points_at(calls: [PlannedCall], at: Size, opening: Opening) -> Int? {
 fn surprise_cost(calls: [PlannedCall], path: Path, at: Size, delay: Seconds) -> Int {
   slack = calls[at].slack - calls[path.call].slack
   expected = path.delay - path.delay.clamp(-slack, slack)
-  surprise = (delay - expected).abs()
+
+  // Buses seldom run early, so getting ahead of the timetable counts three times over.
+  surprise = (delay - expected).abs() + 2 * max(min(expected, 0) - delay, 0)
   min(min(surprise, 10 * minute) + surprise / 20, max_surprise_cost)
 }
 

@@ -38,6 +38,11 @@ test "a late bus isn't taken for its own return trip" {
   expect aligned(there_and_back(), doors("A 8:00, C 8:20")) == "north1 south2"
 }
 
+test "a bus is likelier to be late than early" {
+  expect aligned(there_and_back(), doors("C 8:15")) == "north3"
+  expect aligned(there_and_back(), doors("C 8:19")) == "south2"
+}
+
 test "the two visits of a loop are told apart by the bus's delay" {
   loop_trip = [assigned("t", "A 8:00, B 8:05, C 8:10, B 8:15, D 8:20")]
   expect aligned(loop_trip, doors("A 8:10, B 8:15, D 8:30")) == "t1 t2 t5"

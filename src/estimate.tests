@@ -1,4 +1,4 @@
-import ./town { assigned, at, describe }
+import ./town { assigned, at, describe, doors }
 
 fn north() -> Assignment { assigned("north", "A 8:00, B 8:04, C 8:08, D 8:12, E 8:16") }
 
@@ -7,19 +7,97 @@ fn south() -> Assignment { assigned("south", "E 8:26, D 8:30, C 8:34, B 8:38, A 
 fn Timeline.tap(self, time: Str) -> Text { describe(@match_at(at(time))) }
 
 test "by the timetable alone, a tap goes to the nearest stop" {
-  bus = timeline_of([north(), south()])
+  bus = timeline_of([north(), south()], [])
   expect bus.tap("7:29:59") == "out of service"
   expect bus.tap(each("7:30", "8:01:59")) == "north A1 inferred"
   expect bus.tap(each("8:02", "8:05:59")) == "north B2 inferred"
   expect bus.tap(each("8:10", "8:15:59")) == "north D4 inferred"
   expect bus.tap(each("8:16", "8:27:59")) == "south E1 inferred"
-  expect bus.tap(each("8:42", "8:43:59")) == "south A5 inferred"
-  expect bus.tap("8:44") == "out of service"
+  expect bus.tap(each("8:42", "9:11:59")) == "south A5 inferred"
+  expect bus.tap("9:12") == "out of service"
 }
 
 test "a trip that's due out before the bus is back runs late" {
-  bus = timeline_of([north(), assigned("extra", "E 8:06, D 8:10, C 8:14")])
+  bus = timeline_of([north(), assigned("extra", "E 8:06, D 8:10, C 8:14")], [])
   expect bus.tap("8:15") == "north D4 inferred"
   expect bus.tap("8:17") == "extra E1 inferred"
   expect bus.tap("8:20") == "extra D2 inferred"
+}
+
+fn bus_with(log: Str) -> Timeline { timeline_of([north(), south()], doors(log)) }
+
+test "a tap is observed within 15 seconds of open doors, and otherwise inferred" {
+  bus = bus_with("A 8:10, B 8:14, C 8:18")
+  expect bus.tap("8:13:44") == "north A1 inferred"
+  expect bus.tap(each("8:13:45", "8:14:10", "8:14:35")) == "north B2 observed"
+  expect bus.tap("8:14:36") == "north B2 inferred"
+}
+
+test "the margin doesn't take a tap from doors that are still open" {
+  bus = bus_with("A 8:03, B 8:03:25")
+  expect bus.tap("8:03:20") == "north A1 observed"
+  expect bus.tap("8:03:21") == "north B2 observed"
+}
+
+test "a skipped stop gets no taps" {
+  bus = bus_with("A 8:00, C 8:08")
+  expect bus.tap(each("8:04", "8:07:44")) == "north A1 inferred"
+}
+
+test "a gap in the log is filled in between the openings on each side" {
+  bus = bus_with("A 8:00, D 8:24:20")  // It takes twice as long as it should.
+  expect bus.tap("8:04:19") == "north A1 inferred"
+  expect bus.tap(each("8:04:20", "8:12:19")) == "north B2 inferred"
+  expect bus.tap(each("8:12:20", "8:24:04")) == "north C3 inferred"
+}
+
+test "a slow tapper has two minutes, even if the log goes silent" {
+  bus = timeline_of([assigned("t", "A 8:00, B 8:01, C 8:02, D 8:09")], doors("A 8:00"))
+  expect bus.tap("8:02:19") == "t A1 inferred"
+  expect bus.tap("8:02:20") == "t C3 inferred"
+}
+
+test "an opening with no place is put at the stop that the bus had got to" {
+  expect bus_with("A 8:00, ? 8:04, C 8:08").tap("8:04:10") == "north B2 inferred"
+}
+
+test "a delay is carried back to the start of its trip" {
+  bus = bus_with("D 8:22")
+  expect bus.tap("8:10") == "north A1 inferred"
+  expect bus.tap("8:14") == "north B2 inferred"
+}
+
+test "a delay is carried forward, less what the layover takes up" {
+  bus = bus_with("A 8:15, B 8:18:40")
+  expect bus.tap("8:30:59") == "north D4 inferred"
+  expect bus.tap("8:31") == "south E1 inferred"
+  expect bus.tap("8:35") == "south D2 inferred"
+}
+
+test "boarding in a layover is on the departing trip, however early the bus came in" {
+  bus = bus_with("D 8:09, E 8:12, A 8:42")
+  expect bus.tap("8:11:44") == "north D4 inferred"
+  expect bus.tap("8:12:10") == "south E1 observed"
+  expect bus.tap(each("8:13", "8:26")) == "south E1 inferred"
+}
+
+test "a layover may begin at another bay than the next trip leaves from" {
+  bus = timeline_of([north(), assigned("back", "F 8:26, A 8:40")], doors("E 8:17, F 8:25"))
+  expect bus.tap("8:17:10") == "back F1 inferred"
+  expect bus.tap("8:25:10") == "back F1 observed"
+}
+
+test "service ends two minutes after the doors close at the last stop" {
+  bus = bus_with("A 8:45")
+  expect bus.tap("8:45:10") == "south A5 observed"
+  expect bus.tap("8:47:19") == "south A5 inferred"
+  expect bus.tap("8:47:20") == "out of service"
+}
+
+test "a door that's stuck open doesn't hold the bus back" {
+  var log = doors("B 8:04, B 8:04:05, C 8:08")
+  log[0].closed = at("12:00")
+  bus = timeline_of([north()], log)
+  expect bus.tap("8:06") == "north B2 observed"
+  expect bus.tap("8:08") == "north C3 observed"
 }

@@ -84,7 +84,7 @@ pub fn load(folder: Path) -> Records {
   for vehicle, assignments in read_assignments(folder, schedule) {
     vehicles[vehicle] = Vehicle {
       clock: clocks.swap_remove(vehicle) else ReaderClock.new(),
-      timeline: estimate.timeline_of(assignments),
+      timeline: estimate.timeline_of(assignments, []),
     }
   }
 

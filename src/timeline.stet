@@ -2,11 +2,22 @@
 // the timeline keeps the rules about order, service days and layovers.
 import ./answer { Match }
 import ./assignment { Assignment, DatedTrip, is_layover }
-import ./instant { Instant }
+import ./instant { Instant, Seconds }
+
+// Clocks are never corrected exactly, so a tap this close to an opening counts as during it.
+pub const door_margin: Seconds = 15
+
+// The log has the doors open at the stop with this position in the trip.
+pub data Sighting { stop: Size, opened: Instant, closed: Instant }
 
 // One trip, as it was driven. A stop has the taps from its start until the next stop's, and the
 // last one has them until `end`. So a stop that starts when the next does has none.
-pub data Run { assignment: Assignment, starts: List<Instant>, end: Instant }
+pub data Run {
+  assignment: Assignment,
+  starts: List<Instant>,
+  end: Instant,
+  sightings: List<Sighting> = [],
+}
 
 pub type Timeline { runs: List<Run> = [], trips: Set<DatedTrip> = Set() }
   claim every run in @runs {
@@ -84,11 +95,21 @@ pub fn Timeline.add(edit self, take run: Run) {
 
 fn Run.match_at(self, at: Instant) -> Match {
   require @covers(at)
+  proved require @is_in_order()
+
+  // A match is observed exactly when the doors were open at its stop, give or take 15 seconds.
+  claim (result.basis == :observed) == @sightings.any(seen => {
+    @assignment.trip.stops.get(seen.stop)?.sequence == result.stop_sequence
+      and seen.opened - 15 <= at <= seen.closed + 15
+  })
 
   stop = @starts.partition_point(start => start <= at) - 1
   trip = @assignment.trip
+  is_seen = @sightings.any(
+    seen => seen.stop == stop and seen.opened - door_margin <= at <= seen.closed + door_margin
+  )
   Match {
-    basis: :inferred,
+    basis: if is_seen { :observed } else { :inferred },
     service_day: @assignment.service_day,
     trip_id: trip.id,
     stop_id: trip.stops[stop].stop_id,
