@@ -24,21 +24,47 @@ test "a batch is answered, even after a datagram that isn't one" {
   })
 }
 
+// Bus 8101 runs ten minutes late, loops through the market twice and skips the library. Its reader
+// is 90 seconds fast.
 test "each tap gets its service day, trip and stop" {
   with_server(() => {
-    expect send(
+    reply = send(
       "script",
       """
-        taps,night
-        8102,2027-01-08T00:06:00
+        taps,thursday
+        8101,2027-01-07T08:16:50
+        8101,2027-01-07T08:27:40
+        8101,2027-01-07T08:32:00
+        8101,2027-01-07T08:46:00
+        8102,2027-01-08T00:07:40
         8102,2027-01-08T03:00:00
         """,
-    ) == """
-      results,night,2
-      inferred,2027-01-07,7-north-2350,COLLEGE,4
-      unmatched,not_in_service
+    )
+    expect reply.lines() == [
+      "results,thursday,6",
+      "observed,2027-01-07,7-north-0800,MARKET,2",
+      "observed,2027-01-07,7-north-0800,MARKET,4",
+      "inferred,2027-01-07,7-north-0800,MARKET,4",
+      "inferred,2027-01-07,7-south-0850,HARBOUR,1",
+      "observed,2027-01-07,7-north-2350,COLLEGE,4",
+      "unmatched,not_in_service",
+    ]
+  })
+}
 
-      """
+test "scripts that ask at once, or ask again, each get their own results" {
+  with_server(() => {
+    times = ["08:10:40", "08:16:50", "08:22:10"]
+    stops = ["STATION,1", "MARKET,2", "HOSPITAL,3"]
+    for _ in 0..2 {
+      replies = simulate(
+        only: [],
+        () => tasks.map_index(3, i => send("script-{i}", "taps,{i}\n8101,2027-01-07T{times[i]}")),
+      )
+      for i, reply in replies {
+        expect reply == "results,{i},1\nobserved,2027-01-07,7-north-0800,{stops[i]}\n"
+      }
+    }
   })
 }
 

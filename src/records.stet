@@ -2,11 +2,13 @@
 import csv { Csv }
 import time
 import zone { Zone }
+import ./align { Opening }
 import ./answer { Answer, Match, Tap }
 import ./assignment { Assignment, DatedTrip }
 import ./data_file { BadFile, BadRow, each_row }
 import ./estimate
 import ./instant { Instant }
+import ./place
 import ./reader_clock { Check, ReaderClock }
 import ./timeline { Timeline }
 import ./timetable { Id, Timetable }
@@ -17,6 +19,7 @@ pub type Records { zone: Zone, vehicles: Map<Text, Vehicle> }
 
 data AssignmentRow is Csv { service_day: time.Date, vehicle: Id, trip_id: Id }
 data ClockRow is Csv { vehicle: Id, checked_at: Text, seconds_fast: i32 }
+data DoorRow is Csv { vehicle: Id, opened: Text, closed: Text, lat: F64?, lon: F64? }
 
 fn time_in_row(text: Str, local: Zone) -> Instant {
   instant.parse(text, local) catch e {
@@ -78,13 +81,31 @@ fn read_clocks(folder: Path, local: Zone) -> Map<Text, ReaderClock> {
   clocks
 }
 
+// Returns each vehicle's door openings, in order of time.
+fn read_doors(folder: Path, local: Zone) -> Map<Text, List<Opening>> {
+  var by_vehicle = Map<Text, List<Opening>>()
+  each_row<DoorRow>(folder, "doors.csv", row => {
+    opened = time_in_row(row.opened, local)
+    closed = time_in_row(row.closed, local)
+    if closed < opened { fail BadRow { problem: "the doors close before they open" } }
+    opening = Opening { opened, closed, place: place.from_cells(row.lat, row.lon) }
+    by_vehicle.get_or_insert(row.vehicle, []).push(opening)
+  })
+
+  for _, edit openings in by_vehicle { openings.sort_by(each => (each.opened, each.closed)) }
+
+  by_vehicle
+}
+
 pub fn load(folder: Path) -> Records {
   schedule = timetable.load(folder)
-  var clocks = read_clocks(folder, schedule.zone), vehicles = Map<Text, Vehicle>()
-  for vehicle, assignments in read_assignments(folder, schedule) {
+  assigned = read_assignments(folder, schedule)
+  var clocks = read_clocks(folder, schedule.zone), doors = read_doors(folder, schedule.zone)
+  var vehicles = Map<Text, Vehicle>()
+  for vehicle, assignments in assigned {
     vehicles[vehicle] = Vehicle {
       clock: clocks.swap_remove(vehicle) else ReaderClock.new(),
-      timeline: estimate.timeline_of(assignments, []),
+      timeline: estimate.timeline_of(assignments, doors.swap_remove(vehicle) else []),
     }
   }
 

@@ -28,12 +28,12 @@ fn Records.tap(self, vehicle: Str, time: Str) -> Text {
 test "a time is local unless it has an offset" {
   records = sample_with("assignments.csv", "")
   time = each(
-    "2027-01-08T00:06:00",
-    "2027-01-08 00:06:00.250",
-    "2027-01-08T05:06:00Z",
-    "2027-01-07T21:06:00-08:00",
+    "2027-01-08T00:07:40",
+    "2027-01-08 00:07:40.250",
+    "2027-01-08T05:07:40Z",
+    "2027-01-07T21:07:40-08:00",
   )
-  expect records.tap("8102", time) == "2027-01-07 7-north-2350 COLLEGE inferred"
+  expect records.tap("8102", time) == "2027-01-07 7-north-2350 COLLEGE observed"
 }
 
 test "a tap that can't be matched says why" {
@@ -48,7 +48,7 @@ test "a tap that can't be matched says why" {
 test "a trip is told apart from the same one on another day, in whatever order they're listed" {
   records = sample_with("assignments.csv", "2027-01-06,8102,7-north-2350\n")
   expect records.tap("8102", "2027-01-07T00:06:00") == "2027-01-06 7-north-2350 COLLEGE inferred"
-  expect records.tap("8102", "2027-01-08T00:06:00") == "2027-01-07 7-north-2350 COLLEGE inferred"
+  expect records.tap("8102", "2027-01-08T00:07:40") == "2027-01-07 7-north-2350 COLLEGE observed"
 }
 
 test "trips keep to local time on the days that the clocks change" {
@@ -68,7 +68,7 @@ test "an assignment needs a known trip that no other bus has" {
 test "a reader's clock error is taken out before matching" {
   records =
     sample_with("clocks.csv", "8102,2027-01-09T04:00:00,3600\n8102,2027-01-01T04:00:00,3600\n")
-  expect records.tap("8102", "2027-01-08T00:50:00") == "2027-01-07 7-north-2350 STATION inferred"
+  expect records.tap("8102", "2027-01-08T00:50:00") == "2027-01-07 7-north-2350 STATION observed"
   expect records.tap("8102", "2027-01-07T23:50:00") == "not_in_service"
 }
 
@@ -79,4 +79,23 @@ test "clock checks that can't be used are refused" {
   expect refusal("clocks.csv", "8101,Thursday,0\n") == "Thursday isn't a date and time"
   expect refusal("clocks.csv", "8101,2026-11-01T01:30:00,0\n")
     == "2026-11-01T01:30:00 needs an offset, since the clocks changed then"
+}
+
+test "the door log may be in any order, and may have vehicles with no trips" {
+  records = sample_with(
+    "doors.csv",
+    """
+      9999,2027-01-08T00:01:00,2027-01-08T00:01:20,45.4180,-75.7000
+      8102,2027-01-08T00:01:00,2027-01-08T00:01:20,45.4180,-75.7000
+      """,
+  )
+  expect records.tap("8102", "2027-01-08T00:01:10") == "2027-01-07 7-north-2350 LIBRARY observed"
+  expect records.tap("9999", "2027-01-08T00:01:10") == "unknown_vehicle"
+}
+
+test "a door opening that makes no sense is refused" {
+  expect refusal("doors.csv", "8102,2027-01-08T01:00:01,2027-01-08T01:00:00,,\n")
+    == "the doors close before they open"
+  expect refusal("doors.csv", "8102,2027-01-08T01:00:00,2027-01-08T01:00:00,91,0\n")
+    == "that isn't a latitude and a longitude"
 }
