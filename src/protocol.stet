@@ -5,6 +5,8 @@ import ./answer { Answer, Tap }
 pub const max_datagram_size = 65_507  // the most that UDP carries over IPv4
 pub const max_taps = 100
 const max_batch_id_size = 64
+const max_growth = 3
+const header_size = 28  // what IPv4 and UDP add to each datagram
 
 // The client chooses a batch's id, so that it can tell which request a reply belongs to.
 data Batch { id: Str, lines: List<[u8]> }
@@ -43,6 +45,16 @@ fn cells(answer: Answer) -> List<Text> {
 }
 
 fn answer_lines(lines: [[u8]], answer_tap: fn(Tap) -> Answer) -> List<Answer> {
+  // Each line has one answer, in its own place, which no other line affects.
+  claim result.size == lines.size
+  claim every i in 0..lines.size {
+    if parse_tap(lines[i]) is some(tap) {
+      result[i] == answer_tap(tap)
+    } else {
+      result[i] == :unmatched(:bad_tap)
+    }
+  }
+
   lines.map(line => if parse_tap(line) is some(tap) {
     answer_tap(tap)
   } else {
@@ -56,10 +68,20 @@ fn results(batch_id: Str, answers: [Answer]) -> Text {
   text
 }
 
+// A sender's address can be forged, so large replies to small requests could be used to flood
+// someone else. As in QUIC, a reply is at most three times the size of its request.
+fn request_size_for(reply: Str) -> Int {
+  (reply.size + header_size).ceil_div(max_growth) - header_size
+}
+
 // Returns none for a datagram that isn't a request. Two servers that replied to each other's errors
 // would never stop.
 pub fn reply(request: [u8], answer_tap: fn(Tap) -> Answer) -> Text? {
+  claim if result is some(sent) { sent.size + 28 <= 3 * (request.size + 28) }
+
   batch = try parse_batch(request)
   if batch.lines.size > max_taps { return "error,{batch.id},too_many_taps,{max_taps}\n" }
-  results(batch.id, answer_lines(batch.lines, answer_tap))
+  text = results(batch.id, answer_lines(batch.lines, answer_tap))
+  needed = request_size_for(text)
+  if request.size < needed { "error,{batch.id},pad_to,{needed}\n" } else { text }
 }

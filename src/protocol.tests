@@ -1,4 +1,5 @@
 import time
+import ./timetable
 
 // Puts every tap at the stop that's named as its time is, on the trip that's named as its vehicle.
 fn echo(tap: Tap) -> Answer {
@@ -51,7 +52,29 @@ test "a datagram that isn't a request gets no reply" {
 
 test "any lines get one result each" (lines: List<List<u8>>) {
   taps = lines.first_items(max_taps).map(line => concat(["x", line.filter(byte => byte != '\n')]))
-  text = ask(concat(["taps,b\n", taps.join("\n")])) else panic("that's a request")
+  padding = "\n".repeat(2000)
+  text = ask(concat(["taps,b\n", taps.join("\n"), padding])) else panic("that's a request")
   expect text.starts_with("results,b,{taps.size}\n")
   expect csv.rows(text, ',').size == 1 + taps.size
+}
+
+test "a request that's too small for its reply is told how far to pad" {
+  request = "taps,b\n{"x\n".repeat(20)}"
+  expect ask(request) == "error,b,pad_to,106\n"
+  expect ask(request.pad_end(105, '\n')) == "error,b,pad_to,106\n"
+  expect ask(request.pad_end(106, '\n')) == "results,b,20\n{"unmatched,bad_tap\n".repeat(20)}"
+}
+
+test "the largest reply fits in a datagram" {
+  id = "\"".repeat(timetable.max_id_size)  // CSV doubles each of these.
+  longest = answer.Match {
+    basis: :observed,
+    service_day: time.Date { year: 2027, month: 1, day: 7 },
+    trip_id: id,
+    stop_id: id,
+    stop_sequence: u32.max_value(),
+  }
+
+  text = results("b".repeat(max_batch_id_size), List.filled(max_taps, Answer.matched(longest)))
+  expect text.size <= max_datagram_size
 }
