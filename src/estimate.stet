@@ -130,48 +130,38 @@ fn unseen_start(assignment: Assignment, stays: [Stay], stop: Size) -> Instant {
   part_way(stays[stop - 1].left, stays[stop].reached, 1, 2)
 }
 
-// `seen_next` is when the first visit on any later trip starts. An estimate always gives way to
-// what's in the log.
-fn estimate_run(
-  assignment: Assignment,
-  visits: [Visit],
-  stays: [Stay],
-  seen_next: Instant?,
-) -> Run {
-  starts = List.filled_by(stays.size, stop => {
-    next = next_visit(visits, stop)
-    var start = unseen_start(assignment, stays, stop)
-    if visits.get(next) is some(visit) and visit.call.stop == stop and stop > 0 {
-      return visit.start
-    }
-
-    if next > 0 { start = max(start, visits[next - 1].holds_until) }
-    no_later_than(start, visits.get(next)?.start else seen_next)
-  })
-
-  last = stays.size - 1
-  grace = if visits.last()?.call.stop == last { tapping_time } else { unseen_lateness }
-  Run {
-    assignment,
-    starts,
-    end: no_later_than(stays[last].left + grace, seen_next),
-    sightings: visits.flat_map(visit => visit.sightings),
-  }
+// Returns when a stop's taps start. An estimate always gives way to the visits on each side of it,
+// even if they're on other trips.
+fn stop_start(all_visits: [Visit], call: Call, estimate: Instant) -> Instant {
+  next =
+    all_visits.partition_point(visit => (visit.call.run, visit.call.stop) < (call.run, call.stop))
+  start = max(estimate, all_visits.get(next - 1)?.holds_until else estimate)
+  visit = all_visits.get(next) else return start
+  if visit.call == call and call.stop > 0 { visit.start } else { min(start, visit.start) }
 }
-
-fn no_later_than(at: Instant, limit: Instant?) -> Instant { min(at, limit else at) }
 
 // Takes one vehicle's trips in order of departure, and its door openings in order of time.
 pub fn timeline_of(assignments: [Assignment], openings: [Opening]) -> Timeline {
   all_visits = visits_in(openings, align.align(assignments, openings))
   var timeline = Timeline.new(), free_at: Instant? = none, first = 0
   for run, assignment in assignments {
-    end = all_visits.partition_point(visit => visit.call.run <= run)
-    visits = all_visits[first..end]
+    after = all_visits.partition_point(visit => visit.call.run <= run)
+    visits = all_visits[first..after]
     stays = estimate_stays(assignment, visits, free_at)
-    timeline.add(estimate_run(assignment, visits, stays, all_visits.get(end)?.start))
-    free_at = stays[stays.size - 1].reached
-    first = end
+    last = stays.size - 1
+    end = stays[last].left
+      + if visits.last()?.call.stop == last { tapping_time } else { unseen_lateness }
+    timeline.add(Run {
+      assignment,
+      starts: List.filled_by(stays.size, stop => {
+        stop_start(all_visits, Call { run, stop }, unseen_start(assignment, stays, stop))
+      }),
+      end: min(end, all_visits.get(after)?.start else end),
+      sightings: visits.flat_map(visit => visit.sightings),
+    })
+
+    free_at = stays[last].left
+    first = after
   }
 
   timeline

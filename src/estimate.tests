@@ -1,4 +1,4 @@
-import ./town { assigned, at, describe, doors }
+import ./town { assigned, at, describe, doors, place_of }
 
 fn north() -> Assignment { assigned("north", "A 8:00, B 8:04, C 8:08, D 8:12, E 8:16") }
 
@@ -87,6 +87,11 @@ test "a layover may begin at another bay than the next trip leaves from" {
   expect bus.tap("8:25:10") == "back F1 observed"
 }
 
+test "the next trip waits while the doors are still opening at the last stop" {
+  trips = [north(), assigned("back", "F 8:16, D 8:18, A 8:30")]
+  expect timeline_of(trips, doors("E 8:16, E 8:25")).tap("8:25:20") == "back F1 inferred"
+}
+
 test "service ends two minutes after the doors close at the last stop" {
   bus = bus_with("A 8:45")
   expect bus.tap("8:45:10") == "south A5 observed"
@@ -100,4 +105,68 @@ test "a door that's stuck open doesn't hold the bus back" {
   bus = timeline_of([north()], log)
   expect bus.tap("8:06") == "north B2 observed"
   expect bus.tap("8:08") == "north C3 observed"
+}
+
+type Street = Int where 0 <= it <= 5  // The last is off the route.
+type Pause = Int where 1 <= it <= 1500
+type Dwell = Int where 0 <= it <= 200
+
+fn varied_day() -> List<Assignment> {
+  [
+    assigned("1", "A 8:00, B 8:04, C 8:04, B 8:12, E 8:16"),
+    assigned("2", "E 8:26, C 8:34, A 8:42"),
+    assigned("3", "B 8:40, D 8:50"),
+    assigned("4", "D 11:00, C 11:05, D 11:10"),
+  ]
+}
+
+fn log_of(entries: [(Street, Pause, Dwell)]) -> List<Opening> {
+  var log = List<Opening>(), now = at("7:45")
+  for (street, pause, dwell) in entries {
+    log.push(Opening {
+      opened: now + pause,
+      closed: now + pause + dwell,
+      place: town.place_along(500 * street),
+    })
+
+    now += pause + dwell
+  }
+
+  log
+}
+
+test "whatever the log says, a tap at open doors goes to the stop that they're aligned with" (
+  entries: [(Street, Pause, Dwell); 16],
+) {
+  trips = varied_day()
+  log = log_of(entries)
+  bus = timeline_of(trips, log)
+  for index, found in align.align(trips, log) {
+    call = found else continue
+    trip = trips[call.run].trip
+    for time in [log[index].opened, log[index].closed] {
+      matched = bus.match_at(time) else panic("the bus is in service")
+      if call.stop == trip.stops.size - 1 and trip.id is "1" | "2" {
+        expect (matched.trip_id, matched.stop_sequence) == (trips[call.run + 1].trip.id, 1)
+      } else {
+        expect describe(matched)
+          == "{trip.id} {trip.stops[call.stop].stop_id}{call.stop + 1} observed"
+      }
+    }
+  }
+}
+
+test "whatever the log says, an observed tap had open doors at its stop" (
+  entries: [(Street, Pause, Dwell); 16],
+) {
+  log = log_of(entries)
+  bus = timeline_of(varied_day(), log)
+  for time in at("7:00")..at("13:00") by 11 {
+    found = bus.match_at(time) else continue
+    if found.basis is :inferred { continue }
+    expect log.any(
+      opening => opening.place == place_of(found.stop_id)
+        and opening.opened - 15 <= time <= opening.closed + 15
+    )
+  }
 }
