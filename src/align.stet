@@ -10,6 +10,7 @@ import ./instant { Instant, Seconds, hour, minute }
 import ./place { Place }
 
 const max_meters_from_stop = 75
+const usual_early: Seconds = 3 * minute
 const max_early: Seconds = 30 * minute
 const max_late: Seconds = 2 * hour
 
@@ -89,9 +90,11 @@ fn surprise_cost(calls: [PlannedCall], path: Path, at: Size, delay: Seconds) -> 
   slack = calls[at].slack - calls[path.call].slack
   expected = path.delay - path.delay.clamp(-slack, slack)
 
-  // Buses seldom run early, so getting ahead of the timetable counts three times over.
-  surprise = (delay - expected).abs() + 2 * max(min(expected, 0) - delay, 0)
-  min(min(surprise, 10 * minute) + surprise / 20, max_surprise_cost)
+  surprise = (delay - expected).abs()
+
+  // Buses seldom run very early, so getting further ahead than usual costs extra.
+  too_early = max(min(expected, -usual_early) - delay, 0)
+  min(min(surprise, 10 * minute) + surprise / 20 + 2 * too_early, max_surprise_cost)
 }
 
 // Returns the delay that the bus carries away from a call. It doesn't begin a trip early just

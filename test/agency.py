@@ -1,0 +1,171 @@
+#!/usr/bin/env python3
+"""Simulates an agency, and asks the built server about taps whose true trip and stop are known.
+
+The buses run late, skip stops, loop and work past midnight, through the night that the clocks go
+back. Their readers drift, and some of their door logs have holes. For a larger run, set BUSES and
+DAYS.
+"""
+import csv
+import datetime
+import math
+import os
+import random
+import socket
+import subprocess
+import time
+import zoneinfo
+from collections import namedtuple
+
+BUSES = int(os.environ.get("BUSES", 100))
+DAYS = int(os.environ.get("DAYS", 3))
+ADDRESS = ("127.0.0.1", int(os.environ["PORT"]))
+ZONE = zoneinfo.ZoneInfo("America/Toronto")
+FIRST_DAY = datetime.date(2026, 10, 30)
+rng = random.Random(7)
+
+# Each route is the stops of the trips that it takes turns at, numbered along one street.
+ROUTES = [
+    [list(range(25)), list(range(24, -1, -1))],  # there and back
+    [[0, 1, 2, 3, 4, 5, 6, 4, 3, 7, 8, 9], [9, 8, 7, 2, 1, 0]],  # with a loop
+    [[0, 1, 2, 3, 4, 5, 6, 7, 8, 0]],  # a circuit
+]
+
+Tap = namedtuple("Tap", "bus shown truth is_logged")
+
+
+def stamp(seconds):
+    return datetime.datetime.fromtimestamp(seconds, ZONE).isoformat()
+
+
+def origin(day):
+    return int(datetime.datetime.combine(day, datetime.time(12), ZONE).timestamp()) - 12 * 3600
+
+
+def position(stop, error_meters=0):
+    north = 300 * stop + rng.uniform(-error_meters, error_meters)
+    east = rng.uniform(-error_meters, error_meters)
+    return f"{45 + north / 111195:.6f}", f"{-75 + east / 111195 / math.cos(math.radians(45)):.6f}"
+
+
+def plan_block(bus):
+    """Returns a day's trips for a bus, each as its id and its stops with their times."""
+    route, trips, now = ROUTES[bus % len(ROUTES)], [], 6 * 3600 + rng.randrange(1800)
+    while now < 26 * 3600:
+        stops = route[len(trips) % len(route)]
+        trips.append((f"{bus}-{len(trips)}", [(stop, now + 90 * i) for i, stop in enumerate(stops)]))
+        now += 90 * (len(stops) - 1) + rng.choice([0, 180, 600])
+    return trips
+
+
+def drive(trips, start):
+    """Yields each opening that people board at: its times, trip, stop and stop_sequence."""
+    now = start + trips[0][1][0][1] - 300
+    for trip, stops in trips:
+        for index, (stop, due) in enumerate(stops[:-1]):
+            if index == 0 or rng.random() < 0.6:
+                closed = now + rng.randint(12, 40)
+                yield now, closed, trip, stop, index + 1
+                now = closed
+            if index == 0:
+                now = max(now, start + due)
+            is_held_up = rng.random() < 0.005
+            now += rng.randint(45, 110) + (rng.randint(300, 1200) if is_held_up else 0)
+
+
+def writer(name, header):
+    file = open(name, "w", buffering=1 << 20)
+    file.write(header + "\n")
+    files.append(file)
+    return csv.writer(file)
+
+
+def write_records():
+    """Writes the data folder, and returns the taps in order of time for each bus."""
+    writer("agency.txt", "agency_timezone").writerow([ZONE.key])
+    writer("stops.txt", "stop_id,stop_lat,stop_lon").writerows((s, *position(s)) for s in range(25))
+    stop_times = writer("stop_times.txt", "trip_id,arrival_time,departure_time,stop_id,stop_sequence")
+    assignments = writer("assignments.csv", "service_day,vehicle,trip_id")
+    clocks = writer("clocks.csv", "vehicle,checked_at,seconds_fast")
+    doors = writer("doors.csv", "vehicle,opened,closed,lat,lon")
+    taps, began = [], origin(FIRST_DAY)
+    for bus in range(BUSES):
+        trips = plan_block(bus)
+        for trip, stops in trips:
+            for index, (stop, due) in enumerate(stops):
+                text = f"{due // 3600}:{due // 60 % 60:02}:{due % 60:02}"
+                stop_times.writerow([trip, text, text, stop, index + 1])
+
+        offset, drift = rng.randint(-600, 600), rng.randint(-40, 40)
+        for days in (0, DAYS + 1):
+            clocks.writerow([bus, stamp(began + days * 86400), offset + days * drift])
+
+        has_holes = bus % 4 == 0
+        for day in (FIRST_DAY + datetime.timedelta(days) for days in range(DAYS)):
+            assignments.writerows((day, bus, trip) for trip, _ in trips)
+            for opened, closed, trip, stop, sequence in drive(trips, origin(day)):
+                is_logged = not has_holes or rng.random() < 0.8
+                if is_logged:
+                    doors.writerow([bus, stamp(opened), stamp(closed), *position(stop, 25)])
+                if rng.random() < 0.3:
+                    at = rng.randint(opened, closed)
+                    shown = at + offset + round(drift * (at - began) / 86400)
+                    taps.append(Tap(bus, shown, [str(day), trip, str(stop), str(sequence)], is_logged))
+    for file in files:
+        file.close()
+    return taps
+
+
+def ask(client, batch_id, taps):
+    lines = [f"taps,{batch_id}"] + [f"{tap.bus},{stamp(tap.shown)}" for tap in taps]
+    client.send("\n".join(lines).encode())
+    header, *results = csv.reader(client.recv(65535).decode().splitlines())
+    assert header == ["results", str(batch_id), str(len(taps))] and len(results) == len(taps), header
+    return results
+
+
+def check(taps, results):
+    furthest = {}
+    for tap, (basis, *match) in zip(taps, results):
+        assert basis in ("observed", "inferred"), (tap, basis, match)
+        day, trip, _, sequence = match
+        assert day == tap.truth[0], (tap, match)
+        assert int(sequence) >= furthest.get((day, trip), 0), (tap, match)
+        furthest[day, trip] = int(sequence)
+        assert tap.is_logged or basis == "inferred", (tap, match)
+
+    def share(is_logged, is_right):
+        found = [is_right(tap, r) for tap, r in zip(taps, results) if tap.is_logged == is_logged]
+        return sum(found) / len(found)
+
+    exact = share(True, lambda tap, result: result == ["observed", *tap.truth])
+    right_trip = share(False, lambda tap, result: result[2] == tap.truth[1])
+    right_stop = share(False, lambda tap, result: result[1:] == tap.truth)
+    print(f"logged: {exact:.3%} exact; unlogged: {right_trip:.1%} right trip, {right_stop:.1%} right stop")
+
+    # A hold-up that's as long as a loop can look just like skipping that loop's stops.
+    assert exact >= 0.999 and right_trip >= 0.85
+
+
+files = []
+taps = write_records()
+began = time.monotonic()
+command = [os.environ["PROGRAM"], "--listen", "%s:%d" % ADDRESS, "--data", "."]
+server = subprocess.Popen(command, stdout=subprocess.PIPE, text=True)
+try:
+    assert server.stdout.readline().startswith("listening"), "the server didn't start"
+    print(f"loaded in {time.monotonic() - began:.1f} s")
+    client = socket.socket(socket.AF_INET, socket.SOCK_DGRAM)
+    client.settimeout(20)
+    client.connect(ADDRESS)
+
+    client.send(b"taps,largest\n".ljust(65506, b"\n") + b"x")
+    assert client.recv(65535) == b"results,largest,1\nunmatched,bad_tap\n"
+    client.send((b"taps,most" + b"\nx" * 40000)[:65507])
+    assert client.recv(65535) == b"error,most,too_many_taps,100\n"
+
+    results = [r for at in range(0, len(taps), 100) for r in ask(client, at, taps[at:at + 100])]
+    check(taps, results)
+    server.terminate()
+    assert server.wait(20) == 0
+finally:
+    server.kill()
