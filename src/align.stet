@@ -12,7 +12,7 @@ import ./place { Place }
 const max_meters_from_stop = 75
 const usual_early: Seconds = 3 * minute
 const max_early: Seconds = 30 * minute
-const max_late: Seconds = 2 * hour
+const max_late: Seconds = 4 * hour
 
 // An opening earns more than the most that it can cost, so no delay is too odd to believe if
 // there's no other way to explain it.
@@ -104,12 +104,37 @@ fn PlannedCall.delay_after(self, opening: Opening) -> Seconds {
   if @call.stop == 0 { max(delay, 0) } else { delay }
 }
 
-// Later openings are all at `first_open` or beyond, so any path that's no further along can take
-// them. Drops each path that's too far behind the best of those to ever overtake it.
+// Drops each path that can never overtake a better one that's no further along. Later openings are
+// all at `first_open` or beyond, so it doesn't matter how far short of there a path is.
 fn drop_hopeless(edit paths: List<Path>, first_open: Size) {
-  best = paths.filter_map(path => if path.call <= first_open { path.score } else { none }).max()
-    else panic("the best of those paths is always kept")
-  paths.retain(path => path.score + max_surprise_cost > best)
+  var best = paths[..count_up_to(paths, first_open)].max_by(path => path.score)?.score
+    else panic("the best path up to there is always kept")
+  paths.retain(path => {
+    best = max(best, path.score)
+    path.score + max_surprise_cost > best
+  })
+}
+
+// The paths are kept in order of their calls.
+fn count_up_to(paths: [Path], call: Size) -> Size {
+  paths.partition_point(path => path.call <= call)
+}
+
+// Returns the best path to go on from, and its score once it has paid for the delay.
+fn best_way_to(calls: [PlannedCall], paths: [Path], at: Size, delay: Seconds) -> (Path, Int) {
+  var best: (Path, Int)? = none
+  for path in reverse paths[..count_up_to(paths, at)] {
+    score = path.score - surprise_cost(calls, path, at, delay)
+    if best is some((_, to_beat)) {
+      // If an earlier path were that much better than this one, this one would have been dropped.
+      if path.score + max_surprise_cost <= to_beat { break }
+      if score < to_beat { continue }
+    }
+
+    best = (path, score)
+  }
+
+  best else panic("a path that's no further than the first open call is always kept")
 }
 
 // Returns the call that each opening was at, if any. The assignments are in order of departure, and
@@ -140,7 +165,7 @@ pub fn align(assignments: [Assignment], openings: [Opening]) -> List<Call?> {
       links.push(Link { opening: index, call: at, previous: best.last_link })
     }
 
-    paths.append(extended)
+    for path in extended { paths.insert(count_up_to(paths, path.call), path) }
   }
 
   var found: List<Call?> = List.filled(openings.size, none)
@@ -151,16 +176,4 @@ pub fn align(assignments: [Assignment], openings: [Opening]) -> List<Call?> {
   }
 
   found
-}
-
-// Returns the best path to go on from, and its score once it has paid for the delay.
-fn best_way_to(calls: [PlannedCall], paths: [Path], at: Size, delay: Seconds) -> (Path, Int) {
-  var best: (Path, Int)? = none
-  for path in paths {
-    if path.call > at { continue }
-    score = path.score - surprise_cost(calls, path, at, delay)
-    if best is not some((_, to_beat)) or score > to_beat { best = (path, score) }
-  }
-
-  best else panic("a path that's no further than the first open call is always kept")
 }

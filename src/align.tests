@@ -69,12 +69,12 @@ test "an opening with no place, off the route or out of order is at no stop" {
     == "north1 - - north2 - north3"
 }
 
-test "an opening may be 75 m from its stop, 30 minutes early or two hours late" {
+test "an opening may be 75 m from its stop, 30 minutes early or four hours late" {
   north = there_and_back()[..1]
   expect aligned(north, [Opening { ..doors("B 8:04")[0], place: place_along(575) }]) == "north2"
   expect aligned(north, [Opening { ..doors("B 8:04")[0], place: place_along(576) }]) == "-"
-  expect aligned(north, doors(each("B 7:34", "B 10:04"))) == "north2"
-  expect aligned(north, doors(each("B 7:33:59", "B 10:04:01"))) == "-"
+  expect aligned(north, doors(each("B 7:34", "B 12:04"))) == "north2"
+  expect aligned(north, doors(each("B 7:33:59", "B 12:04:01"))) == "-"
 }
 
 // Tries every way to put the openings at calls or leave them out.
