@@ -14,6 +14,15 @@ pub BadFile is Shown {
   }
 }
 
+// Without this, a file that has been emptied would pass for one with no rows.
+fn check_header<Row: csv.Csv>(name: Str, header: [Text]) {
+  for column in csv.column_names<Row>() {
+    if not header.any(cell => cell.trim() == column) {
+      fail BadFile { name, problem: "the header has no {column}" }
+    }
+  }
+}
+
 // Calls `f` with each row. A door log can be gigabytes long, so it's read a line at a time.
 pub fn each_row<Row: csv.Csv + Owned>(folder: Path, name: Str, f: fn(Row) fails BadRow) {
   file = io.open("{folder}/{name}")
@@ -21,7 +30,9 @@ pub fn each_row<Row: csv.Csv + Owned>(folder: Path, name: Str, f: fn(Row) fails 
   loop {
     has_line = file.next_line(edit lines)
     match if has_line { rows.add_line(lines.line_with_ending()) } else { rows.end() } {
-      :need_input => {}
+      :need_input => if not has_line or not rows.names.is_empty() {
+        check_header<Row>(name, rows.names)
+      }
       :invalid(kind) => fail BadFile { name, line: rows.error_line(), problem: "{kind.message()}" }
       :row => {
         row = rows.decode<Row>(csv.RecordOptions { trim_cells: true }) catch e {

@@ -99,3 +99,17 @@ test "a door opening that makes no sense is refused" {
   expect refusal("doors.csv", "8102,2027-01-08T01:00:00,2027-01-08T01:00:00,91,0\n")
     == "that isn't a latitude and a longitude"
 }
+
+test "a file may have no rows, but it needs its header" {
+  _ = sample_with("doors.csv", "")
+  Fs.files["sample/doors.csv"] = concat(["lon,lat,vehicle,opened,closed"])
+  expect load("sample").tap("8102", "2027-01-08T00:05:00")
+    == "2027-01-07 7-north-2350 COLLEGE inferred"
+
+  Fs.files["sample/doors.csv"] = concat([each("", "bus,opened,closed,lat,lon\n1,2,3,4,5\n")])
+  expect load("sample") fails BadFile {
+    name: "doors.csv",
+    problem: "the header has no vehicle",
+    ..,
+  }
+}
