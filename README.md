@@ -71,7 +71,7 @@ The server estimates when each bus was at each stop. These are proved, whatever 
 - Each tap line gets one answer, in its place, which no other line affects. Splitting the request into lines and writing the reply are only tested.
 - A reply is at most three times the size of its request, counting the IPv4 and UDP headers.
 
-The alignment and the estimates are only tested, by examples, generated logs and a comparison with an exhaustive search. test/agency.py also runs the built server on a simulated agency, where over 99.9% of taps at logged openings get their true trip and stop. The misses are on loops and short circuits, where a hold-up can look just like going round without stopping. Where the log has lost the opening, about 89% get the right trip but only 20% the right stop, so treat an inferred stop with care.
+Reading the files, the alignment and the estimates are only tested, by examples, generated logs and a comparison with an exhaustive search. test/agency.py also runs the built server on a simulated agency, where over 99.9% of taps at logged openings get their true trip and stop. The misses are on loops and short circuits, where a hold-up can look just like going round without stopping. Where the log has lost the opening, about 89% get the right trip but only 20% the right stop, so treat an inferred stop with care.
 
 ## The code
 In src/, main and protocol handle datagrams, and records loads the files, with timetable and data_file. For each vehicle, align puts door openings at stops, estimate fills in the rest, and timeline keeps the result in order and answers from it. reader_clock corrects a tap's time first. NOTES.md has the finer rules.

@@ -130,6 +130,7 @@ pub proof fn later_readings_never_map_to_earlier_stops(
     }
   }
 
+  // Correction keeps the two taps in order, and the timeline does the rest.
   reader_clock.correcting_keeps_taps_in_order(vehicle.clock, first, then)
   timeline.later_taps_never_map_to_earlier_stops(
     vehicle.timeline,

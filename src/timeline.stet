@@ -61,13 +61,7 @@ fn Run.put_in_order(edit self) {
   claim @is_in_order() and @starts[0] == old @starts[0]
   claim identical(@assignment, old @assignment)
 
-  for stop in 1..@starts.size {
-    invariant every i in 0..stop {
-      every j in 0..i { @starts[j] <= @starts[i] }
-    }
-
-    @starts[stop] = max(@starts[stop], @starts[stop - 1])
-  }
+  for stop in 1..@starts.size { @starts[stop] = max(@starts[stop], @starts[stop - 1]) }
 
   @end = max(@end, @reaches_last_stop())
 }

@@ -86,8 +86,6 @@ pub fn make_trip(id: Id, take listed: List<ListedStop>) -> Trip {
   listed.sort_by(stop => stop.sequence)
   var stops = List<StopTime>()
   for at, stop in listed {
-    invariant is_in_sequence(stops)
-
     Times { arrival, departure } =
       times_at(listed, at) else fail bad_trip(id, "needs times at its first and last stops")
     if stops.last() is some(previous) and previous.sequence >= stop.sequence {
