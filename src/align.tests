@@ -64,6 +64,33 @@ test "every opening at the terminal is the departing trip's" {
     == "north3 south1 south1 south2"
 }
 
+test "a late bus is expected to catch up during a wait in the middle of its trip" {
+  // Ten minutes late at its first pass of B, or on time at its second?
+  log = doors("A 8:10, B 8:30")
+  rest = "B 8:20, C 8:25, B 8:30, D 8:35"
+  expect aligned([assigned("t", "A 8:00, E 8:15, {rest}")], log) == "t1 t3"
+  expect aligned([assigned("t", "A 8:00, E 8:05-8:15, {rest}")], log) == "t1 t5"
+}
+
+test "a late bus is expected to catch up during a layover" {
+  log = doors("A 8:10, B 8:30")
+  back = assigned("back", "E 8:15, B 8:20, C 8:25, B 8:30, D 8:35")
+  expect aligned([assigned("out", "A 8:00, E 8:15"), back], log) == "out1 back2"
+  expect aligned([assigned("out", "A 8:00, E 8:05"), back], log) == "out1 back4"
+}
+
+test "a bus is ready for its next trip all through a long layover" {
+  bay = each("D", "E")
+  trips = [assigned("out", "A 8:00, D 8:12"), assigned("back", "{bay} 10:12, A 10:24")]
+  expect aligned(trips, doors("{bay} {each("8:12", "9:00", "10:12")}")) == "back1"
+}
+
+test "after a longer gap, a bus is ready 30 minutes ahead, and may be 30 minutes early for that" {
+  trips = [assigned("out", "A 8:00, D 8:12"), assigned("back", "D 10:13, A 10:25")]
+  expect aligned(trips, doors("D 9:12:59")) == "out2"
+  expect aligned(trips, doors("D 9:13")) == "back1"
+}
+
 test "an opening with no place, off the route or out of order is at no stop" {
   expect aligned(there_and_back(), doors("A 8:00, ? 8:02, Z 8:03, B 8:04, A 8:06, C 8:08"))
     == "north1 - - north2 - north3"

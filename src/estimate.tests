@@ -44,6 +44,19 @@ test "a skipped stop gets no taps" {
   expect bus.tap(each("8:04", "8:07:44")) == "north A1 inferred"
 }
 
+test "the doors are believed to have stayed shut for ten minutes, and no longer" {
+  expect bus_with("A 8:00, C 8:10:20").tap("8:05") == "north A1 inferred"
+  expect bus_with("A 8:00, C 8:10:21").tap("8:05") == "north B2 inferred"
+}
+
+test "a short layover keeps its taps, though the log has no opening in it" {
+  trips = [north(), assigned("back", "E 8:18, D 8:21, A 8:30")]
+  bus = timeline_of(trips, doors("D 8:11:40, D 8:21"))
+  expect bus.tap("8:15:59") == "north D4 inferred"
+  expect bus.tap(each("8:16", "8:18")) == "back E1 inferred"
+  expect bus.tap("8:21") == "back D2 observed"
+}
+
 test "a gap in the log is filled in between the openings on each side" {
   bus = bus_with("A 8:00, D 8:24:20")  // It takes twice as long as it should.
   expect bus.tap("8:04:19") == "north A1 inferred"
@@ -58,7 +71,7 @@ test "a slow tapper has two minutes, even if the log goes silent" {
 }
 
 test "an opening with no place is put at the stop that the bus had got to" {
-  expect bus_with("A 8:00, ? 8:04, C 8:08").tap("8:04:10") == "north B2 inferred"
+  expect bus_with("A 8:00, ? 8:04, C 8:08").tap(each("8:03:50", "8:04:10")) == "north B2 inferred"
 }
 
 test "a delay is carried back to the start of its trip" {

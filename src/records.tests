@@ -51,6 +51,24 @@ test "a trip is told apart from the same one on another day, in whatever order t
   expect records.tap("8102", "2027-01-08T00:07:40") == "2027-01-07 7-north-2350 COLLEGE observed"
 }
 
+test "trips are driven in order of departure, even if an earlier service day's leaves later" {
+  _ = sample_with(
+    "stop_times.txt",
+    """
+      owl,25:30:00,25:30:00,HARBOUR,1
+      owl,25:50:00,25:50:00,STATION,2
+      first,0:30:00,0:30:00,STATION,1
+      first,0:50:00,0:50:00,HARBOUR,2
+      """,
+  )
+  Fs.files["sample/assignments.csv"] =
+    concat(["service_day,vehicle,trip_id\n2027-01-07,8103,owl\n2027-01-08,8103,first\n"])
+  records = load("sample")
+  expect records.tap("8103", "2027-01-08T00:30:00") == "2027-01-08 first STATION inferred"
+  expect records.tap("8103", "2027-01-08T00:55:00") == "2027-01-07 owl HARBOUR inferred"
+  expect records.tap("8103", "2027-01-08T01:50:00") == "2027-01-07 owl STATION inferred"
+}
+
 test "trips keep to local time on the days that the clocks change" {
   day = each("2026-11-01", "2027-03-14")
   records = sample_with("assignments.csv", "{day},8103,7-north-0800\n")

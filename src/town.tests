@@ -17,12 +17,13 @@ pub fn place_along(meters: Int) -> Place { Place(45.0 + F64(meters) / 111_195.0,
 
 pub fn place_of(stop_id: Str) -> Place { place_along(500 * (Int(stop_id[0]) - Int('A'))) }
 
-// `stops` is written as "A 8:00, B 8:05", and they're numbered from 1.
+// `stops` is written as "A 8:00, B 8:05-8:10", where B has a wait. They're numbered from 1.
 pub fn assigned(trip_id: Str, stops: Str, day: time.Day = 7) -> Assignment {
   var listed = List<ListedStop>()
   for stop in stops.split(',') {
     [stop_id, due] = stop.words().list()[..] else panic("that isn't a stop and a time")
-    times = Times { arrival: at(due), departure: at(due) }
+    (arrival, departure) = due.cut('-')
+    times = Times { arrival: at(arrival), departure: at(departure else arrival) }
     listed.push(ListedStop { stop_id, sequence: listed.size + 1, place: place_of(stop_id), times })
   }
 
