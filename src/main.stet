@@ -17,6 +17,9 @@ data Options is cli.Cli {
 
 data Datagram { sender: net.Peer, bytes: List<u8> }
 
+// Nothing else replies, so the claims on `handle_datagram` cover all that a client gets.
+claim never uses Udp.reply except [handle_datagram]
+
 fn next_datagram(socket: net.Socket) -> tasks.Next<Datagram> {
   var bytes = List<u8>()
   match Udp.receive(socket, edit bytes, protocol.max_datagram_size) {
@@ -27,6 +30,14 @@ fn next_datagram(socket: net.Socket) -> tasks.Next<Datagram> {
 }
 
 fn handle_datagram(socket: net.Socket, known: Records, datagram: Datagram) {
+  // A request gets one reply, which goes to its sender and has the records' answers.
+  claim Udp.reply.calls.size == if protocol.is_request(datagram.bytes) { 1 } else { 0 }
+  claim before Udp.reply(_, to, sent) {
+    to == datagram.sender
+      and protocol.reply(datagram.bytes, tap => known.answer(tap)) is some(text)
+      and sent == text
+  }
+
   reply = protocol.reply(datagram.bytes, tap => known.answer(tap)) else return
   _ = Udp.reply(socket, datagram.sender, reply)
 }

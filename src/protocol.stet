@@ -16,7 +16,25 @@ fn is_batch_id(id: [u8]) -> Bool {
     and id.all(byte => byte.is_letter() or byte.is_digit() or byte is '-' | '_' | '.')
 }
 
+// Whether the datagram's first line is `taps,ID`.
+pub spec fn is_request(datagram: [u8]) -> Bool {
+  datagram.line_list().first() is some(header)
+    and header.starts_with("taps,")
+    and 1 <= header[5..].size <= 64
+    and every byte in header[5..] {
+      byte.is_letter() or byte.is_digit() or byte is '-' | '_' | '.'
+    }
+}
+
 fn parse_batch(request: [u8]) -> Batch? {
+  claim (result is not none) == is_request(request)
+
+  // Every line after the first is a tap, unless it's blank.
+  claim if result is some(batch) {
+    request.line_list()[0] == "taps," + batch.id
+      and batch.lines == request.lines()[1..].filter(line => not line.trim().is_empty())
+  }
+
   lines = request.lines()
   id = try (try lines.first()).strip_prefix("taps,")
   if not is_batch_id(id) { return none }
@@ -62,7 +80,13 @@ fn answer_lines(lines: [[u8]], answer_tap: fn(Tap) -> Answer) -> List<Answer> {
   })
 }
 
+spec fn csv_line(row: [Text]) -> [u8] { csv.format_row(row, row.size, ',') + "\n" }
+
 fn results(batch_id: Str, answers: [Answer]) -> Text {
+  // After the header, there's one row for each answer, in order, and nothing else.
+  claim result
+    == "results,{batch_id},{answers.size}\n" + answers.flat_map(answer => csv_line(cells(answer)))
+
   var text = "results,{batch_id},{answers.size}\n"
   for answer in answers { csv.add_exact_row(edit text, cells(answer), ',', :lf) }
   text
@@ -71,6 +95,9 @@ fn results(batch_id: Str, answers: [Answer]) -> Text {
 // A sender's address can be forged, so large replies to small requests could be used to flood
 // someone else. As in QUIC, a reply is at most three times the size of its request.
 fn request_size_for(reply: Str) -> Int {
+  // Padding to this size is enough, and a byte less isn't.
+  claim 3 * (result - 1 + 28) < reply.size + 28 <= 3 * (result + 28)
+
   (reply.size + header_size).ceil_div(max_growth) - header_size
 }
 
@@ -78,6 +105,21 @@ fn request_size_for(reply: Str) -> Int {
 // would never stop.
 pub fn reply(request: [u8], answer_tap: fn(Tap) -> Answer) -> Text? {
   claim if result is some(sent) { sent.size + 28 <= 3 * (request.size + 28) }
+  claim (result is not none) == is_request(request)
+
+  // A batch gets its results, unless it's over one of the two limits, and then it's told which.
+  claim if parse_batch(request) is some(batch) {
+    if batch.lines.size > 100 {
+      result == "error,{batch.id},too_many_taps,100\n"
+    } else {
+      full = results(batch.id, answer_lines(batch.lines, answer_tap))
+      if full.size + 28 <= 3 * (request.size + 28) {
+        result == full
+      } else {
+        result == "error,{batch.id},pad_to,{request_size_for(full)}\n"
+      }
+    }
+  }
 
   batch = try parse_batch(request)
   if batch.lines.size > max_taps { return "error,{batch.id},too_many_taps,{max_taps}\n" }
