@@ -36,7 +36,44 @@ data Link { opening: Size, call: Size, previous: Size? }
 // An alignment of the openings so far, which leaves the bus at `call` with this delay.
 data Path { last_link: Size?, call: Size, delay: Seconds, score: Int }
 
+pub spec fn Call.is_before(self, other: Call) -> Bool {
+  @run < other.run or (@run == other.run and @stop < other.stop)
+}
+
+pub spec fn Call.is_in(self, assignments: [Assignment]) -> Bool {
+  @run < assignments.size and @stop < assignments[@run].trip.stops.size
+}
+
+pub fn Opening.is_near(self, stop: Place) -> Bool {
+  @place is some(bus) and stop.meters_to(bus).round() <= 75.0
+}
+
+// `calls` puts each opening at a stop that it was near, or at none, and the bus never goes back.
+pub spec fn is_alignment(calls: [Call?], assignments: [Assignment], openings: [Opening]) -> Bool {
+  calls.size == openings.size and every i in 0..calls.size {
+    if calls[i] is some(call) {
+      call.is_in(assignments)
+        and openings[i].is_near(assignments[call.run].trip.stops[call.stop].place)
+        and every j in 0..i {
+          if calls[j] is some(earlier) { not call.is_before(earlier) }
+        }
+    }
+  }
+}
+
 fn plan_calls(assignments: [Assignment]) -> List<PlannedCall> {
+  claim every planned in result {
+    planned.call.is_in(assignments)
+      and identical(
+        planned.place,
+        assignments[planned.call.run].trip.stops[planned.call.stop].place,
+      )
+  }
+
+  claim every i in 0..result.size {
+    every j in 0..i { result[j].call.is_before(result[i].call) }
+  }
+
   var calls = List<PlannedCall>(), slack = 0
   for run, assignment in assignments {
     var ready = assignment.departs() - boarding_lead
@@ -116,12 +153,21 @@ fn drop_hopeless(edit paths: List<Path>, first_open: Size) {
 }
 
 // The paths are kept in order of their calls.
+spec fn are_in_order(paths: [Path]) -> Bool {
+  every i in 0..paths.size {
+    every j in 0..i { paths[j].call <= paths[i].call }
+  }
+}
+
 fn count_up_to(paths: [Path], call: Size) -> Size {
   paths.partition_point(path => path.call <= call)
 }
 
 // Returns the best path to go on from, and its score once it has paid for the delay.
 fn best_way_to(calls: [PlannedCall], paths: [Path], at: Size, delay: Seconds) -> (Path, Int) {
+  proved require are_in_order(paths)
+  claim paths.has(result.0) and result.0.call <= at
+
   var best: (Path, Int)? = none
   for path in reverse paths[..count_up_to(paths, at)] {
     score = path.score - surprise_cost(calls, path, at, delay)
@@ -137,13 +183,38 @@ fn best_way_to(calls: [PlannedCall], paths: [Path], at: Size, delay: Seconds) ->
   best else panic("a path that's no further than the first open call is always kept")
 }
 
+// Each link is to a nearby stop, and follows one for an earlier opening that's no further along.
+spec fn are_sound(links: [Link], calls: [PlannedCall], openings: [Opening]) -> Bool {
+  every link in links {
+    link.opening < openings.size
+      and link.call < calls.size
+      and openings[link.opening].is_near(calls[link.call].place)
+      and if link.previous is some(at) {
+        at < links.size and links[at].opening < link.opening and links[at].call <= link.call
+      }
+  }
+}
+
+// The path's last link is at its call, and is for one of the first `count` openings.
+spec fn Path.ends_within(self, links: [Link], count: Int) -> Bool {
+  if @last_link is some(at) {
+    at < links.size and links[at].opening < count and links[at].call == @call
+  }
+}
+
 // Returns the call that each opening was at, if any. The assignments are in order of departure, and
 // the openings in order of time.
 pub fn align(assignments: [Assignment], openings: [Opening]) -> List<Call?> {
+  claim is_alignment(result, assignments, openings)
+
   calls = plan_calls(assignments)
   var links = List<Link>(), first_open = 0
   var paths: List<Path> = [Path { last_link: none, call: 0, delay: 0, score: 0 }]
   for index, opening in openings {
+    invariant are_sound(links, calls, openings)
+    invariant every path in paths { path.ends_within(links, index) }
+    invariant are_in_order(paths)
+
     while first_open < calls.size and calls[first_open].delay(opening.opened) > max_late {
       first_open += 1
     }
@@ -151,6 +222,10 @@ pub fn align(assignments: [Assignment], openings: [Opening]) -> List<Call?> {
     drop_hopeless(edit paths, first_open)
     var extended = List<Path>()
     for at in first_open..calls.size {
+      invariant are_sound(links, calls, openings)
+      invariant every path in paths { path.ends_within(links, index) }
+      invariant every path in extended { path.ends_within(links, index + 1) }
+
       delay = calls[at].delay(opening.opened)
       if calls[at].call.stop == 0 and delay < -max_early { break }  // So are all later trips.
       points = points_at(calls, at, opening) else continue
@@ -171,6 +246,15 @@ pub fn align(assignments: [Assignment], openings: [Opening]) -> List<Call?> {
   var found: List<Call?> = List.filled(openings.size, none)
   var next = paths.max_by(path => path.score)?.last_link
   while next is some(at) {
+    invariant is_alignment(found, assignments, openings)
+    invariant if next is some(link) {
+      link < links.size and every i in 0..found.size {
+        if found[i] is some(later) {
+          links[link].opening < i and not later.is_before(calls[links[link].call].call)
+        }
+      }
+    }
+
     found[links[at].opening] = calls[links[at].call].call
     next = links[at].previous
   }
