@@ -112,6 +112,23 @@ test "service ends two minutes after the doors close at the last stop" {
   expect bus.tap("8:47:20") == "out of service"
 }
 
+test "a bus that comes in very late is on its next trip once it's time to board" {
+  // The gap is too long for a layover, but the bus is only in by 10:06.
+  later = assigned("later", "E 10:20, D 10:24, C 10:28, A 10:36")
+  bus = timeline_of([north(), later], doors("A 9:50, D 10:01:40, C 10:28"))
+  expect bus.tap("10:05:59") == "north D4 inferred"
+  expect bus.tap(each("10:06", "10:20")) == "later E1 inferred"
+  expect bus.tap("10:24") == "later D2 inferred"
+}
+
+test "a long wait that the timetable puts at the last stop takes no taps from the next trip" {
+  trips = [assigned("in", "A 8:00, E 8:16-11:00"), assigned("out", "E 11:00, D 11:04, A 11:16")]
+  bus = timeline_of(trips, [])
+  expect bus.tap("10:29:59") == "in E2 inferred"
+  expect bus.tap(each("10:30", "11:00")) == "out E1 inferred"
+  expect bus.tap("11:04") == "out D2 inferred"
+}
+
 test "a door that's stuck open doesn't hold the bus back" {
   var log = doors("B 8:04, B 8:04:05, C 8:08")
   log[0].closed = at("12:00")

@@ -78,6 +78,8 @@ pub fn Timeline.add(edit self, take run: Run) {
       previous.end = previous.reaches_last_stop()
       run.starts[0] = previous.end
     } else {
+      // The last stop keeps no taps once the next trip is boarding.
+      previous.end = run.starts[0].clamp(previous.reaches_last_stop(), previous.end)
       run.starts[0] = max(run.starts[0], previous.end)
     }
   }
