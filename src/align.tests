@@ -1,3 +1,4 @@
+import ./timetable
 import ./town { assigned, at, doors, place_along }
 
 // Gives the trip and the stop's number for each opening in a log, or "-" if it's at none.
@@ -50,6 +51,30 @@ test "the two visits of a loop are told apart by the bus's delay" {
   expect aligned(loop_trip, doors("B 8:15, C 8:20, B 8:25")) == "t2 t3 t4"
 }
 
+test "of two stops that are both in reach, the nearer is chosen unless the time is against it" {
+  stops = [(0, "8:00"), (500, "8:04"), (560, "8:06"), (1000, "8:10")]
+  listed = List.filled_by(4, i => timetable.ListedStop {
+    stop_id: "{i}",
+    sequence: i,
+    place: place_along(stops[i].0),
+    times: timetable.Times { arrival: at(stops[i].1), departure: at(stops[i].1) },
+  })
+
+  trips = [Assignment { ..circuits()[0], trip: Frozen.of(timetable.make_trip("t", listed)) }]
+  (meters, time, call) = each((505, "8:05", "t2"), (555, "8:05", "t3"), (520, "8:06", "t3"))
+  expect aligned(trips, [Opening { ..doors("? {time}")[0], place: place_along(meters) }]) == call
+}
+
+test "a bus that's very late is put where it's least late" {
+  expect aligned(there_and_back(), doors("C 9:30")) == "south2"
+}
+
+test "running up to three minutes early is as likely as running late" {
+  loop_trip = [assigned("t", "A 8:00, B 8:05, C 8:08, B 8:11, D 8:20")]
+  expect aligned(loop_trip, doors("B 8:07:55")) == "t2"
+  expect aligned(loop_trip, doors("B 8:08:05")) == "t4"
+}
+
 test "a bus that's a whole circuit late stays on its own trip" {
   expect aligned(circuits(), doors("A 8:20, B 8:25, C 8:30, A 8:40, B 8:45, A 9:00, C 9:10"))
     == "x1 x2 x3 y1 y2 z1 z3"
@@ -77,6 +102,12 @@ test "a late bus is expected to catch up during a layover" {
   back = assigned("back", "E 8:15, B 8:20, C 8:25, B 8:30, D 8:35")
   expect aligned([assigned("out", "A 8:00, E 8:15"), back], log) == "out1 back2"
   expect aligned([assigned("out", "A 8:00, E 8:05"), back], log) == "out1 back4"
+}
+
+test "a wait that's already over doesn't help a bus catch up" {
+  back = assigned("back", "E 8:15, B 8:20, C 8:25, B 8:30, D 8:35")
+  expect aligned([assigned("out", "A 7:00, E 7:05"), back], doors("E 8:25, B 8:30"))
+    == "back1 back2"
 }
 
 test "a bus is ready for its next trip all through a long layover" {

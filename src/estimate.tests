@@ -74,6 +74,12 @@ test "an opening with no place is put at the stop that the bus had got to" {
   expect bus_with("A 8:00, ? 8:04, C 8:08").tap(each("8:03:50", "8:04:10")) == "north B2 inferred"
 }
 
+test "an opening with no place ends the slow tappers' time, 15 seconds ahead" {
+  bus = timeline_of([assigned("t", "A 8:00, B 8:01, C 8:09")], doors("A 8:00, ? 8:01:30"))
+  expect bus.tap("8:01:14") == "t A1 inferred"
+  expect bus.tap("8:01:15") == "t B2 inferred"
+}
+
 test "a delay is carried back to the start of its trip" {
   bus = bus_with("D 8:22")
   expect bus.tap("8:10") == "north A1 inferred"
@@ -85,6 +91,20 @@ test "a delay is carried forward, less what the layover takes up" {
   expect bus.tap("8:30:59") == "north D4 inferred"
   expect bus.tap("8:31") == "south E1 inferred"
   expect bus.tap("8:35") == "south D2 inferred"
+}
+
+test "a wait in the middle of a trip is cut short by a late bus, but not drawn out by an early one" {
+  trips = [assigned("t", "A 8:00, B 8:04, C 8:08-8:18, D 8:22")]
+  (log, arrives) = each(("B 8:01:40", "8:20"), ("B 8:09:40", "8:22"), ("B 8:18:40", "8:27"))
+  bus = timeline_of(trips, doors(log))
+  expect describe(bus.match_at(at(arrives) - 1)) == "t C3 inferred"
+  expect bus.tap(arrives) == "t D4 inferred"
+}
+
+test "a bus enters service 30 minutes before it's due out, or when its doors open if that's sooner" {
+  expect bus_with("A 7:58").tap("7:30") == "north A1 inferred"
+  expect bus_with("A 7:10").tap("7:09:44") == "out of service"
+  expect bus_with("A 7:10").tap("7:20") == "north A1 inferred"
 }
 
 test "boarding in a layover is on the departing trip, however early the bus came in" {

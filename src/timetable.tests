@@ -35,6 +35,21 @@ test "stops without times are spaced evenly" {
     == ["A 60 60", "B 63 63", "A 66 66", "B 69 69"]
 }
 
+test "a stop without times is spaced between its nearest timed neighbours" {
+  expect minutes("t,1:00:00,,A,1\nt,1:02:00,1:10:00,B,2\nt,,,A,3\nt,1:20:00,1:40:00,B,4\n")
+    == ["A 60 60", "B 62 70", "A 75 75", "B 80 100"]
+}
+
+test parse_time {
+  "8:05:09"    => 29_109
+  "100:59:59"  => 363_599
+  "1000:00:00" => none
+  "8:05:60"    => none
+  "8:5:00"     => none
+  "8:05"       => none
+  "-8:05:00"   => none
+}
+
 test "a trip that makes no sense is refused" {
   first = "t,8:00:00,8:00:00,A,1\n"
   expect refusal(first) == "0: trip t has only one stop"
@@ -51,12 +66,23 @@ test "a bad row is refused with its line" {
   expect refusal("\nt,8:00:00,8:00:00,hall,1\n") == "3: stops.txt has no place for stop hall"
   expect refusal("{"t".repeat(129)},8:00:00,8:00:00,A,1\n")
     == "2: trip_id must be 1 to 128 bytes long"
+  expect refusal("{"t".repeat(128)},8:00:00,,A,1\n{"t".repeat(128)},8:05:00,,B,2\n") == "accepted"
   expect refusal("t,8:00:00\n") == "2: a row has a different number of cells than the header"
   expect refusal("t,8:00:00,8:00:00,A,\"1\n") == "2: a quote isn't closed"
 }
 
 test "an unknown time zone is refused" {
   expect load_with("", "Canada/Atlantis") fails BadFile { name: "agency.txt", .. }
+}
+
+test "a feed with two time zones, or two places for a stop, is refused" {
+  _ = load_with("")
+  (name, row, problem) = each(
+    ("agency.txt", "America/Halifax,Seaview\n", `"agency.txt": "needs one time zone"`),
+    ("stops.txt", "A,46,-75\n", `"stops.txt", line 5: "stop A is repeated"`),
+  )
+  Fs.files["feed/{name}"].extend(row)
+  expect load("feed") fails BadFile(e) and "{e}" == problem
 }
 
 test "a service day counts from twelve hours before noon" {

@@ -169,3 +169,9 @@ try:
     assert server.wait(20) == 0
 finally:
     server.kill()
+
+# A bad record stops the server from starting, and it says where that is.
+with open("clocks.csv", "a") as file:
+    file.write("0,Thursday,0\n")
+refused = subprocess.run(command, capture_output=True, text=True, timeout=120)
+assert refused.returncode == 2 and f'"clocks.csv", line {2 * BUSES + 2}:' in refused.stderr, refused
