@@ -1,6 +1,7 @@
 // Estimates when a bus was at each stop of its trips, and so which taps each stop gets.
 import ./align { Call, Opening }
 import ./assignment { Assignment, boarding_lead }
+import ./evidence { Evidence }
 import ./instant { Instant, Seconds, minute, part_way }
 import ./timeline { Run, Sighting, Timeline, door_margin }
 
@@ -39,10 +40,60 @@ fn holds_until(openings: [Opening], calls: [Call?], at: Size) -> Instant {
   (next.opened - door_margin).clamp(closed + 1, closed + tapping_time)
 }
 
+// The visit is made of openings that were aligned with its call.
+spec fn Visit.is_from(self, known: Evidence) -> Bool {
+  @stay.reached - 15 <= @start <= @stay.reached <= @stay.left < @holds_until
+    and (any i, opening in known.openings {
+      known.call_of(i) == @call and opening.opened == @stay.reached
+    })
+    and (any i, opening in known.openings {
+      known.call_of(i) == @call and opening.closed == @stay.left
+    })
+    and every seen in @sightings {
+      seen.stop == @call.stop and known.has_opening(@call, seen.opened, seen.closed)
+    }
+}
+
+spec fn Visit.includes(self, opening: Opening) -> Bool {
+  @stay.reached <= opening.opened and opening.closed <= @stay.left and any seen in @sightings {
+    seen.opened == opening.opened and seen.closed == opening.closed
+  }
+}
+
+spec fn Visit.follows(self, earlier: Visit) -> Bool {
+  earlier.call.is_before(@call) and earlier.stay.reached <= @start
+}
+
+// The visits are in order, and have all of the first `count` openings that were aligned.
+spec fn are_visits_of(visits: [Visit], known: Evidence, count: Int) -> Bool {
+  (every visit in visits { visit.is_from(known) })
+    and (every i in 0..visits.size {
+      every j in 0..i { visits[i].follows(visits[j]) }
+    })
+    and (every i in 1..visits.size {
+      visits[i].start >= min(visits[i - 1].stay.left + 1, visits[i].stay.reached)
+    })
+    and every i, opening in known.openings {
+      if i < count and known.call_of(i) is some(call) {
+        any visit in visits { visit.call == call and visit.includes(opening) }
+      }
+    }
+}
+
 // `calls` says where each opening was.
-fn visits_in(openings: [Opening], calls: [Call?]) -> List<Visit> {
+fn visits_in(openings: [Opening], calls: [Call?], known: ProofOnly<Evidence>) -> List<Visit> {
+  proved require known.is_valid() and identical(known.openings, openings) and known.calls == calls
+  claim are_visits_of(result, known, openings.size)
+
   var visits = List<Visit>()
   for at, opening in openings {
+    invariant are_visits_of(visits, known, at)
+    invariant if visits.last() is some(last) {
+      any i in 0..at {
+        calls[i] == last.call and last.stay.reached <= openings[i].opened
+      }
+    }
+
     call = calls[at] else continue
     Opening { opened, closed, .. } = opening
     if visits.last()?.call != call {
@@ -140,28 +191,73 @@ fn stop_start(all_visits: [Visit], call: Call, estimate: Instant) -> Instant {
   if visit.call == call and call.stop > 0 { visit.start } else { min(start, visit.start) }
 }
 
+// The run has its trip, and its sightings are the openings that were aligned with that.
+spec fn is_run_of(done: Run, known: Evidence, run: Size) -> Bool {
+  run < known.trips.size
+    and identical(done.assignment, known.trips[run])
+    and every seen in done.sightings {
+      known.has_opening(Call { run, stop: seen.stop }, seen.opened, seen.closed)
+    }
+}
+
+// Returns the trip as it was driven, and when the bus was free for its next one.
+fn estimate_run(
+  assignment: Assignment,
+  run: Size,
+  all_visits: [Visit],
+  free_at: Instant?,
+  known: ProofOnly<Evidence>,
+) -> (Run, Instant) {
+  proved require known.is_valid() and are_visits_of(all_visits, known, known.openings.size)
+  proved require run < known.trips.size and identical(assignment, known.trips[run])
+  claim is_run_of(result.0, known, run)
+
+  first = all_visits.partition_point(visit => visit.call.run < run)
+  after = all_visits.partition_point(visit => visit.call.run <= run)
+  visits = all_visits[first..after]
+  stays = estimate_stays(assignment, visits, free_at)
+  last = stays.size - 1
+  end = stays[last].left
+    + if visits.last()?.call.stop == last { tapping_time } else { unseen_lateness }
+  driven = Run {
+    assignment,
+    starts: List.filled_by(stays.size, stop => {
+      stop_start(all_visits, Call { run, stop }, unseen_start(assignment, stays, stop))
+    }),
+    end: min(end, all_visits.get(after)?.start else end),
+    sightings: visits.flat_map(visit => visit.sightings),
+  }
+
+  (driven, stays[last].left)
+}
+
+// Every answer that the timeline gives keeps the rules, going by these trips and this door log.
+pub spec fn keeps_rules(timeline: Timeline, trips: [Assignment], openings: [Opening]) -> Bool {
+  if align.align(trips, openings) returns calls {
+    every at: Instant {
+      if timeline.match_at(at) returns answer {
+        Evidence { trips, openings, calls }.allows(at, answer)
+      }
+    }
+  }
+}
+
 // Takes one vehicle's trips in order of departure, and its door openings in order of time.
 pub fn timeline_of(assignments: [Assignment], openings: [Opening]) -> Timeline {
-  all_visits = visits_in(openings, align.align(assignments, openings))
-  var timeline = Timeline.new(), free_at: Instant? = none, first = 0
-  for run, assignment in assignments {
-    after = all_visits.partition_point(visit => visit.call.run <= run)
-    visits = all_visits[first..after]
-    stays = estimate_stays(assignment, visits, free_at)
-    last = stays.size - 1
-    end = stays[last].left
-      + if visits.last()?.call.stop == last { tapping_time } else { unseen_lateness }
-    timeline.add(Run {
-      assignment,
-      starts: List.filled_by(stays.size, stop => {
-        stop_start(all_visits, Call { run, stop }, unseen_start(assignment, stays, stop))
-      }),
-      end: min(end, all_visits.get(after)?.start else end),
-      sightings: visits.flat_map(visit => visit.sightings),
-    })
+  proved require evidence.is_in_order(openings)
+  claim keeps_rules(result, assignments, openings)
 
-    free_at = stays[last].left
-    first = after
+  calls = align.align(assignments, openings)
+  spec known = Evidence { trips: assignments, openings, calls }
+  visits = visits_in(openings, calls, proof_only(known))
+  var timeline = Timeline.new(), free_at: Instant? = none
+  for run, assignment in assignments {
+    invariant timeline.runs.size == run
+    invariant every i, done in timeline.runs { is_run_of(done, known, i) }
+
+    (driven, finished) = estimate_run(assignment, run, visits, free_at, proof_only(known))
+    timeline.add(driven)
+    free_at = finished
   }
 
   timeline

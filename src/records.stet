@@ -7,6 +7,7 @@ import ./answer { Answer, Match, Tap }
 import ./assignment { Assignment, DatedTrip }
 import ./data_file { BadFile, BadRow, each_row }
 import ./estimate
+import ./evidence
 import ./instant { Instant }
 import ./place
 import ./reader_clock { Check, ReaderClock }
@@ -83,8 +84,16 @@ fn read_clocks(folder: Path, local: Zone) -> Map<Text, ReaderClock> {
 
 // Returns each vehicle's door openings, in order of time.
 fn read_doors(folder: Path, local: Zone) -> Map<Text, List<Opening>> {
+  claim if succeeds {
+    every _, openings in result { evidence.is_in_order(openings) }
+  }
+
   var by_vehicle = Map<Text, List<Opening>>()
   each_row<DoorRow>(folder, "doors.csv", row => {
+    invariant every _, openings in by_vehicle {
+      every each in openings { each.opened <= each.closed }
+    }
+
     opened = time_in_row(row.opened, local)
     closed = time_in_row(row.closed, local)
     if closed < opened { fail BadRow { problem: "the doors close before they open" } }
@@ -103,6 +112,8 @@ pub fn load(folder: Path) -> Records {
   var clocks = read_clocks(folder, schedule.zone), doors = read_doors(folder, schedule.zone)
   var vehicles = Map<Text, Vehicle>()
   for vehicle, assignments in assigned {
+    invariant every _, openings in doors { evidence.is_in_order(openings) }
+
     vehicles[vehicle] = Vehicle {
       clock: clocks.swap_remove(vehicle) else ReaderClock.new(),
       timeline: estimate.timeline_of(assignments, doors.swap_remove(vehicle) else []),

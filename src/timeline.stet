@@ -19,7 +19,7 @@ pub data Run {
   sightings: List<Sighting> = [],
 }
 
-pub type Timeline { runs: List<Run> = [], trips: Set<DatedTrip> = Set() }
+pub type Timeline { pub readonly runs: List<Run> = [], trips: Set<DatedTrip> = Set() }
   claim every run in @runs {
     run.is_in_order() and @trips.has(run.assignment.dated_trip())
   }
