@@ -5,6 +5,8 @@ import ./evidence { Evidence }
 import ./instant { Instant, Seconds, minute, part_way }
 import ./timeline { Run, Sighting, Timeline, door_margin }
 
+part proofs/estimate_log
+
 // How long a passenger may take to tap after boarding.
 const tapping_time: Seconds = 2 * minute
 
@@ -38,46 +40,6 @@ fn holds_until(openings: [Opening], calls: [Call?], at: Size) -> Instant {
   }
 
   (next.opened - door_margin).clamp(closed + 1, closed + tapping_time)
-}
-
-// The visit is made of openings that were aligned with its call.
-spec fn Visit.is_from(self, known: Evidence) -> Bool {
-  @stay.reached - 15 <= @start <= @stay.reached <= @stay.left < @holds_until
-    and (any i, opening in known.openings {
-      known.call_of(i) == @call and opening.opened == @stay.reached
-    })
-    and (any i, opening in known.openings {
-      known.call_of(i) == @call and opening.closed == @stay.left
-    })
-    and every seen in @sightings {
-      seen.stop == @call.stop and known.has_opening(@call, seen.opened, seen.closed)
-    }
-}
-
-spec fn Visit.includes(self, opening: Opening) -> Bool {
-  @stay.reached <= opening.opened and opening.closed <= @stay.left and any seen in @sightings {
-    seen.opened == opening.opened and seen.closed == opening.closed
-  }
-}
-
-spec fn Visit.follows(self, earlier: Visit) -> Bool {
-  earlier.call.is_before(@call) and earlier.stay.reached <= @start
-}
-
-// The visits are in order, and have all of the first `count` openings that were aligned.
-spec fn are_visits_of(visits: [Visit], known: Evidence, count: Int) -> Bool {
-  (every visit in visits { visit.is_from(known) })
-    and (every i in 0..visits.size {
-      every j in 0..i { visits[i].follows(visits[j]) }
-    })
-    and (every i in 1..visits.size {
-      visits[i].start >= min(visits[i - 1].stay.left + 1, visits[i].stay.reached)
-    })
-    and every i, opening in known.openings {
-      if i < count and known.call_of(i) is some(call) {
-        any visit in visits { visit.call == call and visit.includes(opening) }
-      }
-    }
 }
 
 // `calls` says where each opening was.
@@ -164,6 +126,15 @@ fn estimate_stay(
 }
 
 fn estimate_stays(assignment: Assignment, visits: [Visit], free_at: Instant?) -> List<Stay> {
+  proved require every i in 0..visits.size {
+    every j in 0..i { visits[j].call.stop < visits[i].call.stop }
+  }
+
+  claim result.size == assignment.trip.stops.size
+  claim every visit in visits {
+    if 0 < visit.call.stop < result.size { result[visit.call.stop] == visit.stay }
+  }
+
   left = estimate_departure(assignment, visits, free_at)
   var stays: List<Stay> = [Stay { reached: left, left }]
   for stop in 1..assignment.trip.stops.size {
@@ -183,21 +154,20 @@ fn unseen_start(assignment: Assignment, stays: [Stay], stop: Size) -> Instant {
 
 // Returns when a stop's taps start. An estimate always gives way to the visits on each side of it,
 // even if they're on other trips.
-fn stop_start(all_visits: [Visit], call: Call, estimate: Instant) -> Instant {
+fn stop_start(
+  all_visits: [Visit],
+  call: Call,
+  estimate: Instant,
+  known: ProofOnly<Evidence>,
+) -> Instant {
+  proved require known.is_valid() and are_visits_of(all_visits, known, known.openings.size)
+  claim is_soon_enough(result, call, known) and is_late_enough(result, call, known)
+
   next =
     all_visits.partition_point(visit => (visit.call.run, visit.call.stop) < (call.run, call.stop))
   start = max(estimate, all_visits.get(next - 1)?.holds_until else estimate)
   visit = all_visits.get(next) else return start
   if visit.call == call and call.stop > 0 { visit.start } else { min(start, visit.start) }
-}
-
-// The run has its trip, and its sightings are the openings that were aligned with that.
-spec fn is_run_of(done: Run, known: Evidence, run: Size) -> Bool {
-  run < known.trips.size
-    and identical(done.assignment, known.trips[run])
-    and every seen in done.sightings {
-      known.has_opening(Call { run, stop: seen.stop }, seen.opened, seen.closed)
-    }
 }
 
 // Returns the trip as it was driven, and when the bus was free for its next one.
@@ -211,10 +181,15 @@ fn estimate_run(
   proved require known.is_valid() and are_visits_of(all_visits, known, known.openings.size)
   proved require run < known.trips.size and identical(assignment, known.trips[run])
   claim is_run_of(result.0, known, run)
+  claim fits_log(result.0, known, run)
+  claim result.0.starts.first() is some(start)
+    and is_late_enough(start, Call { run, stop: 0 }, known)
 
   first = all_visits.partition_point(visit => visit.call.run < run)
   after = all_visits.partition_point(visit => visit.call.run <= run)
   visits = all_visits[first..after]
+  proof trip_has_its_visits(all_visits, first, after, known, run)
+
   stays = estimate_stays(assignment, visits, free_at)
   last = stays.size - 1
   end = stays[last].left
@@ -222,10 +197,18 @@ fn estimate_run(
   driven = Run {
     assignment,
     starts: List.filled_by(stays.size, stop => {
-      stop_start(all_visits, Call { run, stop }, unseen_start(assignment, stays, stop))
+      stop_start(all_visits, Call { run, stop }, unseen_start(assignment, stays, stop), known)
     }),
     end: min(end, all_visits.get(after)?.start else end),
     sightings: visits.flat_map(visit => visit.sightings),
+  }
+
+  proof run_has_its_sightings(driven, visits, known, run)
+  prove is_late_enough(driven.starts[last], Call { run, stop: last }, known)
+  prove not known.is_seen_until(Call { run, stop: last }, driven.end) by {
+    prove every visit in visits {
+      if visit.call.stop == last { visit == all_visits[after - 1] and visit.stay.left < end }
+    }
   }
 
   (driven, stays[last].left)
@@ -254,10 +237,21 @@ pub fn timeline_of(assignments: [Assignment], openings: [Opening]) -> Timeline {
   for run, assignment in assignments {
     invariant timeline.runs.size == run
     invariant every i, done in timeline.runs { is_run_of(done, known, i) }
+    invariant every i, done in timeline.runs { fits_log(done, known, i) }
 
     (driven, finished) = estimate_run(assignment, run, visits, free_at, proof_only(known))
+    spec estimated = driven
     timeline.add(driven)
     free_at = finished
+    proof ordering_fits_log(timeline.runs[run], estimated, known, run)
+  }
+
+  prove every at: Instant {
+    if timeline.match_at(at) returns answer { known.allows(at, answer) }
+  } by {
+    observed_matches_are_logged(timeline, known, at)
+    open_doors_are_observed(timeline, known, at)
+    layovers_go_to_the_departing_trip(timeline, known, at)
   }
 
   timeline

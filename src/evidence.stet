@@ -6,7 +6,7 @@ import ./assignment { Assignment }
 import ./instant { Instant }
 
 // `calls` says where the alignment put each opening.
-pub spec data Evidence { trips: List<Assignment>, openings: List<Opening>, calls: List<Call?> }
+pub data Evidence { trips: List<Assignment>, openings: List<Opening>, calls: List<Call?> }
 
 pub spec fn is_in_order(openings: [Opening]) -> Bool {
   every i in 0..openings.size {
@@ -27,6 +27,46 @@ pub spec fn Evidence.has_opening(self, call: Call, opened: Instant, closed: Inst
   any i, opening in @openings {
     @call_of(i) == call and opening.opened == opened and opening.closed == closed
   }
+}
+
+pub spec fn Evidence.last_call(self, run: Size) -> Call {
+  require run < @trips.size
+
+  Call { run, stop: @trips[run].trip.stops.size - 1 }
+}
+
+// When the timetable has the bus leave this trip's first stop.
+pub spec fn Evidence.departs(self, run: Size) -> Int {
+  require run < @trips.size
+
+  @trips[run].origin + @trips[run].trip.stops[0].departure
+}
+
+// When the timetable has the bus reach this trip's last stop.
+pub spec fn Evidence.arrives(self, run: Size) -> Int {
+  require run < @trips.size
+
+  @trips[run].origin + @trips[run].trip.stops[@last_call(run).stop].arrival
+}
+
+// Whether the timetable has the next trip leave within two hours of this one's arrival.
+pub spec fn Evidence.has_layover_after(self, run: Size) -> Bool {
+  run + 1 < @trips.size and @departs(run + 1) - @arrives(run) <= 7200
+}
+
+// The doors had opened at this call or a later one by then.
+pub spec fn Evidence.is_seen_by(self, call: Call, at: Int) -> Bool {
+  any i, opening in @openings {
+    @call_of(i) is some(seen) and not seen.is_before(call) and opening.opened <= at
+  }
+}
+
+// The doors had yet to close for the last time at this call, and hadn't opened at a later one.
+pub spec fn Evidence.is_seen_until(self, call: Call, at: Int) -> Bool {
+  (any i, opening in @openings { @call_of(i) == call and at <= opening.closed })
+    and every i, opening in @openings {
+      if @call_of(i) is some(seen) and call.is_before(seen) { at < opening.opened }
+    }
 }
 
 // Whether the match has this call's service day, trip and stop.
@@ -51,7 +91,35 @@ pub spec fn Evidence.keeps_observed_rule(self, at: Instant, answer: Match?) -> B
   }
 }
 
+// A tap at open doors is observed at their stop, and so has its trip's service day. That leaves out
+// the last stop before a layover, and doors that are logged as open after the bus has moved on.
+pub spec fn Evidence.keeps_open_door_rule(self, at: Instant, answer: Match?) -> Bool {
+  every i, opening in @openings {
+    if @call_of(i) is some(call)
+        and opening.opened <= at <= opening.closed
+        and @is_seen_until(call, at)
+        and not (@has_layover_after(call.run) and call == @last_call(call.run)) {
+      answer is some(found) and @names(found, call) and found.basis == :observed
+    }
+  }
+}
+
+// Once the bus is in, and until it leaves again, a tap is at the departing trip's first stop.
+pub spec fn Evidence.keeps_layover_rule(self, at: Instant, answer: Match?) -> Bool {
+  every run, _ in @trips {
+    if @has_layover_after(run) {
+      arrival = @last_call(run)
+      departure = Call { run: run + 1, stop: 0 }
+      is_in = @is_seen_by(arrival, at)
+      is_waiting = @is_seen_until(arrival, at) or @is_seen_until(departure, at)
+      if is_in and is_waiting { answer is some(found) and @names(found, departure) }
+    }
+  }
+}
+
 // Whether a tap at this true time may get this answer, which is none for out of service.
 pub spec fn Evidence.allows(self, at: Instant, answer: Match?) -> Bool {
   @keeps_observed_rule(at, answer)
+    and @keeps_open_door_rule(at, answer)
+    and @keeps_layover_rule(at, answer)
 }

@@ -55,11 +55,27 @@ fn Run.reaches_last_stop(self) -> Instant { @starts[@starts.size - 1] }
 
 fn Run.covers(self, at: Instant) -> Bool { @starts[0] <= at < @end }
 
+// Whether a tap at that time is this stop's.
+pub spec fn Run.is_at(self, stop: Size, at: Instant) -> Bool {
+  stop < @starts.size
+    and @starts[stop] <= at < if stop + 1 < @starts.size { @starts[stop + 1] } else { @end }
+}
+
+// This is the estimated run, but for times that were put off until an earlier stop's.
+pub spec fn Run.is_ordering_of(self, estimated: Run) -> Bool {
+  identical(@assignment, estimated.assignment)
+    and @sightings == estimated.sightings
+    and @starts.size == estimated.starts.size
+    and @starts.size >= 2
+    and @end == max(estimated.end, @starts[@starts.size - 1])
+    and every i in 1..@starts.size { @starts[i] == max(estimated.starts[i], @starts[i - 1]) }
+}
+
 // Puts off any stop that's estimated to start before the one ahead of it.
 fn Run.put_in_order(edit self) {
   require @starts.size == @assignment.trip.stops.size
   claim @is_in_order() and @starts[0] == old @starts[0]
-  claim identical(@assignment, old @assignment)
+  claim @is_ordering_of(old self)
 
   for stop in 1..@starts.size { @starts[stop] = max(@starts[stop], @starts[stop - 1]) }
 
@@ -72,6 +88,25 @@ pub fn Timeline.new() -> Timeline { Timeline {} }
 pub fn Timeline.add(edit self, take run: Run) {
   require run.starts.size == run.assignment.trip.stops.size
   require not @trips.has(run.assignment.dated_trip())
+
+  // The run is put in order, and only the end of the one before it changes.
+  spec count = old @runs.size
+  claim @runs.size == count + 1 and @runs[count].is_ordering_of(old run)
+  claim every i in 0..count {
+    identical(
+      @runs[i],
+      if i == count - 1 { Run { ..(old @runs)[i], end: @runs[i].end } } else { (old @runs)[i] },
+    )
+  }
+
+  claim if (old @runs).last() is some(previous) {
+    if not is_layover(previous.assignment, old run.assignment) {
+      @runs[count].starts[0] == max(old run.starts[0], previous.reaches_last_stop())
+        and @runs[count - 1].end == min(previous.end, @runs[count].starts[0])
+    }
+  } else {
+    @runs[count].starts[0] == old run.starts[0]
+  }
 
   if edit @runs.last() is some(previous) {
     if is_layover(previous.assignment, run.assignment) {
@@ -92,6 +127,13 @@ pub fn Timeline.add(edit self, take run: Run) {
 fn Run.match_at(self, at: Instant) -> Match {
   require @covers(at)
   proved require @is_in_order()
+
+  claim result.service_day == @assignment.service_day and result.trip_id == @assignment.trip.id
+  claim every i, due in @assignment.trip.stops {
+    if @is_at(i, at) {
+      result.stop_id == due.stop_id and result.stop_sequence == due.sequence
+    }
+  }
 
   // A match is observed exactly when the doors were open at its stop, give or take 15 seconds.
   claim (result.basis == :observed) == @sightings.any(seen => {
