@@ -5,7 +5,7 @@ import ./evidence { Evidence }
 import ./instant { Instant, Seconds, minute, part_way }
 import ./timeline { Run, Sighting, Timeline, door_margin }
 
-part proofs/estimate_log
+part proofs/estimate_log, proofs/estimate_rules, proofs/estimate_timetable
 
 // How long a passenger may take to tap after boarding.
 const tapping_time: Seconds = 2 * minute
@@ -84,6 +84,9 @@ fn next_visit(visits: [Visit], stop: Size) -> Size {
 
 // Returns when the bus left its first stop. `free_at` is when it finished its previous trip.
 fn estimate_departure(assignment: Assignment, visits: [Visit], free_at: Instant?) -> Instant {
+  proved require are_along(visits, assignment)
+  claim Stay { reached: result, left: result }.is_on_course(0, assignment, visits, free_at)
+
   stops = assignment.trip.stops
   due = assignment.departs()
   worked_back = visits.get(next_visit(visits, 1))
@@ -98,13 +101,16 @@ fn estimate_departure(assignment: Assignment, visits: [Visit], free_at: Instant?
   max(worked_back, free_at else worked_back)
 }
 
-// Estimates the stay at a stop after the first, given when the bus left the one before.
-fn estimate_stay(
-  assignment: Assignment,
-  visits: [Visit],
-  stop: Size,
-  left_previous: Instant,
-) -> Stay {
+// Estimates the stay at a stop after the first, given the one before.
+fn estimate_stay(assignment: Assignment, visits: [Visit], stop: Size, previous: Stay) -> Stay {
+  require 1 <= stop < assignment.trip.stops.size
+  proved require are_along(visits, assignment)
+  claim every free_at: Instant? {
+    if previous.is_on_course(stop - 1, assignment, visits, free_at) {
+      result.is_on_course(stop, assignment, visits, free_at)
+    }
+  }
+
   stops = assignment.trip.stops
   since = stops[stop - 1].departure
   due = stops[stop]
@@ -114,22 +120,20 @@ fn estimate_stay(
     // Time that's gained or lost is spread over the way to the next visit.
     whole = stops[next.call.stop].arrival - since
     return Stay {
-      reached: part_way(left_previous, next.stay.reached, due.arrival - since, whole),
-      left: part_way(left_previous, next.stay.reached, due.departure - since, whole),
+      reached: part_way(previous.left, next.stay.reached, due.arrival - since, whole),
+      left: part_way(previous.left, next.stay.reached, due.departure - since, whole),
     }
   }
 
   // The bus keeps its delay, except that it cuts short a wait that's in the timetable.
-  reached = left_previous + due.arrival - since
+  reached = previous.left + due.arrival - since
   left = (assignment.origin + due.departure).clamp(reached, reached + due.departure - due.arrival)
   Stay { reached, left }
 }
 
 fn estimate_stays(assignment: Assignment, visits: [Visit], free_at: Instant?) -> List<Stay> {
-  proved require every i in 0..visits.size {
-    every j in 0..i { visits[j].call.stop < visits[i].call.stop }
-  }
-
+  proved require are_along(visits, assignment)
+  claim every stop, stay in result { stay.is_on_course(stop, assignment, visits, free_at) }
   claim result.size == assignment.trip.stops.size
   claim every visit in visits {
     if 0 < visit.call.stop < result.size { result[visit.call.stop] == visit.stay }
@@ -138,7 +142,7 @@ fn estimate_stays(assignment: Assignment, visits: [Visit], free_at: Instant?) ->
   left = estimate_departure(assignment, visits, free_at)
   var stays: List<Stay> = [Stay { reached: left, left }]
   for stop in 1..assignment.trip.stops.size {
-    stays.push(estimate_stay(assignment, visits, stop, stays[stop - 1].left))
+    stays.push(estimate_stay(assignment, visits, stop, stays[stop - 1]))
   }
 
   stays
@@ -162,6 +166,7 @@ fn stop_start(
 ) -> Instant {
   proved require known.is_valid() and are_visits_of(all_visits, known, known.openings.size)
   claim is_soon_enough(result, call, known) and is_late_enough(result, call, known)
+  claim is_moved_only_by_log(result, estimate, call, known)
 
   next =
     all_visits.partition_point(visit => (visit.call.run, visit.call.stop) < (call.run, call.stop))
@@ -180,8 +185,11 @@ fn estimate_run(
 ) -> (Run, Instant) {
   proved require known.is_valid() and are_visits_of(all_visits, known, known.openings.size)
   proved require run < known.trips.size and identical(assignment, known.trips[run])
+  proved require is_free_in_time(free_at, known, run)
   claim is_run_of(result.0, known, run)
   claim fits_log(result.0, known, run)
+  claim fits_timetable(result.0.starts, known, run)
+  claim is_free_in_time(result.1, known, run + 1)
   claim result.0.starts.first() is some(start)
     and is_late_enough(start, Call { run, stop: 0 }, known)
 
@@ -189,6 +197,7 @@ fn estimate_run(
   after = all_visits.partition_point(visit => visit.call.run <= run)
   visits = all_visits[first..after]
   proof trip_has_its_visits(all_visits, first, after, known, run)
+  proof limits_hold_for_visits(visits, free_at, known, run)
 
   stays = estimate_stays(assignment, visits, free_at)
   last = stays.size - 1
@@ -238,12 +247,16 @@ pub fn timeline_of(assignments: [Assignment], openings: [Opening]) -> Timeline {
     invariant timeline.runs.size == run
     invariant every i, done in timeline.runs { is_run_of(done, known, i) }
     invariant every i, done in timeline.runs { fits_log(done, known, i) }
+    invariant every i, done in timeline.runs { fits_timetable(done.starts, known, i) }
+    invariant is_free_in_time(free_at, known, run)
 
     (driven, finished) = estimate_run(assignment, run, visits, free_at, proof_only(known))
     spec estimated = driven
+    spec earlier = timeline.runs
     timeline.add(driven)
     free_at = finished
     proof ordering_fits_log(timeline.runs[run], estimated, known, run)
+    proof ordering_fits_timetable(timeline.runs[run], estimated, earlier, known, run)
   }
 
   prove every at: Instant {
@@ -252,6 +265,7 @@ pub fn timeline_of(assignments: [Assignment], openings: [Opening]) -> Timeline {
     observed_matches_are_logged(timeline, known, at)
     open_doors_are_observed(timeline, known, at)
     layovers_go_to_the_departing_trip(timeline, known, at)
+    trips_keep_their_taps(timeline, known, at)
   }
 
   timeline

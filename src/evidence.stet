@@ -69,6 +69,77 @@ pub spec fn Evidence.is_seen_until(self, call: Call, at: Int) -> Bool {
     }
 }
 
+// The trip is due at its last stop by then. Driving at the timetable's speed also gets the bus
+// there from each of its openings so far, and from its previous trip. Slow tappers have had two
+// minutes.
+pub spec fn Evidence.is_due_in(self, run: Size, at: Int) -> Bool {
+  require run < @trips.size
+  decreases run
+
+  trip = @trips[run].trip
+  @arrives(run) <= at
+    and (every i, opening in @openings {
+      if @call_of(i) is some(call) and call.run <= run {
+        to_go = if call.run == run { trip.time_to_finish(call.stop) } else { 0 }
+        opening.closed + max(to_go, 120) <= at
+      }
+    })
+    and (run == 0
+      or @is_due_in(run - 1, at - trip.time_to_finish(0) - @trips[run - 1].trip.final_wait()))
+}
+
+// The trip isn't due out yet. Leaving then, at the timetable's speed, the bus would also be over 15
+// seconds early for each opening that's further on.
+pub spec fn Evidence.is_yet_to_leave(self, run: Size, at: Int) -> Bool {
+  require run < @trips.size
+
+  at < @departs(run) and every i, opening in @openings {
+    if @call_of(i) is some(call) and Call { run, stop: 0 }.is_before(call) {
+      drive = if call.run == run { @trips[run].trip.time_between(0, call.stop) } else { 0 }
+      at + drive < opening.opened - 15
+    }
+  }
+}
+
+// The trip isn't due at its last stop yet, and no opening puts the bus on course to be there within
+// 15 seconds.
+pub spec fn Evidence.is_yet_to_arrive(self, run: Size, at: Int) -> Bool {
+  require run < @trips.size
+
+  at < @arrives(run) and every i, opening in @openings {
+    if @call_of(i) is some(call) and Call { run, stop: 0 }.is_before(call) {
+      to_go = if call.run == run { @trips[run].trip.time_to_finish(call.stop) } else { 0 }
+      at < opening.opened - 15 + to_go
+    }
+  }
+}
+
+// The bus has been seen on the trip, or it's due out and has had time to finish the one before.
+pub spec fn Evidence.has_begun(self, run: Size, at: Int) -> Bool {
+  require run < @trips.size
+
+  @is_seen_by(Call { run, stop: 0 }, at)
+    or (@departs(run) <= at and (run == 0 or @is_due_in(run - 1, at)))
+}
+
+pub spec fn Evidence.is_unfinished(self, run: Size, at: Int) -> Bool {
+  require run < @trips.size
+
+  @is_yet_to_arrive(run, at)
+    or any stop in 0..@last_call(run).stop { @is_seen_until(Call { run, stop }, at) }
+}
+
+// The bus has finished this trip and hasn't left on the next, by the log or by the timetable.
+pub spec fn Evidence.is_in_layover_after(self, run: Size, at: Int) -> Bool {
+  if not @has_layover_after(run) { return false }
+  arrival = @last_call(run)
+  is_in = @is_seen_by(arrival, at) or @is_due_in(run, at)
+  is_waiting = @is_seen_until(arrival, at)
+    or @is_seen_until(Call { run: run + 1, stop: 0 }, at)
+    or @is_yet_to_leave(run + 1, at)
+  is_in and is_waiting
+}
+
 // Whether the match has this call's service day, trip and stop.
 pub spec fn Evidence.names(self, found: Match, call: Call) -> Bool {
   if not call.is_in(@trips) { return false }
@@ -107,12 +178,19 @@ pub spec fn Evidence.keeps_open_door_rule(self, at: Instant, answer: Match?) -> 
 // Once the bus is in, and until it leaves again, a tap is at the departing trip's first stop.
 pub spec fn Evidence.keeps_layover_rule(self, at: Instant, answer: Match?) -> Bool {
   every run, _ in @trips {
-    if @has_layover_after(run) {
-      arrival = @last_call(run)
-      departure = Call { run: run + 1, stop: 0 }
-      is_in = @is_seen_by(arrival, at)
-      is_waiting = @is_seen_until(arrival, at) or @is_seen_until(departure, at)
-      if is_in and is_waiting { answer is some(found) and @names(found, departure) }
+    if @is_in_layover_after(run, at) {
+      answer is some(found) and @names(found, Call { run: run + 1, stop: 0 })
+    }
+  }
+}
+
+// Once a trip has begun, and until it ends, a tap has that trip and its service day.
+pub spec fn Evidence.keeps_service_day_rule(self, at: Instant, answer: Match?) -> Bool {
+  every run, assignment in @trips {
+    if @has_begun(run, at) and @is_unfinished(run, at) {
+      answer is some(found)
+        and found.trip_id == assignment.trip.id
+        and found.service_day == assignment.service_day
     }
   }
 }
@@ -122,4 +200,30 @@ pub spec fn Evidence.allows(self, at: Instant, answer: Match?) -> Bool {
   @keeps_observed_rule(at, answer)
     and @keeps_open_door_rule(at, answer)
     and @keeps_layover_rule(at, answer)
+    and @keeps_service_day_rule(at, answer)
+}
+
+// The rules aren't empty. With no door log and no trips that overlap, they cover every second of
+// each trip and each layover in the timetable.
+pub proof fn rules_cover_the_whole_timetable(known: Evidence, run: Size, at: Int) {
+  require known.openings.is_empty() and run < known.trips.size
+  require every i in 1..known.trips.size {
+    known.arrives(i - 1) + known.trips[i - 1].trip.final_wait() <= known.departs(i)
+  }
+
+  claim if known.departs(run) <= at < known.arrives(run) {
+    known.has_begun(run, at) and known.is_unfinished(run, at)
+  }
+
+  claim if known.has_layover_after(run) and known.arrives(run) <= at < known.departs(run + 1) {
+    known.is_in_layover_after(run, at)
+  }
+
+  claim if known.arrives(run) <= at { known.is_due_in(run, at) }
+
+  if run > 0 {
+    spec taken = known.trips[run].trip.time_to_finish(0) + known.trips[run - 1].trip.final_wait()
+    rules_cover_the_whole_timetable(known, run - 1, at)
+    rules_cover_the_whole_timetable(known, run - 1, at - taken)
+  }
 }

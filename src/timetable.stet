@@ -38,8 +38,22 @@ pub data ListedStop { stop_id: Id, sequence: Int, place: Place, times: Times? }
 
 pub spec fn is_in_sequence(stops: [StopTime]) -> Bool {
   every i in 0..stops.size {
-    every j in 0..i { stops[j].sequence < stops[i].sequence }
+    stops[i].arrival <= stops[i].departure and every j in 0..i {
+      stops[j].sequence < stops[i].sequence and stops[j].departure <= stops[i].arrival
+    }
   }
+}
+
+// From leaving one stop until reaching another, or 0 if that isn't further on.
+pub spec fn Trip.time_between(self, from: Int, to: Int) -> Int {
+  if 0 <= from < to < @stops.size { @stops[to].arrival - @stops[from].departure } else { 0 }
+}
+
+pub spec fn Trip.time_to_finish(self, from: Int) -> Int { @time_between(from, @stops.size - 1) }
+
+// Some timetables have a wait at the last stop.
+pub spec fn Trip.final_wait(self) -> Int {
+  if @stops.last() is some(last) { last.departure - last.arrival } else { 0 }
 }
 
 // GTFS counts from twelve hours before noon, which isn't midnight on a day when the clocks change.

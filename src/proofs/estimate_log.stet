@@ -10,6 +10,9 @@ spec fn Visit.is_from(self, known: Evidence) -> Bool {
     and (any i, opening in known.openings {
       known.call_of(i) == @call and opening.closed == @stay.left
     })
+    and (any i, opening in known.openings {
+      known.call_of(i)?.run == @call.run and @holds_until <= opening.closed + 120
+    })
     and every seen in @sightings {
       seen.stop == @call.stop and known.has_opening(@call, seen.opened, seen.closed)
     }
@@ -133,44 +136,5 @@ proof fn ordering_fits_log(ordered: Run, estimated: Run, known: Evidence, run: S
 
   prove every stop in 0..ordered.starts.size {
     is_soon_enough(ordered.starts[stop], Call { run, stop }, known)
-  }
-}
-
-spec fn is_timeline_of(timeline: Timeline, known: Evidence) -> Bool {
-  known.is_valid() and timeline.runs.size == known.trips.size and every run, done in timeline.runs {
-    is_run_of(done, known, run) and fits_log(done, known, run)
-  }
-}
-
-proof fn observed_matches_are_logged(timeline: Timeline, known: Evidence, at: Instant) {
-  require is_timeline_of(timeline, known)
-  claim if timeline.match_at(at) returns answer { known.keeps_observed_rule(at, answer) }
-}
-
-proof fn open_doors_are_observed(timeline: Timeline, known: Evidence, at: Instant) {
-  require is_timeline_of(timeline, known)
-  claim if timeline.match_at(at) returns answer { known.keeps_open_door_rule(at, answer) }
-
-  prove every i, opening in known.openings {
-    if known.call_of(i) is some(call)
-        and opening.opened <= at <= opening.closed
-        and known.is_seen_until(call, at)
-        and not (known.has_layover_after(call.run) and call == known.last_call(call.run)) {
-      timeline.runs[call.run].is_at(call.stop, at)
-    }
-  }
-}
-
-proof fn layovers_go_to_the_departing_trip(timeline: Timeline, known: Evidence, at: Instant) {
-  require is_timeline_of(timeline, known)
-  claim if timeline.match_at(at) returns answer { known.keeps_layover_rule(at, answer) }
-
-  prove every run, _ in known.trips {
-    if known.has_layover_after(run)
-        and known.is_seen_by(known.last_call(run), at)
-        and (known.is_seen_until(known.last_call(run), at)
-          or known.is_seen_until(Call { run: run + 1, stop: 0 }, at)) {
-      timeline.runs[run + 1].is_at(0, at)
-    }
   }
 }
