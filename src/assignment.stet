@@ -27,3 +27,13 @@ pub fn Assignment.arrives(self) -> Instant { @origin + @trip.stops[@trip.stops.s
 pub fn is_layover(arriving: Assignment, departing: Assignment) -> Bool {
   departing.departs() - arriving.arrives() <= max_layover
 }
+
+// Service days don't come into it, since one day's 25:30 trip leaves after the next day's 0:30.
+pub spec fn are_in_order(trips: [Assignment]) -> Bool {
+  every i in 0..trips.size {
+    every j in 0..i {
+      trips[j].origin + trips[j].trip.stops[0].departure
+        <= trips[i].origin + trips[i].trip.stops[0].departure
+    }
+  }
+}

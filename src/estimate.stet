@@ -223,24 +223,19 @@ fn estimate_run(
   (driven, stays[last].left)
 }
 
-// Every answer that the timeline gives keeps the rules, going by these trips and this door log.
-pub spec fn keeps_rules(timeline: Timeline, trips: [Assignment], openings: [Opening]) -> Bool {
-  if align.align(trips, openings) returns calls {
-    every at: Instant {
-      if timeline.match_at(at) returns answer {
-        Evidence { trips, openings, calls }.allows(at, answer)
-      }
-    }
+// Every answer that the timeline gives keeps the rules.
+pub spec fn keeps_rules(timeline: Timeline, known: Evidence) -> Bool {
+  timeline.has_trips(known.trips) and every at: Instant {
+    if timeline.match_at(at) returns answer { known.allows(at, answer) }
   }
 }
 
-// Takes one vehicle's trips in order of departure, and its door openings in order of time.
-pub fn timeline_of(assignments: [Assignment], openings: [Opening]) -> Timeline {
-  proved require evidence.is_in_order(openings)
-  claim keeps_rules(result, assignments, openings)
-
-  calls = align.align(assignments, openings)
+// Takes one vehicle's trips and door openings, and where the alignment put each opening.
+pub fn build_timeline(assignments: [Assignment], openings: [Opening], calls: [Call?]) -> Timeline {
   spec known = Evidence { trips: assignments, openings, calls }
+  proved require known.is_valid()
+  claim keeps_rules(result, known)
+
   visits = visits_in(openings, calls, proof_only(known))
   var timeline = Timeline.new(), free_at: Instant? = none
   for run, assignment in assignments {

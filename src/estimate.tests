@@ -4,6 +4,10 @@ fn north() -> Assignment { assigned("north", "A 8:00, B 8:04, C 8:08, D 8:12, E 
 
 fn south() -> Assignment { assigned("south", "E 8:26, D 8:30, C 8:34, B 8:38, A 8:42") }
 
+fn timeline_of(trips: [Assignment], openings: [Opening]) -> Timeline {
+  build_timeline(trips, openings, align.align(trips, openings))
+}
+
 fn Timeline.tap(self, time: Str) -> Text { describe(@match_at(at(time))) }
 
 test "by the timetable alone, a tap goes to the nearest stop" {

@@ -16,7 +16,9 @@ pub spec fn is_in_order(openings: [Opening]) -> Bool {
 }
 
 pub spec fn Evidence.is_valid(self) -> Bool {
-  is_in_order(@openings) and align.is_alignment(@calls, @trips, @openings)
+  assignment.are_in_order(@trips)
+    and is_in_order(@openings)
+    and align.is_alignment(@calls, @trips, @openings)
 }
 
 pub spec fn Evidence.call_of(self, opening: Int) -> Call? {

@@ -7,16 +7,38 @@ import ./answer { Answer, Match, Tap }
 import ./assignment { Assignment, DatedTrip }
 import ./data_file { BadFile, BadRow, each_row }
 import ./estimate
-import ./evidence
+import ./evidence { Evidence }
 import ./instant { Instant }
 import ./place
 import ./reader_clock { Check, ReaderClock }
 import ./timeline { Timeline }
 import ./timetable { Id, Timetable }
 
-pub type Vehicle { clock: ReaderClock, timeline: Timeline }
+// The server keeps only the timeline. The evidence that it came from is for the claims.
+pub type Vehicle { clock: ReaderClock, timeline: Timeline, known: ProofOnly<Evidence> }
+  claim @known.is_valid() and estimate.keeps_rules(@timeline, @known)
 
 pub type Records { zone: Zone, vehicles: Map<Text, Vehicle> }
+  // No trip has two vehicles.
+  claim every id, vehicle in @vehicles {
+    every other_id, other in @vehicles {
+      id == other_id or share_no_trip(vehicle.known.trips, other.known.trips)
+    }
+  }
+
+spec fn share_no_trip(ours: [Assignment], theirs: [Assignment]) -> Bool {
+  every a in ours {
+    every b in theirs { a.service_day != b.service_day or a.trip.id != b.trip.id }
+  }
+}
+
+// Each vehicle's trips are in order of departure, and no other vehicle has one of them.
+spec fn is_roster(assigned: Map<Text, List<Assignment>>) -> Bool {
+  every vehicle, trips in assigned {
+    assignment.are_in_order(trips)
+      and every other, theirs in assigned { vehicle == other or share_no_trip(trips, theirs) }
+  }
+}
 
 data AssignmentRow is Csv { service_day: time.Date, vehicle: Id, trip_id: Id }
 data ClockRow is Csv { vehicle: Id, checked_at: Text, seconds_fast: i32 }
@@ -33,10 +55,22 @@ fn time_in_row(text: Str, local: Zone) -> Instant {
   }
 }
 
-// Returns each vehicle's trips, in order of departure.
+spec fn are_drivers_of(
+  drivers: Map<DatedTrip, Text>,
+  assigned: Map<Text, List<Assignment>>,
+) -> Bool {
+  every vehicle, trips in assigned {
+    every each in trips { drivers.get(each.dated_trip()) == vehicle }
+  }
+}
+
 fn read_assignments(folder: Path, timetable: Timetable) -> Map<Text, List<Assignment>> {
+  claim if succeeds { is_roster(result) }
+
   var by_vehicle = Map<Text, List<Assignment>>(), drivers = Map<DatedTrip, Text>()
   each_row<AssignmentRow>(folder, "assignments.csv", row => {
+    invariant are_drivers_of(drivers, by_vehicle)
+
     assignment = Assignment {
       service_day: row.service_day,
       trip: timetable.trips.get(row.trip_id)
@@ -55,6 +89,11 @@ fn read_assignments(folder: Path, timetable: Timetable) -> Map<Text, List<Assign
   })
 
   for _, edit assignments in by_vehicle {
+    invariant are_drivers_of(drivers, by_vehicle)
+    invariant every vehicle, trips in by_vehicle {
+      _rest.has(vehicle) or assignment.are_in_order(trips)
+    }
+
     assignments.sort_by(each => (each.departs(), each.arrives()))
   }
 
@@ -106,51 +145,88 @@ fn read_doors(folder: Path, local: Zone) -> Map<Text, List<Opening>> {
   by_vehicle
 }
 
-pub fn load(folder: Path) -> Records {
-  schedule = timetable.load(folder)
-  assigned = read_assignments(folder, schedule)
-  var clocks = read_clocks(folder, schedule.zone), doors = read_doors(folder, schedule.zone)
-  var vehicles = Map<Text, Vehicle>()
-  for vehicle, assignments in assigned {
-    invariant every _, openings in doors { evidence.is_in_order(openings) }
+fn assemble(
+  local: Zone,
+  assigned: Map<Text, List<Assignment>>,
+  clocks: Map<Text, ReaderClock>,
+  take doors: Map<Text, List<Opening>>,
+) -> Records {
+  proved require is_roster(assigned)
+  proved require every _, openings in doors { evidence.is_in_order(openings) }
 
-    vehicles[vehicle] = Vehicle {
-      clock: clocks.swap_remove(vehicle) else ReaderClock.new(),
-      timeline: estimate.timeline_of(assignments, doors.swap_remove(vehicle) else []),
+  // Each vehicle that has assignments is known, with its own trips, clock and door log.
+  claim every id: Text { result.vehicles.has(id) == assigned.has(id) }
+  claim every id, vehicle in result.vehicles {
+    vehicle.is_made_from(id, assigned, clocks, old doors)
+  }
+
+  var vehicles = Map<Text, Vehicle>()
+  for id, trips in assigned {
+    invariant every key: Text {
+      vehicles.has(key) == (assigned.has(key) and not _rest.has(key))
+    }
+
+    invariant every key: Text {
+      if not vehicles.has(key) { identical(doors.get(key), (old doors).get(key)) }
+    }
+
+    invariant every key, vehicle in vehicles {
+      vehicle.is_made_from(key, assigned, clocks, old doors)
+    }
+
+    // Taking each log out frees it as its timeline is built.
+    openings = doors.swap_remove(id) else []
+    calls = align.align(trips, openings)
+    vehicles[id] = Vehicle {
+      clock: clocks.get(id) else ReaderClock.new(),
+      timeline: estimate.build_timeline(trips, openings, calls),
+      known: proof_only(Evidence { trips, openings, calls }),
     }
   }
 
-  Records { zone: schedule.zone, vehicles }
+  Records { zone: local, vehicles }
+}
+
+spec fn Vehicle.is_made_from(
+  self,
+  id: Text,
+  assigned: Map<Text, List<Assignment>>,
+  clocks: Map<Text, ReaderClock>,
+  doors: Map<Text, List<Opening>>,
+) -> Bool {
+  assigned.get(id) is some(trips)
+    and identical(@known.trips, trips)
+    and @clock == (clocks.get(id) else ReaderClock.new())
+    and identical(@known.openings, doors.get(id) else [])
+}
+
+pub fn load(folder: Path) -> Records {
+  schedule = timetable.load(folder)
+  assigned = read_assignments(folder, schedule)
+  clocks = read_clocks(folder, schedule.zone)
+  assemble(schedule.zone, assigned, clocks, read_doors(folder, schedule.zone))
 }
 
 pub fn Records.vehicle_count(self) -> Size { @vehicles.size }
 
-// Takes the time that the vehicle's reader showed.
-fn Vehicle.match_at(self, shown: Instant) -> Match? { @timeline.match_at(@clock.correct(shown)) }
-
-// The timeline's rule holds for the times that the reader showed, too.
-pub proof fn later_readings_never_map_to_earlier_stops(
-  vehicle: Vehicle,
-  first: Instant,
-  then: Instant,
-) {
-  require first <= then
-  claim if vehicle.match_at(first) is some(a) and vehicle.match_at(then) is some(b) {
-    if a.service_day == b.service_day and a.trip_id == b.trip_id {
-      a.stop_sequence <= b.stop_sequence
+pub fn Records.answer(self, tap: Tap) -> Answer {
+  // At the tap's corrected time, the answer keeps the rules, by its own vehicle's records.
+  claim if instant.parse(tap.time, @zone) returns shown {
+    if @vehicles.get(tap.vehicle) is some(vehicle) {
+      at = vehicle.clock.correct(shown)
+      match result {
+        :matched(found) => vehicle.known.allows(at, found)
+        :unmatched(reason) => reason == :not_in_service and vehicle.known.allows(at, none)
+      }
+    } else {
+      result == :unmatched(:unknown_vehicle)
     }
   }
 
-  // Correction keeps the two taps in order, and the timeline does the rest.
-  reader_clock.correcting_keeps_taps_in_order(vehicle.clock, first, then)
-  timeline.later_taps_never_map_to_earlier_stops(
-    vehicle.timeline,
-    vehicle.clock.correct(first),
-    vehicle.clock.correct(then),
-  )
-}
+  claim if instant.parse(tap.time, @zone) fails {
+    result is :unmatched(:bad_tap | :skipped_time | :ambiguous_time)
+  }
 
-pub fn Records.answer(self, tap: Tap) -> Answer {
   shown = instant.parse(tap.time, @zone) catch e {
     return :unmatched(match e {
       :not_a_time => :bad_tap
@@ -160,5 +236,19 @@ pub fn Records.answer(self, tap: Tap) -> Answer {
   }
 
   vehicle = @vehicles.get(tap.vehicle) else return :unmatched(:unknown_vehicle)
-  :matched(vehicle.match_at(shown) else return :unmatched(:not_in_service))
+  :matched(
+    vehicle.timeline.match_at(vehicle.clock.correct(shown)) else return :unmatched(:not_in_service)
+  )
+}
+
+// The two taps may name any vehicles. Their order is by the times that the readers showed.
+pub proof fn later_taps_never_get_earlier_stops(known: Records, first: Tap, then: Tap) {
+  claim if known.answer(first) is :matched(a) and known.answer(then) is :matched(b) {
+    if a.service_day == b.service_day and a.trip_id == b.trip_id {
+      first.vehicle == then.vehicle
+        and if instant.parse(first.time, known.zone) <= instant.parse(then.time, known.zone) {
+          a.stop_sequence <= b.stop_sequence
+        }
+    }
+  }
 }

@@ -82,6 +82,10 @@ fn Run.put_in_order(edit self) {
   @end = max(@end, @reaches_last_stop())
 }
 
+pub spec fn Timeline.has_trips(self, trips: [Assignment]) -> Bool {
+  @runs.size == trips.size and every i, run in @runs { identical(run.assignment, trips[i]) }
+}
+
 pub fn Timeline.new() -> Timeline { Timeline {} }
 
 // Adds the vehicle's next trip.
