@@ -5,6 +5,9 @@ import zone { Zone }
 // Seconds since the start of 1970, in UTC.
 pub type Instant = Int
 
+// What a clock can show. This holds every four-digit year, with room for any error in clocks.csv.
+pub type Reading = Instant where -(1 << 40) <= it <= 1 << 40
+
 pub type Seconds = Int
 
 pub const minute: Seconds = 60
@@ -14,7 +17,7 @@ pub const hour: Seconds = 60 * minute
 pub type TimeError = not_a_time | skipped | repeated
 
 // Reads a time such as 2027-01-07T08:00:05, which is local unless it ends with an offset or Z.
-pub fn parse(text: Str, local: Zone) -> Instant fails TimeError {
+pub fn parse(text: Str, local: Zone) -> Reading fails TimeError {
   if time.parse(text) is some(moment) { return moment.seconds() }
 
   // With a Z on the end, RFC 3339's parser reads the date and time as they're written.
@@ -32,6 +35,10 @@ pub fn parse(text: Str, local: Zone) -> Instant fails TimeError {
 // Returns the time that's `part / whole` of the way from `from` to `to`, rounded down.
 pub fn part_way(from: Instant, to: Instant, part: Int, whole: Int) -> Instant {
   require 0 <= part <= whole
+  claim if from <= to { from <= result <= to }
+
+  // It gains or loses no more over the part than over the whole.
+  claim min(to - from - whole, 0) <= result - from - part <= max(to - from - whole, 0)
 
   if whole == 0 { return from }
   from + ((to - from).mul_div(part, whole, :floor) else panic("a part is no more than the whole"))

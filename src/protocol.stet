@@ -104,6 +104,7 @@ fn request_size_for(reply: Str) -> Int {
 // Returns none for a datagram that isn't a request. Two servers that replied to each other's errors
 // would never stop.
 pub fn reply(request: [u8], answer_tap: fn(Tap) -> Answer) -> Text? {
+  claim never panics
   claim if result is some(sent) { sent.size + 28 <= 3 * (request.size + 28) }
   claim (result is not none) == is_request(request)
 

@@ -1,8 +1,8 @@
 // Corrects the time that a fare reader recorded, from the checks that were made of its clock.
-import ./instant { Instant, part_way }
+import ./instant { Instant, Reading, part_way }
 
 // The reader's clock showed `shown` when the time was `actual`.
-pub data Check { actual: Instant, shown: Instant }
+pub data Check { actual: Reading, shown: Reading }
 
 // With no checks, a clock is taken to be right.
 pub type ReaderClock { checks: List<Check> = [] }
@@ -11,6 +11,8 @@ pub type ReaderClock { checks: List<Check> = [] }
   }
 
 fn Check.is_before(self, other: Check) -> Bool { @actual < other.actual and @shown < other.shown }
+
+spec fn Check.error(self) -> Int { @shown - @actual }
 
 pub fn ReaderClock.new() -> ReaderClock { ReaderClock {} }
 
@@ -24,12 +26,25 @@ pub fn ReaderClock.add(edit self, check: Check) -> Bool {
 
 // The error drifts evenly from one check to the next, and is steady before the first and after the
 // last.
-pub fn ReaderClock.correct(self, shown: Instant) -> Instant {
+pub fn ReaderClock.correct(self, shown: Reading) -> Instant {
   claim every check in @checks {
     if shown == check.shown { result == check.actual }
   }
 
   claim if @checks.is_empty() { result == shown }
+  claim if @checks.first() is some(first) and shown <= first.shown {
+    shown - result == first.error()
+  }
+
+  claim if @checks.last() is some(last) and last.shown <= shown { shown - result == last.error() }
+
+  // Between two checks, the error that's taken out is between theirs.
+  claim every i in 1..@checks.size {
+    (from, to) = (@checks[i - 1], @checks[i])
+    if from.shown <= shown <= to.shown {
+      min(from.error(), to.error()) <= shown - result <= max(from.error(), to.error())
+    }
+  }
 
   if @checks.is_empty() { return shown }
   next = @checks.partition_point(check => check.shown <= shown)
@@ -39,7 +54,7 @@ pub fn ReaderClock.correct(self, shown: Instant) -> Instant {
   part_way(before.actual, after.actual, shown - before.shown, after.shown - before.shown)
 }
 
-pub proof fn correcting_keeps_taps_in_order(clock: ReaderClock, first: Instant, then: Instant) {
+pub proof fn correcting_keeps_taps_in_order(clock: ReaderClock, first: Reading, then: Reading) {
   require first <= then
   claim clock.correct(first) <= clock.correct(then)
 }

@@ -210,6 +210,10 @@ pub fn load(folder: Path) -> Records {
 pub fn Records.vehicle_count(self) -> Size { @vehicles.size }
 
 pub fn Records.answer(self, tap: Tap) -> Answer {
+  // A tap that panicked would take the rest of its batch with it.
+  claim never panics
+  claim terminates
+
   // At the tap's corrected time, the answer keeps the rules, by its own vehicle's records.
   claim if instant.parse(tap.time, @zone) returns shown {
     if @vehicles.get(tap.vehicle) is some(vehicle) {
@@ -220,6 +224,13 @@ pub fn Records.answer(self, tap: Tap) -> Answer {
       }
     } else {
       result == :unmatched(:unknown_vehicle)
+    }
+  }
+
+  // A match is always on a trip that the vehicle was given on that service day.
+  claim if result is :matched(found) {
+    @vehicles.get(tap.vehicle) is some(vehicle) and any given in vehicle.known.trips {
+      given.trip.id == found.trip_id and given.service_day == found.service_day
     }
   }
 
@@ -242,13 +253,30 @@ pub fn Records.answer(self, tap: Tap) -> Answer {
 }
 
 // The two taps may name any vehicles. Their order is by the times that the readers showed.
-pub proof fn later_taps_never_get_earlier_stops(known: Records, first: Tap, then: Tap) {
-  claim if known.answer(first) is :matched(a) and known.answer(then) is :matched(b) {
-    if a.service_day == b.service_day and a.trip_id == b.trip_id {
-      first.vehicle == then.vehicle
-        and if instant.parse(first.time, known.zone) <= instant.parse(then.time, known.zone) {
-          a.stop_sequence <= b.stop_sequence
-        }
-    }
+pub proof fn later_taps_never_get_earlier_stops(
+  known: Records,
+  first: Tap,
+  then: Tap,
+  a: Match,
+  b: Match,
+) {
+  require known.answer(first) == :matched(a) and known.answer(then) == :matched(b)
+  require a.service_day == b.service_day and a.trip_id == b.trip_id
+  claim first.vehicle == then.vehicle
+  claim if instant.parse(first.time, known.zone) <= instant.parse(then.time, known.zone) {
+    a.stop_sequence <= b.stop_sequence
+  }
+
+  // Correction keeps the two taps in order, and the timeline does the rest.
+  spec vehicle = known.vehicles[first.vehicle]
+  spec earlier = instant.parse(first.time, known.zone)
+  spec later = instant.parse(then.time, known.zone)
+  if earlier <= later {
+    reader_clock.correcting_keeps_taps_in_order(vehicle.clock, earlier, later)
+    timeline.later_taps_never_map_to_earlier_stops(
+      vehicle.timeline,
+      vehicle.clock.correct(earlier),
+      vehicle.clock.correct(later),
+    )
   }
 }

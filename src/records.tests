@@ -90,6 +90,14 @@ test "a reader's clock error is taken out before matching" {
   expect records.tap("8102", "2027-01-07T23:50:00") == "not_in_service"
 }
 
+test "the earliest and latest clock checks, with the largest errors, can be used" {
+  records = sample_with(
+    "clocks.csv",
+    "8102,0000-01-01T00:00:00Z,-2147483648\n8102,9999-12-31T23:59:59Z,2147483647\n",
+  )
+  expect records.tap("8102", each("0000-01-01T00:00:00", "9999-12-31T23:59:59")) == "not_in_service"
+}
+
 test "clock checks that can't be used are refused" {
   expect refusal("clocks.csv", "8101,2027-01-07T04:01:00,0\n")
     == "vehicle 8101's clock doesn't move forward from one check to the next"

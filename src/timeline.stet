@@ -148,7 +148,9 @@ fn Run.match_at(self, at: Instant) -> Match {
   stop = @starts.partition_point(start => start <= at) - 1
   trip = @assignment.trip
   is_seen = @sightings.any(
-    seen => seen.stop == stop and seen.opened - door_margin <= at <= seen.closed + door_margin
+    seen => seen.stop == stop
+      and seen.opened <= at + door_margin
+      and at - door_margin <= seen.closed
   )
   Match {
     basis: if is_seen { :observed } else { :inferred },
