@@ -1,3 +1,4 @@
+import ./answer
 import ./town { assigned, at, describe, doors, place_of }
 
 fn north() -> Assignment { assigned("north", "A 8:00, B 8:04, C 8:08, D 8:12, E 8:16") }
@@ -222,5 +223,57 @@ test "whatever the log says, an observed tap had open doors at its stop" (
       opening => opening.place == place_of(found.stop_id)
         and opening.opened - 15 <= time <= opening.closed + 15
     )
+  }
+}
+
+type Minutes = Int where 0 <= it <= 120
+
+// The proofs take the alignment as given, so this checks both against a bus whose day is known.
+test "a late bus's riders get their own trip and service day, through a layover near midnight" (
+  before_midnight: Minutes,
+  lateness: Minutes,
+  layover: Minutes,
+  opens_at: [[Bool; 3]; 2],
+) {
+  start = at("24:00") - before_midnight * minute
+  out = assigned("out", "A 0:00, B 0:04, C 0:08, D 0:12, E 0:16")
+  back = assigned("back", "E 0:16, D 0:20, C 0:24, B 0:28, A 0:32", day: 8)
+  trips = [
+    Assignment { ..out, origin: start },
+    Assignment { ..back, origin: start + layover * minute },
+  ]
+
+  // Each boarding is its time, its trip and its stop. The doors open at both ends of the layover.
+  arrives = start + (lateness + 16) * minute
+  leaves = [start + lateness * minute, max(trips[1].departs(), arrives + minute)]
+  var boardings: List<(Instant, Int, Int)> = [(arrives, 1, 0)]
+  for run in 0..2 {
+    for stop in 0..4 {
+      if stop == 0 or opens_at[run][stop - 1] {
+        boardings.push((leaves[run] + 4 * minute * stop, run, stop))
+      }
+    }
+  }
+
+  boardings.sort()
+  log = boardings.map(((time, run, stop)) => Opening {
+    opened: time,
+    closed: time + 20,
+    place: trips[run].trip.stops[stop].place,
+  })
+
+  bus = timeline_of(trips, log)
+  for (time, run, stop) in boardings {
+    expect bus.match_at(time) == answer.Match {
+      basis: :observed,
+      service_day: trips[run].service_day,
+      trip_id: trips[run].trip.id,
+      stop_id: trips[run].trip.stops[stop].stop_id,
+      stop_sequence: stop + 1,
+    }
+  }
+
+  for time in arrives..=leaves[1] by 30 {
+    expect describe(bus.match_at(time)).starts_with("back E1")
   }
 }
