@@ -35,7 +35,7 @@ pub fn parse(text: Str, local: Zone) -> Reading fails TimeError {
 // Returns the time that's `part / whole` of the way from `from` to `to`, rounded down.
 pub fn part_way(from: Instant, to: Instant, part: Int, whole: Int) -> Instant {
   require 0 <= part <= whole
-  claim if from <= to { from <= result <= to }
+  claim min(from, to) <= result <= max(from, to)
 
   // It gains or loses no more over the part than over the whole.
   claim min(to - from - whole, 0) <= result - from - part <= max(to - from - whole, 0)

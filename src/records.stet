@@ -163,15 +163,7 @@ fn assemble(
   var vehicles = Map<Text, Vehicle>()
   for id, trips in assigned {
     invariant every key: Text {
-      vehicles.has(key) == (assigned.has(key) and not _rest.has(key))
-    }
-
-    invariant every key: Text {
       if not vehicles.has(key) { identical(doors.get(key), (old doors).get(key)) }
-    }
-
-    invariant every key, vehicle in vehicles {
-      vehicle.is_made_from(key, assigned, clocks, old doors)
     }
 
     // Taking each log out frees it as its timeline is built.

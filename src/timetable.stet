@@ -36,6 +36,7 @@ pub data Times { arrival: Seconds, departure: Seconds }
 // GTFS lets a stop between two timed ones go without times.
 pub data ListedStop { stop_id: Id, sequence: Int, place: Place, times: Times? }
 
+// The stops' numbers go up, and their times never go back.
 pub spec fn is_in_sequence(stops: [StopTime]) -> Bool {
   every i in 0..stops.size {
     stops[i].arrival <= stops[i].departure and every j in 0..i {

@@ -69,8 +69,6 @@ proof fn trip_has_its_visits(
   require are_visits_of(visits, known, known.openings.size) and first <= after <= visits.size
   require every i, visit in visits { (visit.call.run == run) == (first <= i < after) }
   claim are_visits_on(visits[first..after], known, run)
-
-  prove every i in first..after { visits[first..after][i - first] == visits[i] }
 }
 
 // A call that starts then is in time for every opening at it or after it.
@@ -110,10 +108,6 @@ proof fn run_has_its_sightings(done: Run, visits: [Visit], known: Evidence, run:
   require are_visits_on(visits, known, run)
     and done.sightings == visits.flat_map(visit => visit.sightings)
   claim is_run_of(done, known, run)
-
-  prove every visit in visits {
-    every seen in visit.sightings { done.sightings.has(seen) }
-  }
 }
 
 spec fn fits_log(done: Run, known: Evidence, run: Size) -> Bool {
@@ -133,8 +127,4 @@ proof fn ordering_fits_log(ordered: Run, estimated: Run, known: Evidence, run: S
   require ordered.is_ordering_of(estimated) and fits_log(estimated, known, run)
   require is_soon_enough(ordered.starts[0], Call { run, stop: 0 }, known)
   claim fits_log(ordered, known, run)
-
-  prove every stop in 0..ordered.starts.size {
-    is_soon_enough(ordered.starts[stop], Call { run, stop }, known)
-  }
 }
