@@ -151,10 +151,7 @@ fn estimate_stays(assignment: Assignment, visits: [Visit], free_at: Instant?) ->
 // Where the log is silent, a tap goes to the stop that the bus was nearest to. But the last stop
 // starts only when the bus gets there, since that may begin a layover.
 fn unseen_start(assignment: Assignment, stays: [Stay], stop: Size) -> Instant {
-  claim if stop > 0 {
-    (from, to) = (stays[stop - 1].left, stays[stop].reached)
-    min(from, to) <= result <= max(from, to)
-  }
+  claim is_estimate_for(result, stop, assignment, stays)
 
   if stop == 0 { return assignment.departs() - boarding_lead }
   if stop == stays.size - 1 { return stays[stop].reached }
@@ -218,19 +215,13 @@ fn estimate_run(
   }
 
   proof run_has_its_sightings(driven, visits, known, run)
+  proof starts_fit_timetable(driven.starts, stays, known, run)
 
   // The trip doesn't end while the log has its doors open.
   prove is_late_enough(driven.starts[last], Call { run, stop: last }, known)
   prove not known.is_seen_until(Call { run, stop: last }, driven.end) by {
     prove every visit in visits {
       if visit.call.stop == last { visit == all_visits[after - 1] and visit.stay.left < end }
-    }
-  }
-
-  // The starts keep within the timetable's limits, since the stays and the openings all do.
-  prove every stop, start in driven.starts {
-    every at: Instant {
-      if known.is_due_in(run, at) { start <= at }
     }
   }
 

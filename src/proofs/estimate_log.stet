@@ -110,6 +110,7 @@ proof fn run_has_its_sightings(done: Run, visits: [Visit], known: Evidence, run:
   claim is_run_of(done, known, run)
 }
 
+// No stop starts too soon or too late for the log, and only a layover cuts the last one short.
 spec fn fits_log(done: Run, known: Evidence, run: Size) -> Bool {
   (every stop, start in done.starts {
     is_soon_enough(start, Call { run, stop }, known)

@@ -106,6 +106,7 @@ spec fn is_moved_only_by_log(start: Int, estimate: Int, call: Call, known: Evide
   }) and (start >= estimate or known.is_seen_by(call, start + 15))
 }
 
+// The trip begins and ends in time, but neither leaves nor arrives too soon.
 spec fn fits_timetable(starts: [Instant], known: Evidence, run: Size) -> Bool {
   run < known.trips.size
     and starts.size >= 2
@@ -123,6 +124,44 @@ spec fn fits_timetable(starts: [Instant], known: Evidence, run: Size) -> Bool {
     and every at: Instant {
       if known.departs(run) <= at and (run == 0 or known.is_due_in(run - 1, at)) { starts[0] <= at }
     }
+}
+
+// A trip starts by its departure, and each later stop on the way there from the one before.
+spec fn is_estimate_for(start: Instant, stop: Size, assignment: Assignment, stays: [Stay]) -> Bool {
+  if stop == 0 {
+    return start <= assignment.origin + assignment.trip.stops[0].departure
+  }
+
+  if stop >= stays.size { return false }
+  (from, to) = (stays[stop - 1].left, stays[stop].reached)
+  if stop == stays.size - 1 { start == to } else { min(from, to) <= start <= max(from, to) }
+}
+
+// Limits on the stays are limits on the starts too, since the openings keep within them.
+proof fn starts_fit_timetable(starts: [Instant], stays: [Stay], known: Evidence, run: Size) {
+  require run < known.trips.size and starts.size == stays.size == known.trips[run].trip.stops.size
+  require every stop, start in starts {
+    any estimate: Instant {
+      is_estimate_for(estimate, stop, known.trips[run], stays)
+        and is_moved_only_by_log(start, estimate, Call { run, stop }, known)
+    }
+  }
+
+  require every at: Instant {
+    if known.is_due_in(run, at) {
+      every stop in 1..stays.size { stays[stop - 1].left <= at and stays[stop].reached <= at }
+    }
+  }
+
+  require every at: Instant {
+    if known.is_yet_to_leave(run, at) { at < stays[0].left and at < stays[1].reached }
+  }
+
+  require every at: Instant {
+    if known.is_yet_to_arrive(run, at) { at < stays[stays.size - 1].reached }
+  }
+
+  claim fits_timetable(starts, known, run)
 }
 
 proof fn stays_due_in(known: Evidence, run: Size, at: Int, later: Int) {
