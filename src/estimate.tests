@@ -119,6 +119,22 @@ test "boarding in a layover is on the departing trip, however early the bus came
   expect bus.tap(each("8:13", "8:26")) == "south E1 inferred"
 }
 
+// The trip passes its terminal, goes round the block and ends there.
+fn round_the_block() -> Assignment { assigned("north", "A 8:00, C 8:08, E 8:13, F 8:14, E 8:16") }
+
+test "an early bus's layover isn't taken for its first pass of the terminal" {
+  var log = doors("A 8:00, C 8:04, E 8:12, C 8:34")
+  log[2].closed = at("8:26")
+  bus = timeline_of([round_the_block(), south()], log)
+  expect bus.tap(each("8:12", "8:25")) == "south E1 observed"
+}
+
+test "a late bus's first pass of the terminal isn't taken for its layover" {
+  bus = timeline_of([round_the_block(), south()], doors("C 8:13, E 8:18:30, E 8:22, C 8:34"))
+  expect bus.tap("8:18:40") == "north E3 observed"
+  expect bus.tap("8:22:10") == "south E1 observed"
+}
+
 test "a layover may begin at another bay than the next trip leaves from" {
   bus = timeline_of([north(), assigned("back", "F 8:26, A 8:40")], doors("E 8:17, F 8:25"))
   expect bus.tap("8:17:10") == "back F1 inferred"
