@@ -1,3 +1,4 @@
+import arrays
 import ./timetable
 import ./town { assigned, at, doors, place_along }
 
@@ -156,6 +157,45 @@ fn step(calls: [PlannedCall], path: Path, call: Size, opening: Opening) -> Path?
 
 type Street = Int where 0 <= it <= 2
 type Wait = Int where 0 <= it <= 70
+
+type Delay = Int where -10 <= it <= 40
+type Layover = Int where 0 <= it <= 20
+
+// This owes nothing to the costs. The bus runs exactly to the timetable, but for a steady delay
+// that only the layover changes, so there's just one right answer.
+test "a steadily early or late bus is aligned exactly, however its route loops" (
+  streets: [Street; 7],
+  opens_at: [Bool; 7],
+  delay: Delay,
+  layover: Layover,
+) {
+  // The fourth street has the terminal. G and H are only passed once, which shows the delay.
+  [a, b, c, end, d, e, f] = arrays.map(streets, street => Char(u8('A') + u8(street)))
+  out = assigned("out", "G 7:00, H 7:57, {a} 8:00, {b} 8:03, {c} 8:06, {end} 8:09")
+  back = assigned("back", "{end} 8:09, {d} 8:12, {e} 8:15, {f} 8:18, H 8:21")
+  trips = [out, Assignment { ..back, origin: layover * minute }]
+
+  delay_back = max(delay, layover)
+  var truth: List<(Int, Call)> = [(delay - 3, Call { run: 0, stop: 1 })]
+  for i in 0..3 {
+    if opens_at[i] { truth.push((delay + 3 * i, Call { run: 0, stop: i + 2 })) }
+  }
+
+  if opens_at[3] { truth.push((delay + 9, Call { run: 1, stop: 0 })) }
+  truth.push((delay_back + 9, Call { run: 1, stop: 0 }))
+  for i in 4..7 {
+    if opens_at[i] {
+      truth.push((delay_back + 3 * i, Call { run: 1, stop: i - 3 }))
+    }
+  }
+
+  log = truth.map(((minutes, call)) => {
+    time = at("8:00") + minutes * minute
+    Opening { opened: time, closed: time, place: trips[call.run].trip.stops[call.stop].place }
+  })
+
+  for index, found in align(trips, log) { expect found == truth[index].1 }
+}
 
 test "the search finds as good an alignment as trying them all" (log: [(Street, Wait); 7]) {
   // The last trip overlaps the one before it.
