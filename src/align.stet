@@ -33,8 +33,8 @@ data PlannedCall { call: Call, place: Place, from: Instant, until: Instant, slac
 // Says that an opening was at a call, by their positions, after the link that `previous` names.
 data Link { opening: Size, call: Size, previous: Size? }
 
-// An alignment of the openings so far, which leaves the bus at `call` with this delay.
-data Path { last_link: Size?, call: Size, delay: Seconds, score: Int }
+// An alignment of the openings so far, which last has the doors close at `call` at this time.
+data Path { last_link: Size?, call: Size, closed: Instant, score: Int }
 
 pub spec fn Call.is_before(self, other: Call) -> Bool {
   @run < other.run or (@run == other.run and @stop < other.stop)
@@ -120,25 +120,38 @@ fn points_at(calls: [PlannedCall], at: Size, opening: Opening) -> Int? {
   points_per_opening - cost_per_meter * meters
 }
 
-// The cost of finding the bus with this delay at a call, after `path`. Waits in the timetable bring
-// a bus back toward its schedule. Beyond ten minutes one surprise is hardly worse than another, so
-// a breakdown can be believed.
-fn surprise_cost(calls: [PlannedCall], path: Path, at: Size, delay: Seconds) -> Int {
-  slack = calls[at].slack - calls[path.call].slack
-  expected = path.delay - path.delay.clamp(-slack, slack)
+// Returns when the bus should be at a call, if it goes on from `path`. It keeps its delay, except
+// that the waits on the way bring it back toward its schedule.
+fn expected_arrival(calls: [PlannedCall], path: Path, at: Size) -> Instant {
+  if at == path.call { return path.closed }
+  (origin, target) = (calls[path.call], calls[at])
+  var delay = origin.delay(path.closed)
 
-  surprise = (delay - expected).abs()
+  // A bus doesn't begin a trip early just because it was ready early.
+  if origin.call.stop == 0 { delay = max(delay, 0) }
+
+  // The wait at the call itself is still to come.
+  slack = target.slack - origin.slack - (target.until - target.from)
+  target.from + delay - delay.clamp(-slack, slack)
+}
+
+// The cost of finding the bus at a call at this time, after `path`. Beyond ten minutes one surprise
+// is hardly worse than another, so a breakdown can be believed.
+fn surprise_cost(calls: [PlannedCall], path: Path, at: Size, opened: Instant) -> Int {
+  target = calls[at]
+  arrives = expected_arrival(calls, path, at)
+  waits_for_its_time = target.call.stop == 0 or target.from < target.until
+  leaves = if waits_for_its_time { max(arrives, target.until) } else { arrives }
+  surprise = (opened - opened.clamp(arrives, leaves)).abs()
 
   // Buses seldom run very early, so getting further ahead than usual costs extra.
-  too_early = max(min(expected, -usual_early) - delay, 0)
+  too_early = max(min(arrives, target.from - usual_early) - opened, 0)
   min(min(surprise, 10 * minute) + surprise / 20 + 2 * too_early, max_surprise_cost)
 }
 
-// Returns the delay that the bus carries away from a call. It doesn't begin a trip early just
-// because it was ready early.
-fn PlannedCall.delay_after(self, opening: Opening) -> Seconds {
-  delay = @delay(opening.closed)
-  if @call.stop == 0 { max(delay, 0) } else { delay }
+// Before any opening, the bus is taken to be ready on time for its first trip.
+fn first_path(calls: [PlannedCall]) -> Path {
+  Path { last_link: none, call: 0, closed: calls.first()?.from else 0, score: 0 }
 }
 
 // Drops each path that can never overtake a better one that's no further along. Later openings are
@@ -164,13 +177,13 @@ fn count_up_to(paths: [Path], call: Size) -> Size {
 }
 
 // Returns the best path to go on from, and its score once it has paid for the delay.
-fn best_way_to(calls: [PlannedCall], paths: [Path], at: Size, delay: Seconds) -> (Path, Int) {
+fn best_way_to(calls: [PlannedCall], paths: [Path], at: Size, opened: Instant) -> (Path, Int) {
   proved require are_in_order(paths)
   claim paths.has(result.0) and result.0.call <= at
 
   var best: (Path, Int)? = none
   for path in reverse paths[..count_up_to(paths, at)] {
-    score = path.score - surprise_cost(calls, path, at, delay)
+    score = path.score - surprise_cost(calls, path, at, opened)
     if best is some((_, to_beat)) {
       // If an earlier path were that much better than this one, this one would have been dropped.
       if path.score + max_surprise_cost <= to_beat { break }
@@ -209,7 +222,7 @@ pub fn align(assignments: [Assignment], openings: [Opening]) -> List<Call?> {
 
   calls = plan_calls(assignments)
   var links = List<Link>(), first_open = 0
-  var paths: List<Path> = [Path { last_link: none, call: 0, delay: 0, score: 0 }]
+  var paths: List<Path> = [first_path(calls)]
   for index, opening in openings {
     invariant are_sound(links, calls, openings)
     invariant every path in paths { path.ends_within(links, index) }
@@ -229,11 +242,11 @@ pub fn align(assignments: [Assignment], openings: [Opening]) -> List<Call?> {
       delay = calls[at].delay(opening.opened)
       if calls[at].call.stop == 0 and delay < -max_early { break }  // So are all later trips.
       points = points_at(calls, at, opening) else continue
-      (best, score) = best_way_to(calls, paths, at, delay)
+      (best, score) = best_way_to(calls, paths, at, opening.opened)
       extended.push(Path {
         last_link: links.size,
         call: at,
-        delay: calls[at].delay_after(opening),
+        closed: opening.closed,
         score: score + points,
       })
 

@@ -150,9 +150,9 @@ fn best_score(calls: [PlannedCall], openings: [Opening], path: Path) -> Int {
 }
 
 fn step(calls: [PlannedCall], path: Path, call: Size, opening: Opening) -> Path? {
-  cost = surprise_cost(calls, path, call, calls[call].delay(opening.opened))
+  cost = surprise_cost(calls, path, call, opening.opened)
   score = path.score + (try points_at(calls, call, opening)) - cost
-  Path { last_link: none, call, delay: calls[call].delay_after(opening), score }
+  Path { last_link: none, call, closed: opening.closed, score }
 }
 
 type Street = Int where 0 <= it <= 2
@@ -208,7 +208,7 @@ test "the search finds as good an alignment as trying them all" (log: [(Street, 
   }
 
   calls = plan_calls(trips)
-  start = Path { last_link: none, call: 0, delay: 0, score: 0 }
+  start = first_path(calls)
   var path = start
   for index, found in align(trips, openings) {
     call = calls.find_where(planned => found == planned.call) else continue
