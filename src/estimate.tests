@@ -162,6 +162,23 @@ test "a bus that comes in very late is on its next trip once it's time to board"
   expect bus.tap("10:24") == "later D2 inferred"
 }
 
+test "doors that are left open between the peaks don't keep the next trip's riders" {
+  var log = doors("A 8:00, E 8:16, D 10:34")
+  log[1].closed = at("10:30")
+  bus = timeline_of([north(), assigned("later", "E 10:30, D 10:34, A 10:46")], log)
+  expect bus.tap(each("8:16", "9:59:59")) == "north E5 observed"
+  expect bus.tap(each("10:00", "10:30")) == "later E1 inferred"
+}
+
+test "doors that are left open overnight don't keep the morning's riders on yesterday" {
+  var log = doors("E 25:16")
+  log[0].closed = at("29:00")
+  trips = [assigned("last", "A 25:00, E 25:16"), assigned("first", "E 5:00, A 5:16", day: 8)]
+  bus = timeline_of(trips, log)
+  expect bus.match_at(at("25:17"))?.service_day.day == 7
+  expect bus.match_at(at("28:59"))?.service_day.day == 8
+}
+
 test "a long wait that the timetable puts at the last stop takes no taps from the next trip" {
   trips = [assigned("in", "A 8:00, E 8:16-11:00"), assigned("out", "E 11:00, D 11:04, A 11:16")]
   bus = timeline_of(trips, [])
