@@ -56,6 +56,12 @@ pub spec fn Evidence.has_layover_after(self, run: Size) -> Bool {
   run + 1 < @trips.size and @departs(run + 1) - @arrives(run) <= 7200
 }
 
+// Whether a bus that has finished this trip by then is waiting for its next one. However long the
+// gap, it is for the last 30 minutes.
+pub spec fn Evidence.awaits_next_trip(self, run: Size, at: Int) -> Bool {
+  @has_layover_after(run) or (run + 1 < @trips.size and @departs(run + 1) - 1800 <= at)
+}
+
 // The doors had opened at this call or a later one by then.
 pub spec fn Evidence.is_seen_by(self, call: Call, at: Int) -> Bool {
   any i, opening in @openings {
@@ -133,7 +139,7 @@ pub spec fn Evidence.is_unfinished(self, run: Size, at: Int) -> Bool {
 
 // The bus has finished this trip and hasn't left on the next, by the log or by the timetable.
 pub spec fn Evidence.is_in_layover_after(self, run: Size, at: Int) -> Bool {
-  if not @has_layover_after(run) { return false }
+  if not @awaits_next_trip(run, at) { return false }
   arrival = @last_call(run)
   is_in = @is_seen_by(arrival, at) or @is_due_in(run, at)
   is_waiting = @is_seen_until(arrival, at)
@@ -165,13 +171,13 @@ pub spec fn Evidence.keeps_observed_rule(self, at: Instant, answer: Match?) -> B
 }
 
 // A tap at open doors is observed at their stop, and so has its trip's service day. That leaves out
-// the last stop before a layover, and doors that are logged as open after the bus has moved on.
+// a last stop where the bus awaits its next trip, and doors still open after the bus has moved on.
 pub spec fn Evidence.keeps_open_door_rule(self, at: Instant, answer: Match?) -> Bool {
   every i, opening in @openings {
     if @call_of(i) is some(call)
         and opening.opened <= at <= opening.closed
         and @is_seen_until(call, at)
-        and not (@has_layover_after(call.run) and call == @last_call(call.run)) {
+        and not (@awaits_next_trip(call.run, at) and call == @last_call(call.run)) {
       answer is some(found) and @names(found, call) and found.basis == :observed
     }
   }
@@ -206,7 +212,7 @@ pub spec fn Evidence.allows(self, at: Instant, answer: Match?) -> Bool {
 }
 
 // The rules aren't empty. With no door log and no trips that overlap, they cover every second of
-// each trip and each layover in the timetable.
+// each trip and each layover in the timetable, and the last 30 minutes of a longer gap.
 pub proof fn rules_cover_the_whole_timetable(known: Evidence, run: Size, at: Int) {
   require known.openings.is_empty() and run < known.trips.size
   require every i in 1..known.trips.size {
@@ -217,7 +223,7 @@ pub proof fn rules_cover_the_whole_timetable(known: Evidence, run: Size, at: Int
     known.has_begun(run, at) and known.is_unfinished(run, at)
   }
 
-  claim if known.has_layover_after(run) and known.arrives(run) <= at < known.departs(run + 1) {
+  claim if known.awaits_next_trip(run, at) and known.arrives(run) <= at < known.departs(run + 1) {
     known.is_in_layover_after(run, at)
   }
 

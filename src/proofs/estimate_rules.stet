@@ -22,7 +22,7 @@ proof fn open_doors_are_observed(timeline: Timeline, known: Evidence, at: Instan
     if known.call_of(i) is some(call)
         and opening.opened <= at <= opening.closed
         and known.is_seen_until(call, at)
-        and not (known.has_layover_after(call.run) and call == known.last_call(call.run)) {
+        and not (known.awaits_next_trip(call.run, at) and call == known.last_call(call.run)) {
       timeline.runs[call.run].is_at(call.stop, at)
     }
   }
