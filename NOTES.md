@@ -21,7 +21,7 @@ SPEC.md is a short brief, so these were decided here.
 - Where the log is silent, the last stop with open doors keeps taps for two minutes. After that a tap goes to the nearest stop, going by the timetable and the delay at the openings on each side.
 - A bus with no openings runs to the timetable, apart from any delay that its previous trip's layover didn't take up.
 - A bus that's entering service takes taps from 30 minutes before its departure, or from an earlier opening at its first stop.
-- A bus that's leaving service takes taps at its last stop until two minutes after its doors close there, or for 30 minutes if they weren't seen to open. Those 30 minutes end sooner if it's time to board its next trip.
+- A bus that's leaving service takes taps at its last stop until two minutes after its doors close there, or for 30 minutes if they weren't seen to open. Either ends sooner if it's time to board its next trip, even with the doors still open.
 - A layover can join two service days, and a tap in it has the departing trip's day.
 - A vehicle's trips are driven in order of departure, even if they overlap. A repeated assignment counts once.
 - Assignments alone say what ran. GTFS calendars and frequencies aren't read.

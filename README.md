@@ -65,8 +65,8 @@ They're read at the start, so restart the server to take up new records. If one 
 These are proved of `Records.answer`, which answers each tap, for any records that load:
 - **Order.** On one trip of one service day, a later tap never maps to an earlier stop. No trip has two vehicles, and a match is always on a trip that its vehicle was given that day.
 - **Service day.** Once a trip has begun and until it reaches its last stop, a tap has that trip and its service day, so midnight changes nothing.
-- **Layovers.** Where the timetable has up to two hours between trips, a tap goes to the departing trip's first stop once the bus is in and until it leaves.
-- **Observed.** A match is only observed if that vehicle's log has the doors open within 75 m of the stop and 15 seconds of the tap. A tap during an aligned opening is always observed at its stop, unless that's the last stop before a layover, or the doors have since opened further on.
+- **Layovers.** Where the timetable has up to two hours between trips, a tap goes to the departing trip's first stop once the bus is in and until it leaves. In a longer gap, that holds from 30 minutes before the departure.
+- **Observed.** A match is only observed if that vehicle's log has the doors open within 75 m of the stop and 15 seconds of the tap. A tap during an aligned opening is always observed at its stop, unless that's a last stop where the layover rule applies, or the doors have since opened further on.
 - **Clocks.** Those rules hold at the corrected time. Correction is exact at each check, stays between the errors of the checks on each side, is steady outside them, and never reverses two taps.
 
 When a trip has begun or a bus is in doesn't come from the server's estimates. src/evidence.stet defines it by the door log and the timetable: either the doors were seen to open, or the timetable says so and the logged openings leave the bus time for it. With no door log and no overlapping trips, that's proved to cover every second of each trip and layover. If a bus is late or early and wasn't seen at the terminal, it leaves some minutes in doubt, and the taps in those are only tested.

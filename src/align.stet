@@ -5,7 +5,7 @@
 // Viterbi algorithm does, for the alignment that only moves forward and scores best. It gains for
 // each opening that it explains, and loses for distance from the stop and for changes in the bus's
 // delay. Skipping a stop is free, and so is being steadily late.
-import ./assignment { Assignment, boarding_lead, is_layover }
+import ./assignment { Assignment, is_layover }
 import ./instant { Instant, Seconds, hour, minute }
 import ./place { Place }
 
@@ -76,7 +76,7 @@ fn plan_calls(assignments: [Assignment]) -> List<PlannedCall> {
 
   var calls = List<PlannedCall>(), slack = 0
   for run, assignment in assignments {
-    var ready = assignment.departs() - boarding_lead
+    var ready = assignment.starts_boarding()
     if run > 0 {
       free_at = min(assignments[run - 1].arrives(), assignment.departs())
       slack += assignment.departs() - free_at

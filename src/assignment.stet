@@ -6,7 +6,7 @@ import ./timetable { Trip }
 const max_layover: Seconds = 2 * hour
 
 // How long before its departure a bus that's entering service takes passengers.
-pub const boarding_lead: Seconds = 30 * minute
+const boarding_lead: Seconds = 30 * minute
 
 // The trip's times count from `origin`.
 pub data Assignment { service_day: time.Date, trip: Frozen<Trip>, origin: Instant }
@@ -19,6 +19,8 @@ pub fn Assignment.dated_trip(self) -> DatedTrip {
 }
 
 pub fn Assignment.departs(self) -> Instant { @origin + @trip.stops[0].departure }
+
+pub fn Assignment.starts_boarding(self) -> Instant { @departs() - boarding_lead }
 
 pub fn Assignment.arrives(self) -> Instant { @origin + @trip.stops[@trip.stops.size - 1].arrival }
 

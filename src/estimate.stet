@@ -1,6 +1,6 @@
 // Estimates when a bus was at each stop of its trips, and so which taps each stop gets.
 import ./align { Call, Opening }
-import ./assignment { Assignment, boarding_lead }
+import ./assignment { Assignment }
 import ./evidence { Evidence }
 import ./instant { Instant, Seconds, minute, part_way }
 import ./timeline { Run, Sighting, Timeline, door_margin }
@@ -153,7 +153,7 @@ fn estimate_stays(assignment: Assignment, visits: [Visit], free_at: Instant?) ->
 fn unseen_start(assignment: Assignment, stays: [Stay], stop: Size) -> Instant {
   claim is_estimate_for(result, stop, assignment, stays)
 
-  if stop == 0 { return assignment.departs() - boarding_lead }
+  if stop == 0 { return assignment.starts_boarding() }
   if stop == stays.size - 1 { return stays[stop].reached }
   part_way(stays[stop - 1].left, stays[stop].reached, 1, 2)
 }

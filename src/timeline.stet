@@ -44,10 +44,13 @@ spec fn Run.is_in_order(self) -> Bool {
   }
 }
 
-// In a layover, the departing trip takes over as soon as the bus reaches the last stop.
+// In a layover, the departing trip takes over as soon as the bus reaches the last stop. After
+// a longer gap, it does so once it's also time to board.
 spec fn keeps_layover(arriving: Run, departing: Run) -> Bool {
   if is_layover(arriving.assignment, departing.assignment) {
     arriving.end == arriving.reaches_last_stop() and departing.starts[0] == arriving.end
+  } else {
+    departing.starts[0] <= max(arriving.reaches_last_stop(), departing.assignment.starts_boarding())
   }
 }
 
@@ -105,7 +108,8 @@ pub fn Timeline.add(edit self, take run: Run) {
 
   claim if (old @runs).last() is some(previous) {
     if not is_layover(previous.assignment, old run.assignment) {
-      @runs[count].starts[0] == max(old run.starts[0], previous.reaches_last_stop())
+      boarding = min(old run.starts[0], (old run).assignment.starts_boarding())
+      @runs[count].starts[0] == max(boarding, previous.reaches_last_stop())
         and @runs[count - 1].end == min(previous.end, @runs[count].starts[0])
     }
   } else {
@@ -117,9 +121,10 @@ pub fn Timeline.add(edit self, take run: Run) {
       previous.end = previous.reaches_last_stop()
       run.starts[0] = previous.end
     } else {
-      // The last stop keeps no taps once the next trip is boarding.
-      previous.end = run.starts[0].clamp(previous.reaches_last_stop(), previous.end)
-      run.starts[0] = max(run.starts[0], previous.end)
+      // The last stop keeps no taps once the next trip is boarding, even if its doors are open.
+      boarding = min(run.starts[0], run.assignment.starts_boarding())
+      previous.end = boarding.clamp(previous.reaches_last_stop(), previous.end)
+      run.starts[0] = max(boarding, previous.end)
     }
   }
 

@@ -110,18 +110,15 @@ proof fn run_has_its_sightings(done: Run, visits: [Visit], known: Evidence, run:
   claim is_run_of(done, known, run)
 }
 
-// No stop starts too soon or too late for the log, and only a layover cuts the last one short.
+// No stop starts too soon or too late for the log, and only the next trip cuts the last short.
 spec fn fits_log(done: Run, known: Evidence, run: Size) -> Bool {
+  end = max(done.end, done.starts.last() else done.end)
   (every stop, start in done.starts {
     is_soon_enough(start, Call { run, stop }, known)
       and (stop == 0 or is_late_enough(start, Call { run, stop }, known))
   })
-    and (known.has_layover_after(run)
-      or is_late_enough(
-        max(done.end, done.starts.last() else done.end),
-        Call { run, stop: done.starts.size },
-        known,
-      ))
+    and (known.awaits_next_trip(run, end)
+      or is_late_enough(end, Call { run, stop: done.starts.size }, known))
 }
 
 proof fn ordering_fits_log(ordered: Run, estimated: Run, known: Evidence, run: Size) {
