@@ -105,6 +105,14 @@ test "a late bus is expected to catch up during a layover" {
   expect aligned([assigned("out", "A 8:00, E 8:05"), back], log) == "out1 back4"
 }
 
+test "an early bus is expected to wait for its time at the terminal, even if it isn't seen there" {
+  trips = [
+    assigned("out", "A 8:00, C 8:08, E 8:16"),
+    assigned("back", "E 8:16, B 8:20, D 8:22, B 8:25, A 8:30"),
+  ]
+  expect aligned(trips, doors("C 8:03, B 8:20")) == "out2 back2"
+}
+
 test "a wait that's already over doesn't help a bus catch up" {
   back = assigned("back", "E 8:15, B 8:20, C 8:25, B 8:30, D 8:35")
   expect aligned([assigned("out", "A 7:00, E 7:05"), back], doors("E 8:25, B 8:30"))
@@ -166,13 +174,14 @@ type Layover = Int where 0 <= it <= 20
 test "a steadily early or late bus is aligned exactly, however its route loops" (
   streets: [Street; 7],
   opens_at: [Bool; 7],
+  opens_to_leave: Bool,
   delay: Delay,
   layover: Layover,
 ) {
   // The fourth street has the terminal. G and H are only passed once, which shows the delay.
   [a, b, c, end, d, e, f] = arrays.map(streets, street => Char(u8('A') + u8(street)))
   out = assigned("out", "G 7:00, H 7:57, {a} 8:00, {b} 8:03, {c} 8:06, {end} 8:09")
-  back = assigned("back", "{end} 8:09, {d} 8:12, {e} 8:15, {f} 8:18, H 8:21")
+  back = assigned("back", "{end} 8:09, {d} 8:12, {e} 8:15, {f} 8:18, I 8:21")
   trips = [out, Assignment { ..back, origin: layover * minute }]
 
   delay_back = max(delay, layover)
@@ -182,7 +191,7 @@ test "a steadily early or late bus is aligned exactly, however its route loops" 
   }
 
   if opens_at[3] { truth.push((delay + 9, Call { run: 1, stop: 0 })) }
-  truth.push((delay_back + 9, Call { run: 1, stop: 0 }))
+  if opens_to_leave { truth.push((delay_back + 9, Call { run: 1, stop: 0 })) }
   for i in 4..7 {
     if opens_at[i] {
       truth.push((delay_back + 3 * i, Call { run: 1, stop: i - 3 }))
