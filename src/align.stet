@@ -128,7 +128,8 @@ fn expected_arrival(calls: [PlannedCall], path: Path, at: Size) -> Instant {
   var delay = origin.delay(path.closed)
 
   // A bus doesn't begin a trip early just because it was ready early.
-  if origin.call.stop == 0 { delay = max(delay, 0) }
+  begins_a_trip = origin.call.stop == 0 or calls[at - 1].call.run > origin.call.run
+  if begins_a_trip { delay = max(delay, 0) }
 
   // The wait at the call itself is still to come.
   slack = target.slack - origin.slack - (target.until - target.from)
