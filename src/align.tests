@@ -136,6 +136,14 @@ test "an opening with no place, off the route or out of order is at no stop" {
     == "north1 - - north2 - north3"
 }
 
+test "doors that are worked in a garage beside the route don't outweigh a trip" {
+  before = doors("D 7:43, D 7:44, D 7:45, D 7:46, D 7:47, A 7:59, B 8:04, C 8:08")
+  expect aligned(there_and_back(), before) == "- - - - - north1 north2 north3"
+
+  after = doors("D 8:15, C 8:20, B 8:24, A 8:28, D 9:20, D 9:21, D 9:22, D 9:23, D 9:25")
+  expect aligned(there_and_back(), after) == "south1 south2 south3 south4 - - - - -"
+}
+
 test "an opening may be 75 m from its stop, 30 minutes early or four hours late" {
   north = there_and_back()[..1]
   expect aligned(north, [Opening { ..doors("B 8:04")[0], place: place_along(575) }]) == "north2"
