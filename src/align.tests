@@ -214,6 +214,38 @@ test "a steadily early or late bus is aligned exactly, however its route loops" 
   for index, found in align(trips, log) { expect found == truth[index].1 }
 }
 
+type Repeats = Int where 0 <= it <= 30
+type Interval = Int where 30 <= it <= 300
+
+// Each circuit skips one stop at most. One with no openings can't be told from a wait at A.
+test "however a parked bus's doors are worked, the trips that it drove on time keep their openings" (
+  garage: Street,
+  skips: [Street; 3],
+  before: Repeats,
+  after: Repeats,
+  interval: Interval,
+) {
+  trips = circuits()
+  parked = place_along(500 * garage + 30)
+  var log = List<(Instant, Place, Call?)>()
+  for i in reverse 0..before { log.push((at("7:45") - i * interval, parked, none)) }
+
+  for run, assignment in trips {
+    for stop, due in assignment.trip.stops[..3] {
+      if stop == 0 or stop != skips[run] { log.push((due.arrival, due.place, Call { run, stop })) }
+    }
+  }
+
+  log.push((at("9:00"), place_along(0), Call { run: 2, stop: 3 }))
+  for i in 0..after { log.push((at("9:25") + i * interval, parked, none)) }
+
+  found =
+    align(trips, log.map(((time, place, _)) => Opening { opened: time, closed: time + 10, place }))
+  for index, (_, _, driven) in log {
+    if driven is not none { expect found[index] == driven }
+  }
+}
+
 test "the search finds as good an alignment as trying them all" (log: [(Street, Wait); 7]) {
   // The last trip overlaps the one before it.
   trips =
