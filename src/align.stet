@@ -26,6 +26,8 @@ pub data Opening { opened: Instant, closed: Instant, place: Place? }
 // One stop of one trip, as their positions in the vehicle's assignments and in that trip.
 pub data Call { run: Size, stop: Size }
 
+pub Call is Ordered
+
 // The bus is on time if it's there between `from` and `until`. `slack` is all the waiting that the
 // timetable has given the vehicle up to then.
 data PlannedCall { call: Call, place: Place, from: Instant, until: Instant, slack: Seconds }
@@ -110,6 +112,8 @@ fn PlannedCall.meters_from(self, opening: Opening) -> Int? {
 // Returns the points for putting an opening at a call, before any cost for its delay, or none if it
 // can't go there. Where one trip ends and the next begins, the opening is the departing trip's.
 fn points_at(calls: [PlannedCall], at: Size, opening: Opening) -> Int? {
+  claim if result is not none { opening.is_near(calls[at].place) }
+
   meters = try calls[at].meters_from(opening)
   if calls.get(at + 1) is some(next)
       and next.call.stop == 0
@@ -216,9 +220,13 @@ spec fn Path.ends_within(self, links: [Link], count: Int) -> Bool {
   }
 }
 
-// Returns the call that each opening was at, if any. The assignments are in order of departure, and
-// the openings in order of time.
-pub fn align(assignments: [Assignment], openings: [Opening]) -> List<Call?> {
+// Returns the best alignment of those that `may_be_at` allows, which is given an opening's
+// position.
+fn search(
+  assignments: [Assignment],
+  openings: [Opening],
+  may_be_at: fn(Size, Call) -> Bool,
+) -> List<Call?> {
   claim is_alignment(result, assignments, openings)
 
   calls = plan_calls(assignments)
@@ -242,6 +250,7 @@ pub fn align(assignments: [Assignment], openings: [Opening]) -> List<Call?> {
 
       delay = calls[at].delay(opening.opened)
       if calls[at].call.stop == 0 and delay < -max_early { break }  // So are all later trips.
+      if not may_be_at(index, calls[at].call) { continue }
       points = points_at(calls, at, opening) else continue
       (best, score) = best_way_to(calls, paths, at, opening.opened)
       extended.push(Path {
@@ -274,4 +283,35 @@ pub fn align(assignments: [Assignment], openings: [Opening]) -> List<Call?> {
   }
 
   found
+}
+
+// Whether the doors are opening again where they last did.
+fn is_repeat(openings: [Opening], index: Size) -> Bool {
+  here = openings[index].place else return false
+  openings[..index].last_where(opening => opening.place is not none) is some(last)
+    and last.is_near(here)
+}
+
+// Where an opening can go without putting those on each side out of order. None is no limit.
+data Room { first: Call?, last: Call? }
+
+fn Room.has(self, call: Call) -> Bool { (@first else call) <= call <= (@last else call) }
+
+fn rooms_in(calls: [Call?]) -> List<Room> {
+  var rooms = List.filled(calls.size, Room { first: none, last: none })
+  for i in 1..rooms.size { rooms[i].first = calls[i - 1] else rooms[i - 1].first }
+  for i in reverse 1..rooms.size { rooms[i - 1].last = calls[i] else rooms[i].last }
+  rooms
+}
+
+// Returns the call that each opening was at, if any. The assignments are in order of departure, and
+// the openings in order of time.
+pub fn align(assignments: [Assignment], openings: [Opening]) -> List<Call?> {
+  claim is_alignment(result, assignments, openings)
+
+  // Each place that the bus stands counts once, and any more openings there are fitted in later.
+  // Otherwise cleaning a bus in a garage beside a stop would outweigh a whole trip.
+  repeats = List.filled_by(openings.size, index => is_repeat(openings, index))
+  rooms = rooms_in(search(assignments, openings, (index, _) => not repeats[index]))
+  search(assignments, openings, (index, call) => rooms[index].has(call))
 }

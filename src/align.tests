@@ -259,7 +259,7 @@ test "the search finds as good an alignment as trying them all" (log: [(Street, 
   calls = plan_calls(trips)
   start = first_path(calls)
   var path = start
-  for index, found in align(trips, openings) {
+  for index, found in search(trips, openings, (_, _) => true) {
     call = calls.find_where(planned => found == planned.call) else continue
     expect call >= path.call
     path = step(calls, path, call, openings[index]) else panic("the opening can't be there")
