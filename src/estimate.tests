@@ -85,6 +85,19 @@ test "an opening with no place ends the slow tappers' time, 15 seconds ahead" {
   expect bus.tap("8:01:15") == "t B2 inferred"
 }
 
+test "boarding at a terminal with no fix is on the departing trip, though the bus gained time" {
+  var log = doors("D 8:12, ? 8:14:30, D 8:30")
+  log[1].closed = at(each("8:14:50", "8:26"))
+  log[1].place = each(none, town.place_along(2090))  // The bay may be too far from its stop.
+  expect timeline_of([north(), south()], log).tap("8:14:40") == "south E1 inferred"
+}
+
+test "a bus that's held with its doors open and no fix stays where it is" {
+  var log = doors("A 8:00, ? 8:04, D 8:28")
+  log[1].closed = at("8:20")
+  expect timeline_of([north(), south()], log).tap(each("8:04", "8:19")) == "north B2 inferred"
+}
+
 test "a delay is carried back to the start of its trip" {
   bus = bus_with("D 8:22")
   expect bus.tap("8:10") == "north A1 inferred"
