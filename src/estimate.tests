@@ -272,6 +272,56 @@ test "whatever the log says, an observed tap had open doors at its stop" (
   }
 }
 
+test "whatever the log says, a bus doesn't move while its doors are open" (
+  entries: [(Street, Pause, Dwell); 16],
+  has_fix: [Bool; 16],
+) {
+  var log = log_of(entries)
+  for index, edit opening in log {
+    if not has_fix[index] { opening.place = none }
+  }
+
+  bus = timeline_of(varied_day(), log)
+  for opening in log {
+    first = bus.match_at(opening.opened) else continue
+
+    // The standing bus is handed to its next trip when it's time to board.
+    if opening.opened < at("10:30") <= opening.closed { continue }
+    last = bus.match_at(opening.closed) else panic("the bus is still in service")
+    expect (last.trip_id, last.stop_sequence) == (first.trip_id, first.stop_sequence)
+  }
+}
+
+type Gain = Int where -600 <= it < 120
+
+test "a layover's first boarding is on the departing trip, with or without a fix" (
+  lateness: Minutes,
+  gain: Gain,
+  dwell: Dwell,
+  has_fix: Bool,
+) {
+  // The bus gains less than half of the four minutes from D to the terminal.
+  left = at("8:12") + lateness * minute
+  arrives = left + 4 * minute - gain
+  leaves = max(at("8:26"), arrives + dwell)
+  log = [
+    Opening { opened: left - 12 * minute, closed: left - 12 * minute, place: place_of("A") },
+    Opening { opened: left, closed: left, place: place_of("D") },
+    Opening {
+      opened: arrives,
+      closed: arrives + dwell,
+      place: if has_fix { place_of("E") } else { none },
+    },
+    Opening { opened: leaves + 4 * minute, closed: leaves + 4 * minute, place: place_of("D") },
+  ]
+
+  bus = timeline_of([north(), south()], log)
+  for time in [arrives, arrives + dwell] {
+    expect describe(bus.match_at(time))
+      == "south E1 {if has_fix { "observed" } else { "inferred" }}"
+  }
+}
+
 type Minutes = Int where 0 <= it <= 120
 
 // The proofs take the alignment as given, so this checks both against a bus whose day is known.
