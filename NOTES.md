@@ -19,6 +19,8 @@ SPEC.md is a short brief, so these were decided here.
 ## Other rules
 - An opening can be at a stop if it's within 75 m, and the bus is no more than 30 minutes early or four hours late. A bus outside that window may be put on another of its trips.
 - Doors that open again within 75 m of where they last did count once in working out the bus's route. So a garage beside a stop doesn't outweigh a trip.
+- An opening that can't be aligned, such as one with no fix, is put at the stop where the rest of the log has the bus when the doors open. The bus stays there until they close, and its taps are inferred.
+- Such an opening is at the end of the trip instead, and may begin the layover, if the doors are mostly open after the bus should be halfway from its last stop but one. That can make the bus early by up to ten minutes or half the trip, whichever is less.
 - Where the log is silent, the last stop with open doors keeps taps for two minutes. After that a tap goes to the nearest stop, going by the timetable and the delay at the openings on each side.
 - A bus with no openings runs to the timetable, apart from any delay that its previous trip's layover didn't take up.
 - A bus that's entering service takes taps from 30 minutes before its departure, or from an earlier opening at its first stop.

@@ -66,10 +66,10 @@ These are proved of `Records.answer`, which answers each tap, for any records th
 - **Order.** On one trip of one service day, a later tap never maps to an earlier stop. No trip has two vehicles, and a match is always on a trip that its vehicle was given that day.
 - **Service day.** Once a trip has begun and until it reaches its last stop, a tap has that trip and its service day, so midnight changes nothing.
 - **Layovers.** Where the timetable has up to two hours between trips, a tap goes to the departing trip's first stop once the bus is in and until it leaves. In a longer gap, that holds from 30 minutes before the departure.
-- **Observed.** A match is only observed if that vehicle's log has the doors open within 75 m of the stop and 15 seconds of the tap. A tap during an aligned opening is always observed at its stop, unless that's a last stop where the layover rule applies, or the doors have since opened further on.
+- **Observed.** A match is only observed if that vehicle's log has the doors open within 75 m of the stop and 15 seconds of the tap. A tap during an opening that was put at a stop always gets that stop, and is observed if the bus was within 75 m. That's unless it's a last stop where the layover rule applies, or the doors have since opened further on.
 - **Clocks.** Those rules hold at the corrected time. Correction is exact at each check, stays between the errors of the checks on each side, is steady outside them, and never reverses two taps.
 
-When a trip has begun or a bus is in doesn't come from the server's estimates. src/evidence.stet defines it by the door log and the timetable: either the doors were seen to open, or the timetable says so and the logged openings leave the bus time for it. With no door log and no overlapping trips, that's proved to cover every second of each trip and layover. If a bus is late or early and wasn't seen at the terminal, it leaves some minutes in doubt, and the taps in those are only tested.
+src/evidence.stet defines when a trip has begun or a bus is in, by the timetable and the stops that the openings were put at: either the doors opened there, or the timetable says so and the openings leave the bus time for it. With no door log and no overlapping trips, that's proved to cover every second of each trip and layover. If a bus is late or early and wasn't seen at the terminal, it leaves some minutes in doubt, and the taps in those are only tested.
 
 These are proved of each datagram that the server handles:
 - A request gets exactly one reply, addressed to its sender, and any other datagram gets none. Working out the reply never panics.
@@ -77,7 +77,7 @@ These are proved of each datagram that the server handles:
 - A reply is at most three times the size of its request, counting the IPv4 and UDP headers.
 
 The proofs stop at these, which are only tested:
-- **Which stop an opening is aligned with.** It's proved to be within 75 m, and never behind an earlier opening's. That it's the likeliest one, or that an opening is aligned at all, isn't proved, and the rules above take the alignment as given.
+- **Which stop an opening is put at.** It's proved never to be behind an earlier opening's, and to be within 75 m if the opening was aligned by its place. Any other opening, such as one with no fix, is put at a stop by an estimate. That either stop is the likeliest one, or that an opening gets a stop at all, isn't proved, and the rules above take those stops as given.
 - **Which stop an inferred tap gets** in the middle of a trip, and when a bus enters or leaves service.
 - **Reading and converting.** That's the files, a tap's line and time, a service day's real times, distances, the even drift between clock checks, and the cells of a result's row.
 - **The loop that receives datagrams,** and that the largest reply fits in one.
@@ -87,4 +87,4 @@ Loading isn't proved free of panics. Its indexes and arithmetic are checked as i
 The tests are examples, generated logs, generated late buses whose true trips are known, and a comparison of the alignment with an exhaustive search. test/agency.py also runs the built server on a simulated agency, where over 99.9% of taps at logged openings get their true trip and stop. The misses are on loops and short circuits, where a hold-up can look just like going round without stopping. Where the log has lost the opening, about 89% get the right trip but only 20% the right stop, so treat an inferred stop with care.
 
 ## The code
-In src/, main and protocol handle datagrams, and records loads the files, with timetable and data_file. For each vehicle, align puts door openings at stops, estimate fills in the rest, and timeline keeps the result in order and answers from it. reader_clock corrects a tap's time first. evidence states the rules, and src/proofs/ shows why the estimates keep them. NOTES.md has the finer rules.
+In src/, main and protocol handle datagrams, and records loads the files, with timetable and data_file. For each vehicle, align puts door openings at stops by their places, estimate places the other openings and fills in the time between, and timeline keeps the result in order and answers from it. reader_clock corrects a tap's time first. evidence states the rules, and src/proofs/ shows why the estimates keep them. NOTES.md has the finer rules.

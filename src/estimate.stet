@@ -17,6 +17,9 @@ const max_silence: Seconds = 10 * minute
 // How much later than estimated a bus may finish, if it wasn't seen at its last stop.
 const unseen_lateness: Seconds = 30 * minute
 
+// How much sooner than estimated a bus may finish, if its doors open with no place.
+const max_gain: Seconds = 10 * minute
+
 // When the bus was at a stop. It's just a moment if the bus drove past.
 data Stay { reached: Instant, left: Instant }
 
@@ -43,8 +46,14 @@ fn holds_until(openings: [Opening], calls: [Call?], at: Size) -> Instant {
 }
 
 // `calls` says where each opening was.
-fn visits_in(openings: [Opening], calls: [Call?], known: ProofOnly<Evidence>) -> List<Visit> {
+fn visits_in(
+  assignments: [Assignment],
+  openings: [Opening],
+  calls: [Call?],
+  known: ProofOnly<Evidence>,
+) -> List<Visit> {
   proved require known.is_valid() and identical(known.openings, openings) and known.calls == calls
+  proved require identical(known.trips, assignments)
   claim are_visits_of(result, known, openings.size)
 
   var visits = List<Visit>()
@@ -71,7 +80,9 @@ fn visits_in(openings: [Opening], calls: [Call?], known: ProofOnly<Evidence>) ->
     edit visit = visits[visits.size - 1]
     visit.stay.left = max(visit.stay.left, closed)
     visit.holds_until = max(visit.holds_until, holds_until(openings, calls, at))
-    visit.sightings.push(Sighting { stop: call.stop, opened, closed })
+    if opening.is_near(assignments[call.run].trip.stops[call.stop].place) {
+      visit.sightings.push(Sighting { stop: call.stop, opened, closed })
+    }
   }
 
   visits
@@ -235,13 +246,13 @@ pub spec fn keeps_rules(timeline: Timeline, known: Evidence) -> Bool {
   }
 }
 
-// Takes one vehicle's trips and door openings, and where the alignment put each opening.
+// Takes one vehicle's trips and door openings, and the call that each opening was at.
 pub fn build_timeline(assignments: [Assignment], openings: [Opening], calls: [Call?]) -> Timeline {
   spec known = Evidence { trips: assignments, openings, calls }
   proved require known.is_valid()
   claim keeps_rules(result, known)
 
-  visits = visits_in(openings, calls, proof_only(known))
+  visits = visits_in(assignments, openings, calls, proof_only(known))
   var timeline = Timeline.new(), free_at: Instant? = none
   for run, assignment in assignments {
     invariant timeline.runs.size == run
@@ -269,4 +280,35 @@ pub fn build_timeline(assignments: [Assignment], openings: [Opening], calls: [Ca
   }
 
   timeline
+}
+
+// Doors only open at stops. So if they open late in a trip, and are mostly open after the bus
+// should be halfway from its last stop but one, it has gained time and is at the end.
+fn is_at_last_stop(driven: Run, opening: Opening) -> Bool {
+  stops = driven.assignment.trip.stops
+  last = stops[stops.size - 1]
+  gain = driven.reaches_last_stop() - opening.opened
+  gain < min((last.arrival - stops[0].departure) / 2, max_gain)
+    and 2 * gain - (opening.closed - opening.opened)
+      < last.arrival - stops[stops.size - 2].departure
+}
+
+// Returns none if the bus was out of service.
+fn likeliest_call(timeline: Timeline, opening: Opening) -> Call? {
+  run = try timeline.run_at(opening.opened)
+  driven = timeline.runs[run]
+  if is_at_last_stop(driven, opening) { return Call { run, stop: driven.starts.size - 1 } }
+  Call { run, stop: driven.stop_at(opening.opened) }
+}
+
+// Returns the call that each opening was at. One that can't be aligned by its place is put where
+// the rest of the log has the bus then, so that it isn't driven on with its doors open.
+pub fn locate(assignments: [Assignment], openings: [Opening]) -> List<Call?> {
+  proved require assignment.are_in_order(assignments) and evidence.is_in_order(openings)
+  claim Evidence { trips: assignments, openings, calls: result }.is_valid()
+  claim every i, call in align.align(assignments, openings) { call is none or result[i] == call }
+
+  aligned = align.align(assignments, openings)
+  draft = build_timeline(assignments, openings, aligned)
+  align.fill_in(aligned, openings.map(opening => likeliest_call(draft, opening)))
 }

@@ -6,7 +6,7 @@ fn north() -> Assignment { assigned("north", "A 8:00, B 8:04, C 8:08, D 8:12, E 
 fn south() -> Assignment { assigned("south", "E 8:26, D 8:30, C 8:34, B 8:38, A 8:42") }
 
 fn timeline_of(trips: [Assignment], openings: [Opening]) -> Timeline {
-  build_timeline(trips, openings, align.align(trips, openings))
+  build_timeline(trips, openings, locate(trips, openings))
 }
 
 fn Timeline.tap(self, time: Str) -> Text { describe(@match_at(at(time))) }
@@ -90,6 +90,18 @@ test "boarding at a terminal with no fix is on the departing trip, though the bu
   log[1].closed = at(each("8:14:50", "8:26"))
   log[1].place = each(none, town.place_along(2090))  // The bay may be too far from its stop.
   expect timeline_of([north(), south()], log).tap("8:14:40") == "south E1 inferred"
+}
+
+test "doors that stay open through a layover with no fix are at the terminal, even if it's early" {
+  var log = doors("C 8:08, ? 8:11, D 8:30")
+  log[1].closed = at("8:26")
+  expect timeline_of([north(), south()], log).tap(each("8:11", "8:25")) == "south E1 inferred"
+}
+
+test "doors that stay open long past a departure with no fix are still at the first stop" {
+  var log = doors("E 8:16, ? 8:25")
+  log[1].closed = at("9:10")
+  expect timeline_of([north(), south()], log).tap(each("8:25", "9:05")) == "south E1 inferred"
 }
 
 test "a bus that's held with its doors open and no fix stays where it is" {
@@ -284,11 +296,15 @@ test "whatever the log says, a bus doesn't move while its doors are open" (
   bus = timeline_of(varied_day(), log)
   for opening in log {
     first = bus.match_at(opening.opened) else continue
+    before = (first.trip_id, first.stop_sequence)
+    after = bus.match_at(opening.closed).map(last => (last.trip_id, last.stop_sequence))
 
-    // The standing bus is handed to its next trip when it's time to board.
-    if opening.opened < at("10:30") <= opening.closed { continue }
-    last = bus.match_at(opening.closed) else panic("the bus is still in service")
-    expect (last.trip_id, last.stop_sequence) == (first.trip_id, first.stop_sequence)
+    // Where no layover follows, a standing bus may leave service or begin boarding its next trip.
+    match before {
+      ("3", 2) => expect after is none | some(("3", 2) | ("4", 1))
+      ("4", 3) => expect after is none | some(("4", 3))
+      else => expect after == before
+    }
   }
 }
 

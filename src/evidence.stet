@@ -5,7 +5,7 @@ import ./answer { Match }
 import ./assignment { Assignment }
 import ./instant { Instant }
 
-// `calls` says where the alignment put each opening.
+// `calls` says where each opening was put, by its place or else by its time.
 pub data Evidence { trips: List<Assignment>, openings: List<Opening>, calls: List<Call?> }
 
 pub spec fn is_in_order(openings: [Opening]) -> Bool {
@@ -18,16 +18,27 @@ pub spec fn is_in_order(openings: [Opening]) -> Bool {
 pub spec fn Evidence.is_valid(self) -> Bool {
   assignment.are_in_order(@trips)
     and is_in_order(@openings)
-    and align.is_alignment(@calls, @trips, @openings)
+    and @calls.size == @openings.size
+    and align.moves_forward(@calls)
+    and every found in @calls {
+      if found is some(call) { call.is_in(@trips) }
+    }
 }
 
 pub spec fn Evidence.call_of(self, opening: Int) -> Call? {
   if 0 <= opening < @calls.size { @calls[opening] } else { none }
 }
 
-pub spec fn Evidence.has_opening(self, call: Call, opened: Instant, closed: Instant) -> Bool {
+pub spec fn Evidence.is_near(self, opening: Opening, call: Call) -> Bool {
+  call.is_in(@trips) and opening.is_near(@trips[call.run].trip.stops[call.stop].place)
+}
+
+pub spec fn Evidence.has_sighting(self, call: Call, opened: Instant, closed: Instant) -> Bool {
   any i, opening in @openings {
-    @call_of(i) == call and opening.opened == opened and opening.closed == closed
+    @call_of(i) == call
+      and @is_near(opening, call)
+      and opening.opened == opened
+      and opening.closed == closed
   }
 }
 
@@ -164,21 +175,24 @@ pub spec fn Evidence.keeps_observed_rule(self, at: Instant, answer: Match?) -> B
     any i, opening in @openings {
       @call_of(i) is some(call)
         and @names(found, call)
-        and opening.is_near(@trips[call.run].trip.stops[call.stop].place)
+        and @is_near(opening, call)
         and opening.opened - 15 <= at <= opening.closed + 15
     }
   }
 }
 
-// A tap at open doors is observed at their stop, and so has its trip's service day. That leaves out
-// a last stop where the bus awaits its next trip, and doors still open after the bus has moved on.
+// A tap at open doors has their stop, and so its trip's service day, and is observed if they were
+// near it. That leaves out a last stop where the bus awaits its next trip, and doors that are
+// logged as open after the bus has moved on.
 pub spec fn Evidence.keeps_open_door_rule(self, at: Instant, answer: Match?) -> Bool {
   every i, opening in @openings {
     if @call_of(i) is some(call)
         and opening.opened <= at <= opening.closed
         and @is_seen_until(call, at)
         and not (@awaits_next_trip(call.run, at) and call == @last_call(call.run)) {
-      answer is some(found) and @names(found, call) and found.basis == :observed
+      answer is some(found)
+        and @names(found, call)
+        and if @is_near(opening, call) { found.basis == :observed }
     }
   }
 }

@@ -168,7 +168,7 @@ fn assemble(
 
     // Taking each log out frees it as its timeline is built.
     openings = doors.swap_remove(id) else []
-    calls = align.align(trips, openings)
+    calls = estimate.locate(trips, openings)
     vehicles[id] = Vehicle {
       clock: clocks.get(id) else ReaderClock.new(),
       timeline: estimate.build_timeline(trips, openings, calls),

@@ -54,7 +54,7 @@ spec fn keeps_layover(arriving: Run, departing: Run) -> Bool {
   }
 }
 
-fn Run.reaches_last_stop(self) -> Instant { @starts[@starts.size - 1] }
+pub fn Run.reaches_last_stop(self) -> Instant { @starts[@starts.size - 1] }
 
 fn Run.covers(self, at: Instant) -> Bool { @starts[0] <= at < @end }
 
@@ -133,6 +133,12 @@ pub fn Timeline.add(edit self, take run: Run) {
   @runs.push(run)
 }
 
+pub fn Run.stop_at(self, at: Instant) -> Size {
+  require @covers(at)
+
+  @starts.partition_point(start => start <= at) - 1
+}
+
 fn Run.match_at(self, at: Instant) -> Match {
   require @covers(at)
   proved require @is_in_order()
@@ -150,7 +156,7 @@ fn Run.match_at(self, at: Instant) -> Match {
       and seen.opened - 15 <= at <= seen.closed + 15
   })
 
-  stop = @starts.partition_point(start => start <= at) - 1
+  stop = @stop_at(at)
   trip = @assignment.trip
   is_seen = @sightings.any(
     seen => seen.stop == stop
@@ -166,6 +172,12 @@ fn Run.match_at(self, at: Instant) -> Match {
   }
 }
 
+// Returns the position of the run that has the taps at that time.
+pub fn Timeline.run_at(self, at: Instant) -> Size? {
+  run = @runs.partition_point(run => run.end <= at)
+  if (try @runs.get(run)).covers(at) { run } else { none }
+}
+
 // Returns none if the bus was out of service.
 pub fn Timeline.match_at(self, at: Instant) -> Match? {
   claim (result is none) == not @runs.any(run => run.covers(at))
@@ -173,8 +185,7 @@ pub fn Timeline.match_at(self, at: Instant) -> Match? {
     if run.covers(at) { result == run.match_at(at) }
   }
 
-  run = try @runs.get(@runs.partition_point(run => run.end <= at))
-  if run.covers(at) { run.match_at(at) } else { none }
+  @runs[try @run_at(at)].match_at(at)
 }
 
 pub proof fn later_taps_never_map_to_earlier_stops(

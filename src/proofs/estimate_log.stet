@@ -14,16 +14,16 @@ spec fn Visit.is_from(self, known: Evidence) -> Bool {
       known.call_of(i)?.run == @call.run and @holds_until <= opening.closed + 120
     })
     and every seen in @sightings {
-      seen.stop == @call.stop and known.has_opening(@call, seen.opened, seen.closed)
+      seen.stop == @call.stop and known.has_sighting(@call, seen.opened, seen.closed)
     }
 }
 
-spec fn Visit.includes(self, opening: Opening) -> Bool {
-  @stay.reached <= opening.opened and opening.closed <= @stay.left and @sightings.has(Sighting {
-    stop: @call.stop,
-    opened: opening.opened,
-    closed: opening.closed,
-  })
+spec fn Visit.includes(self, opening: Opening, known: Evidence) -> Bool {
+  @stay.reached <= opening.opened
+    and opening.closed <= @stay.left
+    and if known.is_near(opening, @call) {
+      @sightings.has(Sighting { stop: @call.stop, opened: opening.opened, closed: opening.closed })
+    }
 }
 
 spec fn Visit.follows(self, earlier: Visit) -> Bool {
@@ -41,7 +41,7 @@ spec fn are_visits_of(visits: [Visit], known: Evidence, count: Int) -> Bool {
     })
     and every i, opening in known.openings {
       if i < count and known.call_of(i) is some(call) {
-        any visit in visits { visit.call == call and visit.includes(opening) }
+        any visit in visits { visit.call == call and visit.includes(opening, known) }
       }
     }
 }
@@ -54,7 +54,7 @@ spec fn are_visits_on(visits: [Visit], known: Evidence, run: Size) -> Bool {
     })
     and every i, opening in known.openings {
       if known.call_of(i) is some(call) and call.run == run {
-        any visit in visits { visit.call == call and visit.includes(opening) }
+        any visit in visits { visit.call == call and visit.includes(opening, known) }
       }
     }
 }
@@ -85,15 +85,15 @@ spec fn is_late_enough(start: Int, call: Call, known: Evidence) -> Bool {
   }
 }
 
-// The run has its trip, and its sightings are the openings that were aligned with that.
+// The run has its trip, and its sightings are the openings near that trip's stops.
 spec fn is_run_of(done: Run, known: Evidence, run: Size) -> Bool {
   run < known.trips.size
     and identical(done.assignment, known.trips[run])
     and every seen in done.sightings {
-      known.has_opening(Call { run, stop: seen.stop }, seen.opened, seen.closed)
+      known.has_sighting(Call { run, stop: seen.stop }, seen.opened, seen.closed)
     }
     and every i, opening in known.openings {
-      if known.call_of(i) is some(call) and call.run == run {
+      if known.call_of(i) is some(call) and call.run == run and known.is_near(opening, call) {
         done.sightings.has(Sighting {
           stop: call.stop,
           opened: opening.opened,
