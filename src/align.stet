@@ -50,25 +50,22 @@ pub fn Opening.is_near(self, stop: Place) -> Bool {
   @place is some(bus) and stop.meters_to(bus).round() <= 75.0
 }
 
-// `calls` puts each opening at a stop that it was near, or at none, and the bus never goes back.
-pub spec fn is_alignment(calls: [Call?], assignments: [Assignment], openings: [Opening]) -> Bool {
-  calls.size == openings.size and every i in 0..calls.size {
-    if calls[i] is some(call) {
-      call.is_in(assignments)
-        and openings[i].is_near(assignments[call.run].trip.stops[call.stop].place)
-        and every j in 0..i {
-          if calls[j] is some(earlier) { not call.is_before(earlier) }
-        }
-    }
-  }
-}
-
 pub spec fn moves_forward(calls: [Call?]) -> Bool {
   every i in 0..calls.size {
     if calls[i] is some(call) {
       every j in 0..i {
         if calls[j] is some(earlier) { not call.is_before(earlier) }
       }
+    }
+  }
+}
+
+// `calls` puts each opening at a stop that it was near, or at none, and the bus never goes back.
+pub spec fn is_alignment(calls: [Call?], assignments: [Assignment], openings: [Opening]) -> Bool {
+  calls.size == openings.size and moves_forward(calls) and every i in 0..calls.size {
+    if calls[i] is some(call) {
+      call.is_in(assignments)
+        and openings[i].is_near(assignments[call.run].trip.stops[call.stop].place)
     }
   }
 }

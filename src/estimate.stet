@@ -17,7 +17,7 @@ const max_silence: Seconds = 10 * minute
 // How much later than estimated a bus may finish, if it wasn't seen at its last stop.
 const unseen_lateness: Seconds = 30 * minute
 
-// How much sooner than estimated a bus may finish, if its doors open with no place.
+// How much sooner than estimated a bus may finish, if it has an opening that isn't aligned.
 const max_gain: Seconds = 10 * minute
 
 // When the bus was at a stop. It's just a moment if the bus drove past.
