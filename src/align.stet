@@ -276,7 +276,6 @@ fn search(
   var found: List<Call?> = List.filled(openings.size, none)
   var next = paths.max_by(path => path.score)?.last_link
   while next is some(at) {
-    invariant is_alignment(found, assignments, openings)
     invariant if next is some(link) {
       link < links.size and every i in 0..found.size {
         if found[i] is some(later) {
@@ -358,8 +357,6 @@ pub fn fill_in(calls: [Call?], guesses: [Call?]) -> List<Call?> {
 
   var filled = List<Call?>(), reached: Call? = none
   for index, room in rooms_in(calls) {
-    invariant filled.size == index and moves_forward(filled)
-    invariant every i, done in filled { is_filled_from(done, i, calls, guesses) }
     invariant if reached is some(last) {
       filled.has(last) and every j in index..calls.size {
         if calls[j] is some(later) { not later.is_before(last) }

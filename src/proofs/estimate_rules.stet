@@ -41,6 +41,7 @@ proof fn trips_keep_their_taps(timeline: Timeline, known: Evidence, at: Instant)
   require is_timeline_of(timeline, known)
   claim if timeline.match_at(at) returns answer { known.keeps_service_day_rule(at, answer) }
 
+  // A trip that is under way covers the tap, so its run is the one that answers.
   prove every run, done in timeline.runs {
     if known.has_begun(run, at) and known.is_unfinished(run, at) { done.starts[0] <= at < done.end }
   }
