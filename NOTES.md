@@ -3,9 +3,13 @@
 ## Open questions
 SPEC.md is a short brief, so these were decided here.
 
-- **Can one trip have two buses?** If it could, a later tap on the rear bus would map to an earlier stop. So the server refuses to start on assignments that give one trip of one service day to two vehicles. A bus that's swapped mid-trip can't be described.
+- **Can one trip have two buses?** If it could, a later tap on the rear bus would map to an earlier stop. So the server refuses to start on assignments that give one trip of one service day to two vehicles. A bus that's swapped mid-trip can't be described. The alternative is to keep the order for each bus alone.
 - **How long can a layover be?** Up to two hours by the timetable. In a longer gap, such as between the peaks, the bus is out of service, and a tap there is unmatched.
 - **Was a stop with no opening skipped, or is the log incomplete?** The log is believed if the next opening is on the same trip and within ten minutes, and a tap in between goes to the stop where the doors last opened. That's right for slow tappers, and wrong for a log that often loses single openings. `max_silence` in src/estimate.stet sets it.
+- **Slow tapper, or layover boarding?** If the log has lost the opening at a terminal, a tap within two minutes of the last logged opening stays on the arriving trip, as a slow tap. It may really be the departing trip's. A shorter `tapping_time` in src/estimate.stet would trade one mistake for the other.
+- **Which hour is meant, on the night that the clocks go back?** Readers record no offset, so a tap in the repeated hour is `ambiguous_time` unless the analyst adds one. The alternative is to pick the hour in which that bus had its doors open, where only one fits.
+- **Is 75 m enough at a large terminal?** A bus that lays over further than that from its stop is placed by time alone, and its taps are inferred. A wider limit would confuse more neighbouring stops.
+- **Should one bad record stop the server?** It does, so that no answer rests on partial records. That includes a repeated clock check. The alternative is to refuse only that vehicle's taps.
 - **Who may ask?** Anyone who can reach the port. There's no sign-in, and a tap holds nothing about the rider.
 
 ## Rules that must always hold

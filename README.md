@@ -32,7 +32,7 @@ print(client.recv(65535).decode())
 Those are a late bus's second pass through the market, a boarding during its layover, a tap after midnight, and one on a parked bus. There's no sign-in, so listen only on a network that you trust.
 
 ## The protocol
-A request is one datagram of CSV lines: `taps,ID`, and then up to 100 of `VEHICLE,TIME`. The ID is yours, and has 1 to 64 letters, digits or `-_.`. The time is the reader's own, and is local unless it ends with `Z` or an offset. Blank lines are ignored. A datagram without that first line gets no reply.
+A request is one datagram of CSV lines: `taps,ID`, and then up to 100 of `VEHICLE,TIME`. The ID is yours, and has 1 to 64 letters, digits or `-_.`. The time is the reader's own, and is local unless it ends with `Z` or an offset. Blank lines after the first line are ignored. A datagram that begins any other way, even with a blank line or a byte order mark, gets no reply.
 
 The reply is `results,ID,COUNT`, and then a line for each tap, in order:
 
@@ -59,7 +59,7 @@ All six files are CSV with a header, and sample/ has one of each. Other columns 
 | doors.csv | `vehicle`, `opened`, `closed`, `lat`, `lon`. The place is blank if the bus had no fix |
 | clocks.csv | `vehicle`, `checked_at`, `seconds_fast`, which is negative for a slow reader |
 
-They're read at the start, so restart the server to take up new records. If one is wrong, it says where and exits with 2. A month of 1,000 buses (11.5 million openings) loads in about 30 seconds and takes 1.2 GB, and one script then gets over 200,000 results a second.
+They're read at the start, so restart the server to take up new records. If one is wrong, it says where and exits with 2. A month of 1,000 buses (11.5 million openings) loads in about a minute and takes 1.2 GB, and one script then gets over 200,000 results a second.
 
 ## What's proved, and what's tested
 These are proved of `Records.answer`, which answers each tap, for any records that load:
@@ -84,7 +84,7 @@ The proofs stop at these, which are only tested:
 
 Loading isn't proved free of panics. Its indexes and arithmetic are checked as it runs, before the server listens.
 
-The tests are examples, generated logs, generated late buses whose true trips are known, and a comparison of the alignment with an exhaustive search. test/agency.py also runs the built server on a simulated agency, where over 99.9% of taps at logged openings get their true trip and stop. The misses are on loops and short circuits, where a hold-up can look just like going round without stopping. Where the log has lost the opening, about 89% get the right trip but only 20% the right stop, so treat an inferred stop with care.
+The tests are examples, generated logs, generated buses whose true trips are known (early, late, looping, parked or with no fix), and a comparison of the alignment's search with an exhaustive one. test/agency.py also runs the built server on a simulated agency, where over 99.9% of taps at logged openings get their true trip and stop. The misses are on loops and short circuits, where a hold-up can look just like going round without stopping. Where the log has lost the opening, about 89% get the right trip but only 20% the right stop, so treat an inferred stop with care. If the lost opening was at a terminal, only about a quarter get the right trip. NOTES.md has an open question about that.
 
 ## The code
 In src/, main and protocol handle datagrams, and records loads the files, with timetable and data_file. For each vehicle, align puts door openings at stops by their places, estimate places the other openings and fills in the time between, and timeline keeps the result in order and answers from it. reader_clock corrects a tap's time first. evidence states the rules, and src/proofs/ shows why the estimates keep them. NOTES.md has the finer rules.
