@@ -1,4 +1,3 @@
-import arrays
 import ./timetable
 import ./town { assigned, at, doors, place_along }
 
@@ -187,7 +186,8 @@ test "a steadily early or late bus is aligned exactly, however its route loops" 
   layover: Layover,
 ) {
   // The fourth street has the terminal. G and H are only passed once, which shows the delay.
-  [a, b, c, end, d, e, f] = arrays.map(streets, street => Char(u8('A') + u8(street)))
+  [a, b, c, end, d, e, f] =
+    streets[..].map(street => Char(u8('A') + u8(street))) else panic("there are seven streets")
   out = assigned("out", "G 7:00, H 7:57, {a} 8:00, {b} 8:03, {c} 8:06, {end} 8:09")
   back = assigned("back", "{end} 8:09, {d} 8:12, {e} 8:15, {f} 8:18, I 8:21")
   trips = [out, Assignment { ..back, origin: layover * minute }]
