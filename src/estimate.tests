@@ -98,6 +98,26 @@ test "doors that stay open through a layover with no fix are at the terminal, ev
   expect timeline_of([north(), south()], log).tap(each("8:11", "8:25")) == "south E1 inferred"
 }
 
+test "an opening with no fix makes a bus early by ten minutes at most" {
+  trips = [assigned("n", "A 8:00, B 8:30, C 8:35, D 9:00"), assigned("s", "D 9:10, A 10:00")]
+  (opening, time, expected) = each(
+    ("8:48-8:49", "8:48:30", "n C3 inferred"),
+    ("8:49:59-8:51", "8:50:30", "n C3 inferred"),
+    ("8:50:01-8:51", "8:50:30", "s D1 inferred"),
+  )
+  expect timeline_of(trips, doors("A 7:59-8:00, ? {opening}")).tap(time) == expected
+}
+
+test "an opening with no fix makes a bus early by half its trip at most" {
+  trips = [assigned("n", "A 8:00, D 8:04"), assigned("s", "D 8:30, C 8:35, A 8:45")]
+  (opening, time, expected) = each(
+    ("7:59-8:06", "8:00", "n A1 inferred"),
+    ("8:01:59-8:06", "8:03", "n A1 inferred"),
+    ("8:02:01-8:06", "8:03", "s D1 inferred"),
+  )
+  expect timeline_of(trips, doors("? {opening}")).tap(time) == expected
+}
+
 test "doors that stay open long past a departure with no fix are still at the first stop" {
   var log = doors("E 8:16, ? 8:25")
   log[1].closed = at("9:10")
@@ -108,6 +128,15 @@ test "a bus that's held with its doors open and no fix stays where it is" {
   var log = doors("A 8:00, ? 8:04, D 8:28")
   log[1].closed = at("8:20")
   expect timeline_of([north(), south()], log).tap(each("8:04", "8:19")) == "north B2 inferred"
+}
+
+test "doors that open again in a garage count once, even with no fix in between" {
+  log = doors("""
+    A 7:59-8:00, B 8:05-8:06, C 8:14-8:14:10,
+    A 8:30-8:30:10, ? 8:31-8:31:10, A 8:32-8:32:10, ? 8:33-8:33:10, A 8:34-8:34:10
+    """)
+  bus = timeline_of([assigned("n", "A 8:00, B 8:05, C 8:14, D 8:15")], log)
+  expect bus.tap("8:05:30") == "n B2 observed"
 }
 
 test "a delay is carried back to the start of its trip" {

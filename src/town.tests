@@ -34,12 +34,14 @@ pub fn assigned(trip_id: Str, stops: Str, day: time.Day = 7) -> Assignment {
   }
 }
 
-// `log` is written as "A 8:00, ? 8:05", where ? is no place. The doors stay open for 20 seconds.
+// `log` is written as "A 8:00, ? 8:05-8:07", where ? is no place. With just one time, the doors
+// stay open for 20 seconds.
 pub fn doors(log: Str) -> List<Opening> {
   log.split(',').map(entry => {
     [stop_id, time] = entry.words().list()[..] else panic("that isn't a stop and a time")
     place: Place? = if stop_id == "?" { none } else { place_of(stop_id) }
-    Opening { opened: at(time), closed: at(time) + 20, place }
+    (opened, closed) = time.cut('-')
+    Opening { opened: at(opened), closed: closed.map(at) else (at(opened) + 20), place }
   })
 }
 
