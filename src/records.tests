@@ -98,6 +98,16 @@ test "the earliest and latest clock checks, with the largest errors, can be used
   expect records.tap("8102", each("0000-01-01T00:00:00", "9999-12-31T23:59:59")) == "not_in_service"
 }
 
+test "a clock check that's entered twice counts once, unless the two disagree" {
+  check = "8103,2027-01-07T04:00:00,300\n"
+  _ = sample_with("clocks.csv", check + check)
+  Fs.files["sample/assignments.csv"].extend("2027-01-08,8103,7-north-0800\n")
+  expect load("sample").tap("8103", "2027-01-08T08:10:00")
+    == "2027-01-08 7-north-0800 MARKET inferred"
+  expect refusal("clocks.csv", check + "8103,2027-01-07T04:00:00,301\n")
+    == "vehicle 8103's clock doesn't move forward from one check to the next"
+}
+
 test "clock checks that can't be used are refused" {
   expect refusal("clocks.csv", "8101,2027-01-07T04:01:00,0\n")
     == "vehicle 8101's clock doesn't move forward from one check to the next"
