@@ -108,6 +108,30 @@ test "a clock check that's entered twice counts once, unless the two disagree" {
     == "vehicle 8103's clock doesn't move forward from one check to the next"
 }
 
+type OneOfThree = Int where 0 <= it <= 2
+
+data EnteredCheck { day: OneOfThree, spelling: OneOfThree, is_mistyped: Bool }
+
+test "clock checks load just when they agree, however they're repeated, ordered or written" (
+  entered: [EnteredCheck; 5],
+) {
+  times = ["T04:00:00", "T09:00:00Z", " 01:00:00.000-08:00"]
+  rows = entered[..].map(check => {
+    seconds_fast = 300 * check.day + if check.is_mistyped { 1 } else { 0 }
+    "8102,2027-01-1{check.day}{times[check.spelling]},{seconds_fast}\n"
+  })
+
+  if entered.any(a => entered.any(b => a.day == b.day and a.is_mistyped != b.is_mistyped)) {
+    expect sample_with("clocks.csv", rows.join("")) fails BadFile { name: "clocks.csv", .. }
+    return
+  }
+
+  once_each =
+    [0, 1, 2].filter_map(day => rows.get(try entered.find_where(check => check.day == day)))
+  expect sample_with("clocks.csv", rows.join("")).vehicles["8102"].clock
+    == sample_with("clocks.csv", once_each.join("")).vehicles["8102"].clock
+}
+
 test "clock checks that can't be used are refused" {
   expect refusal("clocks.csv", "8101,2027-01-07T04:01:00,0\n")
     == "vehicle 8101's clock doesn't move forward from one check to the next"
