@@ -28,7 +28,8 @@ None.
 - Assignments alone say what ran. GTFS calendars and frequencies aren't read.
 - A stop without times in stop_times.txt is spaced evenly between its timed neighbours.
 - A reader's error drifts evenly between checks, and is steady before the first and after the last. A reader with no checks is taken to be right, and so are the door log's times.
-- One reader's checks have to move forward by both the true clock and its own. So enter a clock that was set back as two checks that are further apart than the jump.
+- Checks with the same vehicle, instant and error count once, however the time is written. Two that disagree about one instant stop the server.
+- Otherwise, one reader's checks have to move forward by both the true clock and its own. So enter a clock that was set back as two checks that are further apart than the jump.
 - Times in the data files are written as a tap's are, and need an offset in an hour that the clocks skip or repeat. Fractions of a second are dropped.
 - A tap with no offset in the hour that the clocks repeat is `ambiguous_time`, whatever the door log says.
 - A trip, stop or vehicle id in the data files is 1 to 128 bytes long.
