@@ -38,6 +38,15 @@ test "CR LF, blank lines, spaces and quotes are accepted" {
     == "results,b,2\nobserved,2027-01-07,8101,noon,3\nobserved,2027-01-07,\"81,02\",Côte,3\n"
 }
 
+const mark: [u8] = [0xef, 0xbb, 0xbf]
+
+test "a batch may begin with a byte order mark, a blank line or both" {
+  start = each(concat([mark]), concat(["\n"]), concat([mark, "\n"]))
+  expect ask(concat([start, "taps,a\n1,noon\n"])) == "results,a,1\nobserved,2027-01-07,1,noon,3\n"
+  expect ask(concat([start, "hello\ntaps,a\n1,noon\n"])) is none
+  expect ask(start) is none
+}
+
 test "a batch holds up to 100 taps" {
   expect ask("taps,b\n{"8101,2027-01-07T08:00:00\n".repeat(100)}")?.lines().size == 101
   expect ask("taps,b\n{"8101,2027-01-07T08:00:00\n".repeat(101)}") == "error,b,too_many_taps,100\n"
