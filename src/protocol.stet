@@ -16,9 +16,15 @@ fn is_batch_id(id: [u8]) -> Bool {
     and id.all(byte => byte.is_letter() or byte.is_digit() or byte is '-' | '_' | '.')
 }
 
-// Whether the datagram's first line is `taps,ID`.
+// A datagram's lines, without any blank ones or a byte order mark at the very start.
+spec fn written_lines(datagram: [u8]) -> [[u8]] {
+  text = if datagram.starts_with([0xef, 0xbb, 0xbf]) { datagram[3..] } else { datagram }
+  text.line_list().filter(line => not line.trim().is_empty())
+}
+
+// Whether the first line that's written is `taps,ID`.
 pub spec fn is_request(datagram: [u8]) -> Bool {
-  datagram.line_list().first() is some(header)
+  written_lines(datagram).first() is some(header)
     and header.starts_with("taps,")
     and 1 <= header[5..].size <= 64
     and every byte in header[5..] {
@@ -29,10 +35,9 @@ pub spec fn is_request(datagram: [u8]) -> Bool {
 fn parse_batch(request: [u8]) -> Batch? {
   claim (result is not none) == is_request(request)
 
-  // Every line after the first is a tap, unless it's blank.
+  // Every line that's written after the header is a tap.
   claim if result is some(batch) {
-    request.line_list()[0] == "taps," + batch.id
-      and batch.lines == request.lines()[1..].filter(line => not line.trim().is_empty())
+    written_lines(request)[0] == "taps," + batch.id and batch.lines == written_lines(request)[1..]
   }
 
   lines = request.lines()
