@@ -32,7 +32,7 @@ print(client.recv(65535).decode())
 Those are a late bus's second pass through the market, a boarding during its layover, a tap after midnight, and one on a parked bus. There's no sign-in, so listen only on a network that you trust.
 
 ## The protocol
-A request is one datagram of CSV lines: `taps,ID`, and then up to 100 of `VEHICLE,TIME`. The ID is yours, and has 1 to 64 letters, digits or `-_.`. The time is the reader's own, and is local unless it ends with `Z` or an offset. Blank lines after the first line are ignored. A datagram that begins any other way, even with a blank line or a byte order mark, gets no reply.
+A request is one datagram of CSV lines: `taps,ID`, and then up to 100 of `VEHICLE,TIME`. The ID is yours, and has 1 to 64 letters, digits or `-_.`. The time is the reader's own, and is local unless it ends with `Z` or an offset. Blank lines are ignored, even before `taps,ID`, and so is one UTF-8 byte order mark at the very start. Both count toward the request's size. A datagram that begins any other way gets no reply.
 
 The reply is `results,ID,COUNT`, and then a line for each tap, in order:
 

@@ -7,6 +7,7 @@ pub const max_taps = 100
 const max_batch_id_size = 64
 const max_growth = 3
 const header_size = 28  // what IPv4 and UDP add to each datagram
+const byte_order_mark: [u8] = [0xef, 0xbb, 0xbf]
 
 // The client chooses a batch's id, so that it can tell which request a reply belongs to.
 data Batch { id: Str, lines: List<[u8]> }
@@ -40,10 +41,11 @@ fn parse_batch(request: [u8]) -> Batch? {
     written_lines(request)[0] == "taps," + batch.id and batch.lines == written_lines(request)[1..]
   }
 
-  lines = request.lines()
+  text = request.strip_prefix(byte_order_mark) else request
+  lines = text.lines().filter(line => not line.trim().is_empty())
   id = try (try lines.first()).strip_prefix("taps,")
   if not is_batch_id(id) { return none }
-  Batch { id: try id.utf8(), lines: lines[1..].filter(line => not line.trim().is_empty()) }
+  Batch { id: try id.utf8(), lines: lines[1..] }
 }
 
 // Each line is parsed alone, so that a stray quote can't swallow the taps after it.

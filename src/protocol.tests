@@ -47,6 +47,11 @@ test "a batch may begin with a byte order mark, a blank line or both" {
   expect ask(start) is none
 }
 
+test "only one byte order mark is ignored, and only at the very start" {
+  expect ask(concat([each(mark, "\n".bytes, " ".bytes), mark, "taps,a\n"])) is none
+  expect ask(concat([mark[..2], "taps,a\n"])) is none
+}
+
 test "a batch holds up to 100 taps" {
   expect ask("taps,b\n{"8101,2027-01-07T08:00:00\n".repeat(100)}")?.lines().size == 101
   expect ask("taps,b\n{"8101,2027-01-07T08:00:00\n".repeat(101)}") == "error,b,too_many_taps,100\n"
@@ -72,6 +77,13 @@ test "a request that's too small for its reply is told how far to pad" {
   expect ask(request) == "error,b,pad_to,106\n"
   expect ask(request.pad_end(105, '\n')) == "error,b,pad_to,106\n"
   expect ask(request.pad_end(106, '\n')) == "results,b,20\n{"unmatched,bad_tap\n".repeat(20)}"
+}
+
+test "a byte order mark and blank lines before the header count toward a request's size" {
+  request = "\r\n \t\ntaps,b\n{"x\n".repeat(20)}"
+  expect ask(concat([mark, request.pad_start(102, '\n')])) == "error,b,pad_to,106\n"
+  expect ask(concat([mark, request.pad_start(103, '\n')]))
+    == "results,b,20\n{"unmatched,bad_tap\n".repeat(20)}"
 }
 
 test "the largest reply fits in a datagram" {

@@ -160,6 +160,8 @@ try:
 
     client.send(b"taps,largest\n".ljust(65506, b"\n") + b"x")
     assert client.recv(65535) == b"results,largest,1\nunmatched,bad_tap\n"
+    client.send(b"\xef\xbb\xbf" + b"taps,last\nx".rjust(65504, b"\n"))
+    assert client.recv(65535) == b"results,last,1\nunmatched,bad_tap\n"
     client.send((b"taps,most" + b"\nx" * 40000)[:65507])
     assert client.recv(65535) == b"error,most,too_many_taps,100\n"
 
