@@ -75,6 +75,35 @@ test "a slow tapper has two minutes, even if the log goes silent" {
   expect bus.tap("8:02:20") == "t C3 inferred"
 }
 
+// A bus that drives these stops to D, and leaves there again at 8:30.
+fn bus_to_terminal(stops: Str, log: Str) -> Timeline {
+  timeline_of([assigned("n", stops), assigned("s", "D 8:30, C 8:35, A 8:45")], doors(log))
+}
+
+test "if a layover's opening is lost, slow taps get the time to the last stop, from 30 s to 2 min" {
+  (stops, log, ends, next) = each(
+    ("C 8:14, D 8:15", "C 8:13:45-8:14", "8:15", "s D1"),
+    ("C 8:15, D 8:15", "C 8:14:45-8:15", "8:15:30", "s D1"),
+    ("C 8:12-8:14, D 8:15", "C 8:12, C 8:13:45-8:14, C 8:35", "8:15", "s D1"),
+    ("C 8:10, E 8:11, D 8:15", "C 8:09:45-8:10", "8:12", "n E4"),
+  )
+  bus = bus_to_terminal("A 8:00, B 8:05, {stops}", "A 7:59-8:00, {log}")
+  expect describe(bus.match_at(at(ends) - 1)) == "n C3 inferred"
+  expect bus.tap(ends) == "{next} inferred"
+}
+
+test "if a layover's opening is lost, a later opening still cuts the slow taps short" {
+  bus = bus_to_terminal("A 8:00, B 8:14, D 8:15", "B 8:33-8:34, C 8:34:40")
+  expect bus.tap("8:34:24") == "n B2 inferred"
+  expect bus.tap("8:34:25") == "s C2 observed"
+}
+
+test "if a layover's opening is lost, the trip's earlier openings keep their two minutes" {
+  bus = bus_to_terminal("A 8:00, B 8:14, E 8:14, F 8:15, D 8:15", "B 8:13-8:14, F 8:25")
+  expect bus.tap("8:15:59") == "n B2 inferred"
+  expect bus.tap("8:16") == "n E3 inferred"
+}
+
 test "an opening with no place is put at the stop that the bus had got to" {
   expect bus_with("A 8:00, ? 8:04, C 8:08").tap(each("8:03:50", "8:04:10")) == "north B2 inferred"
 }
