@@ -396,6 +396,43 @@ test "a layover's first boarding is on the departing trip, with or without a fix
   }
 }
 
+type Drive = Int where 0 <= it <= 180
+type LayoverLog = lost | at_last_stop | at_first_stop | without_fix
+
+test "a layover's riders give way to slow tappers for 30 seconds, or two minutes if it's logged" (
+  drive: Drive,
+  lateness: Minutes,
+  layover: LayoverLog,
+  is_seen_again: Bool,
+) {
+  // The bus ends at D and leaves from E. Its doors open late in the layover, if at all.
+  due = at("8:14") + drive
+  trips = [
+    assigned("n", "A 8:00, C 8:14, D 8:14:{drive}"),
+    Assignment { ..assigned("s", "E 0:00, F 0:05, G 0:15"), origin: due + 10 * minute },
+  ]
+
+  left = at("8:14") + lateness * minute
+  leaves = max(trips[1].departs(), left + 5 * minute)
+  var log: List<Opening> = [Opening { opened: left - 15, closed: left, place: place_of("C") }]
+  boarding = Opening { opened: leaves - 15, closed: leaves, place: none }
+  match layover {
+    :lost => {}
+    :at_last_stop => log.push(Opening { ..boarding, place: place_of("D") })
+    :at_first_stop => log.push(Opening { ..boarding, place: place_of("E") })
+    :without_fix => log.push(boarding)
+  }
+
+  if is_seen_again {
+    log.push(Opening { opened: leaves + 300, closed: leaves + 315, place: place_of("F") })
+  }
+
+  bus = timeline_of(trips, log)
+  begins = left + max(drive, if layover is :lost { 30 } else { 120 })
+  expect describe(bus.match_at(begins - 1)) == "n C2 inferred"
+  expect describe(bus.match_at(begins)) == "s E1 inferred"
+}
+
 type Minutes = Int where 0 <= it <= 120
 
 // The proofs take the alignment as given, so this checks both against a bus whose day is known.

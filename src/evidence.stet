@@ -88,9 +88,22 @@ pub spec fn Evidence.is_seen_until(self, call: Call, at: Int) -> Bool {
     }
 }
 
+// A layover follows this trip, and no opening is at either end of it.
+pub spec fn Evidence.has_unlogged_layover_after(self, run: Size) -> Bool {
+  @has_layover_after(run) and every i in 0..@openings.size {
+    @call_of(i) != @last_call(run) and @call_of(i) != Call { run: run + 1, stop: 0 }
+  }
+}
+
+// How long slow tappers at this call may put off a layover, once its doors have closed.
+pub spec fn Evidence.grace_at(self, call: Call) -> Int {
+  if not @has_unlogged_layover_after(call.run) { return 120 }
+  min(max(@trips[call.run].trip.time_to_finish(call.stop), 30), 120)
+}
+
 // The trip is due at its last stop by then. Driving at the timetable's speed also gets the bus
-// there from each of its openings so far, and from its previous trip. Slow tappers have had two
-// minutes.
+// there from each of its openings so far, and from its previous trip. Slow tappers have had their
+// time.
 pub spec fn Evidence.is_due_in(self, run: Size, at: Int) -> Bool {
   require run < @trips.size
   decreases run
@@ -100,7 +113,7 @@ pub spec fn Evidence.is_due_in(self, run: Size, at: Int) -> Bool {
     and (every i, opening in @openings {
       if @call_of(i) is some(call) and call.run <= run {
         to_go = if call.run == run { trip.time_to_finish(call.stop) } else { 0 }
-        opening.closed + max(to_go, 120) <= at
+        opening.closed + max(to_go, @grace_at(call)) <= at
       }
     })
     and (run == 0
