@@ -19,6 +19,7 @@ None.
 - Such an opening is at the end of the trip instead, and may begin the layover, if the doors are mostly open after the bus should be halfway from its last stop but one. That can make the bus early by up to ten minutes or half the trip, whichever is less.
 - If the next opening is on the same trip and within ten minutes, the stops in between were skipped, and a tap on the way goes to the stop where the doors last opened.
 - Where the log is silent, the last stop with open doors keeps taps for two minutes. After that a tap goes to the nearest stop, going by the timetable and the delay at the openings on each side.
+- Where the log has no opening for a layover, the arriving trip's last opening keeps taps only for the timetable's running time from its stop to the last stop, counted from when its doors close. That's at least 30 seconds and at most two minutes. Either way, a later opening cuts the time short.
 - A bus with no openings runs to the timetable, apart from any delay that its previous trip's layover didn't take up.
 - A bus that's entering service takes taps from 30 minutes before its departure, or from an earlier opening at its first stop.
 - A bus that's leaving service takes taps at its last stop until two minutes after its doors close there, or for 30 minutes if they weren't seen to open. Either ends sooner if it's time to board its next trip, even with the doors still open.

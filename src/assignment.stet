@@ -30,6 +30,10 @@ pub fn is_layover(arriving: Assignment, departing: Assignment) -> Bool {
   departing.departs() - arriving.arrives() <= max_layover
 }
 
+pub fn has_layover_after(trips: [Assignment], run: Size) -> Bool {
+  run < trips.size - 1 and is_layover(trips[run], trips[run + 1])
+}
+
 // Service days don't come into it, since one day's 25:30 trip leaves after the next day's 0:30.
 pub spec fn are_in_order(trips: [Assignment]) -> Bool {
   every i in 0..trips.size {

@@ -1,6 +1,6 @@
 // Estimates when a bus was at each stop of its trips, and so which taps each stop gets.
 import ./align { Call, Opening }
-import ./assignment { Assignment }
+import ./assignment { Assignment, has_layover_after }
 import ./evidence { Evidence }
 import ./instant { Instant, Seconds, minute, part_way }
 import ./timeline { Run, Sighting, Timeline, door_margin }
@@ -9,6 +9,9 @@ part proofs/estimate_log, proofs/estimate_rules, proofs/estimate_timetable
 
 // How long a passenger may take to tap after boarding.
 const tapping_time: Seconds = 2 * minute
+
+// How much of that they keep when a layover may have begun.
+const min_tapping_time: Seconds = 30
 
 // Up to this long between two openings, the doors are believed to have stayed shut. After a longer
 // silence, the log may have missed some.
@@ -33,16 +36,31 @@ data Visit {
   sightings: List<Sighting>,
 }
 
+// If the log has lost a layover's opening, its first riders look like slow tappers from the opening
+// before. The layover matters more, so those only get the time that it takes to drive there.
+fn tapping_time_at(assignments: [Assignment], call: Call, later: [Call?]) -> Seconds {
+  stops = assignments[call.run].trip.stops
+  last = stops.size - 1
+  if call.stop == last or not has_layover_after(assignments, call.run) { return tapping_time }
+  for found in later {
+    next = found else continue
+    if next <= Call { run: call.run + 1, stop: 0 } { return tapping_time }
+    break
+  }
+
+  (stops[last].arrival - stops[call.stop].departure).clamp(min_tapping_time, tapping_time)
+}
+
 // Nobody boards while the doors are shut, so a tap on the move is from the stop where they last
 // opened, and not from one that the bus has skipped since.
-fn holds_until(openings: [Opening], calls: [Call?], at: Size) -> Instant {
+fn holds_until(openings: [Opening], calls: [Call?], at: Size, grace: Seconds) -> Instant {
   closed = openings[at].closed
-  next = openings.get(at + 1) else return closed + tapping_time
+  next = openings.get(at + 1) else return closed + grace
   if calls[at + 1]?.run == calls[at]?.run and next.opened - closed <= max_silence {
     return max(next.opened, closed + 1)
   }
 
-  (next.opened - door_margin).clamp(closed + 1, closed + tapping_time)
+  (next.opened - door_margin).clamp(closed + 1, closed + grace)
 }
 
 // `calls` says where each opening was.
@@ -79,7 +97,8 @@ fn visits_in(
 
     edit visit = visits[visits.size - 1]
     visit.stay.left = max(visit.stay.left, closed)
-    visit.holds_until = max(visit.holds_until, holds_until(openings, calls, at))
+    grace = tapping_time_at(assignments, call, calls[at + 1..])
+    visit.holds_until = max(visit.holds_until, holds_until(openings, calls, at, grace))
     if opening.is_near(assignments[call.run].trip.stops[call.stop].place) {
       visit.sightings.push(Sighting { stop: call.stop, opened, closed })
     }

@@ -409,7 +409,7 @@ test "a layover's riders give way to slow tappers for 30 seconds, or two minutes
   due = at("8:14") + drive
   trips = [
     assigned("n", "A 8:00, C 8:14, D 8:14:{drive}"),
-    Assignment { ..assigned("s", "E 0:00, F 0:05, G 0:15"), origin: due + 10 * minute },
+    Assignment { ..assigned("s", "E 0:00, F 0:10, G 0:15"), origin: due + 10 * minute },
   ]
 
   left = at("8:14") + lateness * minute
@@ -424,11 +424,16 @@ test "a layover's riders give way to slow tappers for 30 seconds, or two minutes
   }
 
   if is_seen_again {
-    log.push(Opening { opened: leaves + 300, closed: leaves + 315, place: place_of("F") })
+    log.push(Opening { opened: leaves + 600, closed: leaves + 615, place: place_of("F") })
   }
 
   bus = timeline_of(trips, log)
-  begins = left + max(drive, if layover is :lost { 30 } else { 120 })
+  begins = match layover {
+    :lost => left + max(drive, 30)
+    :at_first_stop | :without_fix => left + max(drive, 120)
+    :at_last_stop => boarding.opened - 15  // That opening is taken as the bus's arrival.
+  }
+
   expect describe(bus.match_at(begins - 1)) == "n C2 inferred"
   expect describe(bus.match_at(begins)) == "s E1 inferred"
 }

@@ -140,6 +140,12 @@ def check(taps, results):
     exact = share(True, lambda tap, result: result == ["observed", *tap.truth])
     right_trip = share(False, lambda tap, result: result[2] == tap.truth[1])
     right_stop = share(False, lambda tap, result: result[1:] == tap.truth)
+    at_terminal = [
+        result[2] == tap.truth[1]
+        for tap, result in zip(taps, results)
+        if not tap.is_logged and tap.truth[3] == "1"
+    ]
+    print(f"unlogged at a terminal: {sum(at_terminal) / len(at_terminal):.1%} right trip")
     print(f"logged: {exact:.3%} exact; unlogged: {right_trip:.1%} right trip, {right_stop:.1%} right stop")
 
     # A hold-up that's as long as a loop can look just like skipping that loop's stops.

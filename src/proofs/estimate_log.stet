@@ -11,7 +11,9 @@ spec fn Visit.is_from(self, known: Evidence) -> Bool {
       known.call_of(i) == @call and opening.closed == @stay.left
     })
     and (any i, opening in known.openings {
-      known.call_of(i)?.run == @call.run and @holds_until <= opening.closed + 120
+      known.call_of(i) is some(call)
+        and call.run == @call.run
+        and @holds_until <= opening.closed + known.grace_at(call)
     })
     and every seen in @sightings {
       seen.stop == @call.stop and known.has_sighting(@call, seen.opened, seen.closed)

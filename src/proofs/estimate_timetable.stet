@@ -102,7 +102,7 @@ spec fn is_moved_only_by_log(start: Int, estimate: Int, call: Call, known: Evide
   (start <= estimate or any i, opening in known.openings {
     known.call_of(i) is some(seen)
       and (seen.run < call.run or (seen.run == call.run and call.stop > 0))
-      and start <= opening.closed + 120
+      and start <= opening.closed + known.grace_at(seen)
   }) and (start >= estimate or known.is_seen_by(call, start + 15))
 }
 
