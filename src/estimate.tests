@@ -218,6 +218,29 @@ test "a late bus's first pass of the terminal isn't taken for its layover" {
   expect bus.tap("8:22:10") == "south E1 observed"
 }
 
+const beside_terminal = "A 8:00, B 8:05, X 8:14, D 8:15"
+const past_terminal = "A 8:00, B 8:05, D 8:10, C 8:13, D 8:16"
+
+test "a layover doesn't go to a stop beside the terminal" {
+  bus = bus_to_terminal(beside_terminal, "A 7:59-8:00, D 8:10-8:30")
+  expect bus.tap(each("8:11", "8:28")) == "s D1 observed"
+}
+
+test "a stop beside the terminal keeps its own riders, though the bus lays over there" {
+  bus = bus_to_terminal(beside_terminal, "A 7:59-8:00, X 8:14-8:14:10, X 8:15-8:29")
+  expect bus.tap("8:14:05") == "n X3 observed"
+  expect bus.tap("8:28") == "s D1 observed"
+}
+
+test "a layover doesn't go to an earlier pass of the terminal" {
+  expect bus_to_terminal(past_terminal, "A 7:59-8:00, D 8:11-8:30").tap("8:28") == "s D1 observed"
+}
+
+test "a bus that's held as it passes the terminal, and then drives on, isn't in its layover" {
+  bus = bus_to_terminal(past_terminal, "A 7:59-8:00, D 8:14-8:17, C 8:20-8:20:10, D 8:23-8:30")
+  expect bus.tap("8:16:30") == "n D3 observed"
+}
+
 test "a layover may begin at another bay than the next trip leaves from" {
   bus = timeline_of([north(), assigned("back", "F 8:26, A 8:40")], doors("E 8:17, F 8:25"))
   expect bus.tap("8:17:10") == "back F1 inferred"

@@ -1,4 +1,5 @@
 // Helpers for tests. The town has one straight street, with stops A, B, C and so on 500 m apart.
+// The exception is X, which is 40 m before D.
 import time
 import ./align { Opening }
 import ./answer { Match }
@@ -15,7 +16,9 @@ pub fn at(text: Str) -> Instant {
 
 pub fn place_along(meters: Int) -> Place { Place(45.0 + F64(meters) / 111_195.0, -75.0) }
 
-pub fn place_of(stop_id: Str) -> Place { place_along(500 * (Int(stop_id[0]) - Int('A'))) }
+pub fn place_of(stop_id: Str) -> Place {
+  place_along(if stop_id == "X" { 1460 } else { 500 * (Int(stop_id[0]) - Int('A')) })
+}
 
 // `stops` is written as "A 8:00, B 8:05-8:10", where B has a wait. They're numbered from 1.
 pub fn assigned(trip_id: Str, stops: Str, day: time.Day = 7) -> Assignment {
