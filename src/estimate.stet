@@ -325,6 +325,7 @@ fn likeliest_call(timeline: Timeline, opening: Opening) -> Call? {
 pub fn locate(assignments: [Assignment], openings: [Opening]) -> List<Call?> {
   proved require assignment.are_in_order(assignments) and evidence.is_in_order(openings)
   claim Evidence { trips: assignments, openings, calls: result }.is_valid()
+  claim Evidence { trips: assignments, openings, calls: result }.misplaces_no_layover()
   claim every i, call in align.align(assignments, openings) { call is none or result[i] == call }
 
   aligned = align.align(assignments, openings)

@@ -1,5 +1,6 @@
 import ./answer
 import ./town { assigned, at, describe, doors, place_of }
+import ./place { Place }
 
 fn north() -> Assignment { assigned("north", "A 8:00, B 8:04, C 8:08, D 8:12, E 8:16") }
 
@@ -417,6 +418,44 @@ test "a layover's first boarding is on the departing trip, with or without a fix
     expect describe(bus.match_at(time))
       == "south E1 {if has_fix { "observed" } else { "inferred" }}"
   }
+}
+
+type Fix = exact | off_route | missing
+
+test "a long layover and the trip after it keep their riders, however the route nears the terminal" (
+  passes_terminal: Bool,
+  arrival: Pause,
+  dwell: Pause,
+  opens_again: Bool,
+  is_at_x: [Bool; 2],
+  next_fix: Fix,
+) {
+  trips = [
+    assigned("n", if passes_terminal { past_terminal } else { beside_terminal }),
+    assigned("s", "D 8:30, E 8:32, F 8:40, G 8:50"),
+  ]
+
+  // The doors stay open for over two minutes, and until the trip is due in.
+  bays = is_at_x[..].map(is_x => place_of(if is_x { "X" } else { "D" }))
+  opened = at("8:06") + arrival
+  closed = max(opened + 2 * minute + dwell, trips[0].arrives())
+  var log = doors("A 7:59-8:00") + [Opening { opened, closed, place: bays[0] }]
+  if opens_again {
+    log.push(Opening { opened: closed + 10, closed: closed + 20, place: bays[1] })
+  }
+
+  leaves = max(at("8:30"), log[log.size - 1].closed)
+  position: Place? = match next_fix {
+    :exact => place_of("E")
+    :off_route => town.place_along(2100)
+    :missing => none
+  }
+
+  log.push(Opening { opened: leaves + 120, closed: leaves + 130, place: position })
+  bus = timeline_of(trips, log)
+  for time in opened..=leaves by 10 { expect describe(bus.match_at(time)).starts_with("s D1") }
+  expect describe(bus.match_at(closed)) == "s D1 observed"
+  expect describe(bus.match_at(leaves + 125)).starts_with("s E2")
 }
 
 type Drive = Int where 0 <= it <= 180

@@ -73,6 +73,30 @@ pub spec fn Evidence.awaits_next_trip(self, run: Size, at: Int) -> Bool {
   @has_layover_after(run) or (run + 1 < @trips.size and @departs(run + 1) - 1800 <= at)
 }
 
+// A layover follows this trip, and the doors are open near its last stop for over two minutes,
+// until it's due in or later. No later opening on the way there is away from that stop.
+pub spec fn Evidence.is_layover_opening(self, index: Size, run: Size) -> Bool {
+  if index >= @openings.size or not @has_layover_after(run) { return false }
+  (opening, terminal) = (@openings[index], @last_call(run))
+  @is_near(opening, terminal)
+    and opening.closed - opening.opened > 120
+    and opening.closed >= @arrives(run)
+    and every i, later in @openings {
+      if index < i and @call_of(i) is some(call) and call.is_before(terminal) {
+        later.place is none or @is_near(later, terminal)
+      }
+    }
+}
+
+// No layover's opening was put at a middle stop of the arriving trip.
+pub spec fn Evidence.misplaces_no_layover(self) -> Bool {
+  every i in 0..@openings.size {
+    if @call_of(i) is some(call) and @is_layover_opening(i, call.run) {
+      call.stop == 0 or call == @last_call(call.run)
+    }
+  }
+}
+
 // The doors had opened at this call or a later one by then.
 pub spec fn Evidence.is_seen_by(self, call: Call, at: Int) -> Bool {
   any i, opening in @openings {

@@ -17,6 +17,7 @@ import ./timetable { Id, Timetable }
 // The server keeps only the timeline. The evidence that it came from is for the claims.
 pub type Vehicle { clock: ReaderClock, timeline: Timeline, known: ProofOnly<Evidence> }
   claim @known.is_valid() and estimate.keeps_rules(@timeline, @known)
+  claim @known.misplaces_no_layover()
 
 pub type Records { zone: Zone, vehicles: Map<Text, Vehicle> }
   // No trip has two vehicles.
