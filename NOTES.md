@@ -1,7 +1,7 @@
 # Notes
 
 ## Open questions
-None.
+- **Is an opening that's at no stop "on that trip"?** A later opening on the arriving trip, over 75 m from its last stop, keeps a long opening out of the layover. But one that's near no stop has only its time to say which trip it's on. It counts if that puts it at a middle stop, and either the next trip isn't due out yet or the bus is seen again on the arriving trip or at the terminal. Counting them all would lose some early buses' layovers. Counting none would take more hold-ups for layovers.
 
 ## Rules that must always hold
 1. A later tap on one trip never maps to an earlier stop.
@@ -17,6 +17,7 @@ None.
 - Doors that open again within 75 m of where they last did count once in working out the bus's route. So a garage beside a stop doesn't outweigh a trip.
 - An opening that can't be aligned, such as one with no fix, is put at the stop where the rest of the log has the bus when the doors open. The bus stays there until they close, and its taps are inferred.
 - Such an opening is at the end of the trip instead, and may begin the layover, if the doors are mostly open after the bus should be halfway from its last stop but one. That can make the bus early by up to ten minutes or half the trip, whichever is less.
+- Where a layover follows, an opening belongs to it, and not to a middle stop of the arriving trip, if it's within 75 m of that trip's last stop, lasts over two minutes and closes no earlier than the trip is due in, and no later opening on that trip is over 75 m from its last stop. An opening with no fix doesn't count as near or far. The trip's later openings go to the layover too, and an opening at its first stop stays there.
 - If the next opening is on the same trip and within ten minutes, the stops in between were skipped, and a tap on the way goes to the stop where the doors last opened.
 - Where the log is silent, the last stop with open doors keeps taps for two minutes. After that a tap goes to the nearest stop, going by the timetable and the delay at the openings on each side.
 - Where the log has no opening for a layover, the arriving trip's last opening keeps taps only for the timetable's running time from its stop to the last stop, counted from when its doors close. That's at least 30 seconds and at most two minutes. Either way, a later opening cuts the time short.

@@ -66,6 +66,7 @@ These are proved of `Records.answer`, which answers each tap, for any records th
 - **Order.** On one trip of one service day, a later tap never maps to an earlier stop. No trip has two vehicles, and a match is always on a trip that its vehicle was given that day.
 - **Service day.** Once a trip has begun and until it reaches its last stop, a tap has that trip and its service day, so midnight changes nothing.
 - **Layovers.** Where the timetable has up to two hours between trips, a tap goes to the departing trip's first stop once the bus is in and until it leaves. In a longer gap, that holds from 30 minutes before the departure.
+- **Long waits at a terminal.** Where a layover follows, an opening is never put at a middle stop of the arriving trip if it's within 75 m of the last stop, lasts over two minutes and closes no earlier than the trip is due in, unless a later opening on that trip is over 75 m from there.
 - **Observed.** A match is only observed if that vehicle's log has the doors open within 75 m of the stop and 15 seconds of the tap. A tap during an opening that was put at a stop always gets that stop, and is observed if the bus was within 75 m. That's unless it's a last stop where the layover rule applies, or the doors have since opened further on.
 - **Clocks.** Those rules hold at the corrected time. Correction is exact at each check, stays between the errors of the checks on each side, is steady outside them, and never reverses two taps.
 
@@ -77,7 +78,7 @@ These are proved of each datagram that the server handles:
 - A reply is at most three times the size of its request, counting the IPv4 and UDP headers.
 
 The proofs stop at these, which are only tested:
-- **Which stop an opening is put at.** It's proved never to be behind an earlier opening's, and to be within 75 m if the opening was aligned by its place. Any other opening, such as one with no fix, is put at a stop by an estimate. That either stop is the likeliest one, or that an opening gets a stop at all, isn't proved, and the rules above take those stops as given.
+- **Which stop an opening is put at.** It's proved never to be behind an earlier opening's, and to be within 75 m if the opening was aligned by its place, unless a long wait at the terminal takes it into the layover. Any other opening, such as one with no fix, is put at a stop by an estimate. That either stop is the likeliest one, or that an opening gets a stop at all, isn't proved, and the rules above take those stops as given.
 - **Which stop an inferred tap gets** in the middle of a trip, and when a bus enters or leaves service.
 - **Reading and converting.** That's the files, a tap's line and time, a service day's real times, distances, the even drift between clock checks, and the cells of a result's row.
 - **The loop that receives datagrams,** and that the largest reply fits in one.
@@ -86,5 +87,10 @@ Loading isn't proved free of panics. Its indexes and arithmetic are checked as i
 
 The tests are examples, generated logs, generated buses whose true trips are known (early, late, looping, parked or with no fix), and a comparison of the alignment's search with an exhaustive one. test/agency.py also runs the built server on a simulated agency, where over 99.9% of taps at logged openings get their true trip and stop. The misses are on loops and short circuits, where a hold-up can look just like going round without stopping. Where the log has lost the opening, about 89% get the right trip but only 20% the right stop, so treat an inferred stop with care. If the lost opening was at a terminal, about 45% get the right trip, since those buses often get there sooner than the timetable's running time.
 
+### Where a layover can still get the wrong trip
+If a middle stop is within 75 m of the terminal, or the route passes the terminal before ending there, the log can't always tell that stop from the layover. Layover boardings can still be `observed` at it, on the arriving trip, if their opening lasts two minutes or less or closes before the trip is due in. The same goes if one of the departing trip's openings is taken for the arriving trip's, as at a stop that both serve. On a circuit, an opening that's put at the arriving trip's first stop stays there.
+
+The other way round, that stop's own riders can go to the departing trip. They always do if the bus is held there for over two minutes, until it's due in, and the log has it nowhere else on the rest of the trip.
+
 ## The code
-In src/, main and protocol handle datagrams, and records loads the files, with timetable and data_file. For each vehicle, align puts door openings at stops by their places, estimate places the other openings and fills in the time between, and timeline keeps the result in order and answers from it. reader_clock corrects a tap's time first. evidence states the rules, and src/proofs/ shows why the estimates keep them. NOTES.md has the finer rules.
+In src/, main and protocol handle datagrams, and records loads the files, with timetable and data_file. For each vehicle, align puts door openings at stops by their places, estimate places the other openings and fills in the time between, layover moves long waits at a terminal to the departing trip, and timeline keeps the result in order and answers from it. reader_clock corrects a tap's time first. evidence states the rules, and src/proofs/ shows why the estimates keep them. NOTES.md has the finer rules.

@@ -299,16 +299,16 @@ fn is_repeat(openings: [Opening], index: Size) -> Bool {
 }
 
 // Where an opening can go without putting those on each side out of order. None is no limit.
-data Room { first: Call?, last: Call? }
+pub data Room { first: Call?, last: Call? }
 
-fn Room.has(self, call: Call) -> Bool { (@first else call) <= call <= (@last else call) }
+pub fn Room.has(self, call: Call) -> Bool { (@first else call) <= call <= (@last else call) }
 
 fn Room.nearest(self, call: Call) -> Call {
   if @last is some(last) and last < call { return last }
   if @first is some(first) and call < first { first } else { call }
 }
 
-fn rooms_in(calls: [Call?]) -> List<Room> {
+pub fn rooms_in(calls: [Call?]) -> List<Room> {
   claim result.size == calls.size
   claim every i, room in result {
     if room.last is some(last) {

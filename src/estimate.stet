@@ -1,8 +1,9 @@
 // Estimates when a bus was at each stop of its trips, and so which taps each stop gets.
-import ./align { Call, Opening }
+import ./align { Call, Opening, Room }
 import ./assignment { Assignment, has_layover_after }
 import ./evidence { Evidence }
 import ./instant { Instant, Seconds, minute, part_way }
+import ./layover
 import ./timeline { Run, Sighting, Timeline, door_margin }
 
 part proofs/estimate_log, proofs/estimate_rules, proofs/estimate_timetable
@@ -320,15 +321,62 @@ fn likeliest_call(timeline: Timeline, opening: Opening) -> Call? {
   Call { run, stop: driven.stop_at(opening.opened) }
 }
 
-// Returns the call that each opening was at. One that can't be aligned by its place is put where
-// the rest of the log has the bus then, so that it isn't driven on with its doors open.
+// Puts each opening that isn't aligned where the rest of the log has the bus then, so that it isn't
+// driven on with its doors open.
+fn place_by_time(assignments: [Assignment], openings: [Opening], aligned: [Call?]) -> List<Call?> {
+  proved require Evidence { trips: assignments, openings, calls: aligned }.is_valid()
+  claim Evidence { trips: assignments, openings, calls: result }.is_valid()
+  claim every i, call in aligned { call is none or result[i] == call }
+
+  draft = build_timeline(assignments, openings, aligned)
+  align.fill_in(aligned, openings.map(opening => likeliest_call(draft, opening)))
+}
+
+// Whether the trip after this one is due out by then, and the aligned openings let it have left.
+fn may_be_on_next_trip(assignments: [Assignment], run: Size, opening: Opening, room: Room) -> Bool {
+  assignments.get(run + 1) is some(next)
+    and next.departs() <= opening.opened
+    and room.has(Call { run: run + 1, stop: 1 })
+}
+
+// Returns the call that each opening was at.
 pub fn locate(assignments: [Assignment], openings: [Opening]) -> List<Call?> {
   proved require assignment.are_in_order(assignments) and evidence.is_in_order(openings)
   claim Evidence { trips: assignments, openings, calls: result }.is_valid()
   claim Evidence { trips: assignments, openings, calls: result }.misplaces_no_layover()
-  claim every i, call in align.align(assignments, openings) { call is none or result[i] == call }
+
+  spec by_place = Evidence {
+    trips: assignments,
+    openings,
+    calls: align.align(assignments, openings),
+  }
+
+  claim by_place.is_kept_in(result)
 
   aligned = align.align(assignments, openings)
-  draft = build_timeline(assignments, openings, aligned)
-  align.fill_in(aligned, openings.map(opening => likeliest_call(draft, opening)))
+  placed = place_by_time(assignments, openings, aligned)
+
+  // A layover that was taken for a middle stop makes its trip seem to run on into the next one's
+  // time. So a guess in that time doesn't show that the bus drove on.
+  rooms = align.rooms_in(aligned)
+  trusted: List<Call?> = List.filled_by(placed.size, i => {
+    call = try placed[i]
+    is_doubtful =
+      aligned[i] is none and may_be_on_next_trip(assignments, call.run, openings[i], rooms[i])
+    if is_doubtful { none } else { call }
+  })
+
+  // If settling the layovers moves an aligned opening, the guesses have to be made again.
+  settled = layover.settle(assignments, openings, trusted)
+  proof layover.settling_keeps_calls(by_place, trusted, settled)
+  realigned = List.filled_by(settled.size, i => if aligned[i] is none { none } else { settled[i] })
+  calls = if realigned == aligned {
+    placed
+  } else {
+    place_by_time(assignments, openings, realigned)
+  }
+
+  located = layover.settle(assignments, openings, calls)
+  proof layover.settling_keeps_calls(by_place, calls, located)
+  located
 }

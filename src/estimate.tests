@@ -242,6 +242,67 @@ test "a bus that's held as it passes the terminal, and then drives on, isn't in 
   expect bus.tap("8:16:30") == "n D3 observed"
 }
 
+test "a layover's opening lasts over two minutes, and closes no earlier than its trip is due in" {
+  (log, expected) = each(
+    ("X 8:12:59-8:15", "s D1 observed"),
+    ("X 8:13-8:15", "n X3 observed"),
+    ("X 8:10-8:14:59", "n X3 observed"),
+  )
+  expect bus_to_terminal(beside_terminal, "A 7:59-8:00, {log}").tap("8:14") == expected
+}
+
+test "a layover's opening is within 75 m of the last stop" {
+  (meters, expected) = each((75, "s D1 observed"), (76, "n X3 observed"))
+  var log = doors("A 7:59-8:00, X 8:10-8:30")
+  log[1].place = town.place_along(1500 - meters)
+  trips = [assigned("n", beside_terminal), assigned("s", "D 8:30, A 8:45")]
+  expect timeline_of(trips, log).tap("8:14") == expected
+}
+
+test "a long opening beside the last stop stays there if no layover follows" {
+  trips = [assigned("n", beside_terminal), assigned("s", "D 10:15:01, A 10:30")]
+  bus = timeline_of(trips[..each(1, 2)], doors("A 7:59-8:00, X 8:10-8:30"))
+  expect bus.tap("8:28") == "n X3 observed"
+}
+
+test "a long opening at a circuit's first stop stays there" {
+  bus = bus_to_terminal("D 8:00, B 8:05, D 8:10", "D 7:55-8:12")
+  expect bus.tap(each("7:56", "8:11")) == "n D1 observed"
+}
+
+test "a layover beside the last stop is inferred, if the next trip leaves from another bay" {
+  trips = [assigned("n", beside_terminal), assigned("s", "E 8:30, F 8:35")]
+  bus = timeline_of(trips, doors("A 7:59-8:00, X 8:10-8:25, X 8:26, E 8:29"))
+  expect bus.tap(each("8:11", "8:26:10")) == "s E1 inferred"
+  expect bus.tap("8:29:10") == "s E1 observed"
+}
+
+test "an opening that's at no stop also shows that a bus drove on from the terminal" {
+  (log, time) = each(
+    ("A 7:59-8:00, D 8:12-8:17, Z 8:20", "8:16:30"),
+    ("A 8:19-8:20, D 8:30-8:33, Z 8:36, D 8:39-8:40", "8:32"),
+  )
+  expect bus_to_terminal(past_terminal, log).tap(time) == "n D3 observed"
+}
+
+test "an opening with no fix, or at another bay in the layover, doesn't show that a bus drove on" {
+  (stops, later) = each((past_terminal, "? 8:21"), (beside_terminal, "Z 8:21"))
+  bus = bus_to_terminal(stops, "A 7:59-8:00, D 8:10-8:20, {later}")
+  expect bus.tap("8:15") == "s D1 observed"
+  expect bus.tap("8:21:10") == "s D1 inferred"
+}
+
+test "the next trip's openings that are at no stop are placed from the layover, and don't undo it" {
+  bus = bus_to_terminal(past_terminal, "A 7:59-8:00, D 8:11-8:30, {each("?", "Z")} 8:33")
+  expect bus.tap("8:28") == "s D1 observed"
+  expect bus.tap("8:33") == "s C2 inferred"
+}
+
+test "a layover's opening that's too early to be aligned still goes to the departing trip" {
+  bus = bus_to_terminal("A 7:00, B 7:30, C 8:00, D 8:15", "A 6:59-7:00, D 7:40-8:30")
+  expect bus.tap(each("7:41", "8:28")) == "s D1 observed"
+}
+
 test "a layover may begin at another bay than the next trip leaves from" {
   bus = timeline_of([north(), assigned("back", "F 8:26, A 8:40")], doors("E 8:17, F 8:25"))
   expect bus.tap("8:17:10") == "back F1 inferred"

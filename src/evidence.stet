@@ -97,6 +97,24 @@ pub spec fn Evidence.misplaces_no_layover(self) -> Bool {
   }
 }
 
+// An opening keeps its call, unless that's past a trip's first stop and the layover has begun.
+pub spec fn Evidence.may_settle_at(self, index: Size, settled: Call?) -> Bool {
+  if settled == @call_of(index) { return true }
+  call = @call_of(index) else return false
+  call.stop > 0
+    and @has_layover_after(call.run)
+    and (settled == @last_call(call.run) or settled == Call { run: call.run + 1, stop: 0 })
+    and any first in 0..=index {
+      @is_layover_opening(first, call.run)
+        and if @call_of(first) is some(began) { Call { run: call.run, stop: 0 }.is_before(began) }
+    }
+}
+
+// Each opening that has a call keeps it in `calls`, unless it goes to a layover.
+pub spec fn Evidence.is_kept_in(self, calls: [Call?]) -> Bool {
+  every i, call in calls { @call_of(i) is none or @may_settle_at(i, call) }
+}
+
 // The doors had opened at this call or a later one by then.
 pub spec fn Evidence.is_seen_by(self, call: Call, at: Int) -> Bool {
   any i, opening in @openings {

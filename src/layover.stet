@@ -1,0 +1,96 @@
+// Tells a layover from a middle stop that's beside the terminal, or an earlier pass of it. The
+// alignment's scores can't always do that, so a long wait there is taken to be the layover.
+import ./align { Call, Opening }
+import ./assignment { Assignment, has_layover_after }
+import ./evidence { Evidence }
+import ./instant { Seconds, minute }
+
+// Doors that are open for longer than this aren't just letting people on and off.
+const max_dwell: Seconds = 2 * minute
+
+fn is_layover_opening(
+  trips: [Assignment],
+  openings: [Opening],
+  calls: [Call?],
+  index: Size,
+  run: Size,
+) -> Bool {
+  spec known = Evidence { trips, openings, calls }
+  proved require known.is_valid()
+  claim result == known.is_layover_opening(index, run)
+
+  opening = openings[index]
+  if opening.closed - opening.opened <= max_dwell or not has_layover_after(trips, run) {
+    return false
+  }
+
+  last = trips[run].trip.stops.size - 1
+  terminal = trips[run].trip.stops[last].place
+  if opening.closed < trips[run].arrives() or not opening.is_near(terminal) { return false }
+  for later in index + 1..openings.size {
+    call = calls[later] else continue
+    if call >= Call { run, stop: last } { break }
+    if openings[later].place is not none and not openings[later].is_near(terminal) { return false }
+  }
+
+  true
+}
+
+// As in the alignment, it's the departing trip's first stop, unless that's at another bay.
+fn call_in_layover(trips: [Assignment], run: Size, opening: Opening) -> Call {
+  if opening.is_near(trips[run + 1].trip.stops[0].place) { return Call { run: run + 1, stop: 0 } }
+  Call { run, stop: trips[run].trip.stops.size - 1 }
+}
+
+// Moves each layover's opening that's at a middle stop to its layover. The trip's later openings go
+// with it, so that the bus never goes back.
+pub fn settle(trips: [Assignment], openings: [Opening], calls: [Call?]) -> List<Call?> {
+  spec known = Evidence { trips, openings, calls }
+  proved require known.is_valid()
+  claim Evidence { ..known, calls: result }.is_valid()
+  claim Evidence { ..known, calls: result }.misplaces_no_layover()
+  claim every i, call in result { known.may_settle_at(i, call) }
+
+  var settled = List<Call?>(), reached = Call { run: 0, stop: 0 }
+  for index, found in calls {
+    invariant settled.size == index and align.moves_forward(settled)
+    invariant every i, done in settled { known.may_settle_at(i, done) }
+    invariant reached == Call { run: 0, stop: 0 } or settled.has(reached)
+    invariant every i, done in settled {
+      if done is some(call) {
+        call.is_in(trips)
+          and not reached.is_before(call)
+          and if known.is_layover_opening(i, call.run) {
+            call.stop == 0 or call == known.last_call(call.run)
+          }
+      }
+    }
+
+    if found is some(call) {
+      is_mid_trip = 0 < call.stop < trips[call.run].trip.stops.size - 1
+      if call < reached
+          or (is_mid_trip and is_layover_opening(trips, openings, calls, index, call.run)) {
+        reached = max(reached, call_in_layover(trips, call.run, openings[index]))
+      } else {
+        reached = call
+      }
+    }
+
+    settled.push(found.map(_ => reached))
+  }
+
+  settled
+}
+
+// Placing more of the openings, or settling them again, gives none a new reason to move.
+pub proof fn settling_keeps_calls(known: Evidence, calls: [Call?], settled: [Call?]) {
+  require known.is_valid() and calls.size == settled.size == known.calls.size
+  require known.is_kept_in(calls) and Evidence { ..known, calls }.is_kept_in(settled)
+  claim known.is_kept_in(settled)
+
+  prove every i in 0..calls.size {
+    every run in 0..known.trips.size {
+      if Evidence { ..known, calls }.is_layover_opening(i, run) { known.is_layover_opening(i, run) }
+    }
+  }
+}
