@@ -70,7 +70,7 @@ These are proved of `Records.answer`, which answers each tap, for any records th
 - **Observed.** A match is only observed if that vehicle's log has the doors open within 75 m of the stop and 15 seconds of the tap. A tap during an opening that was put at a stop always gets that stop, and is observed if the bus was within 75 m. That's unless it's a last stop where the layover rule applies, or the doors have since opened further on.
 - **Clocks.** Those rules hold at the corrected time. Correction is exact at each check, stays between the errors of the checks on each side, is steady outside them, and never reverses two taps.
 
-src/evidence.stet defines when a trip has begun or a bus is in, by the timetable and the stops that the openings were put at: either the doors opened there, or the timetable says so and the openings leave the bus time for it. That includes two minutes for slow tappers, or 30 seconds if the layover has no opening. With no door log and no overlapping trips, that's proved to cover every second of each trip and layover. If a bus is late or early and wasn't seen at the terminal, it leaves some minutes in doubt, and the taps in those are only tested.
+src/evidence.stet defines when a trip has begun or a bus is in, by the timetable and the stops that the openings were put at: either the doors opened there, or the timetable says so and the openings leave the bus time for it. For slow tappers' sake, that time is at least two minutes, or 30 seconds if the layover has no opening. With no door log and no overlapping trips, that's proved to cover every second of each trip and layover. If a bus is late or early and wasn't seen at the terminal, it leaves some minutes in doubt, and the taps in those are only tested.
 
 These are proved of each datagram that the server handles:
 - A request gets exactly one reply, addressed to its sender, and any other datagram gets none. Working out the reply never panics.
@@ -85,7 +85,7 @@ The proofs stop at these, which are only tested:
 
 Loading isn't proved free of panics. Its indexes and arithmetic are checked as it runs, before the server listens.
 
-The tests are examples, generated logs, generated buses whose true trips are known (early, late, looping, parked or with no fix), and a comparison of the alignment's search with an exhaustive one. test/agency.py also runs the built server on a simulated agency, where over 99.9% of taps at logged openings get their true trip and stop. The misses are on loops and short circuits, where a hold-up can look just like going round without stopping. Where the log has lost the opening, about 89% get the right trip but only 20% the right stop, so treat an inferred stop with care. If the lost opening was at a terminal, about 45% get the right trip, since those buses often get there sooner than the timetable's running time.
+The tests are examples, generated logs, generated buses whose true trips are known (early, late, looping, parked or with no fix), and a comparison of the alignment's search with an exhaustive one. test/agency.py also runs the built server on a simulated agency, where over 99.9% of taps at logged openings get their true trip and stop. The misses are on loops and short circuits, where a hold-up can look just like going round without stopping. Where the log has lost the opening, about 92% get the right trip but only 23% the right stop, so treat an inferred stop with care. If the lost opening was at a terminal, about 45% get the right trip, since those buses often get there sooner than the timetable's running time.
 
 ### Where a layover can still get the wrong trip
 If a middle stop is within 75 m of the terminal, or the route passes the terminal before ending there, the log can't always tell that stop from the layover. Layover boardings can still be `observed` at it, on the arriving trip, if their opening lasts two minutes or less or closes before the trip is due in. The same goes if one of the departing trip's openings is taken for the arriving trip's, as at a stop that both serve. On a circuit, an opening that's put at the arriving trip's first stop stays there.
