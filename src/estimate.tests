@@ -105,6 +105,20 @@ test "if a layover's opening is lost, the trip's earlier openings keep their two
   expect bus.tap("8:16") == "n E3 inferred"
 }
 
+test "slow tappers keep their two minutes where no layover follows" {
+  trips = [assigned("n", "A 8:00, C 8:14, D 8:15"), assigned("s", "D 10:15:01, A 10:30")]
+  bus = timeline_of(trips[..each(1, 2)], doors("C 8:13:45-8:14"))
+  expect bus.tap("8:15:59") == "n C2 inferred"
+  expect bus.tap("8:16") == "n D3 inferred"
+}
+
+test "slow tappers keep their two minutes after a layover's opening at the last stop" {
+  trips = [assigned("n", "A 8:00, D 8:15"), assigned("s", "E 8:15, F 8:16, G 8:30")]
+  bus = timeline_of(trips, doors("D 8:14:45-8:15"))
+  expect bus.tap("8:16:59") == "s E1 inferred"
+  expect bus.tap("8:17") == "s F2 inferred"
+}
+
 test "an opening with no place is put at the stop that the bus had got to" {
   expect bus_with("A 8:00, ? 8:04, C 8:08").tap(each("8:03:50", "8:04:10")) == "north B2 inferred"
 }
