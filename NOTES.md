@@ -1,7 +1,7 @@
 # Notes
 
 ## Open questions
-- **Is an opening that's at no stop "on that trip"?** A later opening on the arriving trip, over 75 m from its last stop, keeps a long opening out of the layover. But one that's near no stop has only its time to say which trip it's on. It counts if that puts it at a middle stop, and either the next trip isn't due out yet or the bus is seen again on the arriving trip or at the terminal. Counting them all would lose some early buses' layovers. Counting none would take more hold-ups for layovers.
+- **What does a `clock` request get if its reply won't fit in a datagram?** The reply repeats each vehicle's name, so a request of nearly 65,507 bytes that's almost all names can need a few bytes more than UDP carries. No real vehicle has such a name. It gets `error,ID,too_many_taps,100`, since that asks for a smaller batch, and silence would only have it sent again.
 
 ## Rules that must always hold
 1. A later tap on one trip never maps to an earlier stop.
@@ -10,6 +10,10 @@
 4. Every tap that I send gets exactly one result, in the order that I sent them, whatever else is in the batch.
 5. A match is only called observed if the log has the doors open at that stop at that time.
 6. A reader's known clock error is taken out before matching, and that never puts two of its taps in the wrong order.
+7. The checks that the server suggests always load beside those it has, and then take exactly ERROR off each of those taps.
+8. After a reload, answers are those of a server started with those checks. A failed reload changes no answer.
+9. Each request is answered wholly by the old checks or wholly by the new.
+10. Only a reload changes an answer, and the server never writes to the data folder.
 
 ## Other rules
 - An opening can be at a stop if it's within 75 m, and the bus is no more than 30 minutes early or four hours late. A bus outside that window may be put on another of its trips.
@@ -18,6 +22,7 @@
 - An opening that can't be aligned, such as one with no fix, is put at the stop where the rest of the log has the bus when the doors open. The bus stays there until they close, and its taps are inferred.
 - Such an opening is at the end of the trip instead, and may begin the layover, if the doors are mostly open after the bus should be halfway from its last stop but one. That can make the bus early by up to ten minutes or half the trip, whichever is less.
 - Where a layover follows, an opening belongs to it, and not to a middle stop of the arriving trip, if it's within 75 m of that trip's last stop, lasts over two minutes and closes no earlier than the trip is due in, and no later opening on that trip is over 75 m from its last stop. An opening with no fix doesn't count as near or far. The trip's later openings go to the layover too, and an opening at its first stop stays there.
+- For that rule, an opening that's near no stop is on the arriving trip if its time puts it at a middle stop, and either the next trip isn't due out yet or the bus is seen again on the arriving trip or at the terminal.
 - If the next opening is on the same trip and within ten minutes, the stops in between were skipped, and a tap on the way goes to the stop where the doors last opened.
 - Where the log is silent, the last stop with open doors keeps taps for two minutes. After that a tap goes to the nearest stop, going by the timetable and the delay at the openings on each side.
 - Where the log has no opening for a layover, the arriving trip's last opening keeps taps only for the timetable's running time from its stop to the last stop, counted from when its doors close. That's at least 30 seconds and at most two minutes. Either way, a later opening cuts the time short.
@@ -32,9 +37,13 @@
 - A reader's error drifts evenly between checks, and is steady before the first and after the last. A reader with no checks is taken to be right, and so are the door log's times.
 - Checks with the same vehicle, instant and error count once, however the time is written. Two that disagree about one instant stop the server.
 - Otherwise, one reader's checks have to move forward by both the true clock and its own. So enter a clock that was set back as two checks that are further apart than the jump.
+- In a `clock` request, a vehicle's taps in the same second count once, however their times are written. A tap that's within two overlapping openings fits once.
+- Checks that clocks.csv can't hold wouldn't load, so they're a `conflict`. That's a time outside the years 0 to 9999 in UTC, or an error of over about 68 years.
+- A reload's COUNT includes the checks of vehicles that have no assignments.
+- Reloads that overlap take turns, and each reads the file in its turn. So a slow one never brings back older checks.
 - Times in the data files are written as a tap's are, and need an offset in an hour that the clocks skip or repeat. Fractions of a second are dropped.
 - A tap with no offset in the hour that the clocks repeat is `ambiguous_time`, whatever the door log says.
 - A trip, stop or vehicle id in the data files is 1 to 128 bytes long.
 - One bad record stops the server from starting, so that no answer rests on partial records.
 - So does a trip that has two buses on one service day, since a later tap on the rear one would map to an earlier stop. A bus that's swapped mid-trip can't be described.
-- Anyone who can reach the port may ask. A tap holds nothing about the rider.
+- Anyone who can reach the port may ask, and may reload. A tap holds nothing about the rider.
