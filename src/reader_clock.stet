@@ -16,6 +16,8 @@ spec fn Check.error(self) -> Int { @shown - @actual }
 
 pub fn ReaderClock.new() -> ReaderClock { ReaderClock {} }
 
+pub fn ReaderClock.check_count(self) -> Size { @checks.size }
+
 // Returns false unless the check is after the last one by both clocks. Otherwise a time that the
 // reader showed could mean two different times.
 pub fn ReaderClock.add(edit self, check: Check) -> Bool {

@@ -1,4 +1,5 @@
-// All that the server knows, which is read from the data folder when it starts.
+// All that the server knows, which is read from the data folder when it starts. Only the clock
+// checks are ever read again.
 import csv { Csv }
 import time
 import zone { Zone }
@@ -14,12 +15,19 @@ import ./reader_clock { Check, ReaderClock }
 import ./timeline { Timeline }
 import ./timetable { Id, Timetable }
 
+const unchecked_clock = ReaderClock.new()
+
 // The server keeps only the timeline. The evidence that it came from is for the claims.
-pub type Vehicle { clock: ReaderClock, timeline: Timeline, known: ProofOnly<Evidence> }
+pub type Vehicle { timeline: Timeline, known: ProofOnly<Evidence> }
   claim @known.is_valid() and estimate.keeps_rules(@timeline, @known)
   claim @known.misplaces_no_layover()
 
-pub type Records { zone: Zone, vehicles: Map<Text, Vehicle> }
+// The vehicles owe nothing to the clocks, so records with other checks can share them.
+pub type Records {
+  zone: Zone,
+  vehicles: Frozen<Map<Text, Vehicle>>,
+  clocks: Map<Text, ReaderClock>,
+}
   // No trip has two vehicles.
   claim every id, vehicle in @vehicles {
     every other_id, other in @vehicles {
@@ -151,17 +159,14 @@ fn read_doors(folder: Path, local: Zone) -> Map<Text, List<Opening>> {
 fn assemble(
   local: Zone,
   assigned: Map<Text, List<Assignment>>,
-  clocks: Map<Text, ReaderClock>,
   take doors: Map<Text, List<Opening>>,
 ) -> Records {
   proved require is_roster(assigned)
   proved require every _, openings in doors { evidence.is_in_order(openings) }
 
-  // Each vehicle that has assignments is known, with its own trips, clock and door log.
+  // Each vehicle that has assignments is known, with its own trips and door log.
   claim every id: Text { result.vehicles.has(id) == assigned.has(id) }
-  claim every id, vehicle in result.vehicles {
-    vehicle.is_made_from(id, assigned, clocks, old doors)
-  }
+  claim every id, vehicle in result.vehicles { vehicle.is_made_from(id, assigned, old doors) }
 
   var vehicles = Map<Text, Vehicle>()
   for id, trips in assigned {
@@ -173,36 +178,57 @@ fn assemble(
     openings = doors.swap_remove(id) else []
     calls = estimate.locate(trips, openings)
     vehicles[id] = Vehicle {
-      clock: clocks.get(id) else ReaderClock.new(),
       timeline: estimate.build_timeline(trips, openings, calls),
       known: proof_only(Evidence { trips, openings, calls }),
     }
   }
 
-  Records { zone: local, vehicles }
+  Records { zone: local, vehicles: Frozen.of(vehicles), clocks: Map() }
 }
 
 spec fn Vehicle.is_made_from(
   self,
   id: Text,
   assigned: Map<Text, List<Assignment>>,
-  clocks: Map<Text, ReaderClock>,
   doors: Map<Text, List<Opening>>,
 ) -> Bool {
   assigned.get(id) is some(trips)
     and identical(@known.trips, trips)
-    and @clock == (clocks.get(id) else ReaderClock.new())
     and identical(@known.openings, doors.get(id) else [])
+}
+
+// Starting and reloading both end here, so the same checks give the same records.
+fn Records.with_clocks(self, take clocks: Map<Text, ReaderClock>) -> Records {
+  claim identical(result.zone, @zone) and identical(result.vehicles, @vehicles)
+  claim identical(result.clocks, old clocks)
+
+  Records { zone: @zone, vehicles: @vehicles, clocks }
 }
 
 pub fn load(folder: Path) -> Records {
   schedule = timetable.load(folder)
   assigned = read_assignments(folder, schedule)
   clocks = read_clocks(folder, schedule.zone)
-  assemble(schedule.zone, assigned, clocks, read_doors(folder, schedule.zone))
+  assemble(schedule.zone, assigned, read_doors(folder, schedule.zone)).with_clocks(clocks)
+}
+
+// Returns these records with the checks that clocks.csv has now, and none of their own.
+pub fn Records.reloaded(self, folder: Path) -> Records {
+  claim never uses files except [read_clocks]
+  claim if succeeds {
+    last read_clocks returned clocks and identical(result, @with_clocks(clocks))
+  }
+
+  @with_clocks(read_clocks(folder, @zone))
 }
 
 pub fn Records.vehicle_count(self) -> Size { @vehicles.size }
+
+pub fn Records.check_count(self) -> Int { @clocks.map((_, clock) => clock.check_count()).sum() }
+
+fn Records.clock_of(self, vehicle: Str) -> read ReaderClock {
+  @clocks.get(vehicle) else unchecked_clock
+}
 
 pub fn Records.answer(self, tap: Tap) -> Answer {
   // A tap that panicked would take the rest of its batch with it.
@@ -212,7 +238,7 @@ pub fn Records.answer(self, tap: Tap) -> Answer {
   // At the tap's corrected time, the answer keeps the rules, by its own vehicle's records.
   claim if instant.parse(tap.time, @zone) returns shown {
     if @vehicles.get(tap.vehicle) is some(vehicle) {
-      at = vehicle.clock.correct(shown)
+      at = @clock_of(tap.vehicle).correct(shown)
       match result {
         :matched(found) => vehicle.known.allows(at, found)
         :unmatched(reason) => reason == :not_in_service and vehicle.known.allows(at, none)
@@ -242,9 +268,8 @@ pub fn Records.answer(self, tap: Tap) -> Answer {
   }
 
   vehicle = @vehicles.get(tap.vehicle) else return :unmatched(:unknown_vehicle)
-  :matched(
-    vehicle.timeline.match_at(vehicle.clock.correct(shown)) else return :unmatched(:not_in_service)
-  )
+  at = @clock_of(tap.vehicle).correct(shown)
+  :matched(vehicle.timeline.match_at(at) else return :unmatched(:not_in_service))
 }
 
 // The two taps may name any vehicles. Their order is by the times that the readers showed.
@@ -264,14 +289,15 @@ pub proof fn later_taps_never_get_earlier_stops(
 
   // Correction keeps the two taps in order, and the timeline does the rest.
   spec vehicle = known.vehicles[first.vehicle]
+  spec clock = known.clock_of(first.vehicle)
   spec earlier = instant.parse(first.time, known.zone)
   spec later = instant.parse(then.time, known.zone)
   if earlier <= later {
-    reader_clock.correcting_keeps_taps_in_order(vehicle.clock, earlier, later)
+    reader_clock.correcting_keeps_taps_in_order(clock, earlier, later)
     timeline.later_taps_never_map_to_earlier_stops(
       vehicle.timeline,
-      vehicle.clock.correct(earlier),
-      vehicle.clock.correct(later),
+      clock.correct(earlier),
+      clock.correct(later),
     )
   }
 }

@@ -128,8 +128,8 @@ test "clock checks load just when they agree, however they're repeated, ordered 
 
   once_each =
     [0, 1, 2].filter_map(day => rows.get(try entered.find_where(check => check.day == day)))
-  expect sample_with("clocks.csv", rows.join("")).vehicles["8102"].clock
-    == sample_with("clocks.csv", once_each.join("")).vehicles["8102"].clock
+  expect sample_with("clocks.csv", rows.join("")).clocks["8102"]
+    == sample_with("clocks.csv", once_each.join("")).clocks["8102"]
 }
 
 test "clock checks that can't be used are refused" {
@@ -171,5 +171,36 @@ test "a file may have no rows, but it needs its header" {
     name: "doors.csv",
     problem: "the header has no vehicle",
     ..,
+  }
+}
+
+// A few minutes either way, so that some checks clash and most taps are on a trip.
+type SmallError = Int where -400 <= it <= 400
+type Minute = Int where 0 <= it <= 59
+
+data MorningCheck { vehicle: OneOfThree, minute: Minute, seconds_fast: SmallError }
+
+test "reloading reads clocks.csv alone, and does just what starting with it would" (
+  checks: [MorningCheck?; 4],
+) {
+  running = sample_with("clocks.csv", "8102,2027-01-07T04:00:00,-600\n")
+  rows = checks[..].filter_map(check => check.map(row => {
+    "810{row.vehicle + 1},2027-01-07T08:{row.minute.zero_pad(2)}:00,{row.seconds_fast}\n"
+  }))
+
+  Fs.files["sample/clocks.csv"] = concat(["vehicle,checked_at,seconds_fast\n", rows.join("")])
+  started = load("sample") catch BadFile(_) {
+    expect running.reloaded("sample") fails BadFile { name: "clocks.csv", .. }
+    return
+  }
+
+  Fs.files.retain((name, _) => name == "sample/clocks.csv")
+  reloaded = running.reloaded("sample")
+  expect reloaded.check_count() == Set.of(rows).size
+  for minute in 0..60 {
+    for (vehicle, hour) in [("8101", "2027-01-07T08"), ("8102", "2027-01-08T00")] {
+      time = "{hour}:{minute.zero_pad(2)}:00"
+      expect reloaded.tap(vehicle, time) == started.tap(vehicle, time)
+    }
   }
 }
