@@ -1,14 +1,15 @@
 // whichtrip --listen HOST:PORT --data FOLDER
 //
-// A UDP server that assigns fare taps to trips and stops. A request changes nothing, so a client
-// that gets no reply just sends it again.
+// A UDP server that assigns fare taps to trips and stops. Any request is safe to repeat, so a
+// client that gets no reply just sends it again.
 import cli
 import io
 import net
 import serving
 import tasks
+import ./live { Live, Reloads }
 import ./protocol
-import ./records { Records }
+import ./records
 
 data Options is cli.Cli {
   listen: net.Address,  // where batches of taps arrive, by UDP
@@ -20,6 +21,10 @@ data Datagram { sender: net.Peer, bytes: List<u8> }
 // Nothing else replies, so the claims on `handle_datagram` cover all that a client gets.
 claim never uses Udp.reply except [handle_datagram]
 
+// Only a reload changes the records, and nothing changes the files.
+claim never uses Live.set except [live.reload]
+claim never uses files except [files.read]
+
 fn next_datagram(socket: net.Socket) -> tasks.Next<Datagram> {
   var bytes = List<u8>()
   match Udp.receive(socket, edit bytes, protocol.max_datagram_size) {
@@ -29,39 +34,56 @@ fn next_datagram(socket: net.Socket) -> tasks.Next<Datagram> {
   }
 }
 
-fn handle_datagram(socket: net.Socket, known: Records, datagram: Datagram) {
-  // A request gets one reply, which goes to its sender and has the records' answers.
+fn handle_datagram(socket: net.Socket, folder: Path, datagram: Datagram) {
+  // A request gets one reply, which goes to its sender and is at most three times its size.
   claim Udp.reply.calls.size == if protocol.is_request(datagram.bytes) { 1 } else { 0 }
   claim before Udp.reply(_, to, sent) {
-    to == datagram.sender
-      and protocol.reply(datagram.bytes, tap => known.answer(tap)) is some(text)
-      and sent == text
+    to == datagram.sender and sent.size + 28 <= 3 * (datagram.bytes.size + 28)
   }
 
-  reply = protocol.reply(datagram.bytes, tap => known.answer(tap)) else return
+  // A batch's whole reply comes from one version of the records. A reload's is sent once it's over.
+  claim before Udp.reply(_, _, sent) {
+    protocol.parse(datagram.bytes) is some(request) and match request.verb {
+      :taps => last Live.get returned known and sent == request.taps_reply(tap => known.answer(tap))
+      :reload => last live.reload returned count and sent == request.reload_reply(count)
+    }
+  }
+
+  claim before live.reload(_) { protocol.parse(datagram.bytes)?.verb == :reload }
+
+  request = protocol.parse(datagram.bytes) else return
+  known = Live.get()
+  reply = match request.verb {
+    :taps => request.taps_reply(tap => known.answer(tap))
+    :reload => request.reload_reply(live.reload(folder))
+  }
+
   _ = Udp.reply(socket, datagram.sender, reply)
 }
 
 // Returns true if it was canceled, and false if the socket failed.
-fn serve(socket: net.Socket, known: Records) -> Bool {
+fn serve(socket: net.Socket, folder: Path) -> Bool {
   tasks.workers<Datagram>(
     limits: tasks.request_limits,
     () => next_datagram(socket),
-    datagram => handle_datagram(socket, known, datagram),
+    datagram => handle_datagram(socket, folder, datagram),
   )
   tasks.is_canceled()
 }
 
 fn main() -> u8 {
-  Options { listen, data: folder } = cli.read<Options>("whichtrip") catch e { return cli.report(e) }
-  known = records.load(folder.path()) catch e { return io.report(2, "whichtrip: {e}") }
+  Options { listen, data: given } = cli.read<Options>("whichtrip") catch e { return cli.report(e) }
+  folder = given.path()
+  known = records.load(folder) catch e { return io.report(2, "whichtrip: {e}") }
   _serving = serving.begin()
   socket = net.listen_udp(listen.host, listen.port) catch e {
     return io.report(1, "whichtrip: {e}")
   }
 
   Console.line("listening on {listen}, with {known.vehicle_count()} vehicles")
-  was_told_to_stop =
-    tasks.cancel_when(() => serve(socket, known), () => { _ = Signal.wait_for_term() })
-  if was_told_to_stop { 0 } else { io.report(1, "whichtrip: the socket failed") }
+  with Live = live.Current(known), Reloads = live.one_at_a_time() {
+    was_told_to_stop =
+      tasks.cancel_when(() => serve(socket, folder), () => { _ = Signal.wait_for_term() })
+    if was_told_to_stop { 0 } else { io.report(1, "whichtrip: the socket failed") }
+  }
 }

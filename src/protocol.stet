@@ -9,8 +9,16 @@ const max_growth = 3
 const header_size = 28  // what IPv4 and UDP add to each datagram
 const byte_order_mark: [u8] = [0xef, 0xbb, 0xbf]
 
-// The client chooses a batch's id, so that it can tell which request a reply belongs to.
-data Batch { id: Str, lines: List<[u8]> }
+// A request's header is its verb's `start`, and then an id.
+pub table Verb | start: Str {
+  taps         | "taps,"
+  reload       | "reload,"
+}
+
+// The client chooses a request's id, so that it can tell which one a reply belongs to. `size` is
+// that of the whole datagram.
+pub type Request { pub readonly verb: Verb, id: Str, lines: List<[u8]>, pub readonly size: Size }
+  claim @id.size <= 64 and @id.size + 5 <= @size
 
 fn is_batch_id(id: [u8]) -> Bool {
   1 <= id.size <= max_batch_id_size
@@ -23,29 +31,40 @@ spec fn written_lines(datagram: [u8]) -> [[u8]] {
   text.line_list().filter(line => not line.trim().is_empty())
 }
 
-// Whether the first line that's written is `taps,ID`.
-pub spec fn is_request(datagram: [u8]) -> Bool {
+// Whether the first line that's written is `start` and then an id.
+spec fn has_header(datagram: [u8], start: [u8]) -> Bool {
   written_lines(datagram).first() is some(header)
-    and header.starts_with("taps,")
-    and 1 <= header[5..].size <= 64
-    and every byte in header[5..] {
+    and header.starts_with(start)
+    and 1 <= header[start.size..].size <= 64
+    and every byte in header[start.size..] {
       byte.is_letter() or byte.is_digit() or byte is '-' | '_' | '.'
     }
 }
 
-fn parse_batch(request: [u8]) -> Batch? {
-  claim (result is not none) == is_request(request)
+pub spec fn is_request(datagram: [u8]) -> Bool {
+  has_header(datagram, "taps,") or has_header(datagram, "reload,")
+}
 
-  // Every line that's written after the header is a tap.
-  claim if result is some(batch) {
-    written_lines(request)[0] == "taps," + batch.id and batch.lines == written_lines(request)[1..]
+// Returns none for a datagram that isn't a request, which gets no reply. Two servers that replied
+// to each other's errors would never stop.
+pub fn parse(datagram: [u8]) -> Request? {
+  claim never panics
+  claim (result is not none) == is_request(datagram)
+
+  // The request has every line that's written after the header.
+  claim if result is some(request) {
+    written_lines(datagram)[0] == request.verb.start + request.id
+      and request.lines == written_lines(datagram)[1..]
+      and request.size == datagram.size
   }
 
-  text = request.strip_prefix(byte_order_mark) else request
+  text = datagram.strip_prefix(byte_order_mark) else datagram
   lines = text.lines().filter(line => not line.trim().is_empty())
-  id = try (try lines.first()).strip_prefix("taps,")
+  header = try lines.first()
+  verb = try Verb.all.first_where(each => header.starts_with(each.start))
+  id = header[verb.start.size..]
   if not is_batch_id(id) { return none }
-  Batch { id: try id.utf8(), lines: lines[1..] }
+  Request { verb, id: try id.utf8(), lines: lines[1..], size: datagram.size }
 }
 
 // Each line is parsed alone, so that a stray quote can't swallow the taps after it.
@@ -108,30 +127,35 @@ fn request_size_for(reply: Str) -> Int {
   (reply.size + header_size).ceil_div(max_growth) - header_size
 }
 
-// Returns none for a datagram that isn't a request. Two servers that replied to each other's errors
-// would never stop.
-pub fn reply(request: [u8], answer_tap: fn(Tap) -> Answer) -> Text? {
-  claim never panics
-  claim if result is some(sent) { sent.size + 28 <= 3 * (request.size + 28) }
-  claim (result is not none) == is_request(request)
-
-  // A batch gets its results, unless it's over one of the two limits, and then it's told which.
-  claim if parse_batch(request) is some(batch) {
-    if batch.lines.size > 100 {
-      result == "error,{batch.id},too_many_taps,100\n"
-    } else {
-      full = results(batch.id, answer_lines(batch.lines, answer_tap))
-      if full.size + 28 <= 3 * (request.size + 28) {
-        result == full
-      } else {
-        result == "error,{batch.id},pad_to,{request_size_for(full)}\n"
-      }
-    }
+// A batch gets its `full` reply, unless it's over one of the two limits, and then it's told which.
+fn Request.reply_within_limits(self, full: fn() -> Text) -> Text {
+  claim result.size + 28 <= 3 * (@size + 28)
+  claim if @lines.size > 100 {
+    result == "error,{@id},too_many_taps,100\n"
+  } else if full().size + 28 <= 3 * (@size + 28) {
+    result == full()
+  } else {
+    result == "error,{@id},pad_to,{request_size_for(full())}\n"
   }
 
-  batch = try parse_batch(request)
-  if batch.lines.size > max_taps { return "error,{batch.id},too_many_taps,{max_taps}\n" }
-  text = results(batch.id, answer_lines(batch.lines, answer_tap))
+  if @lines.size > max_taps { return "error,{@id},too_many_taps,{max_taps}\n" }
+  text = full()
   needed = request_size_for(text)
-  if request.size < needed { "error,{batch.id},pad_to,{needed}\n" } else { text }
+  if @size < needed { "error,{@id},pad_to,{needed}\n" } else { text }
+}
+
+pub fn Request.taps_reply(self, answer_tap: fn(Tap) -> Answer) -> Text {
+  claim never panics
+  claim result.size + 28 <= 3 * (@size + 28)
+  claim result == @reply_within_limits(() => results(@id, answer_lines(@lines, answer_tap)))
+
+  @reply_within_limits(() => results(@id, answer_lines(@lines, answer_tap)))
+}
+
+// `check_count` is none if the reload failed. Either reply is too short to need padding.
+pub fn Request.reload_reply(self, check_count: Int?) -> Text {
+  claim never panics
+  claim result.size + 28 <= 3 * (@size + 28)
+
+  if check_count is some(count) { "reloaded,{@id},{count}\n" } else { "error,{@id},bad_clocks\n" }
 }

@@ -12,7 +12,7 @@ fn echo(tap: Tap) -> Answer {
   })
 }
 
-fn ask(request: [u8]) -> Text? { reply(request, echo) }
+fn ask(request: [u8]) -> Text? { (try parse(request)).taps_reply(echo) }
 
 test "results come in the order of the taps, and a repeated tap gets its own" {
   expect ask("taps,b-1\n8101,noon\n8102,dusk\n8101,noon\n") == """
@@ -98,4 +98,12 @@ test "the largest reply fits in a datagram" {
 
   text = results("b".repeat(max_batch_id_size), List.filled(max_taps, Answer.matched(longest)))
   expect text.size <= max_datagram_size
+}
+
+test "every verb's header follows the same rules" {
+  verb = each(Verb.all)
+  datagram = concat([mark, "\r\n \n{verb.name},{"x".repeat(64)}\r\n"])
+  expect parse(datagram)?.verb == verb
+  expect parse("{verb.name}{each("", ",", ",a b", ",a,b", "s,a", "ed,a")}") is none
+  expect parse("{verb.name},{"x".repeat(65)}") is none
 }
