@@ -1,5 +1,8 @@
 // Corrects the time that a fare reader recorded, from the checks that were made of its clock.
-import ./instant { Instant, Reading, part_way }
+import ./instant { Instant, Reading, Seconds, part_way }
+
+// How fast a reader is. This holds the gap between any two readings, with room to spare.
+pub type ClockError = Seconds where -(1 << 42) <= it <= 1 << 42
 
 // The reader's clock showed `shown` when the time was `actual`.
 pub data Check { actual: Reading, shown: Reading }

@@ -7,6 +7,7 @@ import ./align { Opening }
 import ./answer { Answer, Match, Tap }
 import ./assignment { Assignment, DatedTrip }
 import ./data_file { BadFile, BadRow, each_row }
+import ./door_times { DoorTimes }
 import ./estimate
 import ./evidence { Evidence }
 import ./instant { Instant }
@@ -17,10 +18,12 @@ import ./timetable { Id, Timetable }
 
 const unchecked_clock = ReaderClock.new()
 
-// The server keeps only the timeline. The evidence that it came from is for the claims.
-pub type Vehicle { timeline: Timeline, known: ProofOnly<Evidence> }
+// The server keeps only the timeline and the doors' times. The evidence that they came from is for
+// the claims.
+pub type Vehicle { timeline: Timeline, doors: DoorTimes, known: ProofOnly<Evidence> }
   claim @known.is_valid() and estimate.keeps_rules(@timeline, @known)
   claim @known.misplaces_no_layover()
+  claim @doors.are_those_of(@known.openings)
 
 // The vehicles owe nothing to the clocks, so records with other checks can share them.
 pub type Records {
@@ -179,6 +182,7 @@ fn assemble(
     calls = estimate.locate(trips, openings)
     vehicles[id] = Vehicle {
       timeline: estimate.build_timeline(trips, openings, calls),
+      doors: DoorTimes(openings),
       known: proof_only(Evidence { trips, openings, calls }),
     }
   }
