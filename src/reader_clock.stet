@@ -29,6 +29,29 @@ pub fn ReaderClock.add(edit self, check: Check) -> Bool {
   true
 }
 
+// Takes checks in any order, and counts repeats once. Returns none if two of them disagree.
+pub fn ReaderClock.from_checks(checks: [Check]) -> ReaderClock? {
+  claim (result is not none) == every a in checks {
+    every b in checks { a == b or a.is_before(b) or b.is_before(a) }
+  }
+
+  claim if result is some(clock) {
+    every check: Check { clock.checks.has(check) == checks.has(check) }
+  }
+
+  var clock = ReaderClock.new()
+  for check in checks.sorted_by(each => each.actual) {
+    if clock.checks.last() != check and not clock.add(check) { return none }
+  }
+
+  clock
+}
+
+// Whether every check is before `first` or after `last`, by both clocks.
+pub fn ReaderClock.has_room_for(self, first: Check, last: Check) -> Bool {
+  @checks.all(check => check.is_before(first) or last.is_before(check))
+}
+
 // The error drifts evenly from one check to the next, and is steady before the first and after the
 // last.
 pub fn ReaderClock.correct(self, shown: Reading) -> Instant {
@@ -59,7 +82,31 @@ pub fn ReaderClock.correct(self, shown: Reading) -> Instant {
   part_way(before.actual, after.actual, shown - before.shown, after.shown - before.shown)
 }
 
+// What the checks take off a time that the reader showed.
+pub fn ReaderClock.error_at(self, shown: Reading) -> ClockError { shown - @correct(shown) }
+
 pub proof fn correcting_keeps_taps_in_order(clock: ReaderClock, first: Reading, then: Reading) {
   require first <= then
   claim clock.correct(first) <= clock.correct(then)
+}
+
+// Whether `rows` are this clock's checks and those two, in any order and with any repeats.
+pub spec fn ReaderClock.is_extended_by(self, rows: [Check], first: Check, last: Check) -> Bool {
+  every check: Check {
+    rows.has(check) == (@checks.has(check) or check == first or check == last)
+  }
+}
+
+pub proof fn checks_with_room_load_and_hold(
+  clock: ReaderClock,
+  first: Check,
+  last: Check,
+  rows: [Check],
+  shown: Reading,
+) {
+  require clock.has_room_for(first, last) and clock.is_extended_by(rows, first, last)
+  require first.shown - first.actual == last.shown - last.actual
+    and first.shown <= shown <= last.shown
+  claim ReaderClock.from_checks(rows) is some(extended)
+    and extended.error_at(shown) == first.shown - first.actual
 }

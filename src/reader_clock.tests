@@ -24,3 +24,20 @@ test "a check has to be later by both clocks" {
   )
   expect clock.correct(9000) == 9040
 }
+
+type Second = Int where 0 <= it <= 12
+
+test "there's room for two checks just if they'd load, and none shows a time between them" (
+  known: [(Second, Second); 2],
+  from: Second,
+  shown: Second,
+  length: Second,
+) {
+  checks = known[..].map(row => Check { actual: row.0, shown: row.1 })
+  clock = ReaderClock.from_checks(checks) else return
+  first = Check { actual: from, shown }
+  last = Check { actual: from + length, shown: shown + length }
+  would_load = ReaderClock.from_checks(checks + [first, last]) is not none
+  is_between = checks.any(check => first.shown <= check.shown <= last.shown)
+  expect clock.has_room_for(first, last) == (would_load and not is_between)
+}

@@ -121,12 +121,8 @@ fn read_clocks(folder: Path, local: Zone) -> Map<Text, ReaderClock> {
   })
 
   var clocks = Map<Text, ReaderClock>()
-  for vehicle, edit checks in by_vehicle {
-    checks.sort_by(each => each.actual)
-    checks.dedup()
-    edit clock = clocks.get_or_insert(vehicle, ReaderClock.new())
-    for check in checks {
-      if clock.add(check) { continue }
+  for vehicle, checks in by_vehicle {
+    clocks[vehicle] = ReaderClock.from_checks(checks) else {
       problem = "vehicle {vehicle}'s clock doesn't move forward from one check to the next"
       fail BadFile { name: "clocks.csv", problem }
     }
