@@ -8,6 +8,9 @@ pub type Instant = Int
 // What a clock can show. This holds every four-digit year, with room for any error in clocks.csv.
 pub type Reading = Instant where -(1 << 40) <= it <= 1 << 40
 
+// A time that can be written in UTC, which takes a four-digit year.
+pub type Writable = Instant where time.min_millis / 1000 <= it <= time.max_millis / 1000
+
 pub type Seconds = Int
 
 pub const minute: Seconds = 60
