@@ -26,6 +26,12 @@ pub type Verdict =
   | conflict(Fit)
   | drifted(fit: Fit, from: Writable, to: Writable)
 
+// `tap_count` counts taps at the same instant once.
+pub data Finding { vehicle: Text, tap_count: Size, verdict: Verdict }
+
+// `usable_taps` counts those whose times could be read, with their repeats.
+pub data Report { findings: List<Finding>, usable_taps: Size }
+
 // Returns the position of the highest fit. Of those that tie, that's the middle one or the lower of
 // the middle two.
 fn find_peak(fits: [Int]) -> Size {

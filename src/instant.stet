@@ -35,6 +35,13 @@ pub fn parse(text: Str, local: Zone) -> Reading fails TimeError {
   }
 }
 
+// Writes a time such as 2027-01-07T13:00:05Z.
+pub fn format(at: Writable) -> Text {
+  claim time.parse(result)?.seconds() == at
+
+  time.Timestamp.of(Moment.from_seconds(at)).format_fixed(0)
+}
+
 // Returns the time that's `part / whole` of the way from `from` to `to`, rounded down.
 pub fn part_way(from: Instant, to: Instant, part: Int, whole: Int) -> Instant {
   require 0 <= part <= whole

@@ -45,6 +45,8 @@ fn handle_datagram(socket: net.Socket, folder: Path, datagram: Datagram) {
   claim before Udp.reply(_, _, sent) {
     protocol.parse(datagram.bytes) is some(request) and match request.verb {
       :taps => last Live.get returned known and sent == request.taps_reply(tap => known.answer(tap))
+      :clock => last Live.get returned known
+        and sent == request.clock_reply(taps => known.judge_readers(taps))
       :reload => last live.reload returned count and sent == request.reload_reply(count)
     }
   }
@@ -55,6 +57,7 @@ fn handle_datagram(socket: net.Socket, folder: Path, datagram: Datagram) {
   known = Live.get()
   reply = match request.verb {
     :taps => request.taps_reply(tap => known.answer(tap))
+    :clock => request.clock_reply(taps => known.judge_readers(taps))
     :reload => request.reload_reply(live.reload(folder))
   }
 

@@ -136,3 +136,142 @@ test "SIGTERM stops the server at once" {
     expect since.exit_codes() == [0] and checkpoint().at - since.at < 1000
   })
 }
+
+// In the rest of these tests, stops A to D are 1,000 m apart, and vehicle 1 has one trip along
+// them.
+const street: [(Str, Str)] = [
+  ("agency.txt", "agency_timezone\nAmerica/Toronto\n"),
+  ("stops.txt", "stop_id,stop_lat,stop_lon\nA,45,-75\nB,45.009,-75\nC,45.018,-75\nD,45.027,-75\n"),
+  (
+    "stop_times.txt",
+    """
+      trip_id,arrival_time,departure_time,stop_id,stop_sequence
+      n,8:00:00,8:00:00,A,1
+      n,8:05:00,8:05:00,B,2
+      n,8:10:00,8:10:00,C,3
+      n,8:15:00,8:15:00,D,4
+      """,
+  ),
+  ("assignments.csv", "service_day,vehicle,trip_id\n2027-01-07,1,n\n"),
+]
+
+fn on_street(doors: Str, checks: Str, scenario: fn()) {
+  door_log = "vehicle,opened,closed,lat,lon\n{doors}"
+  clocks = "vehicle,checked_at,seconds_fast\n{checks}"
+  var files: List<(Str, [u8])> = [("doors.csv", door_log.bytes), ("clocks.csv", clocks.bytes)]
+  for (name, text) in street { files.push((name, text.bytes)) }
+  scenarios.run(main, settings: arguments, files: files, scenario)
+}
+
+fn opening(minute: Str, seconds: Int, place: Str) -> Text {
+  "1,2027-01-07T{minute}:00,2027-01-07T{minute}:{seconds.zero_pad(2)},{place}\n"
+}
+
+fn doors_at_a_and_b(seconds: Int = 9) -> Text {
+  opening("08:00", seconds, "45,-75") + opening("08:05", seconds, "45.009,-75")
+}
+
+// One for each second of those openings, by a reader that's five minutes fast.
+const fast_taps: List<Text> =
+  List.filled_by(20, i => "1,2027-01-07T08:{if i < 10 { "05" } else { "10" }}:0{i % 10}\n")
+
+const drifted = "clocks,a,1,0\ndrifted,1,20,20,300,2027-01-07T13:00:00Z,2027-01-07T13:05:09Z\n"
+const at_a = "results,t,1\nobserved,2027-01-07,n,A,1\n"
+const at_b = "results,t,1\nobserved,2027-01-07,n,B,2\n"
+
+fn ask_clock(lines: [Text]) -> Text { send("script", "clock,a\n{lines.join("")}") }
+
+fn ask_one_tap() -> Text { send("script", "taps,t\n1,2027-01-07T08:05:05\n") }
+
+test "a drifted reader is found from its taps in any order, and that changes nothing" {
+  on_street(doors_at_a_and_b(), "", () => {
+    expect ask_one_tap() == at_b
+    expect ask_clock(fast_taps) == drifted
+    expect ask_clock(fast_taps.reversed()) == drifted
+    expect ask_one_tap() == at_b
+  })
+}
+
+test "an opening with no fix counts toward a fit" {
+  on_street(opening("08:00", 9, ",") + opening("08:05", 9, ","), "", () => {
+    expect ask_clock(fast_taps) == drifted
+  })
+}
+
+test "an opening that's out of service counts toward a fit" {
+  on_street(opening("06:30", 9, "46,-75") + opening("06:35", 9, "46,-75"), "", () => {
+    expect ask_clock(fast_taps)
+      == "clocks,a,1,0\ndrifted,1,20,20,5700,2027-01-07T11:30:00Z,2027-01-07T11:35:09Z\n"
+  })
+}
+
+test "suggested checks take effect at a reload, and last until one succeeds without them" {
+  on_street(doors_at_a_and_b(), "", () => {
+    suggested = "1,2027-01-07T13:00:00Z,300\n1,2027-01-07T13:05:09Z,300\n"
+    write_checks(suggested)
+    expect ask_one_tap() == at_b
+    for _ in 0..2 { expect send("script", "reload,r") == "reloaded,r,2\n" }
+    expect ask_one_tap() == at_a
+    expect ask_clock(fast_taps) == "clocks,a,1,0\nok,1,20,20,300\n"
+
+    write_checks(suggested + "1,2027-01-07T08:00:00,301\n")
+    expect send("script", "reload,r") == "error,r,bad_clocks\n"
+    expect ask_one_tap() == at_a
+
+    remove_file("clocks.csv")
+    expect send("script", "reload,r") == "error,r,bad_clocks\n"
+    expect ask_one_tap() == at_a
+
+    write_checks("")
+    expect send("script", "reload,r") == "reloaded,r,0\n"
+    expect ask_one_tap() == at_b
+  })
+}
+
+test "of four errors that tie, the second is taken" {
+  on_street(doors_at_a_and_b(seconds: 12), "", () => {
+    expect ask_clock(fast_taps)
+      == "clocks,a,1,0\ndrifted,1,20,20,298,2027-01-07T13:00:02Z,2027-01-07T13:05:11Z\n"
+  })
+}
+
+test "an error is unclear unless it leads by a fifth of the taps" {
+  unclear = "clocks,a,1,0\nunclear,1,20\n"
+  (doors, expected): (Text, Text) = each(
+    (doors_at_a_and_b() + opening("08:10", 5, "45.018,-75"), drifted),
+    (doors_at_a_and_b() + opening("08:10", 6, "45.018,-75"), unclear),
+    ("", unclear),
+  )
+  on_street(doors, "", () => { expect ask_clock(fast_taps) == expected })
+}
+
+test "a loaded check can make a reader ok, or conflict with the new ones" {
+  (check, expected): (Str, Str) = each(
+    ("04:00:00,290", "clocks,a,1,0\nok,1,20,20,300\n"),
+    ("04:00:00,289", drifted),
+    ("08:07:00,0", "clocks,a,1,0\nconflict,1,20,20,300\n"),
+    ("08:02:00,0", "clocks,a,1,0\nconflict,1,20,20,300\n"),
+    ("07:59:00,0", drifted),
+  )
+  on_street(doors_at_a_and_b(), "1,2027-01-07T{check}\n", () => {
+    expect ask_clock(fast_taps) == expected
+  })
+}
+
+test "a clock request counts each instant once, and has a batch's limit" {
+  on_street(doors_at_a_and_b(), "", () => {
+    nineteen = fast_taps[..19].join("")
+    expect ask_clock(["9,2027-01-07T08:00:00\nhello\n", nineteen, "1,2027-01-07T13:05:00Z\n"])
+      == "clocks,a,2,1\nunknown_vehicle,9,1\ntoo_few,1,19\n"
+    expect ask_clock([]) == "clocks,a,0,0\n"
+    expect ask_clock(List.filled(101, fast_taps[0])) == "error,a,too_many_taps,100\n"
+  })
+}
+
+test "vehicles are judged apart, in order of their first lines that aren't skipped" {
+  on_street(doors_at_a_and_b(), "", () => {
+    skipped = "9,2026-11-01T01:30:00\n8,2027-03-14T02:30:00\n1,noon\n"
+    expect ask_clock([skipped, fast_taps.join("9,2027-01-07T08:07:00\n")])
+      == "clocks,a,2,3\n{drifted.lines()[1]}\nunknown_vehicle,9,1\n"
+  })
+}

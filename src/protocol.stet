@@ -1,6 +1,8 @@
 // Turns a request's datagram into its reply. Both are lines of CSV, which README.md describes.
 import csv
 import ./answer { Answer, Tap }
+import ./drift { Finding, Fit, Report }
+import ./instant
 
 pub const max_datagram_size = 65_507  // the most that UDP carries over IPv4
 pub const max_taps = 100
@@ -12,6 +14,7 @@ const byte_order_mark: [u8] = [0xef, 0xbb, 0xbf]
 // A request's header is its verb's `start`, and then an id.
 pub table Verb | start: Str {
   taps         | "taps,"
+  clock        | "clock,"
   reload       | "reload,"
 }
 
@@ -42,7 +45,7 @@ spec fn has_header(datagram: [u8], start: [u8]) -> Bool {
 }
 
 pub spec fn is_request(datagram: [u8]) -> Bool {
-  has_header(datagram, "taps,") or has_header(datagram, "reload,")
+  has_header(datagram, "taps,") or has_header(datagram, "clock,") or has_header(datagram, "reload,")
 }
 
 // Returns none for a datagram that isn't a request, which gets no reply. Two servers that replied
@@ -118,6 +121,32 @@ fn results(batch_id: Str, answers: [Answer]) -> Text {
   text
 }
 
+fn fit_cells(fit: Fit) -> List<Text> { ["{fit.taps}", "{fit.error}"] }
+
+fn finding_cells(finding: Finding) -> List<Text> {
+  (name, details): (Text, List<Text>) = match finding.verdict {
+    :unknown_vehicle => ("unknown_vehicle", [])
+    :too_few => ("too_few", [])
+    :unclear => ("unclear", [])
+    :ok(fit) => ("ok", fit_cells(fit))
+    :conflict(fit) => ("conflict", fit_cells(fit))
+    :drifted(fit, from, to) =>
+      ("drifted", fit_cells(fit) + [instant.format(from), instant.format(to)])
+  }
+
+  [name, finding.vehicle, "{finding.tap_count}"] + details
+}
+
+fn clocks(batch_id: Str, lines: [[u8]], judge_readers: fn([Tap]) -> Report) -> Text {
+  report = judge_readers(lines.filter_map(parse_tap))
+  var text = "clocks,{batch_id},{report.findings.size},{lines.size - report.usable_taps}\n"
+  for finding in report.findings {
+    csv.add_exact_row(edit text, finding_cells(finding), ',', :lf)
+  }
+
+  text
+}
+
 // A sender's address can be forged, so large replies to small requests could be used to flood
 // someone else. As in QUIC, a reply is at most three times the size of its request.
 fn request_size_for(reply: Str) -> Int {
@@ -126,6 +155,8 @@ fn request_size_for(reply: Str) -> Int {
 
   (reply.size + header_size).ceil_div(max_growth) - header_size
 }
+
+fn Request.too_many_taps(self) -> Text { "error,{@id},too_many_taps,{max_taps}\n" }
 
 // A batch gets its `full` reply, unless it's over one of the two limits, and then it's told which.
 fn Request.reply_within_limits(self, full: fn() -> Text) -> Text {
@@ -138,7 +169,7 @@ fn Request.reply_within_limits(self, full: fn() -> Text) -> Text {
     result == "error,{@id},pad_to,{request_size_for(full())}\n"
   }
 
-  if @lines.size > max_taps { return "error,{@id},too_many_taps,{max_taps}\n" }
+  if @lines.size > max_taps { return @too_many_taps() }
   text = full()
   needed = request_size_for(text)
   if @size < needed { "error,{@id},pad_to,{needed}\n" } else { text }
@@ -150,6 +181,15 @@ pub fn Request.taps_reply(self, answer_tap: fn(Tap) -> Answer) -> Text {
   claim result == @reply_within_limits(() => results(@id, answer_lines(@lines, answer_tap)))
 
   @reply_within_limits(() => results(@id, answer_lines(@lines, answer_tap)))
+}
+
+pub fn Request.clock_reply(self, judge_readers: fn([Tap]) -> Report) -> Text {
+  claim never panics
+  claim result.size + 28 <= 3 * (@size + 28) and result.size <= 65_507
+
+  // The reply repeats the vehicles' names, which may fill the request.
+  text = @reply_within_limits(() => clocks(@id, @lines, judge_readers))
+  if text.size > max_datagram_size { @too_many_taps() } else { text }
 }
 
 // `check_count` is none if the reload failed. Either reply is too short to need padding.

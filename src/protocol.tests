@@ -107,3 +107,27 @@ test "every verb's header follows the same rules" {
   expect parse("{verb.name}{each("", ",", ",a b", ",a,b", "s,a", "ed,a")}") is none
   expect parse("{verb.name},{"x".repeat(65)}") is none
 }
+
+// Has a finding for each tap.
+fn know_nobody(taps: [Tap]) -> Report {
+  findings =
+    taps.map(tap => Finding { vehicle: tap.vehicle, tap_count: 1, verdict: :unknown_vehicle })
+  Report { findings, usable_taps: taps.size }
+}
+
+fn ask_clock(request: [u8]) -> Text? { (try parse(request)).clock_reply(know_nobody) }
+
+expect ask_clock("clock,b\n\"81,02\",noon\nx") == "clocks,b,1,1\nunknown_vehicle,\"81,02\",1\n"
+
+test "a clock request that's too small for its reply is told how far to pad" {
+  request = "clock,b\n{"1,x\n".repeat(20)}"
+  expect ask_clock(request.pad_end(119, '\n')) == "error,b,pad_to,120\n"
+  expect ask_clock(request.pad_end(120, '\n'))
+    == "clocks,b,20,0\n{"unknown_vehicle,1,1\n".repeat(20)}"
+}
+
+test "a clock request is refused if its reply wouldn't fit in a datagram" {
+  expect ask_clock("clock,b\n{"9".repeat(65_475)},2027-01-07T08:00:00")?.size == 65_507
+  expect ask_clock("clock,b\n{"9".repeat(65_476)},2027-01-07T08:00:00")
+    == "error,b,too_many_taps,100\n"
+}

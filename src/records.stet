@@ -8,9 +8,10 @@ import ./answer { Answer, Match, Tap }
 import ./assignment { Assignment, DatedTrip }
 import ./data_file { BadFile, BadRow, each_row }
 import ./door_times { DoorTimes }
+import ./drift { Finding, Report }
 import ./estimate
 import ./evidence { Evidence }
-import ./instant { Instant }
+import ./instant { Instant, Reading }
 import ./place
 import ./reader_clock { Check, ReaderClock }
 import ./timeline { Timeline }
@@ -270,6 +271,34 @@ pub fn Records.answer(self, tap: Tap) -> Answer {
   vehicle = @vehicles.get(tap.vehicle) else return :unmatched(:unknown_vehicle)
   at = @clock_of(tap.vehicle).correct(shown)
   :matched(vehicle.timeline.match_at(at) else return :unmatched(:not_in_service))
+}
+
+// `shown` has the times that the vehicle's reader showed, in any order.
+fn Records.judge_reader(self, id: Str, shown: [Reading]) -> Finding {
+  var taps = shown.sorted()
+  taps.dedup()
+  verdict: drift.Verdict = if @vehicles.get(id) is some(vehicle) {
+    drift.judge(vehicle.doors, @clock_of(id), taps)
+  } else {
+    :unknown_vehicle
+  }
+
+  Finding { vehicle: id, tap_count: taps.size, verdict }
+}
+
+// Judges each vehicle by its own taps, in order of its first one whose time can be read.
+pub fn Records.judge_readers(self, taps: [Tap]) -> Report {
+  claim never panics
+  claim terminates
+
+  var by_vehicle = Map<Text, List<Reading>>(), usable_taps: Size = 0
+  for tap in taps {
+    shown = instant.parse(tap.time, @zone) catch _ { continue }
+    by_vehicle.get_or_insert(tap.vehicle, []).push(shown)
+    usable_taps += 1
+  }
+
+  Report { findings: by_vehicle.map((id, shown) => @judge_reader(id, shown)), usable_taps }
 }
 
 // The two taps may name any vehicles. Their order is by the times that the readers showed.
