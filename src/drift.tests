@@ -106,9 +106,10 @@ test "a reader gets the verdict of an exhaustive search" (seed: u64) {
     (opened, opened + rng.below(50))
   })
 
-  // Some riders tap after the doors have closed.
-  var taps = List.filled_by(20 + rng.below(16), i => {
-    (opened, closed) = spans[i % 4]
+  // Some riders tap after the doors have closed. If they use few openings, the error is unclear.
+  used = 1 + rng.below(4)
+  var taps = List.filled_by(20 + rng.below(40), i => {
+    (opened, closed) = spans[i % used]
     Reading(opened + rng.below(closed - opened + 8) + error)
   })
 
