@@ -14,7 +14,7 @@ import socket
 import subprocess
 import time
 import zoneinfo
-from collections import namedtuple
+from collections import Counter, defaultdict, namedtuple
 
 BUSES = int(os.environ.get("BUSES", 100))
 DAYS = int(os.environ.get("DAYS", 3))
@@ -96,6 +96,8 @@ def write_records():
                 stop_times.writerow([trip, text, text, stop, index + 1])
 
         offset, drift = rng.randint(-600, 600), rng.randint(-40, 40)
+        if abs(drift) < 15:
+            steady_buses.add(bus)
         for days in (0, DAYS + 1):
             clocks.writerow([bus, stamp(began + days * 86400), offset + days * drift])
 
@@ -121,6 +123,10 @@ def ask(client, batch_id, taps):
     header, *results = csv.reader(client.recv(65535).decode().splitlines())
     assert header == ["results", str(batch_id), str(len(taps))] and len(results) == len(taps), header
     return results
+
+
+def ask_all(client, taps):
+    return [r for at in range(0, len(taps), 100) for r in ask(client, at, taps[at:at + 100])]
 
 
 def check(taps, results):
@@ -152,7 +158,52 @@ def check(taps, results):
     assert exact >= 0.999 and right_trip >= 0.85
 
 
-files = []
+def judge(client, taps):
+    """Returns the cells of the finding for one bus's taps."""
+    client.send("\n".join(["clock,c"] + [f"{tap.bus},{stamp(tap.shown)}" for tap in taps]).encode())
+    header, finding = csv.reader(client.recv(65535).decode().splitlines())
+    assert header == ["clocks", "c", "1", "0"], header
+    return finding
+
+
+def reload(client, rows):
+    with open("clocks.csv", "w") as file:
+        file.write("vehicle,checked_at,seconds_fast\n" + "".join(rows))
+    client.send(b"reload,r")
+    assert client.recv(65535) == b"reloaded,r,%d\n" % len(rows)
+
+
+def recover_clocks(client, taps):
+    """Drops every check, and finds the first day's errors again from 100 of each bus's taps."""
+    by_bus = defaultdict(list)
+    for tap in taps:
+        if tap.truth[0] == str(FIRST_DAY):
+            by_bus[tap.bus].append(tap)
+    samples = [rng.sample(own, min(100, len(own))) for own in by_bus.values()]
+
+    # One error can't describe a reader that drifts much within the day, even if its checks are right.
+    steady = [sample for sample in samples if sample[0].bus in steady_buses]
+    assert all(judge(client, sample)[0] == "ok" for sample in steady)
+
+    reload(client, [])
+    began = time.monotonic()
+    findings = [judge(client, sample) for sample in samples]
+    print(f"judged in {time.monotonic() - began:.2f} s:", Counter(finding[0] for finding in findings))
+    drifted = [finding for finding in findings if finding[0] == "drifted"]
+    reload(client, [f"{bus},{at},{error}\n" for _, bus, _, _, error, *ends in drifted for at in ends])
+    for sample, finding in zip(samples, findings):
+        assert judge(client, sample) == ["ok", *finding[1:5]], finding
+
+    def exact_share(chosen):
+        logged = [tap for sample in chosen for tap in sample if tap.is_logged]
+        results = ask_all(client, logged)
+        return sum(result == ["observed", *tap.truth] for tap, result in zip(logged, results)) / len(logged)
+
+    print(f"by the suggested checks: {exact_share(samples):.3%} exact, or {exact_share(steady):.3%} if steady")
+    assert exact_share(steady) >= 0.999
+
+
+files, steady_buses = [], set()
 taps = write_records()
 began = time.monotonic()
 command = [os.environ["PROGRAM"], "--listen", "%s:%d" % ADDRESS, "--data", "."]
@@ -171,8 +222,15 @@ try:
     client.send((b"taps,most" + b"\nx" * 40000)[:65507])
     assert client.recv(65535) == b"error,most,too_many_taps,100\n"
 
-    results = [r for at in range(0, len(taps), 100) for r in ask(client, at, taps[at:at + 100])]
+    results = ask_all(client, taps)
     check(taps, results)
+
+    with open("clocks.csv") as file:
+        _, *true_checks = file
+    recover_clocks(client, taps)
+    reload(client, true_checks)
+    assert results == ask_all(client, taps)
+
     server.terminate()
     assert server.wait(20) == 0
 finally:
