@@ -35,7 +35,16 @@ pub fn DoorTimes.new(openings: [Opening]) -> DoorTimes {
 
   var spans = List<Span>()
   spans.reserve(openings.size)
-  for opening in openings {
+  for done, opening in openings {
+    invariant are_apart(spans)
+    invariant if spans.last() is some(last) {
+      done > 0 and last.opened <= openings[done - 1].opened
+    }
+
+    invariant every at: Int {
+      cover(spans, at) == any i in 0..done { openings[i].opened <= at <= openings[i].closed }
+    }
+
     if edit spans.last() is some(last) and opening.opened <= last.closed {
       last.closed = max(last.closed, opening.closed)
     } else {
@@ -51,6 +60,33 @@ pub spec fn DoorTimes.fit(self, taps: [Reading], error: Int) -> Int {
   taps.count(shown => @are_open(shown - error))
 }
 
+// `counts` has an item for each second, going back from `latest`. Adds 1 where the doors were open.
+fn DoorTimes.tally(self, edit counts: [Int], latest: Instant) {
+  claim every i in 0..counts.size {
+    counts[i] == (old counts)[i] + if @are_open(latest - i) { 1 } else { 0 }
+  }
+
+  earliest = latest - counts.size + 1
+  for next in @spans.partition_point(span => span.closed < earliest)..@spans.size {
+    invariant every i in 0..counts.size {
+      is_counted = any j in 0..next { @spans[j].opened <= latest - i <= @spans[j].closed }
+      counts[i] == (old counts)[i] + if is_counted { 1 } else { 0 }
+    }
+
+    span = @spans[next]
+    if span.opened > latest { break }
+    first = latest - min(span.closed, latest)
+    spec before = counts
+    for back in first..latest - max(span.opened, earliest) + 1 {
+      invariant every i in 0..counts.size {
+        counts[i] == before[i] + if first <= i < back { 1 } else { 0 }
+      }
+
+      counts[back] += 1
+    }
+  }
+}
+
 // Returns the fit of each error from `lowest` to `highest`.
 pub fn DoorTimes.fits(self, taps: [Reading], lowest: ClockError, highest: ClockError) -> List<Int> {
   require lowest <= highest
@@ -58,12 +94,10 @@ pub fn DoorTimes.fits(self, taps: [Reading], lowest: ClockError, highest: ClockE
   claim every i in 0..result.size { result[i] == @fit(taps, lowest + i) }
 
   var fits = List.filled(highest - lowest + 1, 0)
-  for shown in taps {
-    (earliest, latest) = (shown - highest, shown - lowest)
-    for span in @spans[@spans.partition_point(span => span.closed < earliest)..] {
-      if span.opened > latest { break }
-      for at in max(span.opened, earliest)..=min(span.closed, latest) { fits[latest - at] += 1 }
-    }
+  for done, shown in taps {
+    invariant every i in 0..fits.size { fits[i] == @fit(taps[..done], lowest + i) }
+
+    @tally(edit fits, shown - lowest)
   }
 
   fits

@@ -37,12 +37,18 @@ pub data Report { findings: List<Finding>, usable_taps: Size }
 fn find_peak(fits: [Int]) -> Size {
   require not fits.is_empty()
   claim result < fits.size and every fit in fits { fit <= fits[result] }
+  claim fits[..result].count(each => each == fits[result])
+    == (fits.count(each => each == fits[result]) - 1) / 2
 
-  var ties: List<Size> = [0]
-  for i in 1..fits.size {
-    highest = fits[ties[0]]
-    if fits[i] > highest { ties.clear() }
-    if fits[i] >= highest { ties.push(i) }
+  highest = fits.max() else panic("at least one error is tried")
+  var ties = List<Size>()
+  for i, fit in fits {
+    invariant ties.size == fits[..i].count(each => each == highest)
+    invariant every place, tie in ties {
+      tie < i and fits[tie] == highest and fits[..tie].count(each => each == highest) == place
+    }
+
+    if fit == highest { ties.push(i) }
   }
 
   ties[(ties.size - 1) / 2]
@@ -78,6 +84,15 @@ pub spec fn is_rising(taps: [Reading]) -> Bool {
   every i in 0..taps.size {
     every j in 0..i { taps[j] < taps[i] }
   }
+}
+
+pub fn once_each(shown: [Reading]) -> List<Reading> {
+  claim is_rising(result)
+  claim every at: Reading { result.has(at) == shown.has(at) }
+
+  var taps = shown.sorted()
+  taps.dedup()
+  taps
 }
 
 // `taps` has the times that one reader showed.

@@ -39,6 +39,7 @@ pub fn parse(text: Str, local: Zone) -> Reading fails TimeError {
 pub fn format(at: Writable) -> Text {
   claim time.parse(result)?.seconds() == at
 
+  proof time.timestamp_round_trip(at, [], 0)
   time.Timestamp.of(Moment.from_seconds(at)).format_fixed(0)
 }
 

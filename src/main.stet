@@ -8,8 +8,8 @@ import net
 import serving
 import tasks
 import ./live { Live, Reloads }
-import ./protocol
-import ./records
+import ./protocol { Request }
+import ./records { Records }
 
 data Options is cli.Cli {
   listen: net.Address,  // where batches of taps arrive, by UDP
@@ -34,6 +34,14 @@ fn next_datagram(socket: net.Socket) -> tasks.Next<Datagram> {
   }
 }
 
+fn answer_taps(request: Request, known: Records) -> Text {
+  request.taps_reply(tap => known.answer(tap))
+}
+
+fn judge_clocks(request: Request, known: Records) -> Text {
+  request.clock_reply(taps => known.judge_readers(taps))
+}
+
 fn handle_datagram(socket: net.Socket, folder: Path, datagram: Datagram) {
   // A request gets one reply, which goes to its sender and is at most three times its size.
   claim Udp.reply.calls.size == if protocol.is_request(datagram.bytes) { 1 } else { 0 }
@@ -44,9 +52,8 @@ fn handle_datagram(socket: net.Socket, folder: Path, datagram: Datagram) {
   // A batch's whole reply comes from one version of the records. A reload's is sent once it's over.
   claim before Udp.reply(_, _, sent) {
     protocol.parse(datagram.bytes) is some(request) and match request.verb {
-      :taps => last Live.get returned known and sent == request.taps_reply(tap => known.answer(tap))
-      :clock => last Live.get returned known
-        and sent == request.clock_reply(taps => known.judge_readers(taps))
+      :taps => last Live.get returned known and sent == answer_taps(request, known.value)
+      :clock => last Live.get returned known and sent == judge_clocks(request, known.value)
       :reload => last live.reload returned count and sent == request.reload_reply(count)
     }
   }
@@ -54,10 +61,9 @@ fn handle_datagram(socket: net.Socket, folder: Path, datagram: Datagram) {
   claim before live.reload(_) { protocol.parse(datagram.bytes)?.verb == :reload }
 
   request = protocol.parse(datagram.bytes) else return
-  known = Live.get()
   reply = match request.verb {
-    :taps => request.taps_reply(tap => known.answer(tap))
-    :clock => request.clock_reply(taps => known.judge_readers(taps))
+    :taps => answer_taps(request, Live.get().value)
+    :clock => judge_clocks(request, Live.get().value)
     :reload => request.reload_reply(live.reload(folder))
   }
 

@@ -40,7 +40,12 @@ pub fn ReaderClock.from_checks(checks: [Check]) -> ReaderClock? {
   }
 
   var clock = ReaderClock.new()
-  for check in checks.sorted_by(each => each.actual) {
+  sorted = checks.sorted_by(each => each.actual)
+  for done, check in sorted {
+    invariant clock.checks.last() == sorted[..done].last()
+    invariant every each in clock.checks { checks.has(each) }
+    invariant every each in sorted[..done] { clock.checks.has(each) }
+
     if clock.checks.last() != check and not clock.add(check) { return none }
   }
 

@@ -275,8 +275,7 @@ pub fn Records.answer(self, tap: Tap) -> Answer {
 
 // `shown` has the times that the vehicle's reader showed, in any order.
 fn Records.judge_reader(self, id: Str, shown: [Reading]) -> Finding {
-  var taps = shown.sorted()
-  taps.dedup()
+  taps = drift.once_each(shown)
   verdict: drift.Verdict = if @vehicles.get(id) is some(vehicle) {
     drift.judge(vehicle.doors, @clock_of(id), taps)
   } else {
