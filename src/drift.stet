@@ -95,6 +95,16 @@ pub fn once_each(shown: [Reading]) -> List<Reading> {
   taps
 }
 
+// Whether checks with that error at those two times can go in clocks.csv, with no other between
+// them.
+spec fn can_add(clock: ReaderClock, from: Writable, to: Writable, error: ClockError) -> Bool {
+  i32.of(error) is some(fast)
+    and clock.has_room_for(
+      Check { actual: from, shown: from + fast },
+      Check { actual: to, shown: to + fast },
+    )
+}
+
 // `taps` has the times that one reader showed.
 pub fn judge(doors: DoorTimes, clock: ReaderClock, taps: [Reading]) -> Verdict {
   proved require is_rising(taps)
@@ -106,14 +116,18 @@ pub fn judge(doors: DoorTimes, clock: ReaderClock, taps: [Reading]) -> Verdict {
   }
 
   claim if result is :drifted(fit, from, to) {
+    from == taps[0] - fit.error
+      and to == taps[taps.size - 1] - fit.error
+      and can_add(clock, from, to, fit.error)
+  }
+
+  // Checks that could be added are always suggested.
+  claim if result is :conflict(fit) {
     (earliest, latest) = (taps[0], taps[taps.size - 1])
-    from == earliest - fit.error
-      and to == latest - fit.error
-      and clock.has_room_for(
-        Check { actual: from, shown: earliest },
-        Check { actual: to, shown: latest },
-      )
-      and i32.of(fit.error) is not none
+    if Writable.of(earliest - fit.error) is some(from)
+        and Writable.of(latest - fit.error) is some(to) {
+      not can_add(clock, from, to, fit.error)
+    }
   }
 
   if taps.size < min_taps { return :too_few }

@@ -159,16 +159,17 @@ fn request_size_for(reply: Str) -> Int {
 fn Request.too_many_taps(self) -> Text { "error,{@id},too_many_taps,{max_taps}\n" }
 
 // A batch gets its `full` reply, unless it's over one of the two limits, and then it's told which.
-fn Request.reply_within_limits(self, full: fn() -> Text) -> Text {
-  claim result.size + 28 <= 3 * (@size + 28)
-  claim if @lines.size > 100 {
-    result == "error,{@id},too_many_taps,100\n"
-  } else if full().size + 28 <= 3 * (@size + 28) {
-    result == full()
+spec fn Request.is_due(self, sent: Str, full: Str) -> Bool {
+  if @lines.size > 100 {
+    sent == "error,{@id},too_many_taps,100\n"
+  } else if full.size + 28 <= 3 * (@size + 28) {
+    sent == full
   } else {
-    result == "error,{@id},pad_to,{request_size_for(full())}\n"
+    sent == "error,{@id},pad_to,{request_size_for(full)}\n"
   }
+}
 
+fn Request.reply_within_limits(self, full: fn() -> Text) -> Text {
   if @lines.size > max_taps { return @too_many_taps() }
   text = full()
   needed = request_size_for(text)
@@ -178,7 +179,7 @@ fn Request.reply_within_limits(self, full: fn() -> Text) -> Text {
 pub fn Request.taps_reply(self, answer_tap: fn(Tap) -> Answer) -> Text {
   claim never panics
   claim result.size + 28 <= 3 * (@size + 28)
-  claim result == @reply_within_limits(() => results(@id, answer_lines(@lines, answer_tap)))
+  claim @is_due(result, results(@id, answer_lines(@lines, answer_tap)))
 
   @reply_within_limits(() => results(@id, answer_lines(@lines, answer_tap)))
 }
@@ -186,6 +187,9 @@ pub fn Request.taps_reply(self, answer_tap: fn(Tap) -> Answer) -> Text {
 pub fn Request.clock_reply(self, judge_readers: fn([Tap]) -> Report) -> Text {
   claim never panics
   claim result.size + 28 <= 3 * (@size + 28) and result.size <= 65_507
+
+  spec full = clocks(@id, @lines, judge_readers)
+  claim if full.size <= 65_507 { @is_due(result, full) }
 
   // The reply repeats the vehicles' names, which may fill the request.
   text = @reply_within_limits(() => clocks(@id, @lines, judge_readers))

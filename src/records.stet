@@ -285,13 +285,33 @@ fn Records.judge_reader(self, id: Str, shown: [Reading]) -> Finding {
   Finding { vehicle: id, tap_count: taps.size, verdict }
 }
 
+// The times of that vehicle's taps, without those that can't be read.
+spec fn Records.times_shown(self, id: Text, taps: [Tap]) -> [Reading] {
+  tap = taps.last() else return []
+  earlier = @times_shown(id, taps[..taps.size - 1])
+  if tap.vehicle == id and instant.parse(tap.time, @zone) returns shown {
+    earlier + [shown]
+  } else {
+    earlier
+  }
+}
+
 // Judges each vehicle by its own taps, in order of its first one whose time can be read.
 pub fn Records.judge_readers(self, taps: [Tap]) -> Report {
   claim never panics
   claim terminates
 
+  // A finding comes from all of its vehicle's taps, and from no others.
+  claim every finding in result.findings {
+    finding == @judge_reader(finding.vehicle, @times_shown(finding.vehicle, taps))
+  }
+
   var by_vehicle = Map<Text, List<Reading>>(), usable_taps: Size = 0
-  for tap in taps {
+  for done, tap in taps {
+    invariant every id: Text {
+      (by_vehicle.get(id) else []) == @times_shown(id, taps[..done])
+    }
+
     shown = instant.parse(tap.time, @zone) catch _ { continue }
     by_vehicle.get_or_insert(tap.vehicle, []).push(shown)
     usable_taps += 1
