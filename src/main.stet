@@ -35,6 +35,8 @@ fn next_datagram(socket: net.Socket) -> tasks.Next<Datagram> {
 }
 
 fn answer_taps(request: Request, known: Records) -> Text {
+  claim result == request.taps_reply(tap => known.answer(tap))
+
   request.taps_reply(tap => known.answer(tap))
 }
 

@@ -215,6 +215,7 @@ pub fn load(folder: Path) -> Records {
 
 // Returns these records with the checks that clocks.csv has now, and none of their own.
 pub fn Records.reloaded(self, folder: Path) -> Records {
+  claim never panics
   claim never uses files except [read_clocks]
   claim if succeeds {
     last read_clocks returned clocks and identical(result, @with_clocks(clocks))
