@@ -221,6 +221,10 @@ try:
     assert client.recv(65535) == b"results,last,1\nunmatched,bad_tap\n"
     client.send((b"taps,most" + b"\nx" * 40000)[:65507])
     assert client.recv(65535) == b"error,most,too_many_taps,100\n"
+    client.send(b"clock,a\n%s,2027-01-07T08:00:00" % (b"9" * 65475))
+    assert client.recv(65535) == b"clocks,a,1,0\nunknown_vehicle,%s,1\n" % (b"9" * 65475)
+    client.send(b"clock,a\n%s,2027-01-07T08:00:00" % (b"9" * 65479))
+    assert client.recv(65535) == b"error,a,too_many_taps,100\n"
 
     results = ask_all(client, taps)
     check(taps, results)
