@@ -29,10 +29,10 @@ print(client.recv(65535).decode())
     observed,2027-01-07,7-north-2350,COLLEGE,4
     unmatched,not_in_service
 
-Those are a late bus's second pass through the market, a boarding during its layover, a tap after midnight, and one on a parked bus. There's no sign-in, so listen only on a network that you trust.
+Those are a late bus's second pass through the market, a boarding during its layover, a tap after midnight, and one on a parked bus. There's no sign-in, even for a reload, so listen only on a network that you trust.
 
 ## The protocol
-A request is one datagram of CSV lines: `taps,ID`, and then up to 100 of `VEHICLE,TIME`. The ID is yours, and has 1 to 64 letters, digits or `-_.`. The time is the reader's own, and is local unless it ends with `Z` or an offset. Blank lines are ignored, even before `taps,ID`, and so is one UTF-8 byte order mark at the very start. Both count toward the request's size. A datagram that begins any other way gets no reply.
+A request is one datagram of CSV lines: `taps,ID`, and then up to 100 of `VEHICLE,TIME`. The ID is yours, and has 1 to 64 letters, digits or `-_.`. The time is the reader's own, and is local unless it ends with `Z` or an offset. Blank lines are ignored, even before `taps,ID`, and so is one UTF-8 byte order mark at the very start. Both count toward the request's size. The other two requests, `clock,ID` and `reload,ID`, are described below. A datagram that begins any other way gets no reply.
 
 The reply is `results,ID,COUNT`, and then a line for each tap, in order:
 
@@ -47,6 +47,56 @@ The reply is `results,ID,COUNT`, and then a line for each tap, in order:
 
 A whole batch can be refused in two ways. `error,ID,too_many_taps,100` asks you to split it. `error,ID,pad_to,N` asks you to add blank lines until it's N bytes long, which happens when the reply would be over three times the request's size. That keeps a forged sender from using the server to flood someone. On a network that drops IP fragments, send about 20 taps at a time.
 
+## Correcting a reader that has drifted
+Most riders tap while the doors are open, so the door log can show how far off a reader is. Say that bus 8102's is three minutes fast. Going on from the script above, send its taps in a `clock` request, which changes nothing:
+
+```python
+times = [f"2027-01-07T23:59:{s:02}" for s in range(0, 21, 2)]
+times += [f"2027-01-08T00:10:{s}" for s in range(30, 60, 3)]
+client.sendto("\n".join(["clock,night"] + [f"8102,{t}" for t in times]).encode(), ("127.0.0.1", 7400))
+print(client.recv(65535).decode())
+```
+
+    clocks,night,1,0
+    drifted,8102,21,21,180,2027-01-08T04:56:00Z,2027-01-08T05:07:57Z
+
+All 21 taps fit an error of 180 seconds. The server never writes to the data folder, so add the two checks to clocks.csv yourself, and then have it read that file again:
+
+```python
+with open("sample/clocks.csv", "a") as file:
+    file.write("8102,2027-01-08T04:56:00Z,180\n8102,2027-01-08T05:07:57Z,180\n")
+client.sendto(b"reload,r", ("127.0.0.1", 7400))
+print(client.recv(65535).decode())
+```
+
+    reloaded,r,3
+
+`taps` requests now take 180 seconds off those taps, and the same `clock` request gets `ok,8102,21,21,180`. The tests use sample/, so take the two rows out again afterward.
+
+### The clock request
+Its form, limits and refusals are those of `taps,ID`. The reply is `clocks,ID,VEHICLES,SKIPPED`, and then a line for each vehicle, in order of its first line that isn't skipped. SKIPPED counts the lines that would be `bad_tap`, `ambiguous_time` or `skipped_time`.
+
+Each vehicle is judged by its own N taps, and those at the same instant count once. A tap's known error is what the loaded checks take off its time. It fits an error if its time, less that error, is within any of the vehicle's door openings, ends included and with no allowance. The server tries every whole second within 7,200 of the earliest tap's known error. FIT is the most taps that fit one error, and ERROR is that error, in seconds fast. Of those that tie, it's the middle one, or the lower of the middle two. The vehicle's line is the first of these that applies:
+
+| Line | Meaning |
+|-|-|
+| `unknown_vehicle,VEHICLE,N` | It has no assignments |
+| `too_few,VEHICLE,N` | N is under 20 |
+| `unclear,VEHICLE,N` | FIT doesn't beat some error that's over 30 seconds from ERROR by a fifth of N |
+| `ok,VEHICLE,N,FIT,ERROR` | ERROR is within 10 seconds of every tap's known error |
+| `conflict,VEHICLE,N,FIT,ERROR` | A loaded check has the reader showing a time within the taps' span, or the two new checks wouldn't load. Mend that check, or ask about the taps on each side of it separately |
+| `drifted,VEHICLE,N,FIT,ERROR,FROM,TO` | Add the checks `VEHICLE,FROM,ERROR` and `VEHICLE,TO,ERROR`. FROM and TO are the earliest and latest taps' times less ERROR |
+
+### The reload request
+`reload,ID` reads clocks.csv again, and no other file, and replaces all the checks. Any further lines are ignored. The reply is `reloaded,ID,COUNT`, which counts a repeated check once, and any request sent after it uses the new checks. Other requests are answered meanwhile. If the file is missing, or would stop the server from starting, the reply is `error,ID,bad_clocks`. The server says why on standard error, and keeps all of its old checks.
+
+### Limits
+- **The error has to be steady across the taps.** A reader that gains or loses over about 15 seconds a day can be called `drifted` from a day's taps even though its checks are right, and the suggested ones would then be a little worse.
+- **About 100 taps spread over one day work best.** Taps from just a few openings can fit many errors, and over several days the error moves.
+- An error that's over two hours from the known one can't be found, and a door log with a wrong clock looks like a wrong reader.
+- New checks also move that reader's other taps, as far as its nearest check on each side, or without end where it has none.
+- A reload takes the file as it finds it. If others may reload while you write it, write a new file and rename it to clocks.csv.
+
 ## The data folder
 All six files are CSV with a header, and sample/ has one of each. Other columns are ignored, and rows may come in any order.
 
@@ -59,7 +109,7 @@ All six files are CSV with a header, and sample/ has one of each. Other columns 
 | doors.csv | `vehicle`, `opened`, `closed`, `lat`, `lon`. The place is blank if the bus had no fix |
 | clocks.csv | `vehicle`, `checked_at`, `seconds_fast`, which is negative for a slow reader |
 
-They're read at the start, so restart the server to take up new records. If one is wrong, it says where and exits with 2. A month of 1,000 buses (11.5 million openings) loads in about a minute and takes 1.2 GB, and one script then gets over 200,000 results a second.
+They're read at the start, so restart the server to take up new records, other than clock checks. If one is wrong, it says where and exits with 2. A month of 1,000 buses (11.5 million openings) loads in about a minute and takes 1.4 GB, and one script then gets over 200,000 results a second. A `clock` request takes under a millisecond, and so does reloading 2,000 checks.
 
 ## What's proved, and what's tested
 These are proved of `Records.answer`, which answers each tap, for any records that load:
@@ -72,20 +122,28 @@ These are proved of `Records.answer`, which answers each tap, for any records th
 
 src/evidence.stet defines when a trip has begun or a bus is in, by the timetable and the stops that the openings were put at: either the doors opened there, or the timetable says so and the openings leave the bus time for it. For slow tappers' sake, that time is at least two minutes, or 30 seconds if the layover has no opening. With no door log and no overlapping trips, that's proved to cover every second of each trip and layover. If a bus is late or early and wasn't seen at the terminal, it leaves some minutes in doubt, and the taps in those are only tested.
 
+These are proved of a `clock` request's findings, though looking up the vehicle's own log and checks is only tested:
+- **Own taps.** A finding comes from all of that vehicle's taps whose times can be read, and from no others.
+- **The fit.** FIT is how many taps fit ERROR by that vehicle's door log. No error that's tried fits more, and FIT leads each that's over 30 seconds away by a fifth of N. A reader is `too_few` just when the table says, and one with a clear error is `ok` just when it says.
+- **Suggested checks.** The rule that loads a reader's checks accepts the two beside those it has, in any order, and they then take exactly ERROR off each of the taps. FROM and TO read back as the times that were meant.
+
 These are proved of each datagram that the server handles:
 - A request gets exactly one reply, addressed to its sender, and any other datagram gets none. Working out the reply never panics.
-- The reply has one row for each tap line, in order, which no other line affects. A batch is only refused if it has over 100 taps or is too small for its reply.
+- A `taps` reply has one row for each tap line, in order, which no other line affects. A batch is only refused if it has over 100 taps or is too small for its reply, or if it's a `clock` request whose reply wouldn't fit in a datagram.
+- A batch is answered wholly by one set of checks. Only a `reload` request replaces them, and it does so before it replies, or not at all if it fails. It changes nothing else in the records, and no file is ever written.
 - A reply is at most three times the size of its request, counting the IPv4 and UDP headers.
 
 The proofs stop at these, which are only tested:
 - **Which stop an opening is put at.** It's proved never to be behind an earlier opening's, and to be within 75 m if the opening was aligned by its place, unless a long wait at the terminal takes it into the layover. Any other opening, such as one with no fix, is put at a stop by an estimate. That either stop is the likeliest one, or that an opening gets a stop at all, isn't proved, and the rules above take those stops as given.
 - **Which stop an inferred tap gets** in the middle of a trip, and when a bus enters or leaves service.
+- **The rest of a `clock` reply.** It isn't proved that a reader is only `unclear` or a `conflict` when it should be, that each vehicle has one line, in order, or that SKIPPED is right.
+- **That a reload gives the answers of a restart,** though both build their checks with the same code, and that the later of two overlapping reloads wins.
 - **Reading and converting.** That's the files, a tap's line and time, a service day's real times, distances, the even drift between clock checks, and the cells of a result's row.
 - **The loop that receives datagrams,** and that the largest reply fits in one.
 
 Loading isn't proved free of panics. Its indexes and arithmetic are checked as it runs, before the server listens.
 
-The tests are examples, generated logs, generated buses whose true trips are known (early, late, looping, parked or with no fix), and a comparison of the alignment's search with an exhaustive one. test/agency.py also runs the built server on a simulated agency, where over 99.9% of taps at logged openings get their true trip and stop. The misses are on loops and short circuits, where a hold-up can look just like going round without stopping. Where the log has lost the opening, about 92% get the right trip but only 23% the right stop, so treat an inferred stop with care. If the lost opening was at a terminal, about 45% get the right trip, since those buses often get there sooner than the timetable's running time.
+The tests are examples, generated logs, generated buses whose true trips are known (early, late, looping, parked or with no fix), and comparisons of the alignment's search and the clock error's with exhaustive ones. test/reload.py overlaps a long reload with other requests. test/agency.py also runs the built server on a simulated agency, where over 99.9% of taps at logged openings get their true trip and stop. The misses are on loops and short circuits, where a hold-up can look just like going round without stopping. Where the log has lost the opening, about 92% get the right trip but only 23% the right stop, so treat an inferred stop with care. If the lost opening was at a terminal, about 45% get the right trip, since those buses often get there sooner than the timetable's running time. The script then removes every check, and finds the errors again from 100 taps a bus. With the suggested checks, over 99.9% of those taps at logged openings are right where the reader drifts under 15 seconds a day, and about 99.8% over all readers, which drift up to 40.
 
 ### Where a layover can still get the wrong trip
 If a middle stop is within 75 m of the terminal, or the route passes the terminal before ending there, the log can't always tell that stop from the layover. Layover boardings can still be `observed` at it, on the arriving trip, if their opening lasts two minutes or less or closes before the trip is due in. The same goes if one of the departing trip's openings is taken for the arriving trip's, as at a stop that both serve. On a circuit, an opening that's put at the arriving trip's first stop stays there.
@@ -93,4 +151,4 @@ If a middle stop is within 75 m of the terminal, or the route passes the termina
 The other way round, that stop's own riders can go to the departing trip. They always do if the bus is held there for over two minutes, until it's due in, and the log has it nowhere else on the rest of the trip.
 
 ## The code
-In src/, main and protocol handle datagrams, and records loads the files, with timetable and data_file. For each vehicle, align puts door openings at stops by their places, estimate places the other openings and fills in the time between, layover moves long waits at a terminal to the departing trip, and timeline keeps the result in order and answers from it. reader_clock corrects a tap's time first. evidence states the rules, and src/proofs/ shows why the estimates keep them. NOTES.md has the finer rules.
+In src/, main and protocol handle datagrams, and records loads the files, with timetable and data_file. For each vehicle, align puts door openings at stops by their places, estimate places the other openings and fills in the time between, layover moves long waits at a terminal to the departing trip, and timeline keeps the result in order and answers from it. reader_clock corrects a tap's time first. drift judges a reader by how its taps fit door_times, and live holds the records in use and swaps them at a reload. evidence states the rules, and src/proofs/ shows why the estimates keep them. NOTES.md has the finer rules.
