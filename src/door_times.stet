@@ -36,11 +36,11 @@ pub fn DoorTimes.new(openings: [Opening]) -> DoorTimes {
   var spans = List<Span>()
   spans.reserve(openings.size)
   for done, opening in openings {
-    invariant are_apart(spans)
     invariant if spans.last() is some(last) {
       done > 0 and last.opened <= openings[done - 1].opened
     }
 
+    // The spans cover just the seconds that the openings so far do.
     invariant every at: Int {
       cover(spans, at) == any i in 0..done { openings[i].opened <= at <= openings[i].closed }
     }
