@@ -229,6 +229,8 @@ pub fn Records.vehicle_count(self) -> Size { @vehicles.size }
 pub fn Records.check_count(self) -> Int { @clocks.map((_, clock) => clock.check_count()).sum() }
 
 fn Records.clock_of(self, vehicle: Str) -> read ReaderClock {
+  claim result == (@clocks.get(vehicle) else ReaderClock.new())
+
   @clocks.get(vehicle) else unchecked_clock
 }
 
