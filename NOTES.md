@@ -1,7 +1,7 @@
 # Notes
 
 ## Open questions
-- **What does a `clock` request get if its reply won't fit in a datagram?** The reply repeats each vehicle's name, so a request of nearly 65,507 bytes that's almost all names can need a few bytes more than UDP carries. No real vehicle has such a name. It gets `error,ID,too_many_taps,100`, since that asks for a smaller batch, and silence would only have it sent again.
+None.
 
 ## Rules that must always hold
 1. A later tap on one trip never maps to an earlier stop.
@@ -14,6 +14,9 @@
 8. After a reload, answers are those of a server started with those checks. A failed reload changes no answer.
 9. Each request is answered wholly by the old checks or wholly by the new.
 10. Only a reload changes an answer, and the server never writes to the data folder.
+11. No tap is put at a stop where nobody may board, if its trip has a stop where riders may.
+12. `pickup_type` never changes a tap's service day or trip, or whether it's matched.
+13. If a tap would get a stop where riders may board without `pickup_type`, it has the same answer with it.
 
 ## Other rules
 - An opening can be at a stop if it's within 75 m, and the bus is no more than 30 minutes early or four hours late. A bus outside that window may be put on another of its trips.
@@ -34,10 +37,13 @@
 - A vehicle's trips are driven in order of departure, even if they overlap. A repeated assignment counts once.
 - Assignments alone say what ran. GTFS calendars and frequencies aren't read.
 - A stop without times in stop_times.txt is spaced evenly between its timed neighbours.
+- The rules above take no notice of `pickup_type`. A tap is moved off a stop where nobody may board only after they've given it one. So if a trip's first stop takes no riders, its layover's taps get the first that does.
+- A tap that's moved is observed or inferred by its new stop alone (rule 5). Open doors at the stop that it was moved from don't count, even if that's another pass of the same stop.
 - A reader's error drifts evenly between checks, and is steady before the first and after the last. A reader with no checks is taken to be right, and so are the door log's times.
 - Checks with the same vehicle, instant and error count once, however the time is written. Two that disagree about one instant stop the server.
 - Otherwise, one reader's checks have to move forward by both the true clock and its own. So enter a clock that was set back as two checks that are further apart than the jump.
 - In a `clock` request, a vehicle's taps in the same second count once, however their times are written. A tap that's within two overlapping openings fits once.
+- A `clock` request whose reply won't fit in a datagram gets `error,ID,too_many_taps,100`, which asks for a smaller batch. That takes a request of nearly 65,507 bytes that's almost all vehicle names, which the reply repeats.
 - Checks that clocks.csv can't hold wouldn't load, so they're a `conflict`. That's a time outside the years 0 to 9999 in UTC, or an error of over about 68 years.
 - A reload's COUNT includes the checks of vehicles that have no assignments.
 - Reloads that overlap take turns, and each reads the file in its turn. So a slow one never brings back older checks.
