@@ -15,27 +15,34 @@ pub BadFile is Shown {
 }
 
 // Without this, a file that has been emptied would pass for one with no rows.
-fn check_header<Row: csv.Csv>(name: Str, header: [Text]) {
+fn check_header<Row: csv.Csv>(name: Str, header: [Text], optional: [Str]) {
   for column in csv.column_names<Row>() {
-    if not header.any(cell => cell.trim() == column) {
+    if not optional.has(column) and not header.any(cell => cell.trim() == column) {
       fail BadFile { name, problem: "the header has no {column}" }
     }
   }
 }
 
 // Calls `f` with each row. A door log can be gigabytes long, so it's read a line at a time.
-pub fn each_row<Row: csv.Csv + Owned>(folder: Path, name: Str, f: fn(Row) fails BadRow) {
+// The file may lack the `optional` columns.
+pub fn each_row<Row: csv.Csv + Owned>(
+  folder: Path,
+  name: Str,
+  optional: [Str] = [],
+  f: fn(Row) fails BadRow,
+) {
   file = io.open("{folder}/{name}")
+  options = csv.RecordOptions { allow_missing: optional, trim_cells: true }
   var lines = streams.LineReader.new(max_line_bytes: 1 << 20), rows = csv.named_line_reader(',')
   loop {
     has_line = file.next_line(edit lines)
     match if has_line { rows.add_line(lines.line_with_ending()) } else { rows.end() } {
       :need_input => if not has_line or not rows.names.is_empty() {
-        check_header<Row>(name, rows.names)
+        check_header<Row>(name, rows.names, optional)
       }
       :invalid(kind) => fail BadFile { name, line: rows.error_line(), problem: "{kind.message()}" }
       :row => {
-        row = rows.decode<Row>(csv.RecordOptions { trim_cells: true }) catch e {
+        row = rows.decode<Row>(options) catch e {
           fail BadFile { name, line: rows.line, problem: "{e.column} {e.message}" }
         }
 

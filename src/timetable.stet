@@ -15,8 +15,11 @@ pub type Id = Text where 1 <= it.size <= max_id_size, "must be 1 to 128 bytes lo
 // The times count from the origin of a service day, so they pass 24 hours after midnight.
 pub data StopTime { stop_id: Id, sequence: Int, place: Place, arrival: Seconds, departure: Seconds }
 
-pub type Trip { pub readonly id: Id, pub readonly stops: List<StopTime> }
+// `takes_riders` says whether riders may board at each stop. It's private, since it has no bearing
+// on where a bus was.
+pub type Trip { pub readonly id: Id, pub readonly stops: List<StopTime>, takes_riders: List<Bool> }
   claim @stops.size >= 2 and is_in_sequence(@stops)
+  claim @takes_riders.size == @stops.size
 
 pub data Timetable { zone: Zone, trips: Map<Text, Frozen<Trip>> }
 
@@ -29,12 +32,19 @@ data StopTimeRow is Csv {
   departure_time: Text,
   stop_id: Id,
   stop_sequence: u32,
+  pickup_type: Text = "",
 }
 
 pub data Times { arrival: Seconds, departure: Seconds }
 
 // GTFS lets a stop between two timed ones go without times.
-pub data ListedStop { stop_id: Id, sequence: Int, place: Place, times: Times? }
+pub data ListedStop {
+  stop_id: Id,
+  sequence: Int,
+  place: Place,
+  times: Times?,
+  takes_riders: Bool = true,
+}
 
 // The stops' numbers go up, and their times never go back.
 pub spec fn is_in_sequence(stops: [StopTime]) -> Bool {
@@ -82,6 +92,15 @@ fn parse_times(row: StopTimeRow) -> Times? {
   Times { arrival: try times.first(), departure: try times.last() }
 }
 
+// With 2 or 3, riders may board by arrangement with the agency or the driver.
+fn allows_boarding(pickup_type: Str) -> Bool {
+  match pickup_type {
+    "" | "0" | "2" | "3" => true
+    "1" => false
+    else => fail BadRow { problem: "pickup_type {pickup_type} isn't 0, 1, 2 or 3" }
+  }
+}
+
 fn bad_trip(id: Str, problem: Str) -> BadFile {
   BadFile { name: "stop_times.txt", problem: "trip {id} {problem}" }
 }
@@ -121,7 +140,7 @@ pub fn make_trip(id: Id, take listed: List<ListedStop>) -> Trip {
   }
 
   if stops.size < 2 { fail bad_trip(id, "has only one stop") }
-  Trip { id, stops }
+  Trip { id, stops, takes_riders: listed.map(stop => stop.takes_riders) }
 }
 
 fn read_zone(folder: Path) -> Zone {
@@ -146,13 +165,14 @@ pub fn load(folder: Path) -> Timetable {
   agency_zone = read_zone(folder)
   places = read_places(folder)
   var listed = Map<Id, List<ListedStop>>()
-  each_row<StopTimeRow>(folder, "stop_times.txt", row => {
+  each_row<StopTimeRow>(folder, "stop_times.txt", optional: ["pickup_type"], row => {
     listed.get_or_insert(row.trip_id, []).push(ListedStop {
       stop_id: row.stop_id,
       sequence: row.stop_sequence,
       place: places.get(row.stop_id)
         else fail BadRow { problem: "stops.txt has no place for stop {row.stop_id}" },
       times: parse_times(row),
+      takes_riders: allows_boarding(row.pickup_type),
     })
   })
 

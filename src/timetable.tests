@@ -3,13 +3,18 @@ import system { FakeDisk }
 with Fs, Disk, FileInfo, FileControl = FakeDisk.new()
 
 const header = "trip_id,arrival_time,departure_time,stop_id,stop_sequence\n"
+const pickup_header = "trip_id,arrival_time,departure_time,stop_id,stop_sequence, pickup_type\n"
 
-fn load_with(stop_times: Str, zone_name: Str = "America/Toronto") -> Timetable {
+fn load_with(
+  stop_times: Str,
+  zone_name: Str = "America/Toronto",
+  columns: Str = header,
+) -> Timetable {
   Fs.files["feed/agency.txt"] =
     copy "\u{feff}agency_timezone,agency_name\r\n{zone_name},Lakeview\r\n".bytes
   Fs.files["feed/stops.txt"] =
     copy "stop_id,stop_lat,stop_lon\nA,45,-75\nB,45.01,-75\nhall,,\n".bytes
-  Fs.files["feed/stop_times.txt"] = copy "{header}{stop_times}".bytes
+  Fs.files["feed/stop_times.txt"] = copy "{columns}{stop_times}".bytes
   load("feed")
 }
 
@@ -20,8 +25,11 @@ fn minutes(stop_times: Str) -> List<Text> {
   trip.stops.map(stop => "{stop.stop_id} {stop.arrival / 60} {stop.departure / 60}")
 }
 
-fn refusal(stop_times: Str) -> Text {
-  _ = load_with(stop_times) catch BadFile(e) { return "{e.line else 0}: {e.problem}" }
+fn refusal(stop_times: Str, columns: Str = header) -> Text {
+  _ = load_with(stop_times, columns: columns) catch BadFile(e) {
+    return "{e.line else 0}: {e.problem}"
+  }
+
   "accepted"
 }
 
@@ -69,6 +77,24 @@ test "a bad row is refused with its line" {
   expect refusal("{"t".repeat(128)},8:00:00,,A,1\n{"t".repeat(128)},8:05:00,,B,2\n") == "accepted"
   expect refusal("t,8:00:00\n") == "2: a row has a different number of cells than the header"
   expect refusal("t,8:00:00,8:00:00,A,\"1\n") == "2: a quote isn't closed"
+}
+
+test "riders may board unless that row's pickup_type is 1" {
+  (open, shut) = (each("", "0", "2", "3"), each("1", " 1 ", `"1"`))
+  rows = "t,8:10:00,,A,3,{shut}\nt,8:00:00,,A,1,{open}\nt,,,B,2,{shut}\n"
+  expect load_with(rows, columns: pickup_header).trips["t"].takes_riders == [true, false, false]
+}
+
+test "pickup_type is the only column that may be left out" {
+  expect load_with("t,8:00:00,,A,1\nt,8:05:00,,B,2\n").trips["t"].takes_riders == [true, true]
+  column = each("trip_id", "arrival_time", "departure_time", "stop_id", "stop_sequence")
+  expect refusal("", pickup_header.replace("{column},", "")) == "0: the header has no {column}"
+}
+
+test "any other pickup_type is refused with its line" {
+  value = each("4", "no", "-1", "01", "+1", "1.0", "true")
+  expect refusal("t,8:00:00,,A,1,0\nt,8:05:00,,B,2,{value}\n", pickup_header)
+    == "3: pickup_type {value} isn't 0, 1, 2 or 3"
 }
 
 test "an unknown time zone is refused" {
