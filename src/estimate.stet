@@ -297,6 +297,7 @@ pub fn build_timeline(assignments: [Assignment], openings: [Opening], calls: [Ca
     open_doors_are_observed(timeline, known, at)
     layovers_go_to_the_departing_trip(timeline, known, at)
     trips_keep_their_taps(timeline, known, at)
+    taps_are_where_riders_may_board(timeline, known, at)
   }
 
   timeline

@@ -224,6 +224,12 @@ pub spec fn Evidence.names(self, found: Match, call: Call) -> Bool {
     and found.stop_sequence == assignment.trip.stops[call.stop].sequence
 }
 
+// Whether the match has this call, or the one that gets its taps if nobody may board there.
+pub spec fn Evidence.names_boarding_for(self, found: Match, call: Call) -> Bool {
+  call.is_in(@trips)
+    and @names(found, Call { ..call, stop: @trips[call.run].trip.boarding_stop(call.stop) })
+}
+
 // A match is only observed if the log has the doors open near its stop, within 15 seconds.
 pub spec fn Evidence.keeps_observed_rule(self, at: Instant, answer: Match?) -> Bool {
   if answer is some(found) and found.basis == :observed {
@@ -238,7 +244,7 @@ pub spec fn Evidence.keeps_observed_rule(self, at: Instant, answer: Match?) -> B
 
 // A tap at open doors has their stop, and so its trip's service day, and is observed if they were
 // near it. That leaves out a last stop where the bus awaits its next trip, and doors that are
-// logged as open after the bus has moved on.
+// logged as open after the bus has moved on. If nobody may board there, the tap is moved.
 pub spec fn Evidence.keeps_open_door_rule(self, at: Instant, answer: Match?) -> Bool {
   every i, opening in @openings {
     if @call_of(i) is some(call)
@@ -246,17 +252,18 @@ pub spec fn Evidence.keeps_open_door_rule(self, at: Instant, answer: Match?) -> 
         and @is_seen_until(call, at)
         and not (@awaits_next_trip(call.run, at) and call == @last_call(call.run)) {
       answer is some(found)
-        and @names(found, call)
-        and if @is_near(opening, call) { found.basis == :observed }
+        and @names_boarding_for(found, call)
+        and if @names(found, call) and @is_near(opening, call) { found.basis == :observed }
     }
   }
 }
 
-// Once the bus is in, and until it leaves again, a tap is at the departing trip's first stop.
+// Once the bus is in, and until it leaves again, a tap is at the departing trip's first stop, or
+// the first where riders may board.
 pub spec fn Evidence.keeps_layover_rule(self, at: Instant, answer: Match?) -> Bool {
   every run, _ in @trips {
     if @is_in_layover_after(run, at) {
-      answer is some(found) and @names(found, Call { run: run + 1, stop: 0 })
+      answer is some(found) and @names_boarding_for(found, Call { run: run + 1, stop: 0 })
     }
   }
 }
@@ -272,12 +279,25 @@ pub spec fn Evidence.keeps_service_day_rule(self, at: Instant, answer: Match?) -
   }
 }
 
+// No tap is at a stop where nobody may board, if its trip has one where riders may.
+pub spec fn Evidence.keeps_boarding_rule(self, answer: Match?) -> Bool {
+  if answer is some(found) {
+    any run, given in @trips {
+      any stop in 0..given.trip.stops.size {
+        @names(found, Call { run, stop })
+          and if given.trip.has_boarding() { given.trip.may_board(stop) }
+      }
+    }
+  }
+}
+
 // Whether a tap at this true time may get this answer, which is none for out of service.
 pub spec fn Evidence.allows(self, at: Instant, answer: Match?) -> Bool {
   @keeps_observed_rule(at, answer)
     and @keeps_open_door_rule(at, answer)
     and @keeps_layover_rule(at, answer)
     and @keeps_service_day_rule(at, answer)
+    and @keeps_boarding_rule(answer)
 }
 
 // The rules aren't empty. With no door log and no trips that overlap, they cover every second of

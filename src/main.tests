@@ -138,27 +138,36 @@ test "SIGTERM stops the server at once" {
 }
 
 // In the rest of these tests, stops A to D are 1,000 m apart, and vehicle 1 has one trip along
-// them.
+// them, unless the test gives it others.
 const street: [(Str, Str)] = [
   ("agency.txt", "agency_timezone\nAmerica/Toronto\n"),
   ("stops.txt", "stop_id,stop_lat,stop_lon\nA,45,-75\nB,45.009,-75\nC,45.018,-75\nD,45.027,-75\n"),
-  (
-    "stop_times.txt",
-    """
-      trip_id,arrival_time,departure_time,stop_id,stop_sequence
-      n,8:00:00,8:00:00,A,1
-      n,8:05:00,8:05:00,B,2
-      n,8:10:00,8:10:00,C,3
-      n,8:15:00,8:15:00,D,4
-      """,
-  ),
-  ("assignments.csv", "service_day,vehicle,trip_id\n2027-01-07,1,n\n"),
 ]
 
-fn on_street(doors: Str, checks: Str, scenario: fn()) {
+const trip_n = """
+  trip_id,arrival_time,departure_time,stop_id,stop_sequence
+  n,8:00:00,8:00:00,A,1
+  n,8:05:00,8:05:00,B,2
+  n,8:10:00,8:10:00,C,3
+  n,8:15:00,8:15:00,D,4
+  """
+
+fn on_street(
+  doors: Str,
+  checks: Str,
+  stop_times: Str = trip_n,
+  trips: [Str] = ["n"],
+  scenario: fn(),
+) {
   door_log = "vehicle,opened,closed,lat,lon\n{doors}"
   clocks = "vehicle,checked_at,seconds_fast\n{checks}"
-  var files: List<(Str, [u8])> = [("doors.csv", door_log.bytes), ("clocks.csv", clocks.bytes)]
+  assignments = "service_day,vehicle,trip_id\n" + trips.map(id => "2027-01-07,1,{id}\n").join("")
+  var files: List<(Str, [u8])> = [
+    ("stop_times.txt", stop_times.bytes),
+    ("assignments.csv", assignments.bytes),
+    ("doors.csv", door_log.bytes),
+    ("clocks.csv", clocks.bytes),
+  ]
   for (name, text) in street { files.push((name, text.bytes)) }
   scenarios.run(main, settings: arguments, files: files, scenario)
 }
@@ -273,5 +282,103 @@ test "vehicles are judged apart, in order of their first lines that aren't skipp
     skipped = "9,2026-11-01T01:30:00\n8,2027-03-14T02:30:00\n1,noon\n"
     expect ask_clock([skipped, fast_taps.join("9,2027-01-07T08:07:00\n")])
       == "clocks,a,2,3\n{drifted.lines()[1]}\nunknown_vehicle,9,1\n"
+  })
+}
+
+// Trip n, with a pickup_type for each stop, as in ",1,,". Its stops are numbered in `step`s.
+fn with_pickups(pickups: Str, step: Int = 1) -> Text {
+  var text = "trip_id,arrival_time,departure_time,stop_id,stop_sequence,pickup_type\n"
+  for i, pickup in pickups.split(',').list() {
+    text.add("n,8:{(5 * i).zero_pad(2)}:00,,{Char("ABCD"[i])},{step * (i + 1)},{pickup}\n")
+  }
+
+  text
+}
+
+fn tap_at(time: Str) -> Text {
+  send("script", "taps,t\n1,2027-01-07T{time}\n").trim_prefix("results,t,1\n").trim_suffix("\n")
+}
+
+test "a tap at a stop where nobody may board gets the stop before" {
+  on_street("", "", with_pickups(",1,,"), () => {
+    expect tap_at("08:05:00") == "inferred,2027-01-07,n,A,1"
+    expect tap_at("08:07:29") == "inferred,2027-01-07,n,A,1"
+    expect tap_at("08:07:30") == "inferred,2027-01-07,n,C,3"
+  })
+}
+
+test "a stop keeps its taps with any other pickup_type, or without the column" {
+  pickup: Str? = each("", "0", "2", "3", none)
+  stop_times: Text = if pickup is some(value) { with_pickups(",{value},,") } else { trip_n }
+  on_street("", "", stop_times, () => { expect tap_at("08:05:00") == "inferred,2027-01-07,n,B,2" })
+}
+
+test "a tap is moved back as far as it takes, and has its new stop's number" {
+  on_street("", "", with_pickups(",1,1,", step: 10), () => {
+    expect tap_at("08:10:00") == "inferred,2027-01-07,n,A,10"
+  })
+}
+
+test "a tap is moved on if no stop so far takes riders" {
+  on_street("", "", with_pickups("1,1,,"), () => {
+    expect tap_at("07:50:00") == "inferred,2027-01-07,n,C,3"
+    expect tap_at("08:05:00") == "inferred,2027-01-07,n,C,3"
+  })
+}
+
+test "pickup_type is ignored on a trip that takes no riders at all" {
+  on_street("", "", with_pickups("1,1,1,1"), () => {
+    expect tap_at("08:05:00") == "inferred,2027-01-07,n,B,2"
+  })
+}
+
+test "a trip whose last stops take no riders leaves service at the same time" {
+  on_street("", "", with_pickups(",,1,1"), () => {
+    expect tap_at("08:20:00") == "inferred,2027-01-07,n,B,2"
+    expect tap_at("08:44:59") == "inferred,2027-01-07,n,B,2"
+    expect tap_at("08:45:00") == "unmatched,not_in_service"
+  })
+}
+
+test "an opening where nobody may board still shows how late the bus is" {
+  late_at_b = opening("08:09", 20, "45.009,-75")
+  on_street(late_at_b, "", with_pickups(",1,,"), () => {
+    expect tap_at("08:09:10") == "inferred,2027-01-07,n,A,1"
+    expect tap_at("08:10:00") == "inferred,2027-01-07,n,A,1"
+    expect tap_at("08:16:00") == "inferred,2027-01-07,n,C,3"
+  })
+}
+
+test "a tap is observed at the stop after one where nobody may board" {
+  doors = opening("08:09", 20, "45.009,-75") + opening("08:14", 20, "45.018,-75")
+  on_street(doors, "", with_pickups(",1,,"), () => {
+    expect tap_at("08:14:10") == "observed,2027-01-07,n,C,3"
+  })
+}
+
+test "an opening where nobody may board counts toward a fit" {
+  on_street(doors_at_a_and_b(), "", with_pickups(",1,,"), () => {
+    expect ask_clock(fast_taps) == drifted
+  })
+}
+
+test "a stop can take riders on one trip, or one pass of a loop, and not on another" {
+  stop_times = """
+    trip_id,arrival_time,departure_time,stop_id,stop_sequence,pickup_type
+    n,8:00:00,,A,1,
+    n,8:05:00,,B,2,
+    n,8:10:00,,C,3,
+    n,8:15:00,,B,4,1
+    n,8:20:00,,A,5,
+    m,12:00:00,,A,1,
+    m,12:05:00,,B,2,
+    m,12:10:00,,C,3,
+    m,12:15:00,,B,4,
+    m,12:20:00,,A,5,
+    """
+  on_street("", "", stop_times, ["n", "m"], () => {
+    expect tap_at("08:05:00") == "inferred,2027-01-07,n,B,2"
+    expect tap_at("08:15:00") == "inferred,2027-01-07,n,C,3"
+    expect tap_at("12:15:00") == "inferred,2027-01-07,m,B,4"
   })
 }

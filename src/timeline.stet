@@ -11,7 +11,8 @@ pub const door_margin: Seconds = 15
 pub data Sighting { stop: Size, opened: Instant, closed: Instant }
 
 // One trip, as it was driven. A stop has the taps from its start until the next stop's, and the
-// last one has them until `end`. So a stop that starts when the next does has none.
+// last one has them until `end`. So a stop that starts when the next does has none. One where
+// nobody may board has its time like any other, and `match_at` passes its taps on.
 pub data Run {
   assignment: Assignment,
   starts: List<Instant>,
@@ -144,8 +145,9 @@ fn Run.match_at(self, at: Instant) -> Match {
   proved require @is_in_order()
 
   claim result.service_day == @assignment.service_day and result.trip_id == @assignment.trip.id
-  claim every i, due in @assignment.trip.stops {
+  claim every i in 0..@assignment.trip.stops.size {
     if @is_at(i, at) {
+      due = @assignment.trip.stops[@assignment.trip.boarding_stop(i)]
       result.stop_id == due.stop_id and result.stop_sequence == due.sequence
     }
   }
@@ -156,8 +158,8 @@ fn Run.match_at(self, at: Instant) -> Match {
       and seen.opened - 15 <= at <= seen.closed + 15
   })
 
-  stop = @stop_at(at)
   trip = @assignment.trip
+  stop = trip.boarding_stop(@stop_at(at))
   is_seen = @sightings.any(
     seen => seen.stop == stop
       and seen.opened <= at + door_margin
@@ -215,11 +217,12 @@ pub proof fn layovers_belong_to_the_departing_trip(timeline: Timeline, run: Size
 
   spec arriving = timeline.runs[run - 1]
   spec departing = timeline.runs[run]
+  spec trip = departing.assignment.trip
   claim if is_layover(arriving.assignment, departing.assignment)
       and arriving.reaches_last_stop() <= at < departing.starts[1] {
     timeline.match_at(at) is some(found)
-      and found.trip_id == departing.assignment.trip.id
+      and found.trip_id == trip.id
       and found.service_day == departing.assignment.service_day
-      and found.stop_sequence == departing.assignment.trip.stops[0].sequence
+      and found.stop_sequence == trip.stops[trip.boarding_stop(0)].sequence
   }
 }

@@ -67,6 +67,33 @@ pub spec fn Trip.final_wait(self) -> Int {
   if @stops.last() is some(last) { last.departure - last.arrival } else { 0 }
 }
 
+pub spec fn Trip.may_board(self, stop: Int) -> Bool {
+  0 <= stop < @stops.size and @takes_riders[stop]
+}
+
+pub spec fn Trip.has_boarding(self) -> Bool {
+  any stop in 0..@stops.size { @may_board(stop) }
+}
+
+// Returns the stop that gets the taps while the bus is at this one. Both are positions in the trip.
+pub fn Trip.boarding_stop(self, stop: Size) -> Size {
+  require stop < @stops.size
+  claim result < @stops.size
+  claim if @has_boarding() { @may_board(result) } else { result == stop }
+  claim if @may_board(stop) { result == stop }
+
+  // It's the last stop so far where riders may board, or else the trip's first such stop.
+  claim every other in 0..@stops.size {
+    if @may_board(other) {
+      if other <= stop { other <= result <= stop } else { result <= other }
+    }
+  }
+
+  @takes_riders[..stop + 1].find_last_where(is_open => is_open)
+    else @takes_riders.find(true)
+    else stop
+}
+
 // GTFS counts from twelve hours before noon, which isn't midnight on a day when the clocks change.
 pub fn Timetable.origin(self, service_day: time.Date) -> Instant {
   noon = time.TimeOfDay { hour: 12, minute: 0, second: 0, ms: 0 }

@@ -46,3 +46,8 @@ proof fn trips_keep_their_taps(timeline: Timeline, known: Evidence, at: Instant)
     if known.has_begun(run, at) and known.is_unfinished(run, at) { done.starts[0] <= at < done.end }
   }
 }
+
+proof fn taps_are_where_riders_may_board(timeline: Timeline, known: Evidence, at: Instant) {
+  require is_timeline_of(timeline, known)
+  claim if timeline.match_at(at) returns answer { known.keeps_boarding_rule(answer) }
+}
