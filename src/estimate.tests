@@ -1,5 +1,5 @@
 import ./answer
-import ./town { assigned, at, describe, doors, place_of }
+import ./town { assigned, at, describe, doors, marked, place_of }
 import ./place { Place }
 
 fn north() -> Assignment { assigned("north", "A 8:00, B 8:04, C 8:08, D 8:12, E 8:16") }
@@ -624,5 +624,78 @@ test "a late bus's riders get their own trip and service day, through a layover 
 
   for time in arrives..=leaves[1] by 30 {
     expect describe(bus.match_at(time)).starts_with("back E1")
+  }
+}
+
+test "a tap that's moved is observed only within 15 seconds of its new stop's open doors" {
+  log = doors("A 8:00, B 8:04, C 8:04:25")
+  back = timeline_of([marked(north(), [3])], log)
+  expect back.tap("8:04:35") == "north B2 observed"
+  expect back.tap("8:04:36") == "north B2 inferred"
+
+  onward = timeline_of([marked(north(), [1, 2])], log)
+  expect onward.tap("8:04:09") == "north C3 inferred"
+  expect onward.tap("8:04:10") == "north C3 observed"
+}
+
+test "a tap that's moved to another pass of the same stop is inferred" {
+  circuit = marked(assigned("c", "A 8:00, B 8:05, A 8:10"), [2, 3])
+  expect timeline_of([circuit], doors("A 8:00, B 8:05, A 8:10")).tap("8:10:10") == "c A1 inferred"
+}
+
+test "a layover's taps stay with the departing trip, even if nobody may board at the terminal" {
+  bus = timeline_of([marked(north(), [4, 5]), marked(south(), [1])], doors("E 8:16-8:26"))
+  expect bus.tap("8:15") == "north C3 inferred"
+  expect bus.tap(each("8:16", "8:26")) == "south D2 inferred"
+}
+
+test "an opening with no fix can be put at a stop where nobody may board" {
+  bus = timeline_of([marked(north(), [3])], doors("A 8:00, ? 8:08-8:11"))
+  expect bus.tap("8:12:59") == "north B2 inferred"
+  expect bus.tap("8:13") == "north D4 inferred"
+}
+
+test "whatever the log says, marking stops moves just their taps, and only along their trips" (
+  entries: [(Street, Pause, Dwell); 16],
+  has_fix: [Bool; 16],
+  is_marked: [[Bool; 5]; 4],
+) {
+  var log = log_of(entries)
+  for index, edit opening in log {
+    if not has_fix[index] { opening.place = none }
+  }
+
+  trips = varied_day()
+  marks = List.filled_by(4, run => {
+    trips[run].trip.stops.map(stop => stop.sequence).filter(number => is_marked[run][number - 1])
+  })
+
+  plain = timeline_of(trips, log)
+  bus = timeline_of(List.filled_by(4, run => marked(trips[run], marks[run])), log)
+  for time in log.map(opening => opening.closed)
+      + List.filled_by(360, i => at("7:00") + i * minute) {
+    was = plain.match_at(time) else {
+      expect bus.match_at(time) is none
+      continue
+    }
+
+    run = trips.find_where(given => given.trip.id == was.trip_id) else panic("it's the bus's trip")
+    open = trips[run].trip.stops.filter(stop => not marks[run].has(stop.sequence))
+    if open.is_empty() or not marks[run].has(was.stop_sequence) {
+      expect bus.match_at(time) == was
+      continue
+    }
+
+    due = open.last_where(stop => stop.sequence < was.stop_sequence) else open[0]
+    is_seen = plain.runs[run].sightings.any(seen => {
+      seen.stop + 1 == due.sequence and seen.opened - 15 <= time <= seen.closed + 15
+    })
+
+    expect bus.match_at(time) == answer.Match {
+      ..was,
+      basis: if is_seen { :observed } else { :inferred },
+      stop_id: due.stop_id,
+      stop_sequence: due.sequence,
+    }
   }
 }

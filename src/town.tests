@@ -37,6 +37,19 @@ pub fn assigned(trip_id: Str, stops: Str, day: time.Day = 7) -> Assignment {
   }
 }
 
+// The same trip, but that nobody may board at the stops with these numbers.
+pub fn marked(given: Assignment, sequences: [Int]) -> Assignment {
+  listed = given.trip.stops.map(stop => ListedStop {
+    stop_id: stop.stop_id,
+    sequence: stop.sequence,
+    place: stop.place,
+    times: Times { arrival: stop.arrival, departure: stop.departure },
+    takes_riders: not sequences.has(stop.sequence),
+  })
+
+  Assignment { ..given, trip: Frozen.of(make_trip(given.trip.id, listed)) }
+}
+
 // `log` is written as "A 8:00, ? 8:05-8:07", where ? is no place. With just one time, the doors
 // stay open for 20 seconds.
 pub fn doors(log: Str) -> List<Opening> {
