@@ -168,6 +168,9 @@ fn assemble(
   claim every id: Text { result.vehicles.has(id) == assigned.has(id) }
   claim every id, vehicle in result.vehicles { vehicle.is_made_from(id, assigned, old doors) }
 
+  // Working out where a bus was takes no notice of where riders may board.
+  claim timetable.Trip.boarding_stop never called
+
   var vehicles = Map<Text, Vehicle>()
   for id, trips in assigned {
     invariant every key: Text {

@@ -144,6 +144,15 @@ fn times_at(stops: [ListedStop], at: Size) -> Times? {
 }
 
 pub fn make_trip(id: Id, take listed: List<ListedStop>) -> Trip {
+  // Each stop takes riders just if its own row says so, in whatever order they're listed.
+  claim if succeeds {
+    every row in old listed {
+      any i, stop in result.stops {
+        stop.sequence == row.sequence and result.may_board(i) == row.takes_riders
+      }
+    }
+  }
+
   listed.sort_by(stop => stop.sequence)
   var stops = List<StopTime>()
   for at, stop in listed {
