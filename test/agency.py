@@ -5,6 +5,7 @@ The buses run late, skip stops, loop and work past midnight, through the night t
 back. Their readers drift, and some of their door logs have holes. For a larger run, set BUSES and
 DAYS.
 """
+import contextlib
 import csv
 import datetime
 import math
@@ -203,18 +204,54 @@ def recover_clocks(client, taps):
     assert exact_share(steady) >= 0.999
 
 
+def mark_stops():
+    """Adds pickup_type to the timetable, and returns the stops of each trip that still take riders."""
+    with open("stop_times.txt") as file:
+        header, *rows = csv.reader(file)
+    rows = [[*row, rng.choice(["", "0", "2", "3"] + ["1"] * 6)] for row in rows]
+    with open("stop_times.txt", "w") as file:
+        csv.writer(file).writerows([[*header, "pickup_type"], *rng.sample(rows, len(rows))])
+    boarding = defaultdict(dict)
+    for trip, _, _, stop, sequence, pickup in rows:
+        if pickup != "1":
+            boarding[trip][int(sequence)] = stop
+    return boarding
+
+
+def moved(result, boarding):
+    """Returns what a result becomes once the stops are marked."""
+    _, day, trip, _, sequence = result
+    stops = boarding[trip]
+    if not stops or int(sequence) in stops:
+        return result
+    to = max((number for number in stops if number < int(sequence)), default=min(stops))
+
+    # Openings are at least 45 seconds apart here, so the doors weren't open at the new stop.
+    return ["inferred", day, trip, stops[to], str(to)]
+
+
+@contextlib.contextmanager
+def serving():
+    """Runs the server, and yields a socket that's connected to it."""
+    began = time.monotonic()
+    server = subprocess.Popen(command, stdout=subprocess.PIPE, text=True)
+    try:
+        assert server.stdout.readline().startswith("listening"), "the server didn't start"
+        print(f"loaded in {time.monotonic() - began:.1f} s")
+        client = socket.socket(socket.AF_INET, socket.SOCK_DGRAM)
+        client.settimeout(20)
+        client.connect(ADDRESS)
+        yield client
+        server.terminate()
+        assert server.wait(20) == 0
+    finally:
+        server.kill()
+
+
 files, steady_buses = [], set()
 taps = write_records()
-began = time.monotonic()
 command = [os.environ["PROGRAM"], "--listen", "%s:%d" % ADDRESS, "--data", "."]
-server = subprocess.Popen(command, stdout=subprocess.PIPE, text=True)
-try:
-    assert server.stdout.readline().startswith("listening"), "the server didn't start"
-    print(f"loaded in {time.monotonic() - began:.1f} s")
-    client = socket.socket(socket.AF_INET, socket.SOCK_DGRAM)
-    client.settimeout(20)
-    client.connect(ADDRESS)
-
+with serving() as client:
     client.send(b"taps,largest\n".ljust(65506, b"\n") + b"x")
     assert client.recv(65535) == b"results,largest,1\nunmatched,bad_tap\n"
     client.send(b"\xef\xbb\xbf" + b"taps,last\nx".rjust(65504, b"\n"))
@@ -235,13 +272,19 @@ try:
     reload(client, true_checks)
     assert results == ask_all(client, taps)
 
-    server.terminate()
-    assert server.wait(20) == 0
-finally:
-    server.kill()
+boarding = mark_stops()
+with serving() as client:
+    assert ask_all(client, taps) == [moved(result, boarding) for result in results]
 
 # A bad record stops the server from starting, and it says where that is.
 with open("clocks.csv", "a") as file:
     file.write("0,Thursday,0\n")
 refused = subprocess.run(command, capture_output=True, text=True, timeout=120)
 assert refused.returncode == 2 and f'"clocks.csv", line {2 * BUSES + 2}:' in refused.stderr, refused
+
+for pickup in ("4", "no"):
+    with open("stop_times.txt", "w") as file:
+        file.write("trip_id,arrival_time,departure_time,stop_id,stop_sequence,pickup_type\n")
+        file.write(f"n,8:00:00,,0,1,\nn,8:05:00,,1,2,{pickup}\n")
+    refused = subprocess.run(command, capture_output=True, text=True, timeout=120)
+    assert refused.returncode == 2 and '"stop_times.txt", line 3:' in refused.stderr, refused
