@@ -104,20 +104,26 @@ All six files are CSV with a header, and sample/ has one of each. Other columns 
 |-|-|
 | agency.txt (GTFS) | `agency_timezone` |
 | stops.txt (GTFS) | `stop_id`, `stop_lat`, `stop_lon` |
-| stop_times.txt (GTFS) | `trip_id`, `arrival_time`, `departure_time`, `stop_id`, `stop_sequence` |
+| stop_times.txt (GTFS) | `trip_id`, `arrival_time`, `departure_time`, `stop_id`, `stop_sequence`, and optionally `pickup_type` |
 | assignments.csv | `service_day`, `vehicle`, `trip_id` |
 | doors.csv | `vehicle`, `opened`, `closed`, `lat`, `lon`. The place is blank if the bus had no fix |
 | clocks.csv | `vehicle`, `checked_at`, `seconds_fast`, which is negative for a slow reader |
 
 They're read at the start, so restart the server to take up new records, other than clock checks. If one is wrong, it says where and exits with 2. A month of 1,000 buses (11.5 million openings) loads in about a minute and takes 1.4 GB, and one script then gets over 200,000 results a second. A `clock` request takes under a millisecond, and so does reloading 2,000 checks.
 
+### Stops where nobody may board
+In stop_times.txt, a `pickup_type` of `1` means that nobody may board. Blank, `0`, `2` and `3` mean that riders may, as they may everywhere if there's no such column. Any other value is a bad record. The value belongs to its row, so a stop can take riders on one trip, or one pass of a loop, and not on another.
+
+A tap that would get such a stop is moved to the trip's last stop before it where riders may board, or the first one after it if there's none before. It gets that stop's own sequence number, and is `inferred` unless the doors were open at that stop within 15 seconds. If a trip takes no riders at all, the column is ignored for it. Door openings at these stops still show where the bus is and how late, and count in a `clock` request.
+
 ## What's proved, and what's tested
 These are proved of `Records.answer`, which answers each tap, for any records that load:
 - **Order.** On one trip of one service day, a later tap never maps to an earlier stop. No trip has two vehicles, and a match is always on a trip that its vehicle was given that day.
 - **Service day.** Once a trip has begun and until it reaches its last stop, a tap has that trip and its service day, so midnight changes nothing.
-- **Layovers.** Where the timetable has up to two hours between trips, a tap goes to the departing trip's first stop once the bus is in and until it leaves. In a longer gap, that holds from 30 minutes before the departure.
+- **Layovers.** Where the timetable has up to two hours between trips, a tap goes to the departing trip's first stop once the bus is in and until it leaves, and is moved on from there if nobody may board. In a longer gap, that holds from 30 minutes before the departure.
 - **Long waits at a terminal.** Where a layover follows, an opening is never put at a middle stop of the arriving trip if it's within 75 m of the last stop, lasts over two minutes and closes no earlier than the trip is due in, unless a later opening on that trip is over 75 m from there.
-- **Observed.** A match is only observed if that vehicle's log has the doors open within 75 m of the stop and 15 seconds of the tap. A tap during an opening that was put at a stop always gets that stop, and is observed if the bus was within 75 m. That's unless it's a last stop where the layover rule applies, or the doors have since opened further on.
+- **Observed.** A match is only observed if that vehicle's log has the doors open within 75 m of the stop and 15 seconds of the tap. A tap during an opening that was put at a stop always gets that stop, and is observed if the bus was within 75 m. That's unless it's a last stop where the layover rule applies, or the doors have since opened further on, or the tap is moved because nobody may board there.
+- **Boarding.** No tap is put at a stop where nobody may board, if its trip has one where riders may. A tap is only moved off such a stop, to the one described above, and it stays matched, on the same trip and service day. Working out where the bus was never asks where riders may board.
 - **Clocks.** Those rules hold at the corrected time. Correction is exact at each check, stays between the errors of the checks on each side, is steady outside them, and never reverses two taps.
 
 src/evidence.stet defines when a trip has begun or a bus is in, by the timetable and the stops that the openings were put at: either the doors opened there, or the timetable says so and the openings leave the bus time for it. For slow tappers' sake, that time is at least two minutes, or 30 seconds if the layover has no opening. With no door log and no overlapping trips, that's proved to cover every second of each trip and layover. If a bus is late or early and wasn't seen at the terminal, it leaves some minutes in doubt, and the taps in those are only tested.
@@ -143,7 +149,7 @@ The proofs stop at these, which are only tested:
 
 Loading isn't proved free of panics. Its indexes and arithmetic are checked as it runs, before the server listens.
 
-The tests are examples, generated logs, generated buses whose true trips are known (early, late, looping, parked or with no fix), and comparisons of the alignment's search and the clock error's with exhaustive ones. test/reload.py overlaps a long reload with other requests. test/agency.py also runs the built server on a simulated agency, where over 99.9% of taps at logged openings get their true trip and stop. The misses are on loops and short circuits, where a hold-up can look just like going round without stopping. Where the log has lost the opening, about 92% get the right trip but only 23% the right stop, so treat an inferred stop with care. If the lost opening was at a terminal, about 45% get the right trip, since those buses often get there sooner than the timetable's running time. The script then removes every check, and finds the errors again from 100 taps a bus. With the suggested checks, over 99.9% of those taps at logged openings are right where the reader drifts under 15 seconds a day, and about 99.8% over all readers, which drift up to 40.
+The tests are examples, generated logs, generated buses whose true trips are known (early, late, looping, parked or with no fix), and comparisons of the alignment's search and the clock error's with exhaustive ones. Generated buses and the simulated agency are also answered with and without `pickup_type`, and the answers compared. test/reload.py overlaps a long reload with other requests. test/agency.py also runs the built server on a simulated agency, where over 99.9% of taps at logged openings get their true trip and stop. The misses are on loops and short circuits, where a hold-up can look just like going round without stopping. Where the log has lost the opening, about 92% get the right trip but only 23% the right stop, so treat an inferred stop with care. If the lost opening was at a terminal, about 45% get the right trip, since those buses often get there sooner than the timetable's running time. The script then removes every check, and finds the errors again from 100 taps a bus. With the suggested checks, over 99.9% of those taps at logged openings are right where the reader drifts under 15 seconds a day, and about 99.8% over all readers, which drift up to 40.
 
 ### Where a layover can still get the wrong trip
 If a middle stop is within 75 m of the terminal, or the route passes the terminal before ending there, the log can't always tell that stop from the layover. Layover boardings can still be `observed` at it, on the arriving trip, if their opening lasts two minutes or less or closes before the trip is due in. The same goes if one of the departing trip's openings is taken for the arriving trip's, as at a stop that both serve. On a circuit, an opening that's put at the arriving trip's first stop stays there.
@@ -151,4 +157,4 @@ If a middle stop is within 75 m of the terminal, or the route passes the termina
 The other way round, that stop's own riders can go to the departing trip. They always do if the bus is held there for over two minutes, until it's due in, and the log has it nowhere else on the rest of the trip.
 
 ## The code
-In src/, main and protocol handle datagrams, and records loads the files, with timetable and data_file. For each vehicle, align puts door openings at stops by their places, estimate places the other openings and fills in the time between, layover moves long waits at a terminal to the departing trip, and timeline keeps the result in order and answers from it. reader_clock corrects a tap's time first. drift judges a reader by how its taps fit door_times, and live holds the records in use and swaps them at a reload. evidence states the rules, and src/proofs/ shows why the estimates keep them. NOTES.md has the finer rules.
+In src/, main and protocol handle datagrams, and records loads the files, with timetable and data_file. For each vehicle, align puts door openings at stops by their places, estimate places the other openings and fills in the time between, layover moves long waits at a terminal to the departing trip, and timeline keeps the result in order and answers from it, at the stop where timetable says that the rider could board. reader_clock corrects a tap's time first. drift judges a reader by how its taps fit door_times, and live holds the records in use and swaps them at a reload. evidence states the rules, and src/proofs/ shows why the estimates keep them. NOTES.md has the finer rules.
