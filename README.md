@@ -117,32 +117,39 @@ In stop_times.txt, a `pickup_type` of `1` means that nobody may board. Blank, `0
 A tap that would get such a stop is moved to the trip's last stop before it where riders may board, or the first one after it if there's none before. It gets that stop's own sequence number, and is `inferred` unless the doors were open at that stop within 15 seconds. If a trip takes no riders at all, the column is ignored for it. Door openings at these stops still show where the bus is and how late, and count in a `clock` request.
 
 ## What's proved, and what's tested
-These are proved of `Records.answer`, which answers each tap, for any records that load:
+The server first puts each door opening at a stop, and then answers taps from that. **That it picks the right stop is only tested.** The rules about service days, layovers and open doors go by the stops that it picked, so a wrong pick can still give a tap the wrong stop or trip, even an `observed` one. REVIEWS.md has examples.
+
+These are proved of each tap's answer, for any records that load:
 - **Order.** On one trip of one service day, a later tap never maps to an earlier stop. No trip has two vehicles, and a match is always on a trip that its vehicle was given that day.
-- **Service day.** Once a trip has begun and until it reaches its last stop, a tap has that trip and its service day, so midnight changes nothing.
-- **Layovers.** Where the timetable has up to two hours between trips, a tap goes to the departing trip's first stop once the bus is in and until it leaves, and is moved on from there if nobody may board. In a longer gap, that holds from 30 minutes before the departure.
+- **Service day.** A tap during a trip has that trip and its service day, so midnight changes nothing. That's proved for the times listed below.
+- **Layovers.** Where the timetable has up to two hours between trips, a tap goes to the departing trip's first stop once the bus is in and until it leaves, and is moved on from there if nobody may board. In a longer gap, that holds from 30 minutes before the departure. This too is proved for the times listed below.
 - **Long waits at a terminal.** Where a layover follows, an opening is never put at a middle stop of the arriving trip if it's within 75 m of the last stop, lasts over two minutes and closes no earlier than the trip is due in, unless a later opening on that trip is over 75 m from there.
-- **Observed.** A match is only observed if that vehicle's log has the doors open within 75 m of the stop and 15 seconds of the tap. A tap during an opening that was put at a stop always gets that stop, and is observed if the bus was within 75 m. That's unless it's a last stop where the layover rule applies, or the doors have since opened further on, or the tap is moved because nobody may board there.
+- **Observed.** A match is only observed if that vehicle's log has the doors open within 75 m of the stop and 15 seconds of the tap.
+- **Open doors.** If an opening was put at a stop, a tap during it gets that stop, and is observed if the bus was within 75 m. There are three exceptions: the layover rule gives the tap to the next trip, the doors have since opened further on, or nobody may board there.
 - **Boarding.** No tap is put at a stop where nobody may board, if its trip has one where riders may. A tap is only moved off such a stop, to the one described above, and it stays matched, on the same trip and service day. Working out where the bus was never asks where riders may board.
 - **Clocks.** Those rules hold at the corrected time. Correction is exact at each check, stays between the errors of the checks on each side, is steady outside them, and never reverses two taps.
 
-src/evidence.stet defines when a trip has begun or a bus is in, by the timetable and the stops that the openings were put at: either the doors opened there, or the timetable says so and the openings leave the bus time for it. For slow tappers' sake, that time is at least two minutes, or 30 seconds if the layover has no opening. With no door log and no overlapping trips, that's proved to cover every second of each trip and layover. If a bus is late or early and wasn't seen at the terminal, it leaves some minutes in doubt, and the taps in those are only tested.
+The service day and layover rules are proved for these times, which src/evidence.stet defines exactly:
+- **While the doors are open** at a stop of the trip, or at the terminal for a layover.
+- **While the timetable and the openings agree** that the bus is on the trip or in the layover. A bus is in once its doors open at the terminal. Otherwise it has to be due in, and to have had time to drive there since its last opening. For slow tappers' sake, that time is at least two minutes, or 30 seconds if the layover has no opening.
 
-These are proved of a `clock` request's findings, though looking up the vehicle's own log and checks is only tested:
-- **Own taps.** A finding comes from all of that vehicle's taps whose times can be read, and from no others.
-- **The fit.** FIT is how many taps fit ERROR by that vehicle's door log. No error that's tried fits more, and FIT leads each that's over 30 seconds away by a fifth of N. A reader is `too_few` just when the table says, and one with a clear error is `ok` just when it says.
+With no door log and no overlapping trips, that's proved to cover every second of each trip and layover. For a late or early bus, other times are only tested, even if it's seen at the terminal. One example is a tap after a late bus's last opening on the way, once it's overdue at the terminal.
+
+These are proved of a `clock` request's findings:
+- **Own taps.** All of a vehicle's taps whose times can be read are gathered for its finding, and no other vehicle's taps affect it.
+- **The fit.** FIT is how many taps fit ERROR by that vehicle's door log. No error that's tried fits more, and FIT leads each that's over 30 seconds away by a fifth of N. A known vehicle is `too_few` exactly when N is under 20. Once an ERROR is found, the reader is `ok` exactly when that's within 10 seconds of every tap's known error.
 - **Suggested checks.** The rule that loads a reader's checks accepts the two beside those it has, in any order, and they then take exactly ERROR off each of the taps. FROM and TO read back as the times that were meant.
 
 These are proved of each datagram that the server handles:
-- A request gets exactly one reply, addressed to its sender, and any other datagram gets none. Working out the reply never panics.
+- The server sends exactly one reply to a request, addressed to its sender, and none to any other datagram. Working out a `taps` or `clock` reply never panics, and nor does reading the checks for a reload.
 - A `taps` reply has one row for each tap line, in order, which no other line affects. A batch is only refused if it has over 100 taps or is too small for its reply, or if it's a `clock` request whose reply wouldn't fit in a datagram.
 - A batch is answered wholly by one set of checks. Only a `reload` request replaces them, and it does so before it replies, or not at all if it fails. It changes nothing else in the records, and no file is ever written.
 - A reply is at most three times the size of its request, counting the IPv4 and UDP headers.
 
 The proofs stop at these, which are only tested:
-- **Which stop an opening is put at.** It's proved never to be behind an earlier opening's, and to be within 75 m if the opening was aligned by its place, unless a long wait at the terminal takes it into the layover. Any other opening, such as one with no fix, is put at a stop by an estimate. That either stop is the likeliest one, or that an opening gets a stop at all, isn't proved, and the rules above take those stops as given.
+- **Which stop an opening is put at.** It's proved never to be behind an earlier opening's, and to be within 75 m if the opening was aligned by its place, unless a long wait at the terminal takes it into the layover. Any other opening, such as one with no fix, is put at a stop by an estimate. It isn't proved that either stop is the likeliest one, or that an opening gets a stop at all.
 - **Which stop an inferred tap gets** in the middle of a trip, and when a bus enters or leaves service.
-- **The rest of a `clock` reply.** It isn't proved that a reader is only `unclear` or a `conflict` when it should be, that each vehicle has one line, in order, or that SKIPPED is right.
+- **The rest of a `clock` reply.** It isn't proved that the fit is handed all the gathered taps and the right vehicle's log and checks, or that `unknown_vehicle`, `unclear` and `conflict` are only given when they should be. Nor is it proved that each vehicle has one line, in order, or that the reply's N and SKIPPED are right.
 - **That a reload gives the answers of a restart,** though both build their checks with the same code, and that the later of two overlapping reloads wins.
 - **Reading and converting.** That's the files, a tap's line and time, a service day's real times, distances, the even drift between clock checks, and the cells of a result's row.
 - **The loop that receives datagrams,** and that the largest reply fits in one.
