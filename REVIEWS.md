@@ -38,3 +38,46 @@ README.md or NOTES.md allows for each of these, but each gives a wrong answer wi
 - **Requests.** Odd times and vehicle names, bad bytes, the exact `pad_to` size, and a full batch with the longest ids. 150 random `clock` requests agreed with a model written from README.md, and all of their suggested checks loaded.
 - **Reloads.** A missing or renamed file, a replaced or linked folder, a restart, a backlog of 3,000 reloads, and 4,700 reloads while four callers sent taps. No batch mixed two sets of checks.
 - **Size.** test/agency.py passed with 1,000 buses for a week, which loaded in 10 seconds. Doors that open every other second all day loaded in under a second.
+
+## 2027-01-08, second review, at 9120cde
+Four more bugs, all seen on the built server. The stops, trip n and the form of the answers are as above, and the numbers go on from that review's.
+
+### Bug 3: After a trip that's missed or has no fix, the rest of the day goes to the wrong trips
+Trip t1 is A 8:00, B 8:05, C 8:10, A 8:25, and t2, t3 and t4 are the same at 8:30, 9:00 and 9:30. The bus misses t1. It drives the others on time, except that it gets in five minutes early. So its doors are open at A 8:29–8:30, 8:50–9:00, 9:20–9:30 and 9:50–10:00, and for 20 seconds at B and C from when each of those three trips is due there.
+
+- **Right answer:** taps at 8:35:10, 8:59:00 and 9:35:10 are `observed,t2,B,2`, `observed,t3,A,1` and `observed,t4,B,2`, as they are if t1 is logged too. The bus left each of those stops on time for those trips.
+- **The program gave** `observed,t1,B,2`, `observed,t2,A,1` and `observed,t3,B,2`, as if the bus were exactly 30 minutes late all morning.
+
+The same happens if the bus did drive t1, and its openings at A, B and C have no fix. Nor does it need a circuit. Take 20 trips with those running times, by turns A, B, C, D and D, C, B, A, and a bus that misses the first two and gets in four minutes early. A tap on each of the other 18 was `observed` on the trip of an hour before. At three minutes early, all were right.
+
+### Bug 4: A late bus's riders go to its next trip before it has reached the terminal
+Add trip m, D 8:30, C 8:35, B 8:40, A 8:45. The bus loses three minutes after B, and picks up 100 m past C, as at a stop that's moved for roadworks. The doors are open at A 7:59–8:00, B 8:05:00–8:05:20, 100 m north of C 8:13:00–8:13:20, and D 8:18–8:30.
+
+- **Right answer:** a tap at 8:13:10 is `inferred,n,C,3`, as it is without trip m. The log has the bus 900 m short of D then, and at D five minutes later, which is the timetable's running time from C. Trip n isn't even due in yet. NOTES.md puts such an opening "where the rest of the log has the bus".
+- **The program gave** `inferred,m,D,1`, which is the trip going the other way. It does so too if that opening has no fix.
+
+### Bug 5: A bus that sits out a round trip has its next trip split between two
+Trip n is A 8:00, C 8:10, D 8:12, and m is D 8:12, C 8:14, A 8:24. Trips p and q are the same 24 minutes later. The bus drives n six minutes late, waits at D through m and p, and drives q on time. The doors are open at A 8:05–8:06, C 8:16:00–8:16:20, D 8:18:00–8:18:20, D 8:35–8:36, C 8:38:00–8:38:20 and A 8:48–8:49.
+
+- **Right answer:** taps at 8:35:30 and 8:38:10 are `observed,q,D,1` and `observed,q,C,2`, as they are without the opening at 8:18. All three of q's openings are on time.
+- **The program gave** `observed,m,D,1` and `observed,m,C,2`. A tap at 8:48:30 got `observed,q,A,3`, so it has the bus finish m and drive all of p and q in ten minutes.
+
+### Bug 6: An opening within another sends slow tappers to a stop that was skipped
+Trip n is A 8:00, B 8:01, C 8:02, D 8:03. The doors are open at A 7:45–8:00 and C 8:02:00–8:02:20. A second door is logged at A 7:45:05–7:45:20.
+
+- **Right answer:** a tap at 8:00:40 is `inferred,n,A,1`, as it is without the second door's row. The doors next open two minutes after closing, so by NOTES.md B was skipped. Even with a silent log, A would keep its taps for two minutes.
+- **The program gave** `inferred,n,B,2`.
+
+### More gaps, for the owner to decide
+The documents allow for these or are silent, but each gives a wrong answer with no warning. In 8 to 10, the vehicle also has bug 4's trip m.
+
+8. **A late bus that's turned short.** The doors are open at A 8:14–8:15, B 8:20:00–8:20:20, C 8:25–8:35, B 8:40:00–8:40:20 and A 8:45–8:46. A boarding at 8:34, as it waits at C to go back on time, gets `observed,n,C,3`, on the arriving trip.
+9. **A fix that freezes.** The doors open on time at every stop, but from B on, the log repeats B's place. Taps at 8:10:10, 8:29:00 and 8:35:10 all get `observed,n,B,2`, though the last two are on m.
+10. **A late bus with no fix at all.** It opens at each of n's stops, ten minutes late. A tap at B's open doors at 8:15:10 gets `inferred,m,D,1`.
+11. **One opening in a garage beside the last stop.** The doors open on time at A and B, and next at D 12:00–12:01. A tap at 11:00 gets `inferred,n,C,3`, so the bus stays in service all morning.
+12. **A door log that matches no vehicle.** If doors.csv has `01` for vehicle `1`, its rows are dropped without a word. With the doors open at A 8:09–8:10, a tap at 8:09:30 gets `inferred,n,C,3`.
+
+### What else was tried, with no bug found
+- **Buses.** 24,000 simulated buses with one-way trips and empty returns, branches, short lines, through routes, terminal loops, separate bays, split shifts, timetables in whole minutes, and breakdowns. Apart from missed trips (bugs 3 and 5), the few misses were nearly all on buses over four hours late, or on routes with a second stop within 75 m of the first. On 9,000 buses with loops, an opening at the terminal the night before spoiled no answer.
+- **Loading.** 120,000 vehicles with wild timetables and logs, such as trips that take no time or lie within others, caused no panic. A year of one bus's openings loaded in under two seconds, with good, missing, frozen or distant fixes.
+- **Files and requests.** Stray quotes, short and long rows, repeated and blank column names, a header that spans lines, UTF-16, and one request inside another. Over IPv6, a request of over 65,507 bytes gets no reply, and the server goes on.
