@@ -699,3 +699,77 @@ test "whatever the log says, marking stops moves just their taps, and only along
     }
   }
 }
+
+// A trip leaves every 30 minutes from 8:00, and is due at its stops after 0, 5, 10 and 25 minutes.
+// They're all A, B, C, A on a circuit, and otherwise A, B, C, D and D, C, B, A by turns.
+fn half_hourly(count: Size, is_circuit: Bool) -> List<Assignment> {
+  List.filled_by(count, run => {
+    stops = if is_circuit {
+      "A 0:00, B 0:05, C 0:10, A 0:25"
+    } else if run % 2 == 0 {
+      "A 0:00, B 0:05, C 0:10, D 0:25"
+    } else {
+      "D 0:00, C 0:05, B 0:10, A 0:25"
+    }
+
+    Assignment { ..assigned("t{run + 1}", stops), origin: at("8:00") + run * 30 * minute }
+  })
+}
+
+fn opening_at(trip: Assignment, stop: Size, opened: Instant, closed: Instant) -> Opening {
+  Opening { opened, closed, place: trip.trip.stops[stop].place }
+}
+
+test "a bus that keeps getting in early stays on its own trips, even if it missed the first two" {
+  (missed, early) = each((0, 6 * minute), (2, 4 * minute))
+  trips = half_hourly(20, false)
+  var log = List<Opening>(), ready = trips[missed].departs() - minute
+  for trip in trips[missed..] {
+    log.push(opening_at(trip, 0, ready, trip.departs()))
+    for stop in 1..3 {
+      due = trip.departs() + stop * 5 * minute
+      log.push(opening_at(trip, stop, due, due + 20))
+    }
+
+    ready = trip.arrives() - early
+  }
+
+  bus = timeline_of(trips, log)
+  for trip in trips[missed..] {
+    expect describe(bus.match_at(trip.departs() + 5 * minute + 10))
+      == "{trip.trip.id} {trip.trip.stops[1].stop_id}2 observed"
+  }
+}
+
+test "a bus that missed a circuit, or had no fix on it, isn't a circuit late from then on" {
+  log = doors("""
+    {each("", "? 7:59-8:00, ? 8:05, ? 8:10,")} A 8:29-8:30, B 8:35, C 8:40,
+    A 8:50-9:00, B 9:05, C 9:10, A 9:20-9:30, B 9:35, C 9:40, A 9:50-10:00
+    """)
+  bus = timeline_of(half_hourly(4, true), log)
+  expect bus.tap("8:35:10") == "t2 B2 observed"
+  expect bus.tap("8:59") == "t3 A1 observed"
+  expect bus.tap("9:35:10") == "t4 B2 observed"
+}
+
+test "a bus that leaves between two departures, or was already a trip late, is still late" {
+  trips = half_hourly(4, true)
+  expect timeline_of(trips, doors("A 8:19-8:20, B 8:25, C 8:30")).tap("8:25:10") == "t1 B2 observed"
+
+  log = doors("A 8:14-8:15, B 8:26, C 8:39, A 8:54-9:00, B 9:05, C 9:10")
+  expect timeline_of(trips, log).tap("9:05:10") == "t2 B2 observed"
+}
+
+test "a bus that sits out a round trip is on the trip that it leaves on time for" {
+  trips = [
+    assigned("n", "A 8:00, C 8:10, D 8:12"),
+    assigned("m", "D 8:12, C 8:14, A 8:24"),
+    assigned("p", "A 8:24, C 8:34, D 8:36"),
+    assigned("q", "D 8:36, C 8:38, A 8:48"),
+  ]
+
+  bus = timeline_of(trips, doors("A 8:05-8:06, C 8:16, D 8:18, D 8:35-8:36, C 8:38, A 8:48-8:49"))
+  expect bus.tap("8:16:10") == "n C2 observed"
+  expect bus.tap("8:35:30") == "q D1 observed"
+  expect bus.tap("8:38:10") == "q C2 observed"
+}
