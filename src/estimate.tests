@@ -773,3 +773,80 @@ test "a bus that sits out a round trip is on the trip that it leaves on time for
   expect bus.tap("8:35:30") == "q D1 observed"
   expect bus.tap("8:38:10") == "q C2 observed"
 }
+
+type Offset = Int where -120 <= it <= 120
+type Early = Int where 0 <= it <= 600
+
+// Each tap at open doors is observed at the call that the bus was really at.
+fn expect_true_calls(trips: [Assignment], truth: [(Call, Instant, Instant)]) {
+  log = truth.map(
+    ((call, opened, closed)) => opening_at(trips[call.run], call.stop, opened, closed)
+  )
+  bus = timeline_of(trips, log)
+  for (call, opened, closed) in truth {
+    trip = trips[call.run].trip
+    for time in [opened, closed] {
+      expect describe(bus.match_at(time))
+        == "{trip.id} {trip.stops[call.stop].stop_id}{call.stop + 1} observed"
+    }
+  }
+}
+
+test "a bus that leaves on time keeps its trips, whichever it misses and however early it gets in" (
+  is_circuit: Bool,
+  misses_round_trip: [Bool; 10],
+  early: Early,
+  offsets: [(Offset, Offset); 20],
+  skips_second_stop: [Bool; 20],
+  waits_with_doors_open: Bool,
+) {
+  trips = half_hourly(20, is_circuit)
+  var truth = List<(Call, Instant, Instant)>()
+  for run, trip in trips {
+    if misses_round_trip[run / 2] { continue }
+    leaves = trip.departs() + offsets[run].0
+    var boards = leaves - 20
+    if run > 0 and not misses_round_trip[(run - 1) / 2] {
+      arrives = trips[run - 1].arrives() - early
+      if waits_with_doors_open {
+        boards = arrives
+      } else {
+        truth.push((Call { run, stop: 0 }, arrives, arrives + 20))
+      }
+    }
+
+    truth.push((Call { run, stop: 0 }, boards, leaves))
+    for stop in (if skips_second_stop[run] { 2 } else { 1 })..3 {
+      reached = trip.departs() + stop * 5 * minute + offsets[run].1
+      truth.push((Call { run, stop }, reached, reached + 20))
+    }
+  }
+
+  expect_true_calls(trips, truth)
+}
+
+type EarlyRun = Int where 0 <= it <= 8
+
+// It makes up five minutes in each layover, so it may well leave just when a later trip is due out.
+test "a bus that's held up on the way keeps its trips, even if it's more than a trip late" (
+  is_circuit: Bool,
+  held_on: EarlyRun,
+  held_for: Minutes,
+) {
+  trips = half_hourly(12, is_circuit)
+  var truth = List<(Call, Instant, Instant)>(), now = at("7:59")
+  for run, trip in trips {
+    leaves = max(trip.departs(), now + 20)
+    truth.push((Call { run, stop: 0 }, now, leaves))
+    now = leaves + if run == held_on { held_for * minute } else { 0 }
+    for stop in 1..3 {
+      now += 5 * minute
+      truth.push((Call { run, stop }, now, now + 20))
+    }
+
+    now += 15 * minute
+  }
+
+  truth.push((Call { run: 11, stop: 3 }, now, now + 20))
+  expect_true_calls(trips, truth)
+}
