@@ -156,7 +156,10 @@ The proofs stop at these, which are only tested:
 
 Loading isn't proved free of panics. Its indexes and arithmetic are checked as it runs, before the server listens.
 
-The tests are examples, generated logs, generated buses whose true trips are known (early, late, looping, parked or with no fix), and comparisons of the alignment's search and the clock error's with exhaustive ones. Generated buses and the simulated agency are also answered with and without `pickup_type`, and the answers compared. test/reload.py overlaps a long reload with other requests. test/agency.py also runs the built server on a simulated agency, where over 99.9% of taps at logged openings get their true trip and stop. The misses are on loops and short circuits, where a hold-up can look just like going round without stopping. Where the log has lost the opening, about 92% get the right trip but only 23% the right stop, so treat an inferred stop with care. If the lost opening was at a terminal, about 45% get the right trip, since those buses often get there sooner than the timetable's running time. The script then removes every check, and finds the errors again from 100 taps a bus. With the suggested checks, over 99.9% of those taps at logged openings are right where the reader drifts under 15 seconds a day, and about 99.8% over all readers, which drift up to 40.
+The tests are examples, generated logs, generated buses whose true trips are known (early, late, looping, parked, missing trips or with no fix), and comparisons of the alignment's search and the clock error's with exhaustive ones. Generated buses and the simulated agency are also answered with and without `pickup_type`, and the answers compared. test/reload.py overlaps a long reload with other requests. test/agency.py also runs the built server on a simulated agency, where over 99.9% of taps at logged openings get their true trip and stop. The misses are on loops and short circuits, where a hold-up can look just like going round without stopping. Where the log has lost the opening, about 92% get the right trip but only 23% the right stop, so treat an inferred stop with care. If the lost opening was at a terminal, about 45% get the right trip, since those buses often get there sooner than the timetable's running time. The script then removes every check, and finds the errors again from 100 taps a bus. With the suggested checks, over 99.9% of those taps at logged openings are right where the reader drifts under 15 seconds a day, and about 99.8% over all readers, which drift up to 40.
+
+### A late bus, or a missed trip
+The log can't prove that a trip was missed. So a bus that leaves a trip's first stop within two minutes of its time, and is as punctual where its doors next open, is on that trip and not an earlier one. The exception is a bus that was already that late, or within ten minutes of it, where it was last seen before that stop. **A bus that's suddenly a whole trip late is taken to have missed one,** and its riders are `observed` on later trips than their own. That includes a bus that starts its day so late.
 
 ### Where a layover can still get the wrong trip
 If a middle stop is within 75 m of the terminal, or the route passes the terminal before ending there, the log can't always tell that stop from the layover. Layover boardings can still be `observed` at it, on the arriving trip, if their opening lasts two minutes or less or closes before the trip is due in. The same goes if one of the departing trip's openings is taken for the arriving trip's, as at a stop that both serve. On a circuit, an opening that's put at the arriving trip's first stop stays there.
@@ -164,4 +167,4 @@ If a middle stop is within 75 m of the terminal, or the route passes the termina
 The other way round, that stop's own riders can go to the departing trip. They always do if the bus is held there for over two minutes, until it's due in, and the log has it nowhere else on the rest of the trip.
 
 ## The code
-In src/, main and protocol handle datagrams, and records loads the files, with timetable and data_file. For each vehicle, align puts door openings at stops by their places, estimate places the other openings and fills in the time between, layover moves long waits at a terminal to the departing trip, and timeline keeps the result in order and answers from it, at the stop where timetable says that the rider could board. reader_clock corrects a tap's time first. drift judges a reader by how its taps fit door_times, and live holds the records in use and swaps them at a reload. evidence states the rules, and src/proofs/ shows why the estimates keep them. NOTES.md has the finer rules.
+In src/, main and protocol handle datagrams, and records loads the files, with timetable and data_file. For each vehicle, align puts door openings at stops by their places, departure keeps a bus that leaves on time off earlier trips, estimate places the other openings and fills in the time between, layover moves long waits at a terminal to the departing trip, and timeline keeps the result in order and answers from it, at the stop where timetable says that the rider could board. reader_clock corrects a tap's time first. drift judges a reader by how its taps fit door_times, and live holds the records in use and swaps them at a reload. evidence states the rules, and src/proofs/ shows why the estimates keep them. NOTES.md has the finer rules.

@@ -6,19 +6,24 @@
 // each opening that it explains, and loses for distance from the stop and for changes in the bus's
 // delay. Skipping a stop is free, and so is being steadily late.
 import ./assignment { Assignment, is_layover }
+import ./departure { Departure }
 import ./instant { Instant, Seconds, hour, minute }
 import ./place { Place }
 
 const max_meters_from_stop = 75
 const usual_early: Seconds = 3 * minute
 const max_early: Seconds = 30 * minute
-const max_late: Seconds = 4 * hour
+pub const max_late: Seconds = 4 * hour
 
 // An opening earns more than the most that it can cost, so no delay is too odd to believe if
 // there's no other way to explain it.
 const points_per_opening = 1200
 const cost_per_meter = 2
 const max_surprise_cost = 1000
+
+// The search runs twice. The outline settles which trips the bus drove, and the detail then fits
+// each opening in between its neighbours.
+type Stage = outline | detail
 
 // `place` is none if the bus had no fix on its position.
 pub data Opening { opened: Instant, closed: Instant, place: Place? }
@@ -36,7 +41,16 @@ data PlannedCall { call: Call, place: Place, from: Instant, until: Instant, slac
 data Link { opening: Size, call: Size, previous: Size? }
 
 // An alignment of the openings so far, which last has the doors close at `call` at this time.
-data Path { last_link: Size?, call: Size, closed: Instant, score: Int }
+// `earlier_delay` is how late it had the bus before that stop, if it had it anywhere, and
+// `departures` counts the on-time departures up to its last link.
+data Path {
+  last_link: Size?,
+  call: Size,
+  closed: Instant,
+  score: Int,
+  earlier_delay: Seconds? = none,
+  departures: Size = 0,
+}
 
 pub spec fn Call.is_before(self, other: Call) -> Bool {
   @run < other.run or (@run == other.run and @stop < other.stop)
@@ -46,9 +60,9 @@ pub spec fn Call.is_in(self, assignments: [Assignment]) -> Bool {
   @run < assignments.size and @stop < assignments[@run].trip.stops.size
 }
 
-pub fn Opening.is_near(self, stop: Place) -> Bool {
-  @place is some(bus) and stop.meters_to(bus).round() <= 75.0
-}
+fn are_near(stop: Place, other: Place) -> Bool { stop.meters_to(other).round() <= 75.0 }
+
+pub fn Opening.is_near(self, stop: Place) -> Bool { @place is some(bus) and are_near(stop, bus) }
 
 pub spec fn moves_forward(calls: [Call?]) -> Bool {
   every i in 0..calls.size {
@@ -149,21 +163,41 @@ fn expected_arrival(calls: [PlannedCall], path: Path, at: Size) -> Instant {
 
 // The cost of finding the bus at a call at this time, after `path`. Beyond ten minutes one surprise
 // is hardly worse than another, so a breakdown can be believed.
-fn surprise_cost(calls: [PlannedCall], path: Path, at: Size, opened: Instant) -> Int {
+fn surprise_cost(calls: [PlannedCall], path: Path, at: Size, opened: Instant, stage: Stage) -> Int {
   target = calls[at]
   arrives = expected_arrival(calls, path, at)
   waits_for_its_time = target.call.stop == 0 or target.from < target.until
   leaves = if waits_for_its_time { max(arrives, target.until) } else { arrives }
   surprise = (opened - opened.clamp(arrives, leaves)).abs()
 
-  // Buses seldom run very early, so getting further ahead than usual costs extra.
-  too_early = max(min(arrives, target.from - usual_early) - opened, 0)
+  // Buses seldom run very early, so getting further ahead than usual costs extra. The outline lets
+  // a bus off for getting in early, or over a day it would be cheaper to be a whole trip late.
+  origin = calls[path.call].call
+  gets_in = origin.stop > 0 and target.call == Call { run: origin.run + 1, stop: 0 }
+  is_let_off = gets_in and stage is :outline
+  too_early = if is_let_off { 0 } else { max(min(arrives, target.from - usual_early) - opened, 0) }
   min(min(surprise, 10 * minute) + surprise / 20 + 2 * too_early, max_surprise_cost)
 }
 
 // Before any opening, the bus is taken to be ready on time for its first trip.
 fn first_path(calls: [PlannedCall]) -> Path {
   Path { last_link: none, call: 0, closed: calls.first()?.from else 0, score: 0 }
+}
+
+fn Path.is_at(self, calls: [PlannedCall], stop: Place) -> Bool {
+  @last_link is not none and are_near(calls[@call].place, stop)
+}
+
+// Returns how late the bus was where it was last seen before this stop, if it was seen.
+fn Path.delay_before(self, calls: [PlannedCall], stop: Place) -> Seconds? {
+  if @last_link is none or @is_at(calls, stop) { return @earlier_delay }
+  calls[@call].delay(@closed)
+}
+
+// Each of `departures` since the path's last link has a say, so leaving out their openings is no
+// way around them.
+fn Path.may_reach(self, calls: [PlannedCall], departures: [Departure], call: Call) -> Bool {
+  departures[@departures..].all(left => left.allows(call, @delay_before(calls, left.place)))
 }
 
 // Drops each path that can never overtake a better one that's no further along. Later openings are
@@ -188,24 +222,31 @@ fn count_up_to(paths: [Path], call: Size) -> Size {
   paths.partition_point(path => path.call <= call)
 }
 
-// Returns the best path to go on from, and its score once it has paid for the delay.
-fn best_way_to(calls: [PlannedCall], paths: [Path], at: Size, opened: Instant) -> (Path, Int) {
+// Returns the best allowed path to go on from, and its score once it has paid for the delay.
+fn best_way_to(
+  calls: [PlannedCall],
+  paths: [Path],
+  at: Size,
+  opened: Instant,
+  stage: Stage,
+  is_allowed: fn(Path) -> Bool,
+) -> (Path, Int)? {
   proved require are_in_order(paths)
-  claim paths.has(result.0) and result.0.call <= at
+  claim if result is some((path, _)) { paths.has(path) and path.call <= at }
 
   var best: (Path, Int)? = none
   for path in reverse paths[..count_up_to(paths, at)] {
-    score = path.score - surprise_cost(calls, path, at, opened)
+    score = path.score - surprise_cost(calls, path, at, opened, stage)
     if best is some((_, to_beat)) {
       // If an earlier path were that much better than this one, this one would have been dropped.
       if path.score + max_surprise_cost <= to_beat { break }
       if score < to_beat { continue }
     }
 
-    best = (path, score)
+    if is_allowed(path) { best = (path, score) }
   }
 
-  best else panic("a path that's no further than the first open call is always kept")
+  best
 }
 
 // Each link is to a nearby stop, and follows one for an earlier opening that's no further along.
@@ -232,6 +273,8 @@ spec fn Path.ends_within(self, links: [Link], count: Int) -> Bool {
 fn search(
   assignments: [Assignment],
   openings: [Opening],
+  departures: [Departure],
+  stage: Stage,
   may_be_at: fn(Size, Call) -> Bool,
 ) -> List<Call?> {
   claim is_alignment(result, assignments, openings)
@@ -248,6 +291,15 @@ fn search(
       first_open += 1
     }
 
+    // This only saves time, by closing the calls that a departure leaves no path a way to reach.
+    passed = departures[..departures.partition_point(left => left.opening <= index)]
+    if passed.last() is some(left) and left.opening == index {
+      latest = paths.filter_map(path => path.delay_before(calls, left.place)).max()
+      while first_open < calls.size and not left.allows(calls[first_open].call, latest) {
+        first_open += 1
+      }
+    }
+
     drop_hopeless(edit paths, first_open)
     var extended = List<Path>()
     for at in first_open..calls.size {
@@ -259,12 +311,17 @@ fn search(
       if calls[at].call.stop == 0 and delay < -max_early { break }  // So are all later trips.
       if not may_be_at(index, calls[at].call) { continue }
       points = points_at(calls, at, opening) else continue
-      (best, score) = best_way_to(calls, paths, at, opening.opened)
+      (best, score) = best_way_to(calls, paths, at, opening.opened, stage, path => {
+        path.may_reach(calls, passed, calls[at].call)
+      }) else continue
+
       extended.push(Path {
         last_link: links.size,
         call: at,
         closed: opening.closed,
         score: score + points,
+        earlier_delay: best.delay_before(calls, calls[at].place),
+        departures: passed.size,
       })
 
       links.push(Link { opening: index, call: at, previous: best.last_link })
@@ -334,8 +391,10 @@ pub fn align(assignments: [Assignment], openings: [Opening]) -> List<Call?> {
   // Each place that the bus stands counts once, and any more openings there are fitted in later.
   // Otherwise cleaning a bus in a garage beside a stop would outweigh a whole trip.
   repeats = List.filled_by(openings.size, index => is_repeat(openings, index))
-  rooms = rooms_in(search(assignments, openings, (index, _) => not repeats[index]))
-  search(assignments, openings, (index, call) => rooms[index].has(call))
+  departures = departure.on_time(assignments, openings)
+  outline = search(assignments, openings, departures, :outline, (index, _) => not repeats[index])
+  rooms = rooms_in(outline)
+  search(assignments, openings, departures, :detail, (index, call) => rooms[index].has(call))
 }
 
 // An opening keeps its own call. If it only has a guess, it gets one of the calls or the guesses.

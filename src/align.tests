@@ -75,9 +75,35 @@ test "running up to three minutes early is as likely as running late" {
   expect aligned(loop_trip, doors("B 8:08:05")) == "t4"
 }
 
-test "a bus that's a whole circuit late stays on its own trip" {
-  expect aligned(circuits(), doors("A 8:20, B 8:25, C 8:30, A 8:40, B 8:45, A 9:00, C 9:10"))
-    == "x1 x2 x3 y1 y2 z1 z3"
+test "a bus that's a whole circuit late stays on its own trip, unless it's suddenly that late" {
+  rest = "B 8:25, C 8:30, A 8:40, B 8:45, A 9:00, C 9:10"
+  expect aligned(circuits(), doors("A 8:17, {rest}")) == "x1 x2 x3 y1 y2 z1 z3"
+  expect aligned(circuits(), doors("A 8:20, {rest}")) == "y1 y2 y3 z1 z2 z4 -"
+}
+
+test "a bus leaves on time if its doors close within two minutes, and so next open elsewhere" {
+  (start, first) = each(
+    ("A 8:10-8:17:59, B 8:25", "x1 x2"),
+    ("A 8:10-8:18, B 8:25", "y1 y2"),
+    ("A 8:10-8:22, B 8:25", "y1 y2"),
+    ("A 8:10-8:22:01, B 8:25", "x1 x2"),
+    ("A 8:20, B 8:22:59", "x1 x2"),
+    ("A 8:20, B 8:23", "y1 y2"),
+    ("A 8:20, B 8:27", "y1 y2"),
+    ("A 8:20, B 8:27:01", "x1 x2"),
+    ("A 8:20, A 8:23, ? 8:24, B 8:25", "y1 y1 - y2"),
+    ("A 8:20, Z 8:24, B 8:25", "x1 - x2"),
+  )
+
+  // The bus goes round three times, so it's taken to be late wherever it may be.
+  log = doors("{start}, C 8:31, A 8:43, B 8:48, C 8:53, A 9:03, B 9:08, C 9:13")
+  expect aligned(circuits(), log).starts_with(first)
+}
+
+test "a bus that seems to leave on time can be a trip late if it was within ten minutes of that" {
+  rest = "A 8:25, A 8:39-8:40, B 8:45, C 8:50, A 9:00, B 9:05, C 9:10"
+  expect aligned(circuits(), doors("A 8:00, C 8:19-8:20, {rest}")) == "x1 x3 y1 y1 y2 y3 z1 z2 z3"
+  expect aligned(circuits(), doors("A 8:00, C 8:19-8:19:59, {rest}")) == "x1 x3 y1 z1 z2 z3 z4 - -"
 }
 
 test "a trip that wasn't driven is passed over" {
@@ -165,7 +191,7 @@ fn best_score(calls: [PlannedCall], openings: [Opening], path: Path) -> Int {
 }
 
 fn step(calls: [PlannedCall], path: Path, call: Size, opening: Opening) -> Path? {
-  cost = surprise_cost(calls, path, call, opening.opened)
+  cost = surprise_cost(calls, path, call, opening.opened, :detail)
   score = path.score + (try points_at(calls, call, opening)) - cost
   Path { last_link: none, call, closed: opening.closed, score }
 }
@@ -259,7 +285,7 @@ test "the search finds as good an alignment as trying them all" (log: [(Street, 
   calls = plan_calls(trips)
   start = first_path(calls)
   var path = start
-  for index, found in search(trips, openings, (_, _) => true) {
+  for index, found in search(trips, openings, [], :detail, (_, _) => true) {
     call = calls.find_where(planned => found == planned.call) else continue
     expect call >= path.call
     path = step(calls, path, call, openings[index]) else panic("the opening can't be there")

@@ -825,6 +825,18 @@ test "a bus that leaves on time keeps its trips, whichever it misses and however
   expect_true_calls(trips, truth)
 }
 
+test "getting in early doesn't make a bus seem to have been late before its first on-time departure" {
+  trips = half_hourly(20, true)
+  var truth = List<(Call, Instant, Instant)>()
+  for run in 1..20 {
+    leaves = trips[run].departs() + if run == 1 { 3 * minute } else { 0 }
+    truth.push((Call { run, stop: 0 }, leaves - 10 * minute, leaves))
+    truth.push((Call { run, stop: 1 }, leaves + 5 * minute, leaves + 5 * minute + 20))
+  }
+
+  expect_true_calls(trips, truth)
+}
+
 type EarlyRun = Int where 0 <= it <= 8
 
 // It makes up five minutes in each layover, so it may well leave just when a later trip is due out.
