@@ -862,3 +862,16 @@ test "a bus that's held up on the way keeps its trips, even if it's more than a 
   truth.push((Call { run: 11, stop: 3 }, now, now + 20))
   expect_true_calls(trips, truth)
 }
+
+const four_stops = "A 8:00, B 8:05, C 8:10, D 8:15"
+
+test "a late bus's pickup at a moved stop, or with no fix, doesn't begin its layover" {
+  bus = bus_to_terminal(four_stops, "A 7:59-8:00, B 8:05, {each("C+100", "?")} 8:13, D 8:18-8:30")
+  expect bus.tap("8:13:10") == "n C3 inferred"
+  expect bus.tap("8:20") == "s D1 observed"
+}
+
+test "an opening with no fix still begins the layover if the next at the terminal is long after" {
+  bus = bus_to_terminal(four_stops, "A 7:59-8:00, B 8:05, ? 8:14-8:15, D 8:28-8:30")
+  expect bus.tap("8:14:30") == "s D1 inferred"
+}

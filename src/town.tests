@@ -16,8 +16,11 @@ pub fn at(text: Str) -> Instant {
 
 pub fn place_along(meters: Int) -> Place { Place(45.0 + F64(meters) / 111_195.0, -75.0) }
 
-pub fn place_of(stop_id: Str) -> Place {
-  place_along(if stop_id == "X" { 1460 } else { 500 * (Int(stop_id[0]) - Int('A')) })
+// A name such as C+100 is that many meters past a stop, and C-40 is short of it.
+pub fn place_of(name: Str) -> Place {
+  stop = if name[0] == 'X' { 1460 } else { 500 * (Int(name[0]) - Int('A')) }
+  if name.size == 1 { return place_along(stop) }
+  place_along(stop + (name[1..].to_int() else panic("that isn't a distance")))
 }
 
 // `stops` is written as "A 8:00, B 8:05-8:10", where B has a wait. They're numbered from 1.
