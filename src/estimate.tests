@@ -875,3 +875,42 @@ test "an opening with no fix still begins the layover if the next at the termina
   bus = bus_to_terminal(four_stops, "A 7:59-8:00, B 8:05, ? 8:14-8:15, D 8:28-8:30")
   expect bus.tap("8:14:30") == "s D1 inferred"
 }
+
+type Pickup = Int where 0 <= it <= 120
+type LastLeg = Int where 150 <= it <= 600  // The timetable has five minutes.
+
+test "however late a bus is, its riders are on the arriving trip until it's seen to drive in" (
+  lost: Minutes,
+  dwell: Pickup,
+  drive: LastLeg,
+  has_fix: Bool,
+  picks_up_before: Bool,
+  next_bay: Bool,
+) {
+  trips = [
+    assigned("n", four_stops),
+    assigned("s", "{if next_bay { "D+100" } else { "D" }} 8:30, A 8:45"),
+  ]
+  opened = at("8:10") + lost * minute
+  pickup = Opening {
+    opened,
+    closed: opened + dwell,
+    place: if has_fix { place_of("C+100") } else { none },
+  }
+
+  arrives = pickup.closed + drive
+  var log = doors("A 7:59-8:00, B 8:05")
+  if picks_up_before {
+    log.push(Opening { ..pickup, opened: opened - 90, closed: opened - 70 })
+  }
+
+  log += [pickup, Opening { opened: arrives, closed: arrives + 20, place: place_of("D") }]
+
+  bus = timeline_of(trips, log)
+  for time in at("8:00")..=pickup.closed by 10 { expect bus.match_at(time)?.trip_id == "n" }
+  for time in [pickup.opened, pickup.closed] {
+    expect describe(bus.match_at(time)) == "n C3 inferred"
+  }
+
+  expect bus.match_at(arrives)?.trip_id == "s"
+}
