@@ -26,6 +26,8 @@ None.
 - Doors that open again within 75 m of where they last did count once in working out the bus's route. So a garage beside a stop doesn't outweigh a trip.
 - An opening that can't be aligned, such as one with no fix, is put at the stop where the rest of the log has the bus when the doors open. The bus stays there until they close, and its taps are inferred.
 - Such an opening is at the end of the trip instead, and may begin the layover, if the doors are mostly open after the bus should be halfway from its last stop but one. That can make the bus early by up to ten minutes or half the trip, whichever is less.
+- But one of two minutes or less, with no fix or near none of the trip's stops, stays on the arriving trip if the doors next open at the layover's terminal after half to twice the timetable's running time from the last stop but one. That's counted from when its doors close, with the ends included. The terminal is the arriving trip's last stop or the departing trip's first.
+- Any such short openings just before it stay on the arriving trip too. None of them does if an earlier opening has begun the layover, by being at the terminal or by lasting over two minutes (rule 3).
 - Where a layover follows, an opening belongs to it, and not to a middle stop of the arriving trip, if it's within 75 m of that trip's last stop, lasts over two minutes and closes no earlier than the trip is due in, and no later opening on that trip is over 75 m from its last stop. An opening with no fix doesn't count as near or far. The trip's later openings go to the layover too, and an opening at its first stop stays there.
 - For that rule, an opening that's near no stop is on the arriving trip if its time puts it at a middle stop, and either the next trip isn't due out yet or the bus is seen again on the arriving trip or at the terminal.
 - If the next opening is on the same trip and within ten minutes, the stops in between were skipped, and a tap on the way goes to the stop where the doors last opened.

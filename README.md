@@ -166,5 +166,7 @@ If a middle stop is within 75 m of the terminal, or the route passes the termina
 
 The other way round, that stop's own riders can go to the departing trip. They always do if the bus is held there for over two minutes, until it's due in, and the log has it nowhere else on the rest of the trip.
 
+An opening of two minutes or less, with no fix or near no stop, stays on the arriving trip if the doors next open at the terminal after half to twice the timetable's running time from the last stop but one. **Only that time tells a late bus's last pickup from the start of its layover.** So the pickup's riders can still go to the departing trip if it lasts longer, if the drive takes more or less than that, or if the terminal's opening is lost or has no fix. And if a layover begins with such an opening, and the doors open again after about that time, its first riders go to the arriving trip.
+
 ## The code
-In src/, main and protocol handle datagrams, and records loads the files, with timetable and data_file. For each vehicle, align puts door openings at stops by their places, departure keeps a bus that leaves on time off earlier trips, estimate places the other openings and fills in the time between, layover moves long waits at a terminal to the departing trip, and timeline keeps the result in order and answers from it, at the stop where timetable says that the rider could board. reader_clock corrects a tap's time first. drift judges a reader by how its taps fit door_times, and live holds the records in use and swaps them at a reload. evidence states the rules, and src/proofs/ shows why the estimates keep them. NOTES.md has the finer rules.
+In src/, main and protocol handle datagrams, and records loads the files, with timetable and data_file. For each vehicle, align puts door openings at stops by their places, departure keeps a bus that leaves on time off earlier trips, estimate places the other openings and fills in the time between, layover moves long waits at a terminal to the departing trip and keeps late pickups off it, and timeline keeps the result in order and answers from it, at the stop where timetable says that the rider could board. reader_clock corrects a tap's time first. drift judges a reader by how its taps fit door_times, and live holds the records in use and swaps them at a reload. evidence states the rules, and src/proofs/ shows why the estimates keep them. NOTES.md has the finer rules.

@@ -371,12 +371,13 @@ pub fn locate(assignments: [Assignment], openings: [Opening]) -> List<Call?> {
   settled = layover.settle(assignments, openings, trusted)
   proof layover.settling_keeps_calls(by_place, trusted, settled)
   realigned = List.filled_by(settled.size, i => if aligned[i] is none { none } else { settled[i] })
-  calls = if realigned == aligned {
+  guessed = if realigned == aligned {
     placed
   } else {
     place_by_time(assignments, openings, realigned)
   }
 
+  calls = layover.keep_pickups_out(assignments, openings, realigned, guessed)
   located = layover.settle(assignments, openings, calls)
   proof layover.settling_keeps_calls(by_place, calls, located)
   located

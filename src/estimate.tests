@@ -914,3 +914,34 @@ test "however late a bus is, its riders are on the arriving trip until it's seen
 
   expect bus.match_at(arrives)?.trip_id == "s"
 }
+
+test "a pickup lasts two minutes at most, and is half to twice the running time from the terminal" {
+  (log, expected) = each(
+    ("? 8:14-8:15, D 8:17:29", "s D1"),
+    ("? 8:14-8:15, D 8:17:30", "n C3"),
+    ("? 8:14-8:15, D 8:25", "n C3"),
+    ("? 8:14-8:15, D 8:25:01", "s D1"),
+    ("? 8:13-8:15, D 8:20", "n C3"),
+    ("? 8:12:59-8:15, D 8:20", "s D1"),
+    ("? 8:14-8:15, ? 8:20-8:30", "s D1"),
+  )
+  bus = bus_to_terminal(four_stops, "A 7:59-8:00, B 8:05, {log}")
+  expect bus.tap("8:14:30") == "{expected} inferred"
+}
+
+test "a short opening with no fix doesn't undo a layover that has begun" {
+  (stops, log) = each(
+    (four_stops, "D 8:15, ? 8:24, D 8:29-8:30"),
+    (four_stops, "? 8:14-8:22, ? 8:24, D 8:29-8:30"),
+    (beside_terminal, "D 8:10-8:20, Z 8:24, D 8:25-8:30"),
+  )
+  bus = bus_to_terminal(stops, "A 7:59-8:00, B 8:05, {log}")
+  expect bus.tap(each("8:15:10", "8:24:10")).starts_with("s D1")
+}
+
+test "an opening with no fix before a bus enters service isn't a pickup on its last trip" {
+  trips = [assigned("n", four_stops), assigned("s", "D 15:00, A 15:15")]
+  bus = timeline_of(trips, doors("C 8:10, ? 14:50, D 14:55"))
+  expect bus.tap("12:00") == "out of service"
+  expect bus.tap("14:50:10") == "s D1 inferred"
+}

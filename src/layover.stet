@@ -1,5 +1,6 @@
-// Tells a layover from a middle stop that's beside the terminal, or an earlier pass of it. The
-// alignment's scores can't always do that, so a long wait there is taken to be the layover.
+// Decides when a layover begins, where the alignment's scores and the estimates can't. A long wait
+// at the terminal is the layover, and not a middle stop that's beside it or an earlier pass of it.
+// A short opening at no stop isn't, if the bus then takes the usual time to drive in.
 import ./align { Call, Opening }
 import ./assignment { Assignment, has_layover_after }
 import ./evidence { Evidence }
@@ -93,4 +94,58 @@ pub proof fn settling_keeps_calls(known: Evidence, calls: [Call?], settled: [Cal
       if Evidence { ..known, calls }.is_layover_opening(i, run) { known.is_layover_opening(i, run) }
     }
   }
+}
+
+// If this is a pickup at no stop, and the doors next open at the terminal after about the running
+// time from the last stop but one, returns that stop.
+fn stop_before_drive_in(
+  trips: [Assignment],
+  pickup: Opening,
+  next: Opening,
+  reached: Call,
+) -> Call? {
+  claim if result is some(call) { call.is_in(trips) }
+
+  run = if reached.stop == 0 { try Size.of(reached.run - 1) } else { reached.run }
+  if not has_layover_after(trips, run) { return none }
+  stops = trips[run].trip.stops
+  last = stops.size - 1
+  if reached < Call { run, stop: last } or stops.any(stop => pickup.is_near(stop.place)) {
+    return none
+  }
+
+  due = stops[last].arrival - stops[last - 1].departure
+  taken = next.opened - pickup.closed
+  if due <= 2 * taken and taken <= 2 * due { Call { run, stop: last - 1 } } else { none }
+}
+
+// `placed` has the aligned openings' calls, and guesses for the rest. Takes a guess back to the
+// arriving trip if the bus had yet to drive in, along with the pickups that led up to it. A layover
+// that began before those isn't undone.
+pub fn keep_pickups_out(
+  trips: [Assignment],
+  openings: [Opening],
+  aligned: [Call?],
+  placed: [Call?],
+) -> List<Call?> {
+  proved require Evidence { trips, openings, calls: aligned }.is_valid()
+  proved require Evidence { trips, openings, calls: placed }.is_valid()
+  claim Evidence { trips, openings, calls: result }.is_valid()
+  claim every i, call in aligned { call is none or result[i] == call }
+
+  var guesses = copy placed, furthest: Call? = none
+  for index in reverse 0..guesses.size {
+    opening = openings[index]
+    if aligned[index] is not none or opening.closed - opening.opened > max_dwell {
+      furthest = none
+    } else if aligned.get(index + 1) is some(some(reached)) {
+      furthest = stop_before_drive_in(trips, opening, openings[index + 1], reached)
+    }
+
+    if furthest is some(limit) {
+      guesses[index] = guesses[index].map(guess => min(guess, limit))
+    }
+  }
+
+  align.fill_in(aligned, guesses)
 }
