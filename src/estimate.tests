@@ -945,3 +945,22 @@ test "an opening with no fix before a bus enters service isn't a pickup on its l
   expect bus.tap("12:00") == "out of service"
   expect bus.tap("14:50:10") == "s D1 inferred"
 }
+
+// From 8:30, the doors open for a minute in every two, at each of these places by turns.
+fn garage_moves(count: Size, places: [Place]) -> List<Opening> {
+  List.filled_by(count, i => {
+    opened = at("8:30") + 2 * minute * i
+    Opening { opened, closed: opened + minute, place: places[i % places.size] }
+  })
+}
+
+test "a bus that's moved around a garage beside a stop keeps the trips that it drove on time" {
+  trips = [assigned("n", four_stops), assigned("m", "D 8:16, E 8:20")]
+  log = doors("A 7:59-8:00, B 8:05, C 8:10, D 8:15")
+  one = timeline_of(trips[..1], log + garage_moves(3, [place_of("B+40"), place_of("B-40")]))
+  expect one.tap("8:10:10") == "n C3 observed"
+  expect one.tap("8:30:30") == "out of service"
+
+  moves = garage_moves(9, [place_of("B+40"), place_of("B+120")])
+  expect timeline_of(trips, log + doors("E 8:20") + moves).tap("8:15:10") == "m D1 observed"
+}
