@@ -964,3 +964,39 @@ test "a bus that's moved around a garage beside a stop keeps the trips that it d
   moves = garage_moves(9, [place_of("B+40"), place_of("B+120")])
   expect timeline_of(trips, log + doors("E 8:20") + moves).tap("8:15:10") == "m D1 observed"
 }
+
+type Moves = Int where 0 <= it <= 60
+type Spot = Int where -130 <= it <= 130
+type Route = straight | with_loop | with_close_stops | ending_beside_a_stop
+
+test "trips that ran on time keep every answer, however the bus is moved around a garage later" (
+  route: Route,
+  returns: Bool,
+  offsets: [Offset; 8],
+  garage: Street,
+  spots: [Spot; 3],
+  count: Moves,
+) {
+  out = match route {
+    :straight => "A 7:00, B 7:05, C 7:10, D 7:15"
+    :with_loop => "A 7:00, B 7:05, C 7:10, B 7:15, D 7:20"
+    :with_close_stops => "A 7:00, B-80 7:05, B+80 7:10, D 7:15"
+    :ending_beside_a_stop => "A 7:00, B 7:05, X 7:10, D 7:15"
+  }
+
+  trips = [assigned("n", out), assigned("s", "D 7:45, C 7:50, B+100 7:55, A 8:00")]
+  driven = trips[..if returns { 2 } else { 1 }]
+  var log = List<Opening>()
+  for trip in driven {
+    for stop, due in trip.trip.stops {
+      opened = due.arrival + offsets[log.size % 8] / 2
+      log.push(opening_at(trip, stop, opened, opened + 20))
+    }
+  }
+
+  moves = garage_moves(count, spots[..].map(spot => town.place_along(500 * garage + spot)))
+  (alone, bus) = (timeline_of(driven, log), timeline_of(driven, log + moves))
+  for time in at("6:25")..=log[log.size - 1].closed by 10 {
+    expect bus.match_at(time) == alone.match_at(time)
+  }
+}
