@@ -21,8 +21,8 @@ const points_per_opening = 1200
 const cost_per_meter = 2
 const max_surprise_cost = 1000
 
-// The search runs twice. The outline settles which trips the bus drove, and the detail then fits
-// each opening in between its neighbours.
+// The search runs twice. The outline settles which trips the bus drove, and counts each call once,
+// however often the doors open there. The detail then fits each opening in between its neighbours.
 type Stage = outline | detail
 
 // `place` is none if the bus had no fix on its position.
@@ -184,13 +184,15 @@ fn first_path(calls: [PlannedCall]) -> Path {
   Path { last_link: none, call: 0, closed: calls.first()?.from else 0, score: 0 }
 }
 
-fn Path.is_at(self, calls: [PlannedCall], stop: Place) -> Bool {
-  @last_link is not none and are_near(calls[@call].place, stop)
+// More openings at the call where the bus already is add nothing to the outline. Otherwise moving a
+// bus around a garage beside a stop would outweigh a whole trip.
+fn Path.has_counted(self, at: Size, stage: Stage) -> Bool {
+  stage is :outline and @call == at and @last_link is not none
 }
 
 // Returns how late the bus was where it was last seen before this stop, if it was seen.
 fn Path.delay_before(self, calls: [PlannedCall], stop: Place) -> Seconds? {
-  if @last_link is none or @is_at(calls, stop) { return @earlier_delay }
+  if @last_link is none or are_near(calls[@call].place, stop) { return @earlier_delay }
   calls[@call].delay(@closed)
 }
 
@@ -203,8 +205,8 @@ fn Path.may_reach(self, calls: [PlannedCall], departures: [Departure], call: Cal
 // Drops each path that can never overtake a better one that's no further along. Later openings are
 // all at `first_open` or beyond, so it doesn't matter how far short of there a path is.
 fn drop_hopeless(edit paths: List<Path>, first_open: Size) {
-  var best = paths[..count_up_to(paths, first_open)].max_by(path => path.score)?.score
-    else panic("the best path up to there is always kept")
+  short = paths[..paths.partition_point(path => path.call < first_open)]
+  var best = short.max_by(path => path.score)?.score else Int.min_value()
   paths.retain(path => {
     best = max(best, path.score)
     path.score + max_surprise_cost > best
@@ -236,14 +238,12 @@ fn best_way_to(
 
   var best: (Path, Int)? = none
   for path in reverse paths[..count_up_to(paths, at)] {
+    // If an earlier path were that much better than this one, this one would have been dropped.
+    if best is some((_, to_beat)) and path.score + max_surprise_cost <= to_beat { break }
+    if not is_allowed(path) { continue }
     score = path.score - surprise_cost(calls, path, at, opened, stage)
-    if best is some((_, to_beat)) {
-      // If an earlier path were that much better than this one, this one would have been dropped.
-      if path.score + max_surprise_cost <= to_beat { break }
-      if score < to_beat { continue }
-    }
-
-    if is_allowed(path) { best = (path, score) }
+    if best is some((_, to_beat)) and score < to_beat { continue }
+    best = (path, score)
   }
 
   best
@@ -312,7 +312,7 @@ fn search(
       if not may_be_at(index, calls[at].call) { continue }
       points = points_at(calls, at, opening) else continue
       (best, score) = best_way_to(calls, paths, at, opening.opened, stage, path => {
-        path.may_reach(calls, passed, calls[at].call)
+        not path.has_counted(at, stage) and path.may_reach(calls, passed, calls[at].call)
       }) else continue
 
       extended.push(Path {
@@ -355,6 +355,15 @@ fn is_repeat(openings: [Opening], index: Size) -> Bool {
     and last.is_near(here)
 }
 
+// Whether the doors last opened near the stop before this call, and are now nearer to its own.
+fn has_pulled_up(assignments: [Assignment], openings: [Opening], index: Size, call: Call) -> Bool {
+  stops = assignments[call.run].trip.stops
+  behind = stops.get(call.stop - 1)?.place else return false
+  here = openings[index].place else return false
+  openings[index - 1].is_near(behind)
+    and stops[call.stop].place.meters_to(here) < behind.meters_to(here)
+}
+
 // Where an opening can go without putting those on each side out of order. None is no limit.
 pub data Room { first: Call?, last: Call? }
 
@@ -389,10 +398,13 @@ pub fn align(assignments: [Assignment], openings: [Opening]) -> List<Call?> {
   claim is_alignment(result, assignments, openings)
 
   // Each place that the bus stands counts once, and any more openings there are fitted in later.
-  // Otherwise cleaning a bus in a garage beside a stop would outweigh a whole trip.
+  // Otherwise a bus that's standing could seem to pass the same stop on trip after trip.
   repeats = List.filled_by(openings.size, index => is_repeat(openings, index))
   departures = departure.on_time(assignments, openings)
-  outline = search(assignments, openings, departures, :outline, (index, _) => not repeats[index])
+  outline = search(assignments, openings, departures, :outline, (index, call) => {
+    not repeats[index] or has_pulled_up(assignments, openings, index, call)
+  })
+
   rooms = rooms_in(outline)
   search(assignments, openings, departures, :detail, (index, call) => rooms[index].has(call))
 }

@@ -178,22 +178,23 @@ test "an opening may be 75 m from its stop, 30 minutes early or four hours late"
 }
 
 // Tries every way to put the openings at calls or leave them out.
-fn best_score(calls: [PlannedCall], openings: [Opening], path: Path) -> Int {
+fn best_score(calls: [PlannedCall], openings: [Opening], path: Path, stage: Stage) -> Int {
   opening = openings.first() else return path.score
-  var best = best_score(calls, openings[1..], path)
+  var best = best_score(calls, openings[1..], path, stage)
   for call in path.call..calls.size {
-    if step(calls, path, call, opening) is some(next) {
-      best = max(best, best_score(calls, openings[1..], next))
+    if step(calls, path, call, opening, stage) is some(next) {
+      best = max(best, best_score(calls, openings[1..], next, stage))
     }
   }
 
   best
 }
 
-fn step(calls: [PlannedCall], path: Path, call: Size, opening: Opening) -> Path? {
-  cost = surprise_cost(calls, path, call, opening.opened, :detail)
+fn step(calls: [PlannedCall], path: Path, call: Size, opening: Opening, stage: Stage) -> Path? {
+  if path.has_counted(call, stage) { return none }
+  cost = surprise_cost(calls, path, call, opening.opened, stage)
   score = path.score + (try points_at(calls, call, opening)) - cost
-  Path { last_link: none, call, closed: opening.closed, score }
+  Path { last_link: 0, call, closed: opening.closed, score }
 }
 
 type Street = Int where 0 <= it <= 2
@@ -272,7 +273,7 @@ test "however a parked bus's doors are worked, the trips that it drove on time k
   }
 }
 
-test "the search finds as good an alignment as trying them all" (log: [(Street, Wait); 7]) {
+fn expect_best_alignment(log: [(Street, Wait)], stage: Stage) {
   // The last trip overlaps the one before it.
   trips =
     circuits() + [assigned("w", "C 11:30, B 11:50, A 12:10"), assigned("v", "A 11:40, C 11:45")]
@@ -285,11 +286,22 @@ test "the search finds as good an alignment as trying them all" (log: [(Street, 
   calls = plan_calls(trips)
   start = first_path(calls)
   var path = start
-  for index, found in search(trips, openings, [], :detail, (_, _) => true) {
+  for index, found in search(trips, openings, [], stage, (_, _) => true) {
     call = calls.find_where(planned => found == planned.call) else continue
     expect call >= path.call
-    path = step(calls, path, call, openings[index]) else panic("the opening can't be there")
+    path = step(calls, path, call, openings[index], stage) else panic("the opening can't be there")
   }
 
-  expect path.score == best_score(calls, openings, start)
+  expect path.score == best_score(calls, openings, start, stage)
+}
+
+test "the search finds as good an alignment as trying them all" (
+  log: [(Street, Wait); 7],
+  stage: Stage,
+) {
+  expect_best_alignment(log, stage)
+}
+
+test "the outline can count a later opening at the first open call in place of an earlier one" {
+  expect_best_alignment([(0, 9), (0, 11), (0, 10), (0, 11), (0, 0), (0, 0), (0, 0)], :outline)
 }
