@@ -1000,3 +1000,9 @@ test "trips that ran on time keep every answer, however the bus is moved around 
     expect bus.match_at(time) == alone.match_at(time)
   }
 }
+
+test "a second door doesn't send slow tappers to a stop that was skipped" {
+  log = doors("{each("A", "?")} 7:45-8:00, A 7:45:05-7:45:20, C 8:02")
+  bus = timeline_of([assigned("n", "A 8:00, B 8:01, C 8:02, D 8:03")], log)
+  expect bus.tap("8:00:40") == "n A1 inferred"
+}
