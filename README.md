@@ -106,7 +106,7 @@ All six files are CSV with a header, and sample/ has one of each. Other columns 
 | stops.txt (GTFS) | `stop_id`, `stop_lat`, `stop_lon` |
 | stop_times.txt (GTFS) | `trip_id`, `arrival_time`, `departure_time`, `stop_id`, `stop_sequence`, and optionally `pickup_type` |
 | assignments.csv | `service_day`, `vehicle`, `trip_id` |
-| doors.csv | `vehicle`, `opened`, `closed`, `lat`, `lon`. The place is blank if the bus had no fix |
+| doors.csv | `vehicle`, `opened`, `closed`, `lat`, `lon`. The place is blank if the bus had no fix. Each door may have its own row |
 | clocks.csv | `vehicle`, `checked_at`, `seconds_fast`, which is negative for a slow reader |
 
 They're read at the start, so restart the server to take up new records, other than clock checks. If one is wrong, it says where and exits with 2. A month of 1,000 buses (11.5 million openings) loads in about a minute and takes 1.4 GB, and one script then gets over 200,000 results a second. A `clock` request takes under a millisecond, and so does reloading 2,000 checks.
@@ -169,4 +169,4 @@ The other way round, that stop's own riders can go to the departing trip. They a
 An opening of two minutes or less, with no fix or near no stop, stays on the arriving trip if the doors next open at the terminal after half to twice the timetable's running time from the last stop but one. **Only that time tells a late bus's last pickup from the start of its layover.** So the pickup's riders can still go to the departing trip if it lasts longer, if the drive takes more or less than that, or if the terminal's opening is lost or has no fix. And if a layover begins with such an opening, and the doors open again after about that time, its first riders go to the arriving trip.
 
 ## The code
-In src/, main and protocol handle datagrams, and records loads the files, with timetable and data_file. For each vehicle, align puts door openings at stops by their places, departure keeps a bus that leaves on time off earlier trips, estimate places the other openings and fills in the time between, layover moves long waits at a terminal to the departing trip and keeps late pickups off it, and timeline keeps the result in order and answers from it, at the stop where timetable says that the rider could board. reader_clock corrects a tap's time first. drift judges a reader by how its taps fit door_times, and live holds the records in use and swaps them at a reload. evidence states the rules, and src/proofs/ shows why the estimates keep them. NOTES.md has the finer rules.
+In src/, main and protocol handle datagrams, and records loads the files, with timetable and data_file. For each vehicle, second_door leaves out openings that lie within others, align puts door openings at stops by their places, departure keeps a bus that leaves on time off earlier trips, estimate places the other openings and fills in the time between, layover moves long waits at a terminal to the departing trip and keeps late pickups off it, and timeline keeps the result in order and answers from it, at the stop where timetable says that the rider could board. reader_clock corrects a tap's time first. drift judges a reader by how its taps fit door_times, and live holds the records in use and swaps them at a reload. evidence states the rules, and src/proofs/ shows why the estimates keep them. NOTES.md has the finer rules.

@@ -53,9 +53,15 @@ fn tapping_time_at(assignments: [Assignment], call: Call, later: [Call?]) -> Sec
 }
 
 // Nobody boards while the doors are shut, so a tap on the move is from the stop where they last
-// opened, and not from one that the bus has skipped since.
-fn holds_until(openings: [Opening], calls: [Call?], at: Size, grace: Seconds) -> Instant {
-  closed = openings[at].closed
+// opened, and not from one that the bus has skipped since. `closed` is when every door is shut,
+// which may be after this opening ends.
+fn holds_until(
+  openings: [Opening],
+  calls: [Call?],
+  at: Size,
+  closed: Instant,
+  grace: Seconds,
+) -> Instant {
   next = openings.get(at + 1) else return closed + grace
   if calls[at + 1]?.run == calls[at]?.run and next.opened - closed <= max_silence {
     return max(next.opened, closed + 1)
@@ -99,7 +105,8 @@ fn visits_in(
     edit visit = visits[visits.size - 1]
     visit.stay.left = max(visit.stay.left, closed)
     grace = tapping_time_at(assignments, call, calls[at + 1..])
-    visit.holds_until = max(visit.holds_until, holds_until(openings, calls, at, grace))
+    until = holds_until(openings, calls, at, visit.stay.left, grace)
+    visit.holds_until = max(visit.holds_until, until)
     if opening.is_near(assignments[call.run].trip.stops[call.stop].place) {
       visit.sightings.push(Sighting { stop: call.stop, opened, closed })
     }

@@ -1,4 +1,5 @@
 import ./answer
+import ./second_door
 import ./town { assigned, at, describe, doors, marked, place_of }
 import ./place { Place }
 
@@ -6,7 +7,8 @@ fn north() -> Assignment { assigned("north", "A 8:00, B 8:04, C 8:08, D 8:12, E 
 
 fn south() -> Assignment { assigned("south", "E 8:26, D 8:30, C 8:34, B 8:38, A 8:42") }
 
-fn timeline_of(trips: [Assignment], openings: [Opening]) -> Timeline {
+fn timeline_of(trips: [Assignment], log: [Opening]) -> Timeline {
+  openings = second_door.leave_out(trips, log)
   build_timeline(trips, openings, locate(trips, openings))
 }
 
@@ -1041,4 +1043,12 @@ test "whatever the log says, an opening within another at the same stop changes 
   both = (log + more).sorted_by(each => (each.opened, each.closed))
   (alone, bus) = (timeline_of(varied_day(), log), timeline_of(varied_day(), both))
   for time in at("7:00")..at("12:00") by 13 { expect bus.match_at(time) == alone.match_at(time) }
+}
+
+test "an opening within another still counts if it shows more of where the bus was" {
+  expect bus_with("{each("?", "B+80", "A")} 8:03-8:06, B+70 8:04").tap("8:04:10")
+    == "north B2 observed"
+
+  // The door is stuck, and the bus comes back to the stop where that happened.
+  expect bus_with("B 8:04-12:00, E 8:16, B 8:38").tap("8:38:10") == "south B4 observed"
 }

@@ -14,6 +14,7 @@ import ./evidence { Evidence }
 import ./instant { Instant, Reading }
 import ./place
 import ./reader_clock { Check, ReaderClock }
+import ./second_door
 import ./timeline { Timeline }
 import ./timetable { Id, Timetable }
 
@@ -178,7 +179,7 @@ fn assemble(
     }
 
     // Taking each log out frees it as its timeline is built.
-    openings = doors.swap_remove(id) else []
+    openings = second_door.leave_out(trips, doors.swap_remove(id) else [])
     calls = estimate.locate(trips, openings)
     vehicles[id] = Vehicle {
       timeline: estimate.build_timeline(trips, openings, calls),
@@ -198,7 +199,7 @@ spec fn Vehicle.is_made_from(
 ) -> Bool {
   assigned.get(id) is some(trips)
     and identical(@known.trips, trips)
-    and identical(@known.openings, doors.get(id) else [])
+    and second_door.is_abridged_from(@known.openings, doors.get(id) else [])
 }
 
 // Starting and reloading both end here, so the same checks give the same records.

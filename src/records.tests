@@ -204,3 +204,13 @@ test "reloading reads clocks.csv alone, and does just what starting with it woul
     }
   }
 }
+
+test "a second door's row changes no answer" {
+  _ = sample_with("assignments.csv", "2027-01-06,8103,7-north-0800\n")
+  Fs.files["sample/doors.csv"] = concat([
+    "vehicle,opened,closed,lat,lon\n8103,2027-01-06T07:59:00,2027-01-06T08:12:00,,\n",
+    each("", "8103,2027-01-06T08:10:00,2027-01-06T08:10:20,,\n"),
+  ])
+  expect load("sample").tap("8103", "2027-01-06T08:11:00")
+    == "2027-01-06 7-north-0800 STATION inferred"
+}
