@@ -1052,3 +1052,16 @@ test "an opening within another still counts if it shows more of where the bus w
   // The door is stuck, and the bus comes back to the stop where that happened.
   expect bus_with("B 8:04-12:00, E 8:16, B 8:38").tap("8:38:10") == "south B4 observed"
 }
+
+test "a parked bus's doors don't bring its last trip back, once they've been shut for 30 minutes" {
+  trips = [assigned("n", four_stops), assigned("later", "A 15:00, D 15:15")][..each(1, 2)]
+  bus = timeline_of(trips, doors("A 7:59-8:00, D 8:15-8:16, D 11:00-11:01"))
+  expect bus.tap("8:17:59") == "n D4 inferred"
+  expect bus.tap(each("8:18", "9:30", "11:00:30")) == "out of service"
+}
+
+test "a bus stays in service at its last stop if its doors open again within 30 minutes" {
+  (opens, expected) = each(("8:46", "n D4 inferred"), ("8:46:01", "out of service"))
+  log = doors("A 7:59-8:00, D 8:15-8:16, D {opens}-8:47")
+  expect timeline_of([assigned("n", four_stops)], log).tap("8:30") == expected
+}
