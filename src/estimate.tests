@@ -969,7 +969,14 @@ test "a bus that's moved around a garage beside a stop keeps the trips that it d
 
 type Moves = Int where 0 <= it <= 60
 type Spot = Int where -130 <= it <= 130
-type Route = straight | with_loop | with_close_stops | ending_beside_a_stop
+
+table Route             | stops: Str {
+  straight              | "A 7:00, B 7:05, C 7:10, D 7:15"
+  with_loop             | "A 7:00, B 7:05, C 7:10, B 7:15, D 7:20"
+  with_close_stops      | "A 7:00, B-80 7:05, B+80 7:10, D 7:15"
+  ending_beside_a_stop  | "A 7:00, B 7:05, X 7:10, D 7:15"
+  passing_its_last_stop | "A 7:00, B 7:05, D 7:10, C 7:15, D 7:20"
+}
 
 test "trips that ran on time keep every answer, however the bus is moved around a garage later" (
   route: Route,
@@ -979,14 +986,7 @@ test "trips that ran on time keep every answer, however the bus is moved around 
   spots: [Spot; 3],
   count: Moves,
 ) {
-  out = match route {
-    :straight => "A 7:00, B 7:05, C 7:10, D 7:15"
-    :with_loop => "A 7:00, B 7:05, C 7:10, B 7:15, D 7:20"
-    :with_close_stops => "A 7:00, B-80 7:05, B+80 7:10, D 7:15"
-    :ending_beside_a_stop => "A 7:00, B 7:05, X 7:10, D 7:15"
-  }
-
-  trips = [assigned("n", out), assigned("s", "D 7:45, C 7:50, B+100 7:55, A 8:00")]
+  trips = [assigned("n", route.stops), assigned("s", "D 7:45, C 7:50, B+100 7:55, A 8:00")]
   driven = trips[..if returns { 2 } else { 1 }]
   var log = List<Opening>()
   for trip in driven {
@@ -1064,4 +1064,39 @@ test "a bus stays in service at its last stop if its doors open again within 30 
   (opens, expected) = each(("8:46", "n D4 inferred"), ("8:46:01", "out of service"))
   log = doors("A 7:59-8:00, D 8:15-8:16, D {opens}-8:47")
   expect timeline_of([assigned("n", four_stops)], log).tap("8:30") == expected
+}
+
+type Shut = Int where 1801 <= it <= 9000
+type NextTrip = nothing | from_there | from_elsewhere
+
+test "once a finished bus has been shut for 30 minutes, its doors can only begin its next trip" (
+  route: Route,
+  is_circuit: Bool,
+  next: NextTrip,
+  lateness: Minutes,
+  shut: Shut,
+  parked: [(Scatter?, Dwell, Pause); 4],
+) {
+  stops = route.stops + if is_circuit { ", A 7:30" } else { "" }
+  var trips: List<Assignment> = [assigned("n", stops)]
+  last_stop = if is_circuit { "A" } else { "D" }
+  if next is :from_there { trips.push(assigned("s", "{last_stop} 16:00, F 16:15")) }
+  if next is :from_elsewhere { trips.push(assigned("s", "E 16:00, F 16:15")) }
+
+  log = trips[0].trip.stops.map(due => {
+    opened = due.arrival + lateness * minute
+    Opening { opened, closed: opened + 20, place: due.place }
+  })
+
+  var more = List<Opening>(), now = log[log.size - 1].closed + shut
+  for (fix, dwell, pause) in parked {
+    place = fix.map(meters => place_of("{last_stop}{if meters < 0 { "" } else { "+" }}{meters}"))
+    more.push(Opening { opened: now, closed: now + dwell, place })
+    now += dwell + pause
+  }
+
+  boarding = doors("{last_stop} 15:10")
+  (alone, bus) = (timeline_of(trips, log + boarding), timeline_of(trips, log + more + boarding))
+  for time in at("7:00")..at("17:00") by 17 { expect bus.match_at(time) == alone.match_at(time) }
+  if next is :from_there { expect bus.tap("15:10") == "s {last_stop}1 observed" }
 }
