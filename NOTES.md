@@ -1,7 +1,7 @@
 # Notes
 
 ## Open questions
-None.
+- Has a bus finished its trip if its doors weren't seen to open at the last stop? For now it hasn't, so a first opening there hours later makes it a very late bus, and not a parked one.
 
 ## Rules that must always hold
 1. A later tap on one trip never maps to an earlier stop.
@@ -37,6 +37,7 @@ None.
 - A bus with no openings runs to the timetable, apart from any delay that its previous trip's layover didn't take up.
 - A bus that's entering service takes taps from 30 minutes before its departure, or from an earlier opening at its first stop.
 - A bus that's leaving service takes taps at its last stop until two minutes after its doors close there, or for 30 minutes if they weren't seen to open. Either ends sooner if it's time to board its next trip, even with the doors still open.
+- Once such a bus's doors have opened at its last stop, and then all been shut for over 30 minutes, no later opening there counts for that trip. One can still begin its next trip.
 - A layover is up to two hours long by the timetable. In a longer gap, such as between the peaks, the bus leaves service and enters it again.
 - A layover can join two service days, and a tap in it has the departing trip's day.
 - A vehicle's trips are driven in order of departure, even if they overlap. A repeated assignment counts once.

@@ -5,7 +5,7 @@
 // Viterbi algorithm does, for the alignment that only moves forward and scores best. It gains for
 // each opening that it explains, and loses for distance from the stop and for changes in the bus's
 // delay. Skipping a stop is free, and so is being steadily late.
-import ./assignment { Assignment, is_layover }
+import ./assignment { Assignment, has_layover_after, is_layover }
 import ./departure { Departure }
 import ./instant { Instant, Seconds, hour, minute }
 import ./place { Place }
@@ -14,6 +14,9 @@ const max_meters_from_stop = 75
 const usual_early: Seconds = 3 * minute
 const max_early: Seconds = 30 * minute
 pub const max_late: Seconds = 4 * hour
+
+// A bus that has finished its work is parked once its doors have been shut for longer than this.
+const max_idle: Seconds = 30 * minute
 
 // An opening earns more than the most that it can cost, so no delay is too odd to believe if
 // there's no other way to explain it.
@@ -392,6 +395,32 @@ pub fn rooms_in(calls: [Call?]) -> List<Room> {
   rooms
 }
 
+fn leaves_service(assignments: [Assignment], call: Call) -> Bool {
+  call.stop == assignments[call.run].trip.stops.size - 1
+    and not has_layover_after(assignments, call.run)
+}
+
+// Takes a parked bus's openings off its last stop, where they would keep the trip going.
+fn without_parked(assignments: [Assignment], openings: [Opening], calls: [Call?]) -> List<Call?> {
+  proved require is_alignment(calls, assignments, openings)
+  claim is_alignment(result, assignments, openings)
+
+  var kept = copy calls, reached: Call? = none, shut_since: Instant? = none, has_idled = false
+  for index, opening in openings {
+    if shut_since is some(shut) and opening.opened - shut > max_idle { has_idled = true }
+    shut_since = max(opening.closed, shut_since else opening.closed)
+    call = calls[index] else continue
+    if reached != call {
+      reached = call
+      has_idled = false
+    }
+
+    if has_idled and leaves_service(assignments, call) { kept[index] = none }
+  }
+
+  kept
+}
+
 // Returns the call that each opening was at, if any. The assignments are in order of departure, and
 // the openings in order of time.
 pub fn align(assignments: [Assignment], openings: [Opening]) -> List<Call?> {
@@ -406,7 +435,9 @@ pub fn align(assignments: [Assignment], openings: [Opening]) -> List<Call?> {
   })
 
   rooms = rooms_in(outline)
-  search(assignments, openings, departures, :detail, (index, call) => rooms[index].has(call))
+  calls =
+    search(assignments, openings, departures, :detail, (index, call) => rooms[index].has(call))
+  without_parked(assignments, openings, calls)
 }
 
 // An opening keeps its own call. If it only has a guess, it gets one of the calls or the guesses.
