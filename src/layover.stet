@@ -135,6 +135,11 @@ pub fn keep_pickups_out(
 
   var guesses = copy placed, furthest: Call? = none
   for index in reverse 0..guesses.size {
+    invariant if furthest is some(limit) { limit.is_in(trips) }
+    invariant every guess in guesses {
+      if guess is some(call) { call.is_in(trips) }
+    }
+
     opening = openings[index]
     if aligned[index] is not none or opening.closed - opening.opened > max_dwell {
       furthest = none
