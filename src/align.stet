@@ -351,11 +351,18 @@ fn search(
   found
 }
 
-// Whether the doors are opening again where they last did.
+// Whether the doors are opening again where they last did, or did in the last minute. That minute
+// keeps a flapping door with a wandering fix from swamping the outline with paths.
 fn is_repeat(openings: [Opening], index: Size) -> Bool {
   here = openings[index].place else return false
-  openings[..index].last_where(opening => opening.place is not none) is some(last)
-    and last.is_near(here)
+  var is_past_last_fix = false
+  for earlier in reverse openings[..index] {
+    if is_past_last_fix and openings[index].opened - earlier.opened > minute { break }
+    if earlier.is_near(here) { return true }
+    if earlier.place is not none { is_past_last_fix = true }
+  }
+
+  false
 }
 
 // Whether the doors last opened near the stop before this call, and are now nearer to its own.

@@ -305,3 +305,13 @@ test "the search finds as good an alignment as trying them all" (
 test "the outline can count a later opening at the first open call in place of an earlier one" {
   expect_best_alignment([(0, 9), (0, 11), (0, 10), (0, 11), (0, 0), (0, 0), (0, 0)], :outline)
 }
+
+test "a door that flaps all day, with a fix that wanders, doesn't slow the search or take the trips" {
+  flaps = List.filled_by(20_000, i => {
+    opened = at("9:05") + i
+    Opening { opened, closed: opened, place: place_along(460 + 80 * (i % 2)) }
+  })
+
+  log = doors("A 8:00, B 8:05, C 8:10, A 8:20, B 8:25, C 8:30, A 8:40, B 8:45, C 8:50, A 9:00")
+  expect aligned(circuits(), log + flaps).starts_with("x1 x2 x3 y1 y2 y3 z1 z2 z3 z4 - -")
+}
