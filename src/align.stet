@@ -44,13 +44,14 @@ data PlannedCall { call: Call, place: Place, from: Instant, until: Instant, slac
 data Link { opening: Size, call: Size, previous: Size? }
 
 // An alignment of the openings so far, which last has the doors close at `call` at this time.
-// `earlier_delay` is how late it had the bus before that stop, if it had it anywhere, and
-// `departures` counts the on-time departures up to its last link.
+// `delay` is how late it has the bus leave there, and `earlier_delay` is the same for the stop
+// before, if it has the bus anywhere. `departures` counts the on-time ones up to its last link.
 data Path {
   last_link: Size?,
   call: Size,
   closed: Instant,
   score: Int,
+  delay: Seconds? = none,
   earlier_delay: Seconds? = none,
   departures: Size = 0,
 }
@@ -195,8 +196,7 @@ fn Path.has_counted(self, at: Size, stage: Stage) -> Bool {
 
 // Returns how late the bus was where it was last seen before this stop, if it was seen.
 fn Path.delay_before(self, calls: [PlannedCall], stop: Place) -> Seconds? {
-  if @last_link is none or are_near(calls[@call].place, stop) { return @earlier_delay }
-  calls[@call].delay(@closed)
+  if are_near(calls[@call].place, stop) { @earlier_delay } else { @delay }
 }
 
 // Each of `departures` since the path's last link has a say, so leaving out their openings is no
@@ -271,6 +271,22 @@ spec fn Path.ends_within(self, links: [Link], count: Int) -> Bool {
   }
 }
 
+// For each opening, when the doors last closed before the bus moved on. The outline leaves out the
+// later openings there, but they still show how late the bus is.
+fn last_closings(openings: [Opening]) -> List<Instant> {
+  var closings = openings.map(opening => opening.closed), next_fix: Size? = none
+  for index, opening in reverse openings {
+    here = opening.place else continue
+    if next_fix is some(next) and openings[next].is_near(here) {
+      closings[index] = max(opening.closed, closings[next])
+    }
+
+    next_fix = index
+  }
+
+  closings
+}
+
 // Returns the best alignment of those that `may_be_at` allows, which is given an opening's
 // position.
 fn search(
@@ -283,6 +299,7 @@ fn search(
   claim is_alignment(result, assignments, openings)
 
   calls = plan_calls(assignments)
+  closings = last_closings(openings)
   var links = List<Link>(), first_open = 0
   var paths: List<Path> = [first_path(calls)]
   for index, opening in openings {
@@ -323,6 +340,7 @@ fn search(
         call: at,
         closed: opening.closed,
         score: score + points,
+        delay: calls[at].delay(closings[index]),
         earlier_delay: best.delay_before(calls, calls[at].place),
         departures: passed.size,
       })

@@ -1100,3 +1100,9 @@ test "once a finished bus has been shut for 30 minutes, its doors can only begin
   for time in at("7:00")..at("17:00") by 17 { expect bus.match_at(time) == alone.match_at(time) }
   if next is :from_there { expect bus.tap("15:10") == "s {last_stop}1 observed" }
 }
+
+test "a bus that's held at its last stop but one is as late as the last opening there shows" {
+  held = each("C 8:10-8:39", "C 8:10, C 8:39", "C 8:10, ? 8:20, C 8:39")
+  log = doors("A 7:59-8:00, B 8:05, {held}, A 8:54-9:00, B 9:05, C 9:10, A 9:25, B 9:30")
+  expect timeline_of(half_hourly(3, true), log).tap("9:05:10") == "t2 B2 observed"
+}
