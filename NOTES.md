@@ -23,7 +23,7 @@
 - A bus leaves on time if its doors close at a trip's first stop within two minutes of the departure, and the next opening elsewhere is at a later stop of that trip and begins within two minutes of when it's due there. An opening with no fix doesn't count as elsewhere. Then neither opening is put on an earlier trip.
 - That doesn't apply if the bus was already as late as the earlier trip would make it, or within ten minutes of that, when its doors last closed at a stop before that first stop. Getting in early doesn't count against a bus in deciding which trips it drove.
 - The 75 m holds at a large terminal too. A bus that lays over further from its stop is placed by time alone, and its taps are inferred.
-- Doors that open again on the same pass of a stop, or within 75 m of where they last did or did in the last minute, count once in working out the bus's route, unless the bus has pulled up to its trip's next stop. So a garage beside a stop doesn't outweigh a trip, however often the bus is moved there.
+- Doors that open again at the same stop count once in working out the bus's route, unless the bus has pulled up nearer to its trip's next stop. So a garage beside a stop doesn't outweigh a trip, however often the bus is moved there.
 - An opening that lies wholly within another at the same stop changes no answer. Nor does one with no fix, or one that's near no stop and within 75 m of the other. But once the doors have opened elsewhere, the longer one is taken for a stuck door, and later ones count.
 - An opening that can't be aligned, such as one with no fix, is put at the stop where the rest of the log has the bus when the doors open. The bus stays there until they close, and its taps are inferred.
 - Such an opening is at the end of the trip instead, and may begin the layover, if the doors are mostly open after the bus should be halfway from its last stop but one. That can make the bus early by up to ten minutes or half the trip, whichever is less.

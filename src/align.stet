@@ -131,7 +131,9 @@ fn PlannedCall.delay(self, at: Instant) -> Seconds { at - at.clamp(@from, @until
 // Returns none if the opening can't have been at this call.
 fn PlannedCall.meters_from(self, opening: Opening) -> Int? {
   if not (-max_early <= @delay(opening.opened) <= max_late) { return none }
-  @place.meters_to(try opening.place).round().to_int(0, max_meters_from_stop)
+  meters = @place.meters_to(try opening.place)
+  if meters > F64(max_meters_from_stop + 1) { return none }  // Most are, and rounding is slow.
+  meters.round().to_int(0, max_meters_from_stop)
 }
 
 // Returns the points for putting an opening at a call, before any cost for its delay, or none if it
@@ -271,20 +273,40 @@ spec fn Path.ends_within(self, links: [Link], count: Int) -> Bool {
   }
 }
 
-// For each opening, when the doors last closed before the bus moved on. The outline leaves out the
-// later openings there, but they still show how late the bus is.
-fn last_closings(openings: [Opening]) -> List<Instant> {
-  var closings = openings.map(opening => opening.closed), next_fix: Size? = none
-  for index, opening in reverse openings {
-    here = opening.place else continue
-    if next_fix is some(next) and openings[next].is_near(here) {
-      closings[index] = max(opening.closed, closings[next])
-    }
+// Whether the opening is nearer to the trip's stop before this call than to the call's own.
+fn is_short_of(calls: [PlannedCall], at: Size, opening: Opening) -> Bool {
+  calls[at].call.stop > 0
+    and opening.place is some(bus)
+    and calls[at - 1].place.meters_to(bus) < calls[at].place.meters_to(bus)
+}
 
-    next_fix = index
+// Whether the doors last opened at this call's stop too, or did in the last minute. The outline
+// leaves such an opening out, or a bus that's standing could seem to pass on trip after trip. The
+// minute keeps a flapping door with a wandering fix from swamping it with paths.
+fn is_repeat(calls: [PlannedCall], at: Size, opening: Opening, earlier: [Opening]) -> Bool {
+  var is_past_last_fix = false
+  for each in reverse earlier {
+    if is_past_last_fix and opening.opened - each.opened > minute { break }
+    has_pulled_up = is_short_of(calls, at, each) and not is_short_of(calls, at, opening)
+    if each.is_near(calls[at].place) and not has_pulled_up { return true }
+    if each.place is not none { is_past_last_fix = true }
   }
 
-  closings
+  false
+}
+
+// Returns when the doors last closed at this stop, before the bus was seen elsewhere.
+fn last_closed(stop: Place, opening: Opening, later: [Opening]) -> Instant {
+  var closed = opening.closed
+  for each in later {
+    if each.is_near(stop) {
+      closed = max(closed, each.closed)
+    } else if each.place is not none {
+      break
+    }
+  }
+
+  closed
 }
 
 // Returns the best alignment of those that `may_be_at` allows, which is given an opening's
@@ -299,7 +321,6 @@ fn search(
   claim is_alignment(result, assignments, openings)
 
   calls = plan_calls(assignments)
-  closings = last_closings(openings)
   var links = List<Link>(), first_open = 0
   var paths: List<Path> = [first_path(calls)]
   for index, opening in openings {
@@ -331,16 +352,23 @@ fn search(
       if calls[at].call.stop == 0 and delay < -max_early { break }  // So are all later trips.
       if not may_be_at(index, calls[at].call) { continue }
       points = points_at(calls, at, opening) else continue
+      if stage is :outline and is_repeat(calls, at, opening, openings[..index]) { continue }
       (best, score) = best_way_to(calls, paths, at, opening.opened, stage, path => {
         not path.has_counted(at, stage) and path.may_reach(calls, passed, calls[at].call)
       }) else continue
+
+      // The repeats that the outline leaves out still show how late the bus is.
+      leaves = match stage {
+        :outline => last_closed(calls[at].place, opening, openings[index + 1..])
+        :detail => opening.closed
+      }
 
       extended.push(Path {
         last_link: links.size,
         call: at,
         closed: opening.closed,
         score: score + points,
-        delay: calls[at].delay(closings[index]),
+        delay: calls[at].delay(leaves),
         earlier_delay: best.delay_before(calls, calls[at].place),
         departures: passed.size,
       })
@@ -367,29 +395,6 @@ fn search(
   }
 
   found
-}
-
-// Whether the doors are opening again where they last did, or did in the last minute. That minute
-// keeps a flapping door with a wandering fix from swamping the outline with paths.
-fn is_repeat(openings: [Opening], index: Size) -> Bool {
-  here = openings[index].place else return false
-  var is_past_last_fix = false
-  for earlier in reverse openings[..index] {
-    if is_past_last_fix and openings[index].opened - earlier.opened > minute { break }
-    if earlier.is_near(here) { return true }
-    if earlier.place is not none { is_past_last_fix = true }
-  }
-
-  false
-}
-
-// Whether the doors last opened near the stop before this call, and are now nearer to its own.
-fn has_pulled_up(assignments: [Assignment], openings: [Opening], index: Size, call: Call) -> Bool {
-  stops = assignments[call.run].trip.stops
-  behind = stops.get(call.stop - 1)?.place else return false
-  here = openings[index].place else return false
-  openings[index - 1].is_near(behind)
-    and stops[call.stop].place.meters_to(here) < behind.meters_to(here)
 }
 
 // Where an opening can go without putting those on each side out of order. None is no limit.
@@ -451,15 +456,8 @@ fn without_parked(assignments: [Assignment], openings: [Opening], calls: [Call?]
 pub fn align(assignments: [Assignment], openings: [Opening]) -> List<Call?> {
   claim is_alignment(result, assignments, openings)
 
-  // Each place that the bus stands counts once, and any more openings there are fitted in later.
-  // Otherwise a bus that's standing could seem to pass the same stop on trip after trip.
-  repeats = List.filled_by(openings.size, index => is_repeat(openings, index))
   departures = departure.on_time(assignments, openings)
-  outline = search(assignments, openings, departures, :outline, (index, call) => {
-    not repeats[index] or has_pulled_up(assignments, openings, index, call)
-  })
-
-  rooms = rooms_in(outline)
+  rooms = rooms_in(search(assignments, openings, departures, :outline, (_, _) => true))
   calls =
     search(assignments, openings, departures, :detail, (index, call) => rooms[index].has(call))
   without_parked(assignments, openings, calls)

@@ -178,20 +178,35 @@ test "an opening may be 75 m from its stop, 30 minutes early or four hours late"
 }
 
 // Tries every way to put the openings at calls or leave them out.
-fn best_score(calls: [PlannedCall], openings: [Opening], path: Path, stage: Stage) -> Int {
-  opening = openings.first() else return path.score
-  var best = best_score(calls, openings[1..], path, stage)
+fn best_score(
+  calls: [PlannedCall],
+  openings: [Opening],
+  index: Size,
+  path: Path,
+  stage: Stage,
+) -> Int {
+  if index == openings.size { return path.score }
+  var best = best_score(calls, openings, index + 1, path, stage)
   for call in path.call..calls.size {
-    if step(calls, path, call, opening, stage) is some(next) {
-      best = max(best, best_score(calls, openings[1..], next, stage))
+    if step(calls, path, call, openings, index, stage) is some(next) {
+      best = max(best, best_score(calls, openings, index + 1, next, stage))
     }
   }
 
   best
 }
 
-fn step(calls: [PlannedCall], path: Path, call: Size, opening: Opening, stage: Stage) -> Path? {
+fn step(
+  calls: [PlannedCall],
+  path: Path,
+  call: Size,
+  openings: [Opening],
+  index: Size,
+  stage: Stage,
+) -> Path? {
+  opening = openings[index]
   if path.has_counted(call, stage) { return none }
+  if stage is :outline and is_repeat(calls, call, opening, openings[..index]) { return none }
   cost = surprise_cost(calls, path, call, opening.opened, stage)
   score = path.score + (try points_at(calls, call, opening)) - cost
   Path { last_link: 0, call, closed: opening.closed, score }
@@ -289,10 +304,10 @@ fn expect_best_alignment(log: [(Street, Wait)], stage: Stage) {
   for index, found in search(trips, openings, [], stage, (_, _) => true) {
     call = calls.find_where(planned => found == planned.call) else continue
     expect call >= path.call
-    path = step(calls, path, call, openings[index], stage) else panic("the opening can't be there")
+    path = step(calls, path, call, openings, index, stage) else panic("the opening can't be there")
   }
 
-  expect path.score == best_score(calls, openings, start, stage)
+  expect path.score == best_score(calls, openings, 0, start, stage)
 }
 
 test "the search finds as good an alignment as trying them all" (

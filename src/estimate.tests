@@ -1106,3 +1106,15 @@ test "a bus that's held at its last stop but one is as late as the last opening 
   log = doors("A 7:59-8:00, B 8:05, {held}, A 8:54-9:00, B 9:05, C 9:10, A 9:25, B 9:30")
   expect timeline_of(half_hourly(3, true), log).tap("9:05:10") == "t2 B2 observed"
 }
+
+test "a late bus that's moved at a stop isn't taken to have passed it again on the next trip" {
+  moved = each("C-40 8:10, C+40 8:39, A 8:54-9:00", "C 8:39, A-40 8:54, A+40 8:59-9:00")
+  log = doors("A 7:59-8:00, B 8:05, {moved}, B 9:05, C 9:10, A 9:25, B 9:30")
+  expect timeline_of(half_hourly(3, true), log).tap("9:05:10") == "t2 B2 observed"
+}
+
+test "a garage doesn't take the last stop's opening because the doors opened just short of it" {
+  log = doors("A 8:00, B 8:05, C 8:10, D-80 8:14, D-20 8:15")
+  moves = garage_moves(9, [place_of("C+40"), place_of("C-40")])
+  expect timeline_of([assigned("n", four_stops)], log + moves).tap("8:15:10") == "n D4 observed"
+}
