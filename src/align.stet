@@ -44,16 +44,15 @@ data PlannedCall { call: Call, place: Place, from: Instant, until: Instant, slac
 data Link { opening: Size, call: Size, previous: Size? }
 
 // An alignment of the openings so far, which last has the doors close at `call` at this time.
-// `delay` is how late it has the bus leave there, and `earlier_delay` is the same for the stop
-// before, if it has the bus anywhere. `departures` counts the on-time ones up to its last link.
 data Path {
   last_link: Size?,
   call: Size,
   closed: Instant,
   score: Int,
-  delay: Seconds? = none,
-  earlier_delay: Seconds? = none,
-  departures: Size = 0,
+  length: Size = 0,                // how many openings it has placed
+  delay: Seconds? = none,          // how late the bus leaves `call`
+  earlier_delay: Seconds? = none,  // the same, for the last stop elsewhere
+  departures: Size = 0,            // how many on-time departures there are up to its last link
 }
 
 pub spec fn Call.is_before(self, other: Call) -> Bool {
@@ -207,6 +206,18 @@ fn Path.may_reach(self, calls: [PlannedCall], departures: [Departure], call: Cal
   departures[@departures..].all(left => left.allows(call, @delay_before(calls, left.place)))
 }
 
+// A path can make the bus late by leaving openings out. If that has put it well behind the best,
+// it isn't what the log has so far, and its delay excuses nothing.
+fn forget_unlikely_delays(edit paths: List<Path>) {
+  best = copy (paths.max_by(path => path.score) else return)
+  for edit path in paths {
+    if path.length < best.length and path.score + points_per_opening < best.score {
+      path.delay = none
+      path.earlier_delay = none
+    }
+  }
+}
+
 // Drops each path that can never overtake a better one that's no further along. Later openings are
 // all at `first_open` or beyond, so it doesn't matter how far short of there a path is.
 fn drop_hopeless(edit paths: List<Path>, first_open: Size) {
@@ -332,9 +343,11 @@ fn search(
       first_open += 1
     }
 
-    // This only saves time, by closing the calls that a departure leaves no path a way to reach.
     passed = departures[..departures.partition_point(left => left.opening <= index)]
     if passed.last() is some(left) and left.opening == index {
+      forget_unlikely_delays(edit paths)
+
+      // This only saves time, by closing the calls that no path may reach.
       latest = paths.filter_map(path => path.delay_before(calls, left.place)).max()
       while first_open < calls.size and not left.allows(calls[first_open].call, latest) {
         first_open += 1
@@ -368,6 +381,7 @@ fn search(
         call: at,
         closed: opening.closed,
         score: score + points,
+        length: best.length + 1,
         delay: calls[at].delay(leaves),
         earlier_delay: best.delay_before(calls, calls[at].place),
         departures: passed.size,

@@ -1118,3 +1118,28 @@ test "a garage doesn't take the last stop's opening because the doors opened jus
   moves = garage_moves(9, [place_of("C+40"), place_of("C-40")])
   expect timeline_of([assigned("n", four_stops)], log + moves).tap("8:15:10") == "n D4 observed"
 }
+
+// The log has a trip too many, so some openings have to be left out. The cheapest are those of a
+// trip that skipped a stop, and the next, which leaves a little late, would then seem a trip late.
+test "trips that left on time are kept, whatever the bus does after them" (
+  skips_on: EarlyRun,
+  is_held_up: Bool,
+) {
+  driven = half_hourly(if is_held_up { 13 } else { 12 }, true)
+  var log = List<Opening>()
+  for run, trip in driven {
+    if is_held_up and run == 10 { continue }
+    for stop, due in trip.trip.stops[..if run == skips_on { 2 } else { 3 }] {
+      leaves = trip.origin + due.departure + if run == skips_on + 1 { 3 * minute } else { 0 }
+      log.push(opening_at(trip, stop, leaves - if stop == 0 { 5 * minute } else { 0 }, leaves + 20))
+    }
+  }
+
+  finishes = driven[driven.size - 1].arrives()
+  log.push(opening_at(driven[0], 0, finishes, finishes + 20))
+  bus = timeline_of(driven[..driven.size - 1], log)
+  for run, trip in driven[..10] {
+    if run == skips_on + 1 { continue }
+    expect describe(bus.match_at(trip.departs() + 5 * minute)) == "{trip.trip.id} B2 observed"
+  }
+}
