@@ -21,7 +21,7 @@
 ## Other rules
 - An opening can be at a stop if it's within 75 m, and the bus is no more than 30 minutes early or four hours late. A bus outside that window may be put on another of its trips.
 - A bus leaves on time if its doors close at a trip's first stop within two minutes of the departure, and the next opening elsewhere is at a later stop of that trip and begins within two minutes of when it's due there. An opening with no fix doesn't count as elsewhere. Then neither opening is put on an earlier trip.
-- That doesn't apply if the bus was already as late as the earlier trip would make it, or within ten minutes of that, when its doors last closed at a stop before that first stop. Getting in early doesn't count against a bus in deciding which trips it drove.
+- That doesn't apply if the bus was already as late as the earlier trip would make it, or within ten minutes of that, when its doors last closed at a stop before that first stop. A delay that only appears by leaving openings out is no excuse, and getting in early doesn't count against a bus in deciding which trips it drove.
 - The 75 m holds at a large terminal too. A bus that lays over further from its stop is placed by time alone, and its taps are inferred.
 - Doors that open again at the same stop count once in working out the bus's route, unless the bus has pulled up nearer to its trip's next stop. So a garage beside a stop doesn't outweigh a trip, however often the bus is moved there.
 - An opening that lies wholly within another at the same stop changes no answer. Nor does one with no fix, or one that's near no stop and within 75 m of the other. But once the doors have opened elsewhere, the longer one is taken for a stuck door, and later ones count.

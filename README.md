@@ -109,7 +109,7 @@ All six files are CSV with a header, and sample/ has one of each. Other columns 
 | doors.csv | `vehicle`, `opened`, `closed`, `lat`, `lon`. The place is blank if the bus had no fix. Each door may have its own row |
 | clocks.csv | `vehicle`, `checked_at`, `seconds_fast`, which is negative for a slow reader |
 
-They're read at the start, so restart the server to take up new records, other than clock checks. If one is wrong, it says where and exits with 2. A month of 1,000 buses (11.5 million openings) loads in about a minute and takes 1.4 GB, and one script then gets over 200,000 results a second. A `clock` request takes under a millisecond, and so does reloading 2,000 checks.
+They're read at the start, so restart the server to take up new records, other than clock checks. If one is wrong, it says where and exits with 2. A month of 1,000 buses (11.5 million openings) loads in under a minute and takes 1.4 GB, and one script then gets over 200,000 results a second. A `clock` request takes under a millisecond, and so does reloading 2,000 checks.
 
 ### Stops where nobody may board
 In stop_times.txt, a `pickup_type` of `1` means that nobody may board. Blank, `0`, `2` and `3` mean that riders may, as they may everywhere if there's no such column. Any other value is a bad record. The value belongs to its row, so a stop can take riders on one trip, or one pass of a loop, and not on another.
@@ -126,6 +126,7 @@ These are proved of each tap's answer, for any records that load:
 - **Long waits at a terminal.** Where a layover follows, an opening is never put at a middle stop of the arriving trip if it's within 75 m of the last stop, lasts over two minutes and closes no earlier than the trip is due in, unless a later opening on that trip is over 75 m from there.
 - **Observed.** A match is only observed if that vehicle's log has the doors open within 75 m of the stop and 15 seconds of the tap.
 - **Open doors.** If an opening was put at a stop, a tap during it gets that stop, and is observed if the bus was within 75 m. There are three exceptions: the layover rule gives the tap to the next trip, the doors have since opened further on, or nobody may board there.
+- **Second doors.** The openings that these rules go by are all rows of the vehicle's log, and a row is only left out if it lies wholly within one of them.
 - **Boarding.** No tap is put at a stop where nobody may board, if its trip has one where riders may. A tap is only moved off such a stop, to the one described above, and it stays matched, on the same trip and service day. Working out where the bus was never asks where riders may board.
 - **Clocks.** Those rules hold at the corrected time. Correction is exact at each check, stays between the errors of the checks on each side, is steady outside them, and never reverses two taps.
 
@@ -147,7 +148,7 @@ These are proved of each datagram that the server handles:
 - A reply is at most three times the size of its request, counting the IPv4 and UDP headers.
 
 The proofs stop at these, which are only tested:
-- **Which stop an opening is put at.** It's proved never to be behind an earlier opening's, and to be within 75 m if the opening was aligned by its place, unless a long wait at the terminal takes it into the layover. Any other opening, such as one with no fix, is put at a stop by an estimate. It isn't proved that either stop is the likeliest one, or that an opening gets a stop at all.
+- **Which stop an opening is put at.** It's proved never to be behind an earlier opening's, and to be within 75 m if the opening was aligned by its place, unless a long wait at the terminal takes it into the layover. Any other opening, such as one with no fix, is put at a stop by an estimate. It isn't proved that either stop is the likeliest one, or that an opening gets a stop at all. So the rules for a bus that leaves on time, a late bus's last pickup, a garage beside a stop and a parked bus are only tested, as is that a second door changes no answer.
 - **Which stop an inferred tap gets** in the middle of a trip, and when a bus enters or leaves service.
 - **The rest of a `clock` reply.** It isn't proved that the fit is handed all the gathered taps and the right vehicle's log and checks, or that `unknown_vehicle`, `unclear` and `conflict` are only given when they should be. Nor is it proved that each vehicle has one line, in order, or that the reply's N and SKIPPED are right.
 - **That a reload gives the answers of a restart,** though both build their checks with the same code, and that the later of two overlapping reloads wins.
@@ -156,10 +157,10 @@ The proofs stop at these, which are only tested:
 
 Loading isn't proved free of panics. Its indexes and arithmetic are checked as it runs, before the server listens.
 
-The tests are examples, generated logs, generated buses whose true trips are known (early, late, looping, parked, missing trips or with no fix), and comparisons of the alignment's search and the clock error's with exhaustive ones. Generated buses and the simulated agency are also answered with and without `pickup_type`, and the answers compared. test/reload.py overlaps a long reload with other requests. test/agency.py also runs the built server on a simulated agency, where over 99.9% of taps at logged openings get their true trip and stop. The misses are on loops and short circuits, where a hold-up can look just like going round without stopping. Where the log has lost the opening, about 92% get the right trip but only 23% the right stop, so treat an inferred stop with care. If the lost opening was at a terminal, about 45% get the right trip, since those buses often get there sooner than the timetable's running time. The script then removes every check, and finds the errors again from 100 taps a bus. With the suggested checks, over 99.9% of those taps at logged openings are right where the reader drifts under 15 seconds a day, and about 99.8% over all readers, which drift up to 40.
+The tests are examples, generated logs, generated buses whose true trips are known (early, late, looping, parked, missing trips or with no fix), generated logs with and without a garage's or a second door's rows, and comparisons of the alignment's search and the clock error's with exhaustive ones. Generated buses and the simulated agency are also answered with and without `pickup_type`, and the answers compared. test/reload.py overlaps a long reload with other requests. test/agency.py also runs the built server on a simulated agency, where over 99.9% of taps at logged openings get their true trip and stop. The misses are on loops and short circuits, where a hold-up can look just like going round without stopping, or like missing a trip. A run with 1,000 buses for a week got just under 99.9%. Where the log has lost the opening, about 92% get the right trip but only 23% the right stop, so treat an inferred stop with care. If the lost opening was at a terminal, about 45% get the right trip, since those buses often get there sooner than the timetable's running time. The script then removes every check, and finds the errors again from 100 taps a bus. With the suggested checks, over 99.9% of those taps at logged openings are right where the reader drifts under 15 seconds a day, and about 99.7% over all readers, which drift up to 40.
 
 ### A late bus, or a missed trip
-The log can't prove that a trip was missed. So a bus that leaves a trip's first stop within two minutes of its time, and is as punctual where its doors next open, is on that trip and not an earlier one. The exception is a bus that was already that late, or within ten minutes of it, where it was last seen before that stop. **A bus that's suddenly a whole trip late is taken to have missed one,** and its riders are `observed` on later trips than their own. That includes a bus that starts its day so late.
+The log can't prove that a trip was missed. So a bus that leaves a trip's first stop within two minutes of its time, and is as punctual where its doors next open, is on that trip and not an earlier one. The exception is a bus that was already that late, or within ten minutes of it, where it was last seen before that stop. **A bus that's suddenly a whole trip late is taken to have missed one,** and its riders are `observed` on later trips than their own. That includes a bus that starts its day so late. If it goes on to drive all of its trips, the log has one too many, so one trip's riders are `inferred` at the wrong stop or are `not_in_service`.
 
 ### Where a layover can still get the wrong trip
 If a middle stop is within 75 m of the terminal, or the route passes the terminal before ending there, the log can't always tell that stop from the layover. Layover boardings can still be `observed` at it, on the arriving trip, if their opening lasts two minutes or less or closes before the trip is due in. The same goes if one of the departing trip's openings is taken for the arriving trip's, as at a stop that both serve. On a circuit, an opening that's put at the arriving trip's first stop stays there.

@@ -1,4 +1,5 @@
 # Reviews
+Bugs 1 and 3 to 6 have since been mended. Bug 2 hasn't.
 
 ## 2027-01-08, at d54bf40
 Two bugs, both seen on the built server.
