@@ -24,7 +24,7 @@
 - That doesn't apply if the bus was already as late as the earlier trip would make it, or within ten minutes of that, when its doors last closed at a stop before that first stop. A delay that only appears by leaving openings out is no excuse, and getting in early doesn't count against a bus in deciding which trips it drove.
 - The 75 m holds at a large terminal too. A bus that lays over further from its stop is placed by time alone, and its taps are inferred.
 - Doors that open again at the same stop count once in working out the bus's route, unless the bus has pulled up nearer to its trip's next stop. So a garage beside a stop doesn't outweigh a trip, however often the bus is moved there.
-- An opening that lies wholly within another at the same stop changes no answer. Nor does one with no fix, or one that's near no stop and within 75 m of the other. But once the doors have opened elsewhere, the longer one is taken for a stuck door, and later ones count.
+- An opening that lies wholly within another at the same stop changes no answer. It counts as at the same stop if it has no fix, or if it's near no stop and within 75 m of the other. But once the doors have opened elsewhere, the longer one is taken for a stuck door, and later ones count.
 - An opening that can't be aligned, such as one with no fix, is put at the stop where the rest of the log has the bus when the doors open. The bus stays there until they close, and its taps are inferred.
 - Such an opening is at the end of the trip instead, and may begin the layover, if the doors are mostly open after the bus should be halfway from its last stop but one. That can make the bus early by up to ten minutes or half the trip, whichever is less.
 - But one of two minutes or less, with no fix or near none of the trip's stops, stays on the arriving trip if the doors next open at the layover's terminal after half to twice the timetable's running time from the last stop but one. That's counted from when its doors close, with the ends included. The terminal is the arriving trip's last stop or the departing trip's first.
