@@ -54,7 +54,7 @@ pub fn settle(trips: [Assignment], openings: [Opening], calls: [Call?]) -> List<
 
   var settled = List<Call?>(), reached = Call { run: 0, stop: 0 }
   for index, found in calls {
-    // The bus never goes back. The prover can find this, but only by a long search.
+    // The bus never goes back.
     invariant settled.size == index and align.moves_forward(settled)
     invariant every i, done in settled { known.may_settle_at(i, done) }
     invariant reached == Call { run: 0, stop: 0 } or settled.has(reached)
