@@ -2,6 +2,8 @@
 import server/scenarios {
   checkpoint, remove_file, send_sigterm, udp_connect_to, write_bytes, write_file,
 }
+import ./instant
+import ./town
 
 with scenarios
 
@@ -380,5 +382,106 @@ test "a stop can take riders on one trip, or one pass of a loop, and not on anot
     expect tap_at("08:05:00") == "inferred,2027-01-07,n,B,2"
     expect tap_at("08:15:00") == "inferred,2027-01-07,n,C,3"
     expect tap_at("12:15:00") == "inferred,2027-01-07,m,B,4"
+  })
+}
+
+// `log` is written as in town.tests: "A 8:00, ? 8:05-8:07", where ? has no fix and 24:00 is
+// midnight.
+fn door_rows(log: Str, vehicle: Str = "1") -> Text {
+  places = Map.of_pairs([
+    ("A", "45,-75"),
+    ("B", "45.009,-75"),
+    ("C", "45.018,-75"),
+    ("D", "45.027,-75"),
+    ("?", ","),
+  ])
+  var rows = ""
+  for entry in log.split(',') {
+    times = town.doors(entry)[0]
+    rows.add(
+      "{vehicle},{written(times.opened)},{written(times.closed)},{places[entry.trim()[..1]]}\n"
+    )
+  }
+
+  rows
+}
+
+// The town's times count from the start of January 7, which is this instant in Toronto.
+const january_7 = 1_799_298_000
+
+fn written(time: instant.Instant) -> Text { instant.format(january_7 + time) }
+
+test "a bus that's first seen at its last stop hours later is very late" {
+  on_street(door_rows("A 7:59-8:00, B 8:05, D 12:00-12:01"), "", () => {
+    expect tap_at("11:00:00") == "inferred,2027-01-07,n,C,3"
+    expect tap_at("12:00:30") == "observed,2027-01-07,n,D,4"
+  })
+}
+
+test "a bus that breaks down on the way isn't parked" {
+  on_street(door_rows("A 7:59-8:00, B 8:05, B 8:40, D 8:50"), "", () => {
+    expect tap_at("08:30:00") == "inferred,2027-01-07,n,B,2"
+    expect tap_at("08:40:10") == "observed,2027-01-07,n,B,2"
+  })
+}
+
+test "a parked bus's 30 minutes count from when all its doors are shut" {
+  on_street(door_rows("A 7:59-8:00, ? 8:15-9:00, D 8:16, D 9:10"), "", () => {
+    expect tap_at("09:05:00") == "inferred,2027-01-07,n,D,4"
+    expect tap_at("09:10:10") == "observed,2027-01-07,n,D,4"
+  })
+}
+
+test "a bus can park where nobody may board" {
+  on_street(door_rows("A 7:59-8:00, D 8:15-8:16, D 11:00-11:01"), "", with_pickups(",,,1"), () => {
+    for time in ["08:15:30", "08:17:59"] { expect tap_at(time) == "inferred,2027-01-07,n,C,3" }
+    for time in ["08:18:00", "11:00:30"] { expect tap_at(time) == "unmatched,not_in_service" }
+  })
+}
+
+test "two doors that only partly overlap both count" {
+  on_street(door_rows("A 7:59-8:00, A 7:59:30-8:00:30, B 8:05"), "", () => {
+    expect tap_at("08:00:45") == "observed,2027-01-07,n,A,1"
+    expect tap_at("08:00:46") == "inferred,2027-01-07,n,A,1"
+  })
+}
+
+test "a bus that misses a trip just before midnight is on its next, on the same service day" {
+  stop_times = """
+    trip_id,arrival_time,departure_time,stop_id,stop_sequence
+    t1,23:30:00,,A,1
+    t1,23:35:00,,B,2
+    t1,23:40:00,,C,3
+    t1,23:55:00,,A,4
+    t2,24:00:00,,A,1
+    t2,24:05:00,,B,2
+    t2,24:10:00,,C,3
+    t2,24:25:00,,A,4
+    t3,24:30:00,,A,1
+    t3,24:35:00,,B,2
+    t3,24:40:00,,C,3
+    t3,24:55:00,,A,4
+    """
+  doors = door_rows("A 23:59-24:00, B 24:05, C 24:10, A 24:20-24:30, B 24:35")
+  on_street(doors, "", stop_times, ["t1", "t2", "t3"], () => {
+    expect send("script", "taps,t\n1,2027-01-08T00:05:10\n1,2027-01-08T00:25:00\n")
+      == "results,t,2\nobserved,2027-01-07,t2,B,2\nobserved,2027-01-07,t3,A,1\n"
+  })
+}
+
+test "a late bus's last pickup stays on its trip, though it's where nobody may board" {
+  trip_m = "m,8:30:00,,D,1,\nm,8:35:00,,C,2,\nm,8:40:00,,B,3,\nm,8:45:00,,A,4,\n"
+  doors = door_rows("A 7:59-8:00, B 8:05, ? 8:13, D 8:18-8:30")
+  on_street(doors, "", with_pickups(",,1,") + trip_m, ["n", "m"], () => {
+    expect tap_at("08:13:10") == "inferred,2027-01-07,n,B,2"
+    expect tap_at("08:20:00") == "observed,2027-01-07,m,D,1"
+  })
+}
+
+test "vehicle numbers are compared as written" {
+  on_street(door_rows("A 8:09-8:10", vehicle: "01"), "", () => {
+    expect tap_at("08:09:30") == "inferred,2027-01-07,n,C,3"
+    expect send("script", "taps,t\n01,2027-01-07T08:09:30\n")
+      == "results,t,1\nunmatched,unknown_vehicle\n"
   })
 }
