@@ -5,18 +5,17 @@
 // Viterbi algorithm does, for the alignment that only moves forward and scores best. It gains for
 // each opening that it explains, and loses for distance from the stop and for changes in the bus's
 // delay. Skipping a stop is free, and so is being steadily late.
-import ./assignment { Assignment, has_layover_after, is_layover }
+import ./assignment { Assignment }
+import ./call { Call, is_alignment }
 import ./departure { Departure }
-import ./instant { Instant, Seconds, hour, minute }
+import ./instant { Instant, Seconds, minute }
+import ./opening { Opening, are_near }
+import ./parked
 import ./place { Place }
+import ./planned_call { PlannedCall, max_early, max_late, plan_calls }
+import ./room { rooms_in }
 
-const max_meters_from_stop = 75
 const usual_early: Seconds = 3 * minute
-const max_early: Seconds = 30 * minute
-pub const max_late: Seconds = 4 * hour
-
-// A bus that has finished its work is parked once its doors have been shut for longer than this.
-const max_idle: Seconds = 30 * minute
 
 // An opening earns more than the most that it can cost, so no delay is too odd to believe if
 // there's no other way to explain it.
@@ -27,18 +26,6 @@ const max_surprise_cost = 1000
 // The search runs twice. The outline settles which trips the bus drove, and counts each call once,
 // however often the doors open there. The detail then fits each opening in between its neighbours.
 type Stage = outline | detail
-
-// `place` is none if the bus had no fix on its position.
-pub data Opening { opened: Instant, closed: Instant, place: Place? }
-
-// One stop of one trip, as their positions in the vehicle's assignments and in that trip.
-pub data Call { run: Size, stop: Size }
-
-pub Call is Ordered
-
-// The bus is on time if it's there between `from` and `until`. `slack` is all the waiting that the
-// timetable has given the vehicle up to then.
-data PlannedCall { call: Call, place: Place, from: Instant, until: Instant, slack: Seconds }
 
 // Says that an opening was at a call, by their positions, after the link that `previous` names.
 data Link { opening: Size, call: Size, previous: Size? }
@@ -53,86 +40,6 @@ data Path {
   delay: Seconds? = none,          // how late the bus leaves `call`
   earlier_delay: Seconds? = none,  // the same, for the last stop elsewhere
   departures: Size = 0,            // how many on-time departures there are up to its last link
-}
-
-pub spec fn Call.is_before(self, other: Call) -> Bool {
-  @run < other.run or (@run == other.run and @stop < other.stop)
-}
-
-pub spec fn Call.is_in(self, assignments: [Assignment]) -> Bool {
-  @run < assignments.size and @stop < assignments[@run].trip.stops.size
-}
-
-fn are_near(stop: Place, other: Place) -> Bool { stop.meters_to(other).round() <= 75.0 }
-
-pub fn Opening.is_near(self, stop: Place) -> Bool { @place is some(bus) and are_near(stop, bus) }
-
-pub spec fn moves_forward(calls: [Call?]) -> Bool {
-  every i in 0..calls.size {
-    if calls[i] is some(call) {
-      every j in 0..i {
-        if calls[j] is some(earlier) { not call.is_before(earlier) }
-      }
-    }
-  }
-}
-
-// `calls` puts each opening at a stop that it was near, or at none, and the bus never goes back.
-pub spec fn is_alignment(calls: [Call?], assignments: [Assignment], openings: [Opening]) -> Bool {
-  calls.size == openings.size and moves_forward(calls) and every i in 0..calls.size {
-    if calls[i] is some(call) {
-      call.is_in(assignments)
-        and openings[i].is_near(assignments[call.run].trip.stops[call.stop].place)
-    }
-  }
-}
-
-fn plan_calls(assignments: [Assignment]) -> List<PlannedCall> {
-  claim every planned in result {
-    planned.call.is_in(assignments)
-      and identical(
-        planned.place,
-        assignments[planned.call.run].trip.stops[planned.call.stop].place,
-      )
-  }
-
-  claim every i in 0..result.size {
-    every j in 0..i { result[j].call.is_before(result[i].call) }
-  }
-
-  var calls = List<PlannedCall>(), slack = 0
-  for run, assignment in assignments {
-    var ready = assignment.starts_boarding()
-    if run > 0 {
-      free_at = min(assignments[run - 1].arrives(), assignment.departs())
-      slack += assignment.departs() - free_at
-      if is_layover(assignments[run - 1], assignment) { ready = free_at }
-    }
-
-    for stop, due in assignment.trip.stops {
-      if stop > 0 { slack += due.departure - due.arrival }
-      calls.push(PlannedCall {
-        call: Call { run, stop },
-        place: due.place,
-        from: if stop == 0 { ready } else { assignment.origin + due.arrival },
-        until: assignment.origin + due.departure,
-        slack,
-      })
-    }
-  }
-
-  calls
-}
-
-// Negative if the bus is early.
-fn PlannedCall.delay(self, at: Instant) -> Seconds { at - at.clamp(@from, @until) }
-
-// Returns none if the opening can't have been at this call.
-fn PlannedCall.meters_from(self, opening: Opening) -> Int? {
-  if not (-max_early <= @delay(opening.opened) <= max_late) { return none }
-  meters = @place.meters_to(try opening.place)
-  if meters > F64(max_meters_from_stop + 1) { return none }  // Most are, and rounding is slow.
-  meters.round().to_int(0, max_meters_from_stop)
 }
 
 // Returns the points for putting an opening at a call, before any cost for its delay, or none if it
@@ -411,60 +318,6 @@ fn search(
   found
 }
 
-// Where an opening can go without putting those on each side out of order. None is no limit.
-pub data Room { first: Call?, last: Call? }
-
-pub fn Room.has(self, call: Call) -> Bool { (@first else call) <= call <= (@last else call) }
-
-fn Room.nearest(self, call: Call) -> Call {
-  if @last is some(last) and last < call { return last }
-  if @first is some(first) and call < first { first } else { call }
-}
-
-pub fn rooms_in(calls: [Call?]) -> List<Room> {
-  claim result.size == calls.size
-  claim every i, room in result {
-    if room.last is some(last) {
-      any next in i + 1..calls.size {
-        calls[next] == last and every j in i + 1..next { calls[j] is none }
-      }
-    } else {
-      every j in i + 1..calls.size { calls[j] is none }
-    }
-  }
-
-  var rooms = List.filled(calls.size, Room { first: none, last: none })
-  for i in 1..rooms.size { rooms[i].first = calls[i - 1] else rooms[i - 1].first }
-  for i in reverse 1..rooms.size { rooms[i - 1].last = calls[i] else rooms[i].last }
-  rooms
-}
-
-fn leaves_service(assignments: [Assignment], call: Call) -> Bool {
-  call.stop == assignments[call.run].trip.stops.size - 1
-    and not has_layover_after(assignments, call.run)
-}
-
-// Takes a parked bus's openings off its last stop, where they would keep the trip going.
-fn without_parked(assignments: [Assignment], openings: [Opening], calls: [Call?]) -> List<Call?> {
-  proved require is_alignment(calls, assignments, openings)
-  claim is_alignment(result, assignments, openings)
-
-  var kept = copy calls, reached: Call? = none, shut_since: Instant? = none, has_idled = false
-  for index, opening in openings {
-    if shut_since is some(shut) and opening.opened - shut > max_idle { has_idled = true }
-    shut_since = max(opening.closed, shut_since else opening.closed)
-    call = calls[index] else continue
-    if reached != call {
-      reached = call
-      has_idled = false
-    }
-
-    if has_idled and leaves_service(assignments, call) { kept[index] = none }
-  }
-
-  kept
-}
-
 // Returns the call that each opening was at, if any. The assignments are in order of departure, and
 // the openings in order of time.
 pub fn align(assignments: [Assignment], openings: [Opening]) -> List<Call?> {
@@ -474,43 +327,5 @@ pub fn align(assignments: [Assignment], openings: [Opening]) -> List<Call?> {
   rooms = rooms_in(search(assignments, openings, departures, :outline, (_, _) => true))
   calls =
     search(assignments, openings, departures, :detail, (index, call) => rooms[index].has(call))
-  without_parked(assignments, openings, calls)
-}
-
-// An opening keeps its own call. If it only has a guess, it gets one of the calls or the guesses.
-spec fn is_filled_from(call: Call?, index: Size, calls: [Call?], guesses: [Call?]) -> Bool {
-  index < calls.size == guesses.size
-    and if calls[index] is none and guesses[index] is not none {
-      call is not none and (calls.has(call) or guesses.has(call))
-    } else {
-      call == calls[index]
-    }
-}
-
-// Puts each opening that has no call at its guess, or as near to that as keeps the bus in order.
-pub fn fill_in(calls: [Call?], guesses: [Call?]) -> List<Call?> {
-  require guesses.size == calls.size
-  proved require moves_forward(calls)
-  claim result.size == calls.size and moves_forward(result)
-  claim every i, call in result { is_filled_from(call, i, calls, guesses) }
-
-  var filled = List<Call?>(), reached: Call? = none
-  for index, room in rooms_in(calls) {
-    invariant if reached is some(last) {
-      filled.has(last) and every j in index..calls.size {
-        if calls[j] is some(later) { not later.is_before(last) }
-      }
-    }
-
-    invariant every done in filled {
-      if done is some(earlier) { reached is some(last) and not last.is_before(earlier) }
-    }
-
-    call =
-      calls[index] else guesses[index].map(guess => Room { ..room, first: reached }.nearest(guess))
-    filled.push(call)
-    reached = call else reached
-  }
-
-  filled
+  parked.leave_out(assignments, openings, calls)
 }

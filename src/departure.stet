@@ -1,9 +1,11 @@
 // Finds the trips that the door log has leaving on time. A bus that's a whole trip late leaves just
 // the same record, so the alignment weighs each one against how late the bus already was.
-import ./align { Call, Opening }
 import ./assignment { Assignment }
+import ./call { Call }
 import ./instant { Instant, Seconds, minute }
+import ./opening { Opening }
 import ./place { Place }
+import ./planned_call { max_late }
 
 const on_time_margin: Seconds = 2 * minute
 
@@ -48,7 +50,7 @@ fn goes_on_in_time(assignment: Assignment, later: [Opening]) -> Bool {
 fn passes_in(earlier: [Assignment], opening: Opening) -> List<Pass> {
   var passes = List<Pass>()
   for run, assignment in reverse earlier {
-    if opening.opened - assignment.arrives() > align.max_late { break }
+    if opening.opened - assignment.arrives() > max_late { break }
     for stop, due in assignment.trip.stops {
       delay = opening.closed - assignment.origin - due.departure
       if opening.is_near(due.place) { passes.push(Pass { call: Call { run, stop }, delay }) }

@@ -1,7 +1,7 @@
 // When a vehicle's doors were open, wherever it was and whether or not it was in service.
-import ./align { Opening }
 import ./evidence
 import ./instant { Instant, Reading }
+import ./opening { Opening }
 import ./reader_clock { ClockError }
 
 // Both ends are included.

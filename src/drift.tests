@@ -1,5 +1,5 @@
 import random
-import ./align { Opening }
+import ./opening { Opening }
 
 fn open_during(spans: [(Int, Int)]) -> DoorTimes {
   DoorTimes(spans.sorted().map(((opened, closed)) => Opening { opened, closed, place: none }))

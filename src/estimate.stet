@@ -1,9 +1,12 @@
 // Estimates when a bus was at each stop of its trips, and so which taps each stop gets.
-import ./align { Call, Opening, Room }
+import ./align
 import ./assignment { Assignment, has_layover_after }
+import ./call { Call }
 import ./evidence { Evidence }
 import ./instant { Instant, Seconds, minute, part_way }
 import ./layover
+import ./opening { Opening }
+import ./room { Room, fill_in, rooms_in }
 import ./timeline { Run, Sighting, Timeline, door_margin }
 
 part proofs/estimate_log, proofs/estimate_rules, proofs/estimate_timetable
@@ -337,7 +340,7 @@ fn place_by_time(assignments: [Assignment], openings: [Opening], aligned: [Call?
   claim every i, call in aligned { call is none or result[i] == call }
 
   draft = build_timeline(assignments, openings, aligned)
-  align.fill_in(aligned, openings.map(opening => likeliest_call(draft, opening)))
+  fill_in(aligned, openings.map(opening => likeliest_call(draft, opening)))
 }
 
 // Whether the trip after this one is due out by then, and the aligned openings let it have left.
@@ -366,7 +369,7 @@ pub fn locate(assignments: [Assignment], openings: [Opening]) -> List<Call?> {
 
   // A layover that was taken for a middle stop makes its trip seem to run on into the next one's
   // time. So a guess in that time doesn't show that the bus drove on.
-  rooms = align.rooms_in(aligned)
+  rooms = rooms_in(aligned)
   trusted: List<Call?> = List.filled_by(placed.size, i => {
     call = try placed[i]
     is_doubtful =

@@ -1,7 +1,7 @@
 import ./answer
+import ./place { Place }
 import ./second_door
 import ./town { assigned, at, describe, doors, marked, place_of }
-import ./place { Place }
 
 fn north() -> Assignment { assigned("north", "A 8:00, B 8:04, C 8:08, D 8:12, E 8:16") }
 

@@ -1,9 +1,10 @@
 // What one vehicle's timetable and door log say about where it was. The rules are claimed in these
 // terms, which owe nothing to the estimates, so a bad estimate can't satisfy them.
-import ./align { Call, Opening }
 import ./answer { Match }
 import ./assignment { Assignment }
+import ./call { Call, moves_forward }
 import ./instant { Instant }
+import ./opening { Opening }
 
 // `calls` says where each opening was put, by its place or else by its time.
 pub data Evidence { trips: List<Assignment>, openings: List<Opening>, calls: List<Call?> }
@@ -19,7 +20,7 @@ pub spec fn Evidence.is_valid(self) -> Bool {
   assignment.are_in_order(@trips)
     and is_in_order(@openings)
     and @calls.size == @openings.size
-    and align.moves_forward(@calls)
+    and moves_forward(@calls)
     and every found in @calls {
       if found is some(call) { call.is_in(@trips) }
     }

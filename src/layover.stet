@@ -1,10 +1,12 @@
 // Decides when a layover begins, where the alignment's scores and the estimates can't. A long wait
 // at the terminal is the layover, and not a middle stop that's beside it or an earlier pass of it.
 // A short opening at no stop isn't, if the bus then takes the usual time to drive in.
-import ./align { Call, Opening }
 import ./assignment { Assignment, has_layover_after }
+import ./call { Call, moves_forward }
 import ./evidence { Evidence }
 import ./instant { Seconds, minute }
+import ./opening { Opening }
+import ./room { fill_in }
 
 // Doors that are open for longer than this aren't just letting people on and off.
 const max_dwell: Seconds = 2 * minute
@@ -55,7 +57,7 @@ pub fn settle(trips: [Assignment], openings: [Opening], calls: [Call?]) -> List<
   var settled = List<Call?>(), reached = Call { run: 0, stop: 0 }
   for index, found in calls {
     // The bus never goes back.
-    invariant settled.size == index and align.moves_forward(settled)
+    invariant settled.size == index and moves_forward(settled)
     invariant every i, done in settled { known.may_settle_at(i, done) }
     invariant reached == Call { run: 0, stop: 0 } or settled.has(reached)
     invariant every i, done in settled {
@@ -153,5 +155,5 @@ pub fn keep_pickups_out(
     }
   }
 
-  align.fill_in(aligned, guesses)
+  fill_in(aligned, guesses)
 }

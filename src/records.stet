@@ -3,7 +3,6 @@
 import csv { Csv }
 import time
 import zone { Zone }
-import ./align { Opening }
 import ./answer { Answer, Match, Tap }
 import ./assignment { Assignment, DatedTrip }
 import ./data_file { BadFile, BadRow, each_row }
@@ -12,6 +11,7 @@ import ./drift { Finding, Report }
 import ./estimate
 import ./evidence { Evidence }
 import ./instant { Instant, Reading }
+import ./opening { Opening }
 import ./place
 import ./reader_clock { Check, ReaderClock }
 import ./second_door

@@ -1,8 +1,8 @@
 // Some buses log each door on its own row. One that lies wholly within another at the same stop
 // says nothing new, so it's left out before any rule can take it for the bus's next opening.
-import ./align { Opening }
 import ./assignment { Assignment }
 import ./evidence
+import ./opening { Opening }
 import ./place { Place }
 
 fn is_within(inner: Opening, outer: Opening) -> Bool {

@@ -1,10 +1,10 @@
 // Helpers for tests. The town has one straight street, with stops A, B, C and so on 500 m apart.
 // The exception is X, which is 40 m before D.
 import time
-import ./align { Opening }
 import ./answer { Match }
 import ./assignment { Assignment }
 import ./instant { Instant, hour, minute }
+import ./opening { Opening }
 import ./place { Place }
 import ./timetable { ListedStop, Times, make_trip }
 
