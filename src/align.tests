@@ -1,3 +1,4 @@
+import ./instant { minute }
 import ./timetable
 import ./town { assigned, at, doors, place_along }
 
@@ -205,9 +206,9 @@ fn step(
   stage: Stage,
 ) -> Path? {
   opening = openings[index]
-  if path.has_counted(call, stage) { return none }
-  if stage is :outline and is_repeat(calls, call, opening, openings[..index]) { return none }
-  cost = surprise_cost(calls, path, call, opening.opened, stage)
+  if stage is :outline and path.call == call and path.last_link is not none { return none }
+  stand = try stage.stand_at(calls, call, openings, index)
+  cost = surprise_cost(calls, path.call, path.closed, stand, stage)
   score = path.score + (try points_at(calls, call, opening)) - cost
   Path { last_link: 0, call, closed: opening.closed, score }
 }
@@ -288,7 +289,7 @@ test "however a parked bus's doors are worked, the trips that it drove on time k
   }
 }
 
-fn expect_best_alignment(log: [(Street, Wait)], stage: Stage) {
+fn expect_best_alignment(log: [(Street, Wait)], is_outline: Bool) {
   // The last trip overlaps the one before it.
   trips =
     circuits() + [assigned("w", "C 11:30, B 11:50, A 12:10"), assigned("v", "A 11:40, C 11:45")]
@@ -298,10 +299,12 @@ fn expect_best_alignment(log: [(Street, Wait)], stage: Stage) {
     openings.push(Opening { opened: now, closed: now + 20, place: place_along(500 * street) })
   }
 
+  anywhere = rooms_in(openings.map(_ => none))
+  stage: Stage = if is_outline { :outline } else { :detail(anywhere) }
   calls = plan_calls(trips)
   start = first_path(calls)
   var path = start
-  for index, found in search(trips, openings, [], stage, (_, _) => true) {
+  for index, found in search(trips, openings, [], stage) {
     call = calls.find_where(planned => found == planned.call) else continue
     expect call >= path.call
     path = step(calls, path, call, openings, index, stage) else panic("the opening can't be there")
@@ -312,13 +315,16 @@ fn expect_best_alignment(log: [(Street, Wait)], stage: Stage) {
 
 test "the search finds as good an alignment as trying them all" (
   log: [(Street, Wait); 7],
-  stage: Stage,
+  is_outline: Bool,
 ) {
-  expect_best_alignment(log, stage)
+  expect_best_alignment(log, is_outline)
 }
 
 test "the outline can count a later opening at the first open call in place of an earlier one" {
-  expect_best_alignment([(0, 9), (0, 11), (0, 10), (0, 11), (0, 0), (0, 0), (0, 0)], :outline)
+  expect_best_alignment(
+    [(0, 9), (0, 11), (0, 10), (0, 11), (0, 0), (0, 0), (0, 0)],
+    is_outline: true,
+  )
 }
 
 test "a door that flaps all day, with a fix that wanders, doesn't slow the search or take the trips" {
