@@ -1,4 +1,5 @@
 import ./instant { minute }
+import ./place { Place }
 import ./timetable
 import ./town { assigned, at, doors, place_along }
 
@@ -179,38 +180,25 @@ test "an opening may be 75 m from its stop, 30 minutes early or four hours late"
 }
 
 // Tries every way to put the openings at calls or leave them out.
-fn best_score(
-  calls: [PlannedCall],
-  openings: [Opening],
-  index: Size,
-  path: Path,
-  stage: Stage,
-) -> Int {
-  if index == openings.size { return path.score }
-  var best = best_score(calls, openings, index + 1, path, stage)
-  for call in path.call..calls.size {
-    if step(calls, path, call, openings, index, stage) is some(next) {
-      best = max(best, best_score(calls, openings, index + 1, next, stage))
+fn best_score(search: Search, index: Size, path: Path) -> Int {
+  if index == search.openings.size { return path.score }
+  var best = best_score(search, index + 1, path)
+  for position in path.position..search.plan.size {
+    if step(search, path, position, index) is some(next) {
+      best = max(best, best_score(search, index + 1, next))
     }
   }
 
   best
 }
 
-fn step(
-  calls: [PlannedCall],
-  path: Path,
-  call: Size,
-  openings: [Opening],
-  index: Size,
-  stage: Stage,
-) -> Path? {
-  opening = openings[index]
-  if stage is :outline and path.call == call and path.last_link is not none { return none }
-  stand = try stage.stand_at(calls, call, openings, index)
-  cost = surprise_cost(calls, path.call, path.closed, stand, stage)
-  score = path.score + (try points_at(calls, call, opening)) - cost
-  Path { last_link: 0, call, closed: opening.closed, score }
+fn step(search: Search, path: Path, position: Size, index: Size) -> Path? {
+  Search { plan, openings, stage, .. } = search
+  if stage is :outline and path.position == position and path.last_link is not none { return none }
+  stand = try stage.stand_at(plan, position, openings, index)
+  cost = surprise_cost(plan, path.position, path.closed, stand, stage)
+  score = path.score + (try points_at(plan, position, openings[index])) - cost
+  Path { ..path, last_link: 0, position, closed: openings[index].closed, score }
 }
 
 type Street = Int where 0 <= it <= 2
@@ -301,16 +289,16 @@ fn expect_best_alignment(log: [(Street, Wait)], is_outline: Bool) {
 
   anywhere = rooms_in(openings.map(_ => none))
   stage: Stage = if is_outline { :outline } else { :detail(anywhere) }
-  calls = plan_calls(trips)
-  start = first_path(calls)
-  var path = start
-  for index, found in search(trips, openings, [], stage) {
-    call = calls.find_where(planned => found == planned.call) else continue
-    expect call >= path.call
-    path = step(calls, path, call, openings, index, stage) else panic("the opening can't be there")
+  plan = plan_calls(trips)
+  search = Search { plan, openings, departures: [], stage }
+  var path = first_path(plan)
+  for index, found in search.best_alignment() {
+    position = plan.find_where(planned => found == planned.call) else continue
+    expect position >= path.position
+    path = step(search, path, position, index) else panic("the opening can't be there")
   }
 
-  expect path.score == best_score(calls, openings, 0, start, stage)
+  expect path.score == best_score(search, 0, first_path(plan))
 }
 
 test "the search finds as good an alignment as trying them all" (

@@ -6,7 +6,7 @@ import ./instant { Instant, Seconds, hour, minute }
 import ./opening { Opening, max_meters_from_stop }
 import ./place { Place }
 
-pub const max_early: Seconds = 30 * minute
+const max_early: Seconds = 30 * minute
 pub const max_late: Seconds = 4 * hour
 
 // The bus is on time if it's there between `from` and `until`. `slack` is all the waiting that the
@@ -59,4 +59,16 @@ pub fn PlannedCall.meters_from(self, opening: Opening) -> Int? {
   meters = @place.meters_to(try opening.place)
   if meters > F64(max_meters_from_stop + 1) { return none }  // Most are, and rounding is slow.
   meters.round().to_int(0, max_meters_from_stop)
+}
+
+// Returns the first position, at `from` or beyond, that the bus isn't yet too late for.
+pub fn first_in_time(plan: [PlannedCall], from: Size, at: Instant) -> Size {
+  var position = from
+  while position < plan.size and plan[position].delay(at) > max_late { position += 1 }
+  position
+}
+
+// Whether it's too soon for this call, and for every one after it.
+pub fn PlannedCall.is_out_of_reach(self, at: Instant) -> Bool {
+  @call.stop == 0 and @delay(at) < -max_early
 }
