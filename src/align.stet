@@ -8,12 +8,12 @@
 // that (stage.stet). Both times, a trip that left on time keeps the bus off earlier ones, unless it
 // was already that late (departure.stet). Then a parked bus's openings are left out (parked.stet).
 import ./assignment { Assignment }
-import ./call { Call, is_alignment }
+import ./call { Call, is_alignment, moves_forward }
 import ./departure { Departure, Lateness }
 import ./instant { Instant }
 import ./opening { Opening }
 import ./parked
-import ./planned_call { PlannedCall, first_in_time, plan_calls }
+import ./planned_call { PlannedCall, first_in_time, is_in_call_order, plan_calls }
 import ./room { rooms_in }
 import ./score { max_surprise_cost, points_at, surprise_cost }
 import ./stage { Stage, Stand }
@@ -81,10 +81,21 @@ fn drop_hopeless(edit paths: List<Path>, first_open: Size) {
 // One of the two searches, and all that stays the same while it runs.
 data Search { plan: [PlannedCall], openings: [Opening], departures: [Departure], stage: Stage }
 
+// `calls` puts each opening at a planned call that it was near, or at none, and never goes back.
+spec fn Search.is_answered_by(self, calls: [Call?]) -> Bool {
+  calls.size == @openings.size and moves_forward(calls) and every i, found in calls {
+    found is none or any planned in @plan {
+      found == planned.call and @openings[i].is_near(planned.place)
+    }
+  }
+}
+
 // Returns the best path that may go on to a stand, and its score once it has paid for the delay.
 fn Search.best_way_to(self, stand: Stand, paths: [Path], passed: [Departure]) -> (Path, Int)? {
   proved require are_in_order(paths)
-  claim if result is some((path, _)) { paths.has(path) and path.position <= stand.position }
+  claim if result is some((path, _)) {
+    path.position <= stand.position and any each in paths { identical(each, path) }
+  }
 
   var best: (Path, Int)? = none
   for path in reverse paths[..count_up_to(paths, stand.position)] {
@@ -145,6 +156,10 @@ fn Search.extend(
 
 // Returns the call that each opening is at, on the path that ends with this link.
 fn Search.trace_back(self, links: [Link], last_link: Size?) -> List<Call?> {
+  proved require is_in_call_order(@plan) and are_sound(links, @plan, @openings)
+  proved require if last_link is some(at) { at < links.size }
+  claim @is_answered_by(result)
+
   var calls: List<Call?> = List.filled(@openings.size, none)
   var next = last_link
   while next is some(at) {
@@ -164,6 +179,9 @@ fn Search.trace_back(self, links: [Link], last_link: Size?) -> List<Call?> {
 }
 
 fn Search.best_alignment(self) -> List<Call?> {
+  proved require is_in_call_order(@plan)
+  claim @is_answered_by(result)
+
   var paths: List<Path> = [first_path(@plan)]
   var links = List<Link>(), first_open = 0
   for index, opening in @openings {

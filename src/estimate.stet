@@ -1,12 +1,10 @@
-// Estimates when a bus was at each stop of its trips, and so which taps each stop gets.
-import ./align
+// Builds a vehicle's timeline, once its door openings have been put at stops. It estimates when the
+// bus was at each stop of its trips, and so which taps each stop gets.
 import ./assignment { Assignment, has_layover_after }
 import ./call { Call }
 import ./evidence { Evidence }
 import ./instant { Instant, Seconds, minute, part_way }
-import ./layover
 import ./opening { Opening }
-import ./room { Room, fill_in, rooms_in }
 import ./timeline { Run, Sighting, Timeline, door_margin }
 
 part proofs/estimate_log, proofs/estimate_rules, proofs/estimate_timetable
@@ -23,9 +21,6 @@ const max_silence: Seconds = 10 * minute
 
 // How much later than estimated a bus may finish, if it wasn't seen at its last stop.
 const unseen_lateness: Seconds = 30 * minute
-
-// How much sooner than estimated a bus may finish, if it has an opening that isn't aligned.
-const max_gain: Seconds = 10 * minute
 
 // When the bus was at a stop. It's just a moment if the bus drove past.
 data Stay { reached: Instant, left: Instant }
@@ -311,84 +306,4 @@ pub fn build_timeline(assignments: [Assignment], openings: [Opening], calls: [Ca
   }
 
   timeline
-}
-
-// Doors only open at stops. So if they open late in a trip, and are mostly open after the bus
-// should be halfway from its last stop but one, it has gained time and is at the end.
-fn is_at_last_stop(driven: Run, opening: Opening) -> Bool {
-  stops = driven.assignment.trip.stops
-  last = stops[stops.size - 1]
-  gain = driven.reaches_last_stop() - opening.opened
-  gain < min((last.arrival - stops[0].departure) / 2, max_gain)
-    and 2 * gain - (opening.closed - opening.opened)
-      < last.arrival - stops[stops.size - 2].departure
-}
-
-// Returns none if the bus was out of service.
-fn likeliest_call(timeline: Timeline, opening: Opening) -> Call? {
-  run = try timeline.run_at(opening.opened)
-  driven = timeline.runs[run]
-  if is_at_last_stop(driven, opening) { return Call { run, stop: driven.starts.size - 1 } }
-  Call { run, stop: driven.stop_at(opening.opened) }
-}
-
-// Puts each opening that isn't aligned where the rest of the log has the bus then, so that it isn't
-// driven on with its doors open.
-fn place_by_time(assignments: [Assignment], openings: [Opening], aligned: [Call?]) -> List<Call?> {
-  proved require Evidence { trips: assignments, openings, calls: aligned }.is_valid()
-  claim Evidence { trips: assignments, openings, calls: result }.is_valid()
-  claim every i, call in aligned { call is none or result[i] == call }
-
-  draft = build_timeline(assignments, openings, aligned)
-  fill_in(aligned, openings.map(opening => likeliest_call(draft, opening)))
-}
-
-// Whether the trip after this one is due out by then, and the aligned openings let it have left.
-fn may_be_on_next_trip(assignments: [Assignment], run: Size, opening: Opening, room: Room) -> Bool {
-  assignments.get(run + 1) is some(next)
-    and next.departs() <= opening.opened
-    and room.has(Call { run: run + 1, stop: 1 })
-}
-
-// Returns the call that each opening was at.
-pub fn locate(assignments: [Assignment], openings: [Opening]) -> List<Call?> {
-  proved require assignment.are_in_order(assignments) and evidence.is_in_order(openings)
-  claim Evidence { trips: assignments, openings, calls: result }.is_valid()
-  claim Evidence { trips: assignments, openings, calls: result }.misplaces_no_layover()
-
-  spec by_place = Evidence {
-    trips: assignments,
-    openings,
-    calls: align.align(assignments, openings),
-  }
-
-  claim by_place.is_kept_in(result)
-
-  aligned = align.align(assignments, openings)
-  placed = place_by_time(assignments, openings, aligned)
-
-  // A layover that was taken for a middle stop makes its trip seem to run on into the next one's
-  // time. So a guess in that time doesn't show that the bus drove on.
-  rooms = rooms_in(aligned)
-  trusted: List<Call?> = List.filled_by(placed.size, i => {
-    call = try placed[i]
-    is_doubtful =
-      aligned[i] is none and may_be_on_next_trip(assignments, call.run, openings[i], rooms[i])
-    if is_doubtful { none } else { call }
-  })
-
-  // If settling the layovers moves an aligned opening, the guesses have to be made again.
-  settled = layover.settle(assignments, openings, trusted)
-  proof layover.settling_keeps_calls(by_place, trusted, settled)
-  realigned = List.filled_by(settled.size, i => if aligned[i] is none { none } else { settled[i] })
-  guessed = if realigned == aligned {
-    placed
-  } else {
-    place_by_time(assignments, openings, realigned)
-  }
-
-  calls = layover.keep_pickups_out(assignments, openings, realigned, guessed)
-  located = layover.settle(assignments, openings, calls)
-  proof layover.settling_keeps_calls(by_place, calls, located)
-  located
 }

@@ -1,4 +1,6 @@
+import ./align
 import ./answer
+import ./locate { locate }
 import ./place { Place }
 import ./second_door
 import ./town { assigned, at, describe, doors, marked, place_of }

@@ -13,6 +13,12 @@ pub const max_late: Seconds = 4 * hour
 // timetable has given the vehicle up to then.
 pub data PlannedCall { call: Call, place: Place, from: Instant, until: Instant, slack: Seconds }
 
+pub spec fn is_in_call_order(plan: [PlannedCall]) -> Bool {
+  every i in 0..plan.size {
+    every j in 0..i { plan[j].call.is_before(plan[i].call) }
+  }
+}
+
 pub fn plan_calls(assignments: [Assignment]) -> List<PlannedCall> {
   claim every planned in result {
     planned.call.is_in(assignments)
@@ -22,9 +28,7 @@ pub fn plan_calls(assignments: [Assignment]) -> List<PlannedCall> {
       )
   }
 
-  claim every i in 0..result.size {
-    every j in 0..i { result[j].call.is_before(result[i].call) }
-  }
+  claim is_in_call_order(result)
 
   var plan = List<PlannedCall>(), slack = 0
   for run, assignment in assignments {

@@ -11,6 +11,7 @@ import ./drift { Finding, Report }
 import ./estimate
 import ./evidence { Evidence }
 import ./instant { Instant, Reading }
+import ./locate { locate }
 import ./opening { Opening }
 import ./place
 import ./reader_clock { Check, ReaderClock }
@@ -180,7 +181,7 @@ fn assemble(
 
     // Taking each log out frees it as its timeline is built.
     openings = second_door.leave_out(trips, doors.swap_remove(id) else [])
-    calls = estimate.locate(trips, openings)
+    calls = locate(trips, openings)
     vehicles[id] = Vehicle {
       timeline: estimate.build_timeline(trips, openings, calls),
       doors: DoorTimes(openings),
