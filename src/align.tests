@@ -62,9 +62,10 @@ test "of two stops that are both in reach, the nearer is chosen unless the time 
     times: timetable.Times { arrival: at(stops[i].1), departure: at(stops[i].1) },
   })
 
-  trips = [Assignment { ..circuits()[0], trip: Frozen.of(timetable.make_trip("t", listed)) }]
+  assignments = [Assignment { ..circuits()[0], trip: Frozen.of(timetable.make_trip("t", listed)) }]
   (meters, time, call) = each((505, "8:05", "t2"), (555, "8:05", "t3"), (520, "8:06", "t3"))
-  expect aligned(trips, [Opening { ..doors("? {time}")[0], place: place_along(meters) }]) == call
+  expect aligned(assignments, [Opening { ..doors("? {time}")[0], place: place_along(meters) }])
+    == call
 }
 
 test "a bus that's very late is put where it's least late" {
@@ -133,11 +134,11 @@ test "a late bus is expected to catch up during a layover" {
 }
 
 test "an early bus is expected to wait for its time at the terminal, even if it isn't seen there" {
-  trips = [
+  assignments = [
     assigned("out", "A 8:00, C 8:08, E 8:16"),
     assigned("back", "E 8:16, B 8:20, D 8:22, B 8:25, A 8:30"),
   ]
-  expect aligned(trips, doors("C 8:03, B 8:20")) == "out2 back2"
+  expect aligned(assignments, doors("C 8:03, B 8:20")) == "out2 back2"
 }
 
 test "a wait that's already over doesn't help a bus catch up" {
@@ -148,14 +149,14 @@ test "a wait that's already over doesn't help a bus catch up" {
 
 test "a bus is ready for its next trip all through a long layover" {
   bay = each("D", "E")
-  trips = [assigned("out", "A 8:00, D 8:12"), assigned("back", "{bay} 10:12, A 10:24")]
-  expect aligned(trips, doors("{bay} {each("8:12", "9:00", "10:12")}")) == "back1"
+  assignments = [assigned("out", "A 8:00, D 8:12"), assigned("back", "{bay} 10:12, A 10:24")]
+  expect aligned(assignments, doors("{bay} {each("8:12", "9:00", "10:12")}")) == "back1"
 }
 
 test "after a longer gap, a bus is ready 30 minutes ahead, and may be 30 minutes early for that" {
-  trips = [assigned("out", "A 8:00, D 8:12"), assigned("back", "D 10:13, A 10:25")]
-  expect aligned(trips, doors("D 9:12:59")) == "out2"
-  expect aligned(trips, doors("D 9:13")) == "back1"
+  assignments = [assigned("out", "A 8:00, D 8:12"), assigned("back", "D 10:13, A 10:25")]
+  expect aligned(assignments, doors("D 9:12:59")) == "out2"
+  expect aligned(assignments, doors("D 9:13")) == "back1"
 }
 
 test "an opening with no place, off the route or out of order is at no stop" {
@@ -221,7 +222,7 @@ test "a steadily early or late bus is aligned exactly, however its route loops" 
     streets[..].map(street => Char(u8('A') + u8(street))) else panic("there are seven streets")
   out = assigned("out", "G 7:00, H 7:57, {a} 8:00, {b} 8:03, {c} 8:06, {end} 8:09")
   back = assigned("back", "{end} 8:09, {d} 8:12, {e} 8:15, {f} 8:18, I 8:21")
-  trips = [out, Assignment { ..back, origin: layover * minute }]
+  assignments = [out, Assignment { ..back, origin: layover * minute }]
 
   delay_back = max(delay, layover)
   var truth: List<(Int, Call)> = [(delay - 3, Call { run: 0, stop: 1 })]
@@ -239,10 +240,10 @@ test "a steadily early or late bus is aligned exactly, however its route loops" 
 
   log = truth.map(((minutes, call)) => {
     time = at("8:00") + minutes * minute
-    Opening { opened: time, closed: time, place: trips[call.run].trip.stops[call.stop].place }
+    Opening { opened: time, closed: time, place: assignments[call.run].trip.stops[call.stop].place }
   })
 
-  for index, found in align(trips, log) { expect found == truth[index].1 }
+  for index, found in align(assignments, log) { expect found == truth[index].1 }
 }
 
 type Repeats = Int where 0 <= it <= 30
@@ -256,12 +257,12 @@ test "however a parked bus's doors are worked, the trips that it drove on time k
   after: Repeats,
   interval: Interval,
 ) {
-  trips = circuits()
+  assignments = circuits()
   parked = place_along(500 * garage + 30)
   var log = List<(Instant, Place, Call?)>()
   for i in reverse 0..before { log.push((at("7:45") - i * interval, parked, none)) }
 
-  for run, assignment in trips {
+  for run, assignment in assignments {
     for stop, due in assignment.trip.stops[..3] {
       if stop == 0 or stop != skips[run] { log.push((due.arrival, due.place, Call { run, stop })) }
     }
@@ -270,8 +271,12 @@ test "however a parked bus's doors are worked, the trips that it drove on time k
   log.push((at("9:00"), place_along(0), Call { run: 2, stop: 3 }))
   for i in 0..after { log.push((at("9:25") + i * interval, parked, none)) }
 
-  found =
-    align(trips, log.map(((time, place, _)) => Opening { opened: time, closed: time + 10, place }))
+  found = align(assignments, log.map(((time, place, _)) => Opening {
+    opened: time,
+    closed: time + 10,
+    place,
+  }))
+
   for index, (_, _, driven) in log {
     if driven is not none { expect found[index] == driven }
   }
@@ -279,7 +284,7 @@ test "however a parked bus's doors are worked, the trips that it drove on time k
 
 fn expect_best_alignment(log: [(Street, Wait)], is_outline: Bool) {
   // The last trip overlaps the one before it.
-  trips =
+  assignments =
     circuits() + [assigned("w", "C 11:30, B 11:50, A 12:10"), assigned("v", "A 11:40, C 11:45")]
   var openings = List<Opening>(), now = at("7:40")
   for (street, wait) in log {
@@ -289,7 +294,7 @@ fn expect_best_alignment(log: [(Street, Wait)], is_outline: Bool) {
 
   anywhere = rooms_in(openings.map(_ => none))
   stage: Stage = if is_outline { :outline } else { :detail(anywhere) }
-  plan = plan_calls(trips)
+  plan = plan_calls(assignments)
   search = Search { plan, openings, departures: [], stage }
   var path = first_path(plan)
   for index, found in search.best_alignment() {

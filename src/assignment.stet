@@ -30,16 +30,16 @@ pub fn is_layover(arriving: Assignment, departing: Assignment) -> Bool {
   departing.departs() - arriving.arrives() <= max_layover
 }
 
-pub fn has_layover_after(trips: [Assignment], run: Size) -> Bool {
-  run < trips.size - 1 and is_layover(trips[run], trips[run + 1])
+pub fn has_layover_after(assignments: [Assignment], run: Size) -> Bool {
+  run < assignments.size - 1 and is_layover(assignments[run], assignments[run + 1])
 }
 
 // Service days don't come into it, since one day's 25:30 trip leaves after the next day's 0:30.
-pub spec fn are_in_order(trips: [Assignment]) -> Bool {
-  every i in 0..trips.size {
+pub spec fn are_in_order(assignments: [Assignment]) -> Bool {
+  every i in 0..assignments.size {
     every j in 0..i {
-      trips[j].origin + trips[j].trip.stops[0].departure
-        <= trips[i].origin + trips[i].trip.stops[0].departure
+      assignments[j].origin + assignments[j].trip.stops[0].departure
+        <= assignments[i].origin + assignments[i].trip.stops[0].departure
     }
   }
 }

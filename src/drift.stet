@@ -54,23 +54,23 @@ fn find_peak(fits: [Int]) -> Size {
   ties[(ties.size - 1) / 2]
 }
 
-// Of the errors within 7,200 seconds of `known`, none fits more taps than this one. It beats each
-// that's over 30 seconds away by a fifth of the taps.
-spec fn Fit.is_clear_best(self, doors: DoorTimes, taps: [Reading], known: Int) -> Bool {
-  known - 7200 <= @error <= known + 7200
+// Of the errors within 7,200 seconds of `known_error`, none fits more taps than this one. It beats
+// each that's over 30 seconds away by a fifth of the taps.
+spec fn Fit.is_clear_best(self, doors: DoorTimes, taps: [Reading], known_error: Int) -> Bool {
+  known_error - 7200 <= @error <= known_error + 7200
     and @taps == doors.fit(taps, @error)
-    and every other in known - 7200..=known + 7200 {
+    and every other in known_error - 7200..=known_error + 7200 {
       lead = @taps - doors.fit(taps, other)
       lead >= 0 and (@error - 30 <= other <= @error + 30 or 5 * lead >= taps.size)
     }
 }
 
 // Returns none if no error stands out.
-fn best_fit(doors: DoorTimes, taps: [Reading], known: ClockError) -> Fit? {
-  claim if result is some(best) { best.is_clear_best(doors, taps, known) }
+fn best_fit(doors: DoorTimes, taps: [Reading], known_error: ClockError) -> Fit? {
+  claim if result is some(best) { best.is_clear_best(doors, taps, known_error) }
 
-  lowest = known - max_drift
-  fits = doors.fits(taps, lowest, known + max_drift)
+  lowest = known_error - max_drift
+  fits = doors.fits(taps, lowest, known_error + max_drift)
   peak = find_peak(fits)
   most_for_a_rival = fits[peak] - taps.size.ceil_div(5)
   for i, fit in fits {

@@ -75,9 +75,9 @@ test "checks that clocks.csv can't hold aren't suggested" {
 fn judge_slowly(spans: [(Int, Int)], checks: [(Int, Int)], taps: [Reading]) -> Verdict {
   if taps.size < 20 { return :too_few }
   clock = checked(checks) else panic("those checks agree")
-  known = taps.map(shown => shown - clock.correct(shown))
+  known_errors = taps.map(shown => shown - clock.correct(shown))
   tried = List.filled_by(14_401, i => {
-    error = known[0] - 7200 + i
+    error = known_errors[0] - 7200 + i
     Fit { taps: taps.count(shown => spans.any(span => span.0 <= shown - error <= span.1)), error }
   })
 
@@ -86,7 +86,7 @@ fn judge_slowly(spans: [(Int, Int)], checks: [(Int, Int)], taps: [Reading]) -> V
   best = ties[if ties.size % 2 == 1 { ties.size / 2 } else { ties.size / 2 - 1 }]
   rivals = tried.filter(each => (each.error - best.error).abs() > 30)
   if not rivals.all(rival => 5 * (best.taps - rival.taps) >= taps.size) { return :unclear }
-  if known.all(error => (error - best.error).abs() <= 10) { return :ok(best) }
+  if known_errors.all(error => (error - best.error).abs() <= 10) { return :ok(best) }
 
   (earliest, latest) = (taps[0], taps[taps.size - 1])
   (from, to) = (earliest - best.error, latest - best.error)

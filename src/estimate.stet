@@ -76,7 +76,7 @@ fn visits_in(
   known: ProofOnly<Evidence>,
 ) -> List<Visit> {
   proved require known.is_valid() and identical(known.openings, openings) and known.calls == calls
-  proved require identical(known.trips, assignments)
+  proved require identical(known.assignments, assignments)
   claim are_visits_of(result, known, openings.size)
 
   var visits = List<Visit>()
@@ -222,7 +222,7 @@ fn estimate_run(
   known: ProofOnly<Evidence>,
 ) -> (Run, Instant) {
   proved require known.is_valid() and are_visits_of(all_visits, known, known.openings.size)
-  proved require run < known.trips.size and identical(assignment, known.trips[run])
+  proved require run < known.assignments.size and identical(assignment, known.assignments[run])
   proved require is_free_in_time(free_at, known, run)
   claim is_run_of(result.0, known, run)
   claim fits_log(result.0, known, run)
@@ -266,14 +266,14 @@ fn estimate_run(
 
 // Every answer that the timeline gives keeps the rules.
 pub spec fn keeps_rules(timeline: Timeline, known: Evidence) -> Bool {
-  timeline.has_trips(known.trips) and every at: Instant {
+  timeline.has_assignments(known.assignments) and every at: Instant {
     if timeline.match_at(at) returns answer { known.allows(at, answer) }
   }
 }
 
 // Takes one vehicle's trips and door openings, and the call that each opening was at.
 pub fn build_timeline(assignments: [Assignment], openings: [Opening], calls: [Call?]) -> Timeline {
-  spec known = Evidence { trips: assignments, openings, calls }
+  spec known = Evidence { assignments, openings, calls }
   proved require known.is_valid()
   claim keeps_rules(result, known)
 

@@ -9,9 +9,9 @@ fn north() -> Assignment { assigned("north", "A 8:00, B 8:04, C 8:08, D 8:12, E 
 
 fn south() -> Assignment { assigned("south", "E 8:26, D 8:30, C 8:34, B 8:38, A 8:42") }
 
-fn timeline_of(trips: [Assignment], log: [Opening]) -> Timeline {
-  openings = second_door.leave_out(trips, log)
-  build_timeline(trips, openings, locate(trips, openings))
+fn timeline_of(assignments: [Assignment], log: [Opening]) -> Timeline {
+  openings = second_door.leave_out(assignments, log)
+  build_timeline(assignments, openings, locate(assignments, openings))
 }
 
 fn Timeline.tap(self, time: Str) -> Text { describe(@match_at(at(time))) }
@@ -60,8 +60,8 @@ test "the doors are believed to have stayed shut for ten minutes, and no longer"
 }
 
 test "a short layover keeps its taps, though the log has no opening in it" {
-  trips = [north(), assigned("back", "E 8:18, D 8:21, A 8:30")]
-  bus = timeline_of(trips, doors("D 8:11:40, D 8:21"))
+  assignments = [north(), assigned("back", "E 8:18, D 8:21, A 8:30")]
+  bus = timeline_of(assignments, doors("D 8:11:40, D 8:21"))
   expect bus.tap("8:15:59") == "north D4 inferred"
   expect bus.tap(each("8:16", "8:18")) == "back E1 inferred"
   expect bus.tap("8:21") == "back D2 observed"
@@ -110,15 +110,15 @@ test "if a layover's opening is lost, the trip's earlier openings keep their two
 }
 
 test "slow tappers keep their two minutes where no layover follows" {
-  trips = [assigned("n", "A 8:00, C 8:14, D 8:15"), assigned("s", "D 10:15:01, A 10:30")]
-  bus = timeline_of(trips[..each(1, 2)], doors("C 8:13:45-8:14"))
+  assignments = [assigned("n", "A 8:00, C 8:14, D 8:15"), assigned("s", "D 10:15:01, A 10:30")]
+  bus = timeline_of(assignments[..each(1, 2)], doors("C 8:13:45-8:14"))
   expect bus.tap("8:15:59") == "n C2 inferred"
   expect bus.tap("8:16") == "n D3 inferred"
 }
 
 test "slow tappers keep their two minutes after a layover's opening at the last stop" {
-  trips = [assigned("n", "A 8:00, D 8:15"), assigned("s", "E 8:15, F 8:16, G 8:30")]
-  bus = timeline_of(trips, doors("D 8:14:45-8:15"))
+  assignments = [assigned("n", "A 8:00, D 8:15"), assigned("s", "E 8:15, F 8:16, G 8:30")]
+  bus = timeline_of(assignments, doors("D 8:14:45-8:15"))
   expect bus.tap("8:16:59") == "s E1 inferred"
   expect bus.tap("8:17") == "s F2 inferred"
 }
@@ -147,23 +147,23 @@ test "doors that stay open through a layover with no fix are at the terminal, ev
 }
 
 test "an opening with no fix makes a bus early by ten minutes at most" {
-  trips = [assigned("n", "A 8:00, B 8:30, C 8:35, D 9:00"), assigned("s", "D 9:10, A 10:00")]
+  assignments = [assigned("n", "A 8:00, B 8:30, C 8:35, D 9:00"), assigned("s", "D 9:10, A 10:00")]
   (opening, time, expected) = each(
     ("8:48-8:49", "8:48:30", "n C3 inferred"),
     ("8:49:59-8:51", "8:50:30", "n C3 inferred"),
     ("8:50:01-8:51", "8:50:30", "s D1 inferred"),
   )
-  expect timeline_of(trips, doors("A 7:59-8:00, ? {opening}")).tap(time) == expected
+  expect timeline_of(assignments, doors("A 7:59-8:00, ? {opening}")).tap(time) == expected
 }
 
 test "an opening with no fix makes a bus early by half its trip at most" {
-  trips = [assigned("n", "A 8:00, D 8:04"), assigned("s", "D 8:30, C 8:35, A 8:45")]
+  assignments = [assigned("n", "A 8:00, D 8:04"), assigned("s", "D 8:30, C 8:35, A 8:45")]
   (opening, time, expected) = each(
     ("7:59-8:06", "8:00", "n A1 inferred"),
     ("8:01:59-8:06", "8:03", "n A1 inferred"),
     ("8:02:01-8:06", "8:03", "s D1 inferred"),
   )
-  expect timeline_of(trips, doors("? {opening}")).tap(time) == expected
+  expect timeline_of(assignments, doors("? {opening}")).tap(time) == expected
 }
 
 test "doors that stay open long past a departure with no fix are still at the first stop" {
@@ -201,9 +201,9 @@ test "a delay is carried forward, less what the layover takes up" {
 }
 
 test "a wait in the middle of a trip is cut short by a late bus, but not drawn out by an early one" {
-  trips = [assigned("t", "A 8:00, B 8:04, C 8:08-8:18, D 8:22")]
+  assignments = [assigned("t", "A 8:00, B 8:04, C 8:08-8:18, D 8:22")]
   (log, arrives) = each(("B 8:01:40", "8:20"), ("B 8:09:40", "8:22"), ("B 8:18:40", "8:27"))
-  bus = timeline_of(trips, doors(log))
+  bus = timeline_of(assignments, doors(log))
   expect describe(bus.match_at(at(arrives) - 1)) == "t C3 inferred"
   expect bus.tap(arrives) == "t D4 inferred"
 }
@@ -273,13 +273,13 @@ test "a layover's opening is within 75 m of the last stop" {
   (meters, expected) = each((75, "s D1 observed"), (76, "n X3 observed"))
   var log = doors("A 7:59-8:00, X 8:10-8:30")
   log[1].place = town.place_along(1500 - meters)
-  trips = [assigned("n", beside_terminal), assigned("s", "D 8:30, A 8:45")]
-  expect timeline_of(trips, log).tap("8:14") == expected
+  assignments = [assigned("n", beside_terminal), assigned("s", "D 8:30, A 8:45")]
+  expect timeline_of(assignments, log).tap("8:14") == expected
 }
 
 test "a long opening beside the last stop stays there if no layover follows" {
-  trips = [assigned("n", beside_terminal), assigned("s", "D 10:15:01, A 10:30")]
-  bus = timeline_of(trips[..each(1, 2)], doors("A 7:59-8:00, X 8:10-8:30"))
+  assignments = [assigned("n", beside_terminal), assigned("s", "D 10:15:01, A 10:30")]
+  bus = timeline_of(assignments[..each(1, 2)], doors("A 7:59-8:00, X 8:10-8:30"))
   expect bus.tap("8:28") == "n X3 observed"
 }
 
@@ -289,8 +289,8 @@ test "a long opening at a circuit's first stop stays there" {
 }
 
 test "a layover beside the last stop is inferred, if the next trip leaves from another bay" {
-  trips = [assigned("n", beside_terminal), assigned("s", "E 8:30, F 8:35")]
-  bus = timeline_of(trips, doors("A 7:59-8:00, X 8:10-8:25, X 8:26, E 8:29"))
+  assignments = [assigned("n", beside_terminal), assigned("s", "E 8:30, F 8:35")]
+  bus = timeline_of(assignments, doors("A 7:59-8:00, X 8:10-8:25, X 8:26, E 8:29"))
   expect bus.tap(each("8:11", "8:26:10")) == "s E1 inferred"
   expect bus.tap("8:29:10") == "s E1 observed"
 }
@@ -328,8 +328,8 @@ test "a layover may begin at another bay than the next trip leaves from" {
 }
 
 test "the next trip waits while the doors are still opening at the last stop" {
-  trips = [north(), assigned("back", "F 8:16, D 8:18, A 8:30")]
-  expect timeline_of(trips, doors("E 8:16, E 8:25")).tap("8:25:20") == "back F1 inferred"
+  assignments = [north(), assigned("back", "F 8:16, D 8:18, A 8:30")]
+  expect timeline_of(assignments, doors("E 8:16, E 8:25")).tap("8:25:20") == "back F1 inferred"
 }
 
 test "service ends two minutes after the doors close at the last stop" {
@@ -359,15 +359,18 @@ test "doors that are left open between the peaks don't keep the next trip's ride
 test "doors that are left open overnight don't keep the morning's riders on yesterday" {
   var log = doors("E 25:16")
   log[0].closed = at("29:00")
-  trips = [assigned("last", "A 25:00, E 25:16"), assigned("first", "E 5:00, A 5:16", day: 8)]
-  bus = timeline_of(trips, log)
+  assignments = [assigned("last", "A 25:00, E 25:16"), assigned("first", "E 5:00, A 5:16", day: 8)]
+  bus = timeline_of(assignments, log)
   expect bus.match_at(at("25:17"))?.service_day.day == 7
   expect bus.match_at(at("28:59"))?.service_day.day == 8
 }
 
 test "a long wait that the timetable puts at the last stop takes no taps from the next trip" {
-  trips = [assigned("in", "A 8:00, E 8:16-11:00"), assigned("out", "E 11:00, D 11:04, A 11:16")]
-  bus = timeline_of(trips, [])
+  assignments = [
+    assigned("in", "A 8:00, E 8:16-11:00"),
+    assigned("out", "E 11:00, D 11:04, A 11:16"),
+  ]
+  bus = timeline_of(assignments, [])
   expect bus.tap("10:29:59") == "in E2 inferred"
   expect bus.tap(each("10:30", "11:00")) == "out E1 inferred"
   expect bus.tap("11:04") == "out D2 inferred"
@@ -412,16 +415,16 @@ fn log_of(entries: [(Street, Pause, Dwell)]) -> List<Opening> {
 test "whatever the log says, a tap at open doors goes to the stop that they're aligned with" (
   entries: [(Street, Pause, Dwell); 16],
 ) {
-  trips = varied_day()
+  assignments = varied_day()
   log = log_of(entries)
-  bus = timeline_of(trips, log)
-  for index, found in align.align(trips, log) {
+  bus = timeline_of(assignments, log)
+  for index, found in align.align(assignments, log) {
     call = found else continue
-    trip = trips[call.run].trip
+    trip = assignments[call.run].trip
     for time in [log[index].opened, log[index].closed] {
       matched = bus.match_at(time) else panic("the bus is in service")
       if call.stop == trip.stops.size - 1 and trip.id is "1" | "2" {
-        expect (matched.trip_id, matched.stop_sequence) == (trips[call.run + 1].trip.id, 1)
+        expect (matched.trip_id, matched.stop_sequence) == (assignments[call.run + 1].trip.id, 1)
       } else {
         expect describe(matched)
           == "{trip.id} {trip.stops[call.stop].stop_id}{call.stop + 1} observed"
@@ -509,7 +512,7 @@ test "a long layover and the trip after it keep their riders, however the route 
   is_at_x: [Bool; 2],
   next_fix: Fix,
 ) {
-  trips = [
+  assignments = [
     assigned("n", if passes_terminal { past_terminal } else { beside_terminal }),
     assigned("s", "D 8:30, E 8:32, F 8:40, G 8:50"),
   ]
@@ -517,7 +520,7 @@ test "a long layover and the trip after it keep their riders, however the route 
   // The doors stay open for over two minutes, and until the trip is due in.
   bays = is_at_x[..].map(is_x => place_of(if is_x { "X" } else { "D" }))
   opened = at("8:06") + arrival
-  closed = max(opened + 2 * minute + dwell, trips[0].arrives())
+  closed = max(opened + 2 * minute + dwell, assignments[0].arrives())
   var log = doors("A 7:59-8:00") + [Opening { opened, closed, place: bays[0] }]
   if opens_again {
     log.push(Opening { opened: closed + 10, closed: closed + 20, place: bays[1] })
@@ -531,7 +534,7 @@ test "a long layover and the trip after it keep their riders, however the route 
   }
 
   log.push(Opening { opened: leaves + 120, closed: leaves + 130, place: position })
-  bus = timeline_of(trips, log)
+  bus = timeline_of(assignments, log)
   for time in opened..=leaves by 10 { expect describe(bus.match_at(time)).starts_with("s D1") }
   expect describe(bus.match_at(closed)) == "s D1 observed"
   expect describe(bus.match_at(leaves + 125)).starts_with("s E2")
@@ -548,13 +551,13 @@ test "a layover's riders give way to slow tappers for 30 seconds, or two minutes
 ) {
   // The bus ends at D and leaves from E. Its doors open late in the layover, if at all.
   due = at("8:14") + drive
-  trips = [
+  assignments = [
     assigned("n", "A 8:00, C 8:14, D 8:14:{drive}"),
     Assignment { ..assigned("s", "E 0:00, F 0:10, G 0:15"), origin: due + 10 * minute },
   ]
 
   left = at("8:14") + lateness * minute
-  leaves = max(trips[1].departs(), left + 5 * minute)
+  leaves = max(assignments[1].departs(), left + 5 * minute)
   var log: List<Opening> = [Opening { opened: left - 15, closed: left, place: place_of("C") }]
   boarding = Opening { opened: leaves - 15, closed: leaves, place: none }
   match layover {
@@ -568,7 +571,7 @@ test "a layover's riders give way to slow tappers for 30 seconds, or two minutes
     log.push(Opening { opened: leaves + 600, closed: leaves + 615, place: place_of("F") })
   }
 
-  bus = timeline_of(trips, log)
+  bus = timeline_of(assignments, log)
   begins = match layover {
     :lost => left + max(drive, 30)
     :at_first_stop | :without_fix => left + max(drive, 120)
@@ -591,14 +594,14 @@ test "a late bus's riders get their own trip and service day, through a layover 
   start = at("24:00") - before_midnight * minute
   out = assigned("out", "A 0:00, B 0:04, C 0:08, D 0:12, E 0:16")
   back = assigned("back", "E 0:16, D 0:20, C 0:24, B 0:28, A 0:32", day: 8)
-  trips = [
+  assignments = [
     Assignment { ..out, origin: start },
     Assignment { ..back, origin: start + layover * minute },
   ]
 
   // Each boarding is its time, its trip and its stop. The doors open at both ends of the layover.
   arrives = start + (lateness + 16) * minute
-  leaves = [start + lateness * minute, max(trips[1].departs(), arrives + minute)]
+  leaves = [start + lateness * minute, max(assignments[1].departs(), arrives + minute)]
   var boardings: List<(Instant, Int, Int)> = [(arrives, 1, 0)]
   for run in 0..2 {
     for stop in 0..4 {
@@ -612,16 +615,16 @@ test "a late bus's riders get their own trip and service day, through a layover 
   log = boardings.map(((time, run, stop)) => Opening {
     opened: time,
     closed: time + 20,
-    place: trips[run].trip.stops[stop].place,
+    place: assignments[run].trip.stops[stop].place,
   })
 
-  bus = timeline_of(trips, log)
+  bus = timeline_of(assignments, log)
   for (time, run, stop) in boardings {
     expect bus.match_at(time) == answer.Match {
       basis: :observed,
-      service_day: trips[run].service_day,
-      trip_id: trips[run].trip.id,
-      stop_id: trips[run].trip.stops[stop].stop_id,
+      service_day: assignments[run].service_day,
+      trip_id: assignments[run].trip.id,
+      stop_id: assignments[run].trip.stops[stop].stop_id,
       stop_sequence: stop + 1,
     }
   }
@@ -669,13 +672,15 @@ test "whatever the log says, marking stops moves just their taps, and only along
     if not has_fix[index] { opening.place = none }
   }
 
-  trips = varied_day()
+  assignments = varied_day()
   marks = List.filled_by(4, run => {
-    trips[run].trip.stops.map(stop => stop.sequence).filter(number => is_marked[run][number - 1])
+    assignments[run].trip.stops
+      .map(stop => stop.sequence)
+      .filter(number => is_marked[run][number - 1])
   })
 
-  plain = timeline_of(trips, log)
-  bus = timeline_of(List.filled_by(4, run => marked(trips[run], marks[run])), log)
+  plain = timeline_of(assignments, log)
+  bus = timeline_of(List.filled_by(4, run => marked(assignments[run], marks[run])), log)
   for time in log.map(opening => opening.closed)
       + List.filled_by(360, i => at("7:00") + i * minute) {
     was = plain.match_at(time) else {
@@ -683,8 +688,9 @@ test "whatever the log says, marking stops moves just their taps, and only along
       continue
     }
 
-    run = trips.find_where(given => given.trip.id == was.trip_id) else panic("it's the bus's trip")
-    open = trips[run].trip.stops.filter(stop => not marks[run].has(stop.sequence))
+    run = assignments.find_where(given => given.trip.id == was.trip_id)
+      else panic("it's the bus's trip")
+    open = assignments[run].trip.stops.filter(stop => not marks[run].has(stop.sequence))
     if open.is_empty() or not marks[run].has(was.stop_sequence) {
       expect bus.match_at(time) == was
       continue
@@ -720,28 +726,28 @@ fn half_hourly(count: Size, is_circuit: Bool) -> List<Assignment> {
   })
 }
 
-fn opening_at(trip: Assignment, stop: Size, opened: Instant, closed: Instant) -> Opening {
-  Opening { opened, closed, place: trip.trip.stops[stop].place }
+fn opening_at(given: Assignment, stop: Size, opened: Instant, closed: Instant) -> Opening {
+  Opening { opened, closed, place: given.trip.stops[stop].place }
 }
 
 test "a bus that keeps getting in early stays on its own trips, even if it missed the first two" {
   (missed, early) = each((0, 6 * minute), (2, 4 * minute))
-  trips = half_hourly(20, false)
-  var log = List<Opening>(), ready = trips[missed].departs() - minute
-  for trip in trips[missed..] {
-    log.push(opening_at(trip, 0, ready, trip.departs()))
+  assignments = half_hourly(20, false)
+  var log = List<Opening>(), ready = assignments[missed].departs() - minute
+  for given in assignments[missed..] {
+    log.push(opening_at(given, 0, ready, given.departs()))
     for stop in 1..3 {
-      due = trip.departs() + stop * 5 * minute
-      log.push(opening_at(trip, stop, due, due + 20))
+      due = given.departs() + stop * 5 * minute
+      log.push(opening_at(given, stop, due, due + 20))
     }
 
-    ready = trip.arrives() - early
+    ready = given.arrives() - early
   }
 
-  bus = timeline_of(trips, log)
-  for trip in trips[missed..] {
-    expect describe(bus.match_at(trip.departs() + 5 * minute + 10))
-      == "{trip.trip.id} {trip.trip.stops[1].stop_id}2 observed"
+  bus = timeline_of(assignments, log)
+  for given in assignments[missed..] {
+    expect describe(bus.match_at(given.departs() + 5 * minute + 10))
+      == "{given.trip.id} {given.trip.stops[1].stop_id}2 observed"
   }
 }
 
@@ -757,22 +763,26 @@ test "a bus that missed a circuit, or had no fix on it, isn't a circuit late fro
 }
 
 test "a bus that leaves between two departures, or was already a trip late, is still late" {
-  trips = half_hourly(4, true)
-  expect timeline_of(trips, doors("A 8:19-8:20, B 8:25, C 8:30")).tap("8:25:10") == "t1 B2 observed"
+  assignments = half_hourly(4, true)
+  expect timeline_of(assignments, doors("A 8:19-8:20, B 8:25, C 8:30")).tap("8:25:10")
+    == "t1 B2 observed"
 
   log = doors("A 8:14-8:15, B 8:26, C 8:39, A 8:54-9:00, B 9:05, C 9:10")
-  expect timeline_of(trips, log).tap("9:05:10") == "t2 B2 observed"
+  expect timeline_of(assignments, log).tap("9:05:10") == "t2 B2 observed"
 }
 
 test "a bus that sits out a round trip is on the trip that it leaves on time for" {
-  trips = [
+  assignments = [
     assigned("n", "A 8:00, C 8:10, D 8:12"),
     assigned("m", "D 8:12, C 8:14, A 8:24"),
     assigned("p", "A 8:24, C 8:34, D 8:36"),
     assigned("q", "D 8:36, C 8:38, A 8:48"),
   ]
 
-  bus = timeline_of(trips, doors("A 8:05-8:06, C 8:16, D 8:18, D 8:35-8:36, C 8:38, A 8:48-8:49"))
+  bus = timeline_of(
+    assignments,
+    doors("A 8:05-8:06, C 8:16, D 8:18, D 8:35-8:36, C 8:38, A 8:48-8:49"),
+  )
   expect bus.tap("8:16:10") == "n C2 observed"
   expect bus.tap("8:35:30") == "q D1 observed"
   expect bus.tap("8:38:10") == "q C2 observed"
@@ -782,13 +792,13 @@ type Offset = Int where -120 <= it <= 120
 type Early = Int where 0 <= it <= 600
 
 // Each tap at open doors is observed at the call that the bus was really at.
-fn expect_true_calls(trips: [Assignment], truth: [(Call, Instant, Instant)]) {
+fn expect_true_calls(assignments: [Assignment], truth: [(Call, Instant, Instant)]) {
   log = truth.map(
-    ((call, opened, closed)) => opening_at(trips[call.run], call.stop, opened, closed)
+    ((call, opened, closed)) => opening_at(assignments[call.run], call.stop, opened, closed)
   )
-  bus = timeline_of(trips, log)
+  bus = timeline_of(assignments, log)
   for (call, opened, closed) in truth {
-    trip = trips[call.run].trip
+    trip = assignments[call.run].trip
     for time in [opened, closed] {
       expect describe(bus.match_at(time))
         == "{trip.id} {trip.stops[call.stop].stop_id}{call.stop + 1} observed"
@@ -804,14 +814,14 @@ test "a bus that leaves on time keeps its trips, whichever it misses and however
   skips_second_stop: [Bool; 20],
   waits_with_doors_open: Bool,
 ) {
-  trips = half_hourly(20, is_circuit)
+  assignments = half_hourly(20, is_circuit)
   var truth = List<(Call, Instant, Instant)>()
-  for run, trip in trips {
+  for run, given in assignments {
     if misses_round_trip[run / 2] { continue }
-    leaves = trip.departs() + offsets[run].0
+    leaves = given.departs() + offsets[run].0
     var boards = leaves - 20
     if run > 0 and not misses_round_trip[(run - 1) / 2] {
-      arrives = trips[run - 1].arrives() - early
+      arrives = assignments[run - 1].arrives() - early
       if waits_with_doors_open {
         boards = arrives
       } else {
@@ -821,24 +831,24 @@ test "a bus that leaves on time keeps its trips, whichever it misses and however
 
     truth.push((Call { run, stop: 0 }, boards, leaves))
     for stop in (if skips_second_stop[run] { 2 } else { 1 })..3 {
-      reached = trip.departs() + stop * 5 * minute + offsets[run].1
+      reached = given.departs() + stop * 5 * minute + offsets[run].1
       truth.push((Call { run, stop }, reached, reached + 20))
     }
   }
 
-  expect_true_calls(trips, truth)
+  expect_true_calls(assignments, truth)
 }
 
 test "getting in early doesn't make a bus seem to have been late before its first on-time departure" {
-  trips = half_hourly(20, true)
+  assignments = half_hourly(20, true)
   var truth = List<(Call, Instant, Instant)>()
   for run in 1..20 {
-    leaves = trips[run].departs() + if run == 1 { 3 * minute } else { 0 }
+    leaves = assignments[run].departs() + if run == 1 { 3 * minute } else { 0 }
     truth.push((Call { run, stop: 0 }, leaves - 10 * minute, leaves))
     truth.push((Call { run, stop: 1 }, leaves + 5 * minute, leaves + 5 * minute + 20))
   }
 
-  expect_true_calls(trips, truth)
+  expect_true_calls(assignments, truth)
 }
 
 type EarlyRun = Int where 0 <= it <= 8
@@ -849,10 +859,10 @@ test "a bus that's held up on the way keeps its trips, even if it's more than a 
   held_on: EarlyRun,
   held_for: Minutes,
 ) {
-  trips = half_hourly(12, is_circuit)
+  assignments = half_hourly(12, is_circuit)
   var truth = List<(Call, Instant, Instant)>(), now = at("7:59")
-  for run, trip in trips {
-    leaves = max(trip.departs(), now + 20)
+  for run, given in assignments {
+    leaves = max(given.departs(), now + 20)
     truth.push((Call { run, stop: 0 }, now, leaves))
     now = leaves + if run == held_on { held_for * minute } else { 0 }
     for stop in 1..3 {
@@ -864,7 +874,7 @@ test "a bus that's held up on the way keeps its trips, even if it's more than a 
   }
 
   truth.push((Call { run: 11, stop: 3 }, now, now + 20))
-  expect_true_calls(trips, truth)
+  expect_true_calls(assignments, truth)
 }
 
 const four_stops = "A 8:00, B 8:05, C 8:10, D 8:15"
@@ -891,7 +901,7 @@ test "however late a bus is, its riders are on the arriving trip until it's seen
   picks_up_before: Bool,
   next_bay: Bool,
 ) {
-  trips = [
+  assignments = [
     assigned("n", four_stops),
     assigned("s", "{if next_bay { "D+100" } else { "D" }} 8:30, A 8:45"),
   ]
@@ -910,7 +920,7 @@ test "however late a bus is, its riders are on the arriving trip until it's seen
 
   log += [pickup, Opening { opened: arrives, closed: arrives + 20, place: place_of("D") }]
 
-  bus = timeline_of(trips, log)
+  bus = timeline_of(assignments, log)
   for time in at("8:00")..=pickup.closed by 10 { expect bus.match_at(time)?.trip_id == "n" }
   for time in [pickup.opened, pickup.closed] {
     expect describe(bus.match_at(time)) == "n C3 inferred"
@@ -944,8 +954,8 @@ test "a short opening with no fix doesn't undo a layover that has begun" {
 }
 
 test "an opening with no fix before a bus enters service isn't a pickup on its last trip" {
-  trips = [assigned("n", four_stops), assigned("s", "D 15:00, A 15:15")]
-  bus = timeline_of(trips, doors("C 8:10, ? 14:50, D 14:55"))
+  assignments = [assigned("n", four_stops), assigned("s", "D 15:00, A 15:15")]
+  bus = timeline_of(assignments, doors("C 8:10, ? 14:50, D 14:55"))
   expect bus.tap("12:00") == "out of service"
   expect bus.tap("14:50:10") == "s D1 inferred"
 }
@@ -959,14 +969,14 @@ fn garage_moves(count: Size, places: [Place]) -> List<Opening> {
 }
 
 test "a bus that's moved around a garage beside a stop keeps the trips that it drove on time" {
-  trips = [assigned("n", four_stops), assigned("m", "D 8:16, E 8:20")]
+  assignments = [assigned("n", four_stops), assigned("m", "D 8:16, E 8:20")]
   log = doors("A 7:59-8:00, B 8:05, C 8:10, D 8:15")
-  one = timeline_of(trips[..1], log + garage_moves(3, [place_of("B+40"), place_of("B-40")]))
+  one = timeline_of(assignments[..1], log + garage_moves(3, [place_of("B+40"), place_of("B-40")]))
   expect one.tap("8:10:10") == "n C3 observed"
   expect one.tap("8:30:30") == "out of service"
 
   moves = garage_moves(9, [place_of("B+40"), place_of("B+120")])
-  expect timeline_of(trips, log + doors("E 8:20") + moves).tap("8:15:10") == "m D1 observed"
+  expect timeline_of(assignments, log + doors("E 8:20") + moves).tap("8:15:10") == "m D1 observed"
 }
 
 type Moves = Int where 0 <= it <= 60
@@ -988,13 +998,13 @@ test "trips that ran on time keep every answer, however the bus is moved around 
   spots: [Spot; 3],
   count: Moves,
 ) {
-  trips = [assigned("n", route.stops), assigned("s", "D 7:45, C 7:50, B+100 7:55, A 8:00")]
-  driven = trips[..if returns { 2 } else { 1 }]
+  assignments = [assigned("n", route.stops), assigned("s", "D 7:45, C 7:50, B+100 7:55, A 8:00")]
+  driven = assignments[..if returns { 2 } else { 1 }]
   var log = List<Opening>()
-  for trip in driven {
-    for stop, due in trip.trip.stops {
+  for given in driven {
+    for stop, due in given.trip.stops {
       opened = due.arrival + offsets[log.size % 8] / 2
-      log.push(opening_at(trip, stop, opened, opened + 20))
+      log.push(opening_at(given, stop, opened, opened + 20))
     }
   }
 
@@ -1056,8 +1066,8 @@ test "an opening within another still counts if it shows more of where the bus w
 }
 
 test "a parked bus's doors don't bring its last trip back, once they've been shut for 30 minutes" {
-  trips = [assigned("n", four_stops), assigned("later", "A 15:00, D 15:15")][..each(1, 2)]
-  bus = timeline_of(trips, doors("A 7:59-8:00, D 8:15-8:16, D 11:00-11:01"))
+  assignments = [assigned("n", four_stops), assigned("later", "A 15:00, D 15:15")][..each(1, 2)]
+  bus = timeline_of(assignments, doors("A 7:59-8:00, D 8:15-8:16, D 11:00-11:01"))
   expect bus.tap("8:17:59") == "n D4 inferred"
   expect bus.tap(each("8:18", "9:30", "11:00:30")) == "out of service"
 }
@@ -1080,12 +1090,15 @@ test "once a finished bus has been shut for 30 minutes, its doors can only begin
   parked: [(Scatter?, Dwell, Pause); 4],
 ) {
   stops = route.stops + if is_circuit { ", A 7:30" } else { "" }
-  var trips: List<Assignment> = [assigned("n", stops)]
+  var assignments: List<Assignment> = [assigned("n", stops)]
   last_stop = if is_circuit { "A" } else { "D" }
-  if next is :from_there { trips.push(assigned("s", "{last_stop} 16:00, F 16:15")) }
-  if next is :from_elsewhere { trips.push(assigned("s", "E 16:00, F 16:15")) }
+  if next is :from_there {
+    assignments.push(assigned("s", "{last_stop} 16:00, F 16:15"))
+  }
 
-  log = trips[0].trip.stops.map(due => {
+  if next is :from_elsewhere { assignments.push(assigned("s", "E 16:00, F 16:15")) }
+
+  log = assignments[0].trip.stops.map(due => {
     opened = due.arrival + lateness * minute
     Opening { opened, closed: opened + 20, place: due.place }
   })
@@ -1098,7 +1111,8 @@ test "once a finished bus has been shut for 30 minutes, its doors can only begin
   }
 
   boarding = doors("{last_stop} 15:10")
-  (alone, bus) = (timeline_of(trips, log + boarding), timeline_of(trips, log + more + boarding))
+  (alone, bus) =
+    (timeline_of(assignments, log + boarding), timeline_of(assignments, log + more + boarding))
   for time in at("7:00")..at("17:00") by 17 { expect bus.match_at(time) == alone.match_at(time) }
   if next is :from_there { expect bus.tap("15:10") == "s {last_stop}1 observed" }
 }
@@ -1129,19 +1143,21 @@ test "trips that left on time are kept, whatever the bus does after them" (
 ) {
   driven = half_hourly(if is_held_up { 13 } else { 12 }, true)
   var log = List<Opening>()
-  for run, trip in driven {
+  for run, given in driven {
     if is_held_up and run == 10 { continue }
-    for stop, due in trip.trip.stops[..if run == skips_on { 2 } else { 3 }] {
-      leaves = trip.origin + due.departure + if run == skips_on + 1 { 3 * minute } else { 0 }
-      log.push(opening_at(trip, stop, leaves - if stop == 0 { 5 * minute } else { 0 }, leaves + 20))
+    for stop, due in given.trip.stops[..if run == skips_on { 2 } else { 3 }] {
+      leaves = given.origin + due.departure + if run == skips_on + 1 { 3 * minute } else { 0 }
+      log.push(
+        opening_at(given, stop, leaves - if stop == 0 { 5 * minute } else { 0 }, leaves + 20)
+      )
     }
   }
 
   finishes = driven[driven.size - 1].arrives()
   log.push(opening_at(driven[0], 0, finishes, finishes + 20))
   bus = timeline_of(driven[..driven.size - 1], log)
-  for run, trip in driven[..10] {
+  for run, given in driven[..10] {
     if run == skips_on + 1 { continue }
-    expect describe(bus.match_at(trip.departs() + 5 * minute)) == "{trip.trip.id} B2 observed"
+    expect describe(bus.match_at(given.departs() + 5 * minute)) == "{given.trip.id} B2 observed"
   }
 }

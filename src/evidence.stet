@@ -7,7 +7,7 @@ import ./instant { Instant }
 import ./opening { Opening }
 
 // `calls` says where each opening was put, by its place or else by its time.
-pub data Evidence { trips: List<Assignment>, openings: List<Opening>, calls: List<Call?> }
+pub data Evidence { assignments: List<Assignment>, openings: List<Opening>, calls: List<Call?> }
 
 pub spec fn is_in_order(openings: [Opening]) -> Bool {
   every i in 0..openings.size {
@@ -17,12 +17,12 @@ pub spec fn is_in_order(openings: [Opening]) -> Bool {
 }
 
 pub spec fn Evidence.is_valid(self) -> Bool {
-  assignment.are_in_order(@trips)
+  assignment.are_in_order(@assignments)
     and is_in_order(@openings)
     and @calls.size == @openings.size
     and moves_forward(@calls)
     and every found in @calls {
-      if found is some(call) { call.is_in(@trips) }
+      if found is some(call) { call.is_in(@assignments) }
     }
 }
 
@@ -31,7 +31,7 @@ pub spec fn Evidence.call_of(self, opening: Int) -> Call? {
 }
 
 pub spec fn Evidence.is_near(self, opening: Opening, call: Call) -> Bool {
-  call.is_in(@trips) and opening.is_near(@trips[call.run].trip.stops[call.stop].place)
+  call.is_in(@assignments) and opening.is_near(@assignments[call.run].trip.stops[call.stop].place)
 }
 
 pub spec fn Evidence.has_sighting(self, call: Call, opened: Instant, closed: Instant) -> Bool {
@@ -44,34 +44,34 @@ pub spec fn Evidence.has_sighting(self, call: Call, opened: Instant, closed: Ins
 }
 
 pub spec fn Evidence.last_call(self, run: Size) -> Call {
-  require run < @trips.size
+  require run < @assignments.size
 
-  Call { run, stop: @trips[run].trip.stops.size - 1 }
+  Call { run, stop: @assignments[run].trip.stops.size - 1 }
 }
 
 // When the timetable has the bus leave this trip's first stop.
 pub spec fn Evidence.departs(self, run: Size) -> Int {
-  require run < @trips.size
+  require run < @assignments.size
 
-  @trips[run].origin + @trips[run].trip.stops[0].departure
+  @assignments[run].origin + @assignments[run].trip.stops[0].departure
 }
 
 // When the timetable has the bus reach this trip's last stop.
 pub spec fn Evidence.arrives(self, run: Size) -> Int {
-  require run < @trips.size
+  require run < @assignments.size
 
-  @trips[run].origin + @trips[run].trip.stops[@last_call(run).stop].arrival
+  @assignments[run].origin + @assignments[run].trip.stops[@last_call(run).stop].arrival
 }
 
 // Whether the timetable has the next trip leave within two hours of this one's arrival.
 pub spec fn Evidence.has_layover_after(self, run: Size) -> Bool {
-  run + 1 < @trips.size and @departs(run + 1) - @arrives(run) <= 7200
+  run + 1 < @assignments.size and @departs(run + 1) - @arrives(run) <= 7200
 }
 
 // Whether a bus that has finished this trip by then is waiting for its next one. However long the
 // gap, it is for the last 30 minutes.
 pub spec fn Evidence.awaits_next_trip(self, run: Size, at: Int) -> Bool {
-  @has_layover_after(run) or (run + 1 < @trips.size and @departs(run + 1) - 1800 <= at)
+  @has_layover_after(run) or (run + 1 < @assignments.size and @departs(run + 1) - 1800 <= at)
 }
 
 // A layover follows this trip, and the doors are open near its last stop for over two minutes,
@@ -141,17 +141,17 @@ pub spec fn Evidence.has_unlogged_layover_after(self, run: Size) -> Bool {
 // How long slow tappers at this call may put off a layover, once its doors have closed.
 pub spec fn Evidence.grace_at(self, call: Call) -> Int {
   if not @has_unlogged_layover_after(call.run) { return 120 }
-  min(max(@trips[call.run].trip.time_to_finish(call.stop), 30), 120)
+  min(max(@assignments[call.run].trip.time_to_finish(call.stop), 30), 120)
 }
 
 // The trip is due at its last stop by then. Driving at the timetable's speed also gets the bus
 // there from each of its openings so far, and from its previous trip. Slow tappers have had their
 // time.
 pub spec fn Evidence.is_due_in(self, run: Size, at: Int) -> Bool {
-  require run < @trips.size
+  require run < @assignments.size
   decreases run
 
-  trip = @trips[run].trip
+  trip = @assignments[run].trip
   @arrives(run) <= at
     and (every i, opening in @openings {
       if @call_of(i) is some(call) and call.run <= run {
@@ -160,17 +160,17 @@ pub spec fn Evidence.is_due_in(self, run: Size, at: Int) -> Bool {
       }
     })
     and (run == 0
-      or @is_due_in(run - 1, at - trip.time_to_finish(0) - @trips[run - 1].trip.final_wait()))
+      or @is_due_in(run - 1, at - trip.time_to_finish(0) - @assignments[run - 1].trip.final_wait()))
 }
 
 // The trip isn't due out yet. Leaving then, at the timetable's speed, the bus would also be over 15
 // seconds early for each opening that's further on.
 pub spec fn Evidence.is_yet_to_leave(self, run: Size, at: Int) -> Bool {
-  require run < @trips.size
+  require run < @assignments.size
 
   at < @departs(run) and every i, opening in @openings {
     if @call_of(i) is some(call) and Call { run, stop: 0 }.is_before(call) {
-      drive = if call.run == run { @trips[run].trip.time_between(0, call.stop) } else { 0 }
+      drive = if call.run == run { @assignments[run].trip.time_between(0, call.stop) } else { 0 }
       at + drive < opening.opened - 15
     }
   }
@@ -179,11 +179,11 @@ pub spec fn Evidence.is_yet_to_leave(self, run: Size, at: Int) -> Bool {
 // The trip isn't due at its last stop yet, and no opening puts the bus on course to be there within
 // 15 seconds.
 pub spec fn Evidence.is_yet_to_arrive(self, run: Size, at: Int) -> Bool {
-  require run < @trips.size
+  require run < @assignments.size
 
   at < @arrives(run) and every i, opening in @openings {
     if @call_of(i) is some(call) and Call { run, stop: 0 }.is_before(call) {
-      to_go = if call.run == run { @trips[run].trip.time_to_finish(call.stop) } else { 0 }
+      to_go = if call.run == run { @assignments[run].trip.time_to_finish(call.stop) } else { 0 }
       at < opening.opened - 15 + to_go
     }
   }
@@ -191,14 +191,14 @@ pub spec fn Evidence.is_yet_to_arrive(self, run: Size, at: Int) -> Bool {
 
 // The bus has been seen on the trip, or it's due out and has had time to finish the one before.
 pub spec fn Evidence.has_begun(self, run: Size, at: Int) -> Bool {
-  require run < @trips.size
+  require run < @assignments.size
 
   @is_seen_by(Call { run, stop: 0 }, at)
     or (@departs(run) <= at and (run == 0 or @is_due_in(run - 1, at)))
 }
 
 pub spec fn Evidence.is_unfinished(self, run: Size, at: Int) -> Bool {
-  require run < @trips.size
+  require run < @assignments.size
 
   @is_yet_to_arrive(run, at)
     or any stop in 0..@last_call(run).stop { @is_seen_until(Call { run, stop }, at) }
@@ -217,8 +217,8 @@ pub spec fn Evidence.is_in_layover_after(self, run: Size, at: Int) -> Bool {
 
 // Whether the match has this call's service day, trip and stop.
 pub spec fn Evidence.names(self, found: Match, call: Call) -> Bool {
-  if not call.is_in(@trips) { return false }
-  assignment = @trips[call.run]
+  if not call.is_in(@assignments) { return false }
+  assignment = @assignments[call.run]
   found.service_day == assignment.service_day
     and found.trip_id == assignment.trip.id
     and found.stop_id == assignment.trip.stops[call.stop].stop_id
@@ -227,8 +227,8 @@ pub spec fn Evidence.names(self, found: Match, call: Call) -> Bool {
 
 // Whether the match has this call, or the one that gets its taps if nobody may board there.
 pub spec fn Evidence.names_boarding_for(self, found: Match, call: Call) -> Bool {
-  call.is_in(@trips)
-    and @names(found, Call { ..call, stop: @trips[call.run].trip.boarding_stop(call.stop) })
+  call.is_in(@assignments)
+    and @names(found, Call { ..call, stop: @assignments[call.run].trip.boarding_stop(call.stop) })
 }
 
 // A match is only observed if the log has the doors open near its stop, within 15 seconds.
@@ -262,7 +262,7 @@ pub spec fn Evidence.keeps_open_door_rule(self, at: Instant, answer: Match?) -> 
 // Once the bus is in, and until it leaves again, a tap is at the departing trip's first stop, or
 // the first where riders may board.
 pub spec fn Evidence.keeps_layover_rule(self, at: Instant, answer: Match?) -> Bool {
-  every run, _ in @trips {
+  every run, _ in @assignments {
     if @is_in_layover_after(run, at) {
       answer is some(found) and @names_boarding_for(found, Call { run: run + 1, stop: 0 })
     }
@@ -271,7 +271,7 @@ pub spec fn Evidence.keeps_layover_rule(self, at: Instant, answer: Match?) -> Bo
 
 // Once a trip has begun, and until it ends, a tap has that trip and its service day.
 pub spec fn Evidence.keeps_service_day_rule(self, at: Instant, answer: Match?) -> Bool {
-  every run, assignment in @trips {
+  every run, assignment in @assignments {
     if @has_begun(run, at) and @is_unfinished(run, at) {
       answer is some(found)
         and found.trip_id == assignment.trip.id
@@ -283,7 +283,7 @@ pub spec fn Evidence.keeps_service_day_rule(self, at: Instant, answer: Match?) -
 // No tap is at a stop where nobody may board, if its trip has one where riders may.
 pub spec fn Evidence.keeps_boarding_rule(self, answer: Match?) -> Bool {
   if answer is some(found) {
-    any run, given in @trips {
+    any run, given in @assignments {
       any stop in 0..given.trip.stops.size {
         @names(found, Call { run, stop })
           and if given.trip.has_boarding() { given.trip.may_board(stop) }
@@ -304,9 +304,9 @@ pub spec fn Evidence.allows(self, at: Instant, answer: Match?) -> Bool {
 // The rules aren't empty. With no door log and no trips that overlap, they cover every second of
 // each trip and each layover in the timetable, and the last 30 minutes of a longer gap.
 pub proof fn rules_cover_the_whole_timetable(known: Evidence, run: Size, at: Int) {
-  require known.openings.is_empty() and run < known.trips.size
-  require every i in 1..known.trips.size {
-    known.arrives(i - 1) + known.trips[i - 1].trip.final_wait() <= known.departs(i)
+  require known.openings.is_empty() and run < known.assignments.size
+  require every i in 1..known.assignments.size {
+    known.arrives(i - 1) + known.assignments[i - 1].trip.final_wait() <= known.departs(i)
   }
 
   claim if known.departs(run) <= at < known.arrives(run) {
@@ -320,7 +320,8 @@ pub proof fn rules_cover_the_whole_timetable(known: Evidence, run: Size, at: Int
   claim if known.arrives(run) <= at { known.is_due_in(run, at) }
 
   if run > 0 {
-    spec taken = known.trips[run].trip.time_to_finish(0) + known.trips[run - 1].trip.final_wait()
+    spec taken =
+      known.assignments[run].trip.time_to_finish(0) + known.assignments[run - 1].trip.final_wait()
     rules_cover_the_whole_timetable(known, run - 1, at)
     rules_cover_the_whole_timetable(known, run - 1, at - taken)
   }

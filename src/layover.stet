@@ -12,24 +12,24 @@ import ./room { fill_in }
 const max_dwell: Seconds = 2 * minute
 
 fn is_layover_opening(
-  trips: [Assignment],
+  assignments: [Assignment],
   openings: [Opening],
   calls: [Call?],
   index: Size,
   run: Size,
 ) -> Bool {
-  spec known = Evidence { trips, openings, calls }
+  spec known = Evidence { assignments, openings, calls }
   proved require known.is_valid()
   claim result == known.is_layover_opening(index, run)
 
   opening = openings[index]
-  if opening.closed - opening.opened <= max_dwell or not has_layover_after(trips, run) {
+  if opening.closed - opening.opened <= max_dwell or not has_layover_after(assignments, run) {
     return false
   }
 
-  last = trips[run].trip.stops.size - 1
-  terminal = trips[run].trip.stops[last].place
-  if opening.closed < trips[run].arrives() or not opening.is_near(terminal) { return false }
+  last = assignments[run].trip.stops.size - 1
+  terminal = assignments[run].trip.stops[last].place
+  if opening.closed < assignments[run].arrives() or not opening.is_near(terminal) { return false }
   for later in index + 1..openings.size {
     call = calls[later] else continue
     if call >= Call { run, stop: last } { break }
@@ -40,15 +40,18 @@ fn is_layover_opening(
 }
 
 // As in the alignment, it's the departing trip's first stop, unless that's at another bay.
-fn call_in_layover(trips: [Assignment], run: Size, opening: Opening) -> Call {
-  if opening.is_near(trips[run + 1].trip.stops[0].place) { return Call { run: run + 1, stop: 0 } }
-  Call { run, stop: trips[run].trip.stops.size - 1 }
+fn call_in_layover(assignments: [Assignment], run: Size, opening: Opening) -> Call {
+  if opening.is_near(assignments[run + 1].trip.stops[0].place) {
+    return Call { run: run + 1, stop: 0 }
+  }
+
+  Call { run, stop: assignments[run].trip.stops.size - 1 }
 }
 
 // Moves each layover's opening that's at a middle stop to its layover. The trip's later openings go
 // with it, so that the bus never goes back.
-pub fn settle(trips: [Assignment], openings: [Opening], calls: [Call?]) -> List<Call?> {
-  spec known = Evidence { trips, openings, calls }
+pub fn settle(assignments: [Assignment], openings: [Opening], calls: [Call?]) -> List<Call?> {
+  spec known = Evidence { assignments, openings, calls }
   proved require known.is_valid()
   claim Evidence { ..known, calls: result }.is_valid()
   claim Evidence { ..known, calls: result }.misplaces_no_layover()
@@ -62,7 +65,7 @@ pub fn settle(trips: [Assignment], openings: [Opening], calls: [Call?]) -> List<
     invariant reached == Call { run: 0, stop: 0 } or settled.has(reached)
     invariant every i, done in settled {
       if done is some(call) {
-        call.is_in(trips)
+        call.is_in(assignments)
           and not reached.is_before(call)
           and if known.is_layover_opening(i, call.run) {
             call.stop == 0 or call == known.last_call(call.run)
@@ -71,10 +74,10 @@ pub fn settle(trips: [Assignment], openings: [Opening], calls: [Call?]) -> List<
     }
 
     if found is some(call) {
-      is_mid_trip = 0 < call.stop < trips[call.run].trip.stops.size - 1
+      is_mid_trip = 0 < call.stop < assignments[call.run].trip.stops.size - 1
       if call < reached
-          or (is_mid_trip and is_layover_opening(trips, openings, calls, index, call.run)) {
-        reached = max(reached, call_in_layover(trips, call.run, openings[index]))
+          or (is_mid_trip and is_layover_opening(assignments, openings, calls, index, call.run)) {
+        reached = max(reached, call_in_layover(assignments, call.run, openings[index]))
       } else {
         reached = call
       }
@@ -93,7 +96,7 @@ pub proof fn settling_keeps_calls(known: Evidence, calls: [Call?], settled: [Cal
   claim known.is_kept_in(settled)
 
   prove every i in 0..calls.size {
-    every run in 0..known.trips.size {
+    every run in 0..known.assignments.size {
       if Evidence { ..known, calls }.is_layover_opening(i, run) { known.is_layover_opening(i, run) }
     }
   }
@@ -102,16 +105,16 @@ pub proof fn settling_keeps_calls(known: Evidence, calls: [Call?], settled: [Cal
 // If this is a pickup at no stop, and the doors next open at the terminal after about the running
 // time from the last stop but one, returns that stop.
 fn stop_before_drive_in(
-  trips: [Assignment],
+  assignments: [Assignment],
   pickup: Opening,
   next: Opening,
   reached: Call,
 ) -> Call? {
-  claim if result is some(call) { call.is_in(trips) }
+  claim if result is some(call) { call.is_in(assignments) }
 
   run = if reached.stop == 0 { try Size.of(reached.run - 1) } else { reached.run }
-  if not has_layover_after(trips, run) { return none }
-  stops = trips[run].trip.stops
+  if not has_layover_after(assignments, run) { return none }
+  stops = assignments[run].trip.stops
   last = stops.size - 1
   if reached < Call { run, stop: last } or stops.any(stop => pickup.is_near(stop.place)) {
     return none
@@ -126,28 +129,28 @@ fn stop_before_drive_in(
 // arriving trip if the bus had yet to drive in, along with the pickups that led up to it. A layover
 // that began before those isn't undone.
 pub fn keep_pickups_out(
-  trips: [Assignment],
+  assignments: [Assignment],
   openings: [Opening],
   aligned: [Call?],
   placed: [Call?],
 ) -> List<Call?> {
-  proved require Evidence { trips, openings, calls: aligned }.is_valid()
-  proved require Evidence { trips, openings, calls: placed }.is_valid()
-  claim Evidence { trips, openings, calls: result }.is_valid()
+  proved require Evidence { assignments, openings, calls: aligned }.is_valid()
+  proved require Evidence { assignments, openings, calls: placed }.is_valid()
+  claim Evidence { assignments, openings, calls: result }.is_valid()
   claim every i, call in aligned { call is none or result[i] == call }
 
   var guesses = copy placed, furthest: Call? = none
   for index in reverse 0..guesses.size {
-    invariant if furthest is some(limit) { limit.is_in(trips) }
+    invariant if furthest is some(limit) { limit.is_in(assignments) }
     invariant every guess in guesses {
-      if guess is some(call) { call.is_in(trips) }
+      if guess is some(call) { call.is_in(assignments) }
     }
 
     opening = openings[index]
     if aligned[index] is not none or opening.closed - opening.opened > max_dwell {
       furthest = none
     } else if aligned.get(index + 1) is some(some(reached)) {
-      furthest = stop_before_drive_in(trips, opening, openings[index + 1], reached)
+      furthest = stop_before_drive_in(assignments, opening, openings[index + 1], reached)
     }
 
     if furthest is some(limit) {

@@ -19,8 +19,8 @@ const max_gain: Seconds = 10 * minute
 data Placement { aligned: List<Call?>, all: List<Call?> }
 
 spec fn Placement.is_valid_for(self, assignments: [Assignment], openings: [Opening]) -> Bool {
-  Evidence { trips: assignments, openings, calls: @aligned }.is_valid()
-    and Evidence { trips: assignments, openings, calls: @all }.is_valid()
+  Evidence { assignments, openings, calls: @aligned }.is_valid()
+    and Evidence { assignments, openings, calls: @all }.is_valid()
     and every i, call in @aligned { call is none or @all[i] == call }
 }
 
@@ -46,7 +46,7 @@ fn likeliest_call(timeline: Timeline, opening: Opening) -> Call? {
 // Puts each opening that isn't aligned where the rest of the log has the bus then, so that it isn't
 // driven on with its doors open.
 fn place_by_time(assignments: [Assignment], openings: [Opening], aligned: [Call?]) -> Placement {
-  proved require Evidence { trips: assignments, openings, calls: aligned }.is_valid()
+  proved require Evidence { assignments, openings, calls: aligned }.is_valid()
   claim result.aligned == aligned and result.is_valid_for(assignments, openings)
 
   draft = estimate.build_timeline(assignments, openings, aligned)
@@ -68,7 +68,7 @@ fn settle_aligned(
   openings: [Opening],
   placed: Placement,
 ) -> List<Call?> {
-  spec known = Evidence { trips: assignments, openings, calls: placed.aligned }
+  spec known = Evidence { assignments, openings, calls: placed.aligned }
   proved require placed.is_valid_for(assignments, openings)
   claim Evidence { ..known, calls: result }.is_valid() and known.is_kept_in(result)
 
@@ -90,14 +90,10 @@ fn settle_aligned(
 // Returns the call that each opening was at.
 pub fn locate(assignments: [Assignment], openings: [Opening]) -> List<Call?> {
   proved require assignment.are_in_order(assignments) and evidence.is_in_order(openings)
-  claim Evidence { trips: assignments, openings, calls: result }.is_valid()
-  claim Evidence { trips: assignments, openings, calls: result }.misplaces_no_layover()
+  claim Evidence { assignments, openings, calls: result }.is_valid()
+  claim Evidence { assignments, openings, calls: result }.misplaces_no_layover()
 
-  spec by_place = Evidence {
-    trips: assignments,
-    openings,
-    calls: align.align(assignments, openings),
-  }
+  spec by_place = Evidence { assignments, openings, calls: align.align(assignments, openings) }
 
   claim by_place.is_kept_in(result)
 

@@ -34,14 +34,14 @@ fn next_datagram(socket: net.Socket) -> tasks.Next<Datagram> {
   }
 }
 
-fn answer_taps(request: Request, known: Records) -> Text {
-  claim result == request.taps_reply(tap => known.answer(tap))
+fn answer_taps(request: Request, loaded: Records) -> Text {
+  claim result == request.taps_reply(tap => loaded.answer(tap))
 
-  request.taps_reply(tap => known.answer(tap))
+  request.taps_reply(tap => loaded.answer(tap))
 }
 
-fn judge_clocks(request: Request, known: Records) -> Text {
-  request.clock_reply(taps => known.judge_readers(taps))
+fn judge_clocks(request: Request, loaded: Records) -> Text {
+  request.clock_reply(taps => loaded.judge_readers(taps))
 }
 
 fn handle_datagram(socket: net.Socket, folder: Path, datagram: Datagram) {
@@ -54,8 +54,8 @@ fn handle_datagram(socket: net.Socket, folder: Path, datagram: Datagram) {
   // A batch's whole reply comes from one version of the records. A reload's is sent once it's over.
   claim before Udp.reply(_, _, sent) {
     protocol.parse(datagram.bytes) is some(request) and match request.verb {
-      :taps => last Live.get returned known and sent == answer_taps(request, known.value)
-      :clock => last Live.get returned known and sent == judge_clocks(request, known.value)
+      :taps => last Live.get returned loaded and sent == answer_taps(request, loaded.value)
+      :clock => last Live.get returned loaded and sent == judge_clocks(request, loaded.value)
       :reload => last live.reload returned count and sent == request.reload_reply(count)
     }
   }
@@ -85,14 +85,14 @@ fn serve(socket: net.Socket, folder: Path) -> Bool {
 fn main() -> u8 {
   Options { listen, data: given } = cli.read<Options>("whichtrip") catch e { return cli.report(e) }
   folder = given.path()
-  known = records.load(folder) catch e { return io.report(2, "whichtrip: {e}") }
+  loaded = records.load(folder) catch e { return io.report(2, "whichtrip: {e}") }
   _serving = serving.begin()
   socket = net.listen_udp(listen.host, listen.port) catch e {
     return io.report(1, "whichtrip: {e}")
   }
 
-  Console.line("listening on {listen}, with {known.vehicle_count()} vehicles")
-  with Live = live.Current(known), Reloads = live.one_at_a_time() {
+  Console.line("listening on {listen}, with {loaded.vehicle_count()} vehicles")
+  with Live = live.Current(loaded), Reloads = live.one_at_a_time() {
     was_told_to_stop =
       tasks.cancel_when(() => serve(socket, folder), () => { _ = Signal.wait_for_term() })
     if was_told_to_stop { 0 } else { io.report(1, "whichtrip: the socket failed") }

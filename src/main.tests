@@ -158,12 +158,12 @@ fn on_street(
   doors: Str,
   checks: Str,
   stop_times: Str = trip_n,
-  trips: [Str] = ["n"],
+  trip_ids: [Str] = ["n"],
   scenario: fn(),
 ) {
   door_log = "vehicle,opened,closed,lat,lon\n{doors}"
   clocks = "vehicle,checked_at,seconds_fast\n{checks}"
-  assignments = "service_day,vehicle,trip_id\n" + trips.map(id => "2027-01-07,1,{id}\n").join("")
+  assignments = "service_day,vehicle,trip_id\n" + trip_ids.map(id => "2027-01-07,1,{id}\n").join("")
   var files: List<(Str, [u8])> = [
     ("stop_times.txt", stop_times.bytes),
     ("assignments.csv", assignments.bytes),

@@ -28,12 +28,12 @@ test "a check has to be later by both clocks" {
 type Second = Int where 0 <= it <= 12
 
 test "there's room for two checks just if they'd load, and none shows a time between them" (
-  known: [(Second, Second); 2],
+  rows: [(Second, Second); 2],
   from: Second,
   shown: Second,
   length: Second,
 ) {
-  checks = known[..].map(row => Check { actual: row.0, shown: row.1 })
+  checks = rows[..].map(row => Check { actual: row.0, shown: row.1 })
   clock = ReaderClock.from_checks(checks) else return
   first = Check { actual: from, shown }
   last = Check { actual: from + length, shown: shown + length }

@@ -37,7 +37,7 @@ pub type Records {
   // No trip has two vehicles.
   claim every id, vehicle in @vehicles {
     every other_id, other in @vehicles {
-      id == other_id or share_no_trip(vehicle.known.trips, other.known.trips)
+      id == other_id or share_no_trip(vehicle.known.assignments, other.known.assignments)
     }
   }
 
@@ -49,9 +49,9 @@ spec fn share_no_trip(ours: [Assignment], theirs: [Assignment]) -> Bool {
 
 // Each vehicle's trips are in order of departure, and no other vehicle has one of them.
 spec fn is_roster(assigned: Map<Text, List<Assignment>>) -> Bool {
-  every vehicle, trips in assigned {
-    assignment.are_in_order(trips)
-      and every other, theirs in assigned { vehicle == other or share_no_trip(trips, theirs) }
+  every vehicle, assignments in assigned {
+    assignment.are_in_order(assignments)
+      and every other, theirs in assigned { vehicle == other or share_no_trip(assignments, theirs) }
   }
 }
 
@@ -74,8 +74,8 @@ spec fn are_drivers_of(
   drivers: Map<DatedTrip, Text>,
   assigned: Map<Text, List<Assignment>>,
 ) -> Bool {
-  every vehicle, trips in assigned {
-    every each in trips { drivers.get(each.dated_trip()) == vehicle }
+  every vehicle, assignments in assigned {
+    every each in assignments { drivers.get(each.dated_trip()) == vehicle }
   }
 }
 
@@ -105,8 +105,8 @@ fn read_assignments(folder: Path, timetable: Timetable) -> Map<Text, List<Assign
 
   for _, edit assignments in by_vehicle {
     invariant are_drivers_of(drivers, by_vehicle)
-    invariant every vehicle, trips in by_vehicle {
-      _rest.has(vehicle) or assignment.are_in_order(trips)
+    invariant every vehicle, assignments in by_vehicle {
+      _rest.has(vehicle) or assignment.are_in_order(assignments)
     }
 
     assignments.sort_by(each => (each.departs(), each.arrives()))
@@ -174,18 +174,18 @@ fn assemble(
   claim timetable.Trip.boarding_stop never called
 
   var vehicles = Map<Text, Vehicle>()
-  for id, trips in assigned {
+  for id, assignments in assigned {
     invariant every key: Text {
       if not vehicles.has(key) { identical(doors.get(key), (old doors).get(key)) }
     }
 
     // Taking each log out frees it as its timeline is built.
-    openings = second_door.leave_out(trips, doors.swap_remove(id) else [])
-    calls = locate(trips, openings)
+    openings = second_door.leave_out(assignments, doors.swap_remove(id) else [])
+    calls = locate(assignments, openings)
     vehicles[id] = Vehicle {
-      timeline: estimate.build_timeline(trips, openings, calls),
+      timeline: estimate.build_timeline(assignments, openings, calls),
       doors: DoorTimes(openings),
-      known: proof_only(Evidence { trips, openings, calls }),
+      known: proof_only(Evidence { assignments, openings, calls }),
     }
   }
 
@@ -198,8 +198,8 @@ spec fn Vehicle.is_made_from(
   assigned: Map<Text, List<Assignment>>,
   doors: Map<Text, List<Opening>>,
 ) -> Bool {
-  assigned.get(id) is some(trips)
-    and identical(@known.trips, trips)
+  assigned.get(id) is some(assignments)
+    and identical(@known.assignments, assignments)
     and second_door.is_abridged_from(@known.openings, doors.get(id) else [])
 }
 
@@ -259,7 +259,7 @@ pub fn Records.answer(self, tap: Tap) -> Answer {
 
   // A match is always on a trip that the vehicle was given on that service day.
   claim if result is :matched(found) {
-    @vehicles.get(tap.vehicle) is some(vehicle) and any given in vehicle.known.trips {
+    @vehicles.get(tap.vehicle) is some(vehicle) and any given in vehicle.known.assignments {
       given.trip.id == found.trip_id and given.service_day == found.service_day
     }
   }
@@ -330,24 +330,24 @@ pub fn Records.judge_readers(self, taps: [Tap]) -> Report {
 
 // The two taps may name any vehicles. Their order is by the times that the readers showed.
 pub proof fn later_taps_never_get_earlier_stops(
-  known: Records,
+  loaded: Records,
   first: Tap,
   then: Tap,
   a: Match,
   b: Match,
 ) {
-  require known.answer(first) == :matched(a) and known.answer(then) == :matched(b)
+  require loaded.answer(first) == :matched(a) and loaded.answer(then) == :matched(b)
   require a.service_day == b.service_day and a.trip_id == b.trip_id
   claim first.vehicle == then.vehicle
-  claim if instant.parse(first.time, known.zone) <= instant.parse(then.time, known.zone) {
+  claim if instant.parse(first.time, loaded.zone) <= instant.parse(then.time, loaded.zone) {
     a.stop_sequence <= b.stop_sequence
   }
 
   // Correction keeps the two taps in order, and the timeline does the rest.
-  spec vehicle = known.vehicles[first.vehicle]
-  spec clock = known.clock_of(first.vehicle)
-  spec earlier = instant.parse(first.time, known.zone)
-  spec later = instant.parse(then.time, known.zone)
+  spec vehicle = loaded.vehicles[first.vehicle]
+  spec clock = loaded.clock_of(first.vehicle)
+  spec earlier = instant.parse(first.time, loaded.zone)
+  spec later = instant.parse(then.time, loaded.zone)
   if earlier <= later {
     reader_clock.correcting_keeps_taps_in_order(clock, earlier, later)
     timeline.later_taps_never_map_to_earlier_stops(

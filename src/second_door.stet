@@ -27,13 +27,13 @@ pub spec fn is_abridged_from(openings: [Opening], log: [Opening]) -> Bool {
 }
 
 // Returns one vehicle's log without its second doors.
-pub fn leave_out(trips: [Assignment], log: [Opening]) -> List<Opening> {
+pub fn leave_out(assignments: [Assignment], log: [Opening]) -> List<Opening> {
   proved require evidence.is_in_order(log)
   claim evidence.is_in_order(result)
   claim is_abridged_from(result, log)
 
   var stops = Map<Text, Place>()
-  for given in trips {
+  for given in assignments {
     for stop in given.trip.stops { stops[stop.stop_id] = stop.place }
   }
 

@@ -86,8 +86,9 @@ fn Run.put_in_order(edit self) {
   @end = max(@end, @reaches_last_stop())
 }
 
-pub spec fn Timeline.has_trips(self, trips: [Assignment]) -> Bool {
-  @runs.size == trips.size and every i, run in @runs { identical(run.assignment, trips[i]) }
+pub spec fn Timeline.has_assignments(self, assignments: [Assignment]) -> Bool {
+  @runs.size == assignments.size
+    and every i, run in @runs { identical(run.assignment, assignments[i]) }
 }
 
 pub fn Timeline.new() -> Timeline { Timeline {} }

@@ -51,13 +51,13 @@ test "a tap after midnight has its trip's service day" {
 }
 
 test "whatever the estimates say, the bus never goes back" (estimates: [[u8; 4]; 3]) {
-  trips = [
+  assignments = [
     assigned("1", "A 8:00, B 8:05, C 8:10"),
     assigned("2", "C 8:15, B 8:20, A 8:25"),
     assigned("3", "A 16:00, B 16:05, C 16:10"),
   ]
   timeline = timeline_of(List.filled_by(3, i => Run {
-    assignment: trips[i],
+    assignment: assignments[i],
     starts: estimates[i][..3].map(start => Int(start)),
     end: estimates[i][3],
   }))

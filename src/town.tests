@@ -66,6 +66,6 @@ pub fn doors(log: Str) -> List<Opening> {
 
 // Gives the trip, the stop and its number, as in "north B2 inferred".
 pub fn describe(found: Match?) -> Text {
-  known = found else return "out of service"
-  "{known.trip_id} {known.stop_id}{known.stop_sequence} {known.basis.name}"
+  matched = found else return "out of service"
+  "{matched.trip_id} {matched.stop_id}{matched.stop_sequence} {matched.basis.name}"
 }

@@ -89,8 +89,8 @@ spec fn is_late_enough(start: Int, call: Call, known: Evidence) -> Bool {
 
 // The run has its trip, and its sightings are the openings near that trip's stops.
 spec fn is_run_of(done: Run, known: Evidence, run: Size) -> Bool {
-  run < known.trips.size
-    and identical(done.assignment, known.trips[run])
+  run < known.assignments.size
+    and identical(done.assignment, known.assignments[run])
     and every seen in done.sightings {
       known.has_sighting(Call { run, stop: seen.stop }, seen.opened, seen.closed)
     }
@@ -106,7 +106,7 @@ spec fn is_run_of(done: Run, known: Evidence, run: Size) -> Bool {
 }
 
 proof fn run_has_its_sightings(done: Run, visits: [Visit], known: Evidence, run: Size) {
-  require run < known.trips.size and identical(done.assignment, known.trips[run])
+  require run < known.assignments.size and identical(done.assignment, known.assignments[run])
   require are_visits_on(visits, known, run)
     and done.sightings == visits.flat_map(visit => visit.sightings)
   claim is_run_of(done, known, run)

@@ -2,11 +2,13 @@
 part of estimate
 
 spec fn is_timeline_of(timeline: Timeline, known: Evidence) -> Bool {
-  known.is_valid() and timeline.runs.size == known.trips.size and every run, done in timeline.runs {
-    is_run_of(done, known, run)
-      and fits_log(done, known, run)
-      and fits_timetable(done.starts, known, run)
-  }
+  known.is_valid()
+    and timeline.runs.size == known.assignments.size
+    and every run, done in timeline.runs {
+      is_run_of(done, known, run)
+        and fits_log(done, known, run)
+        and fits_timetable(done.starts, known, run)
+    }
 }
 
 proof fn observed_matches_are_logged(timeline: Timeline, known: Evidence, at: Instant) {
@@ -32,7 +34,7 @@ proof fn layovers_go_to_the_departing_trip(timeline: Timeline, known: Evidence, 
   require is_timeline_of(timeline, known)
   claim if timeline.match_at(at) returns answer { known.keeps_layover_rule(at, answer) }
 
-  prove every run, _ in known.trips {
+  prove every run, _ in known.assignments {
     if known.is_in_layover_after(run, at) { timeline.runs[run + 1].is_at(0, at) }
   }
 }

@@ -67,10 +67,10 @@ spec fn Stay.is_on_course(
 }
 
 proof fn limits_hold_for_visits(visits: [Visit], free_at: Instant?, known: Evidence, run: Size) {
-  require known.is_valid() and run < known.trips.size and are_visits_on(visits, known, run)
+  require known.is_valid() and run < known.assignments.size and are_visits_on(visits, known, run)
   require is_free_in_time(free_at, known, run)
 
-  spec assignment = known.trips[run]
+  spec assignment = known.assignments[run]
   claim are_along(visits, assignment)
   claim every at: Instant {
     if known.is_due_in(run, at) { can_finish_by(assignment, visits, free_at, at) }
@@ -88,10 +88,12 @@ proof fn limits_hold_for_visits(visits: [Visit], free_at: Instant?, known: Evide
 // The bus is free for this trip as soon as the one before is due in, and any wait there is over.
 spec fn is_free_in_time(free_at: Instant?, known: Evidence, run: Int) -> Bool {
   if free_at is some(free) {
-    0 < run <= known.trips.size
+    0 < run <= known.assignments.size
       and known.arrives(run - 1) >= Int.min_value()
       and every at: Instant {
-        if known.is_due_in(run - 1, at) { free <= at + known.trips[run - 1].trip.final_wait() }
+        if known.is_due_in(run - 1, at) {
+          free <= at + known.assignments[run - 1].trip.final_wait()
+        }
       }
   }
 }
@@ -108,7 +110,7 @@ spec fn is_moved_only_by_log(start: Int, estimate: Int, call: Call, known: Evide
 
 // The trip begins and ends in time, but neither leaves nor arrives too soon.
 spec fn fits_timetable(starts: [Instant], known: Evidence, run: Size) -> Bool {
-  run < known.trips.size
+  run < known.assignments.size
     and starts.size >= 2
     and (every at: Instant {
       if known.is_due_in(run, at) {
@@ -139,10 +141,11 @@ spec fn is_estimate_for(start: Instant, stop: Size, assignment: Assignment, stay
 
 // Limits on the stays are limits on the starts too, since the openings keep within them.
 proof fn starts_fit_timetable(starts: [Instant], stays: [Stay], known: Evidence, run: Size) {
-  require run < known.trips.size and starts.size == stays.size == known.trips[run].trip.stops.size
+  require run < known.assignments.size
+    and starts.size == stays.size == known.assignments[run].trip.stops.size
   require every stop, start in starts {
     any estimate: Instant {
-      is_estimate_for(estimate, stop, known.trips[run], stays)
+      is_estimate_for(estimate, stop, known.assignments[run], stays)
         and is_moved_only_by_log(start, estimate, Call { run, stop }, known)
     }
   }
@@ -165,12 +168,13 @@ proof fn starts_fit_timetable(starts: [Instant], stays: [Stay], known: Evidence,
 }
 
 proof fn stays_due_in(known: Evidence, run: Size, at: Int, later: Int) {
-  require run < known.trips.size and known.is_due_in(run, at) and at <= later
+  require run < known.assignments.size and known.is_due_in(run, at) and at <= later
   decreases run
   claim known.is_due_in(run, later)
 
   if run > 0 {
-    spec taken = known.trips[run].trip.time_to_finish(0) + known.trips[run - 1].trip.final_wait()
+    spec taken =
+      known.assignments[run].trip.time_to_finish(0) + known.assignments[run - 1].trip.final_wait()
     stays_due_in(known, run - 1, at - taken, later - taken)
   }
 }
@@ -198,7 +202,8 @@ proof fn ordering_fits_timetable(
   prove every at: Instant {
     if run > 0 and known.is_due_in(run, at) { known.is_due_in(run - 1, at) }
   } by {
-    spec taken = known.trips[run].trip.time_to_finish(0) + known.trips[run - 1].trip.final_wait()
+    spec taken =
+      known.assignments[run].trip.time_to_finish(0) + known.assignments[run - 1].trip.final_wait()
     stays_due_in(known, run - 1, at - taken, at)
   }
 
