@@ -17,6 +17,11 @@ pub fn Place.new(latitude: F64, longitude: F64) -> Place {
   }
 }
 
+// Stands for a place in a Map, whose keys can't be floats.
+pub type PlaceKey = (u64, u64, u64)
+
+pub fn Place.key(self) -> PlaceKey { (@x.bits(), @y.bits(), @z.bits()) }
+
 // Returns none if both cells are blank.
 pub fn from_cells(latitude: F64?, longitude: F64?) -> Place? {
   match (latitude, longitude) {

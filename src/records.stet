@@ -200,7 +200,7 @@ spec fn Vehicle.is_made_from(
 ) -> Bool {
   assigned.get(id) is some(assignments)
     and identical(@known.assignments, assignments)
-    and second_door.is_abridged_from(@known.openings, doors.get(id) else [])
+    and second_door.is_abridged_from(@known.openings, doors.get(id) else [], assignments)
 }
 
 // Starting and reloading both end here, so the same checks give the same records.
