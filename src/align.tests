@@ -1,6 +1,5 @@
 import ./instant { minute }
 import ./place { Place }
-import ./timetable
 import ./town { assigned, at, doors, place_along }
 
 // Gives the trip and the stop's number for each opening in a log, or "-" if it's at none.
@@ -54,18 +53,9 @@ test "the two visits of a loop are told apart by the bus's delay" {
 }
 
 test "of two stops that are both in reach, the nearer is chosen unless the time is against it" {
-  stops = [(0, "8:00"), (500, "8:04"), (560, "8:06"), (1000, "8:10")]
-  listed = List.filled_by(4, i => timetable.ListedStop {
-    stop_id: "{i}",
-    sequence: i,
-    place: place_along(stops[i].0),
-    times: timetable.Times { arrival: at(stops[i].1), departure: at(stops[i].1) },
-  })
-
-  assignments = [Assignment { ..circuits()[0], trip: Frozen.of(timetable.make_trip("t", listed)) }]
-  (meters, time, call) = each((505, "8:05", "t2"), (555, "8:05", "t3"), (520, "8:06", "t3"))
-  expect aligned(assignments, [Opening { ..doors("? {time}")[0], place: place_along(meters) }])
-    == call
+  assignments = [assigned("t", "A 8:00, B 8:04, B+60 8:06, C 8:10")]
+  (log, call) = each(("B+5 8:05", "t2"), ("B+55 8:05", "t3"), ("B+20 8:06", "t3"))
+  expect aligned(assignments, doors(log)) == call
 }
 
 test "a bus that's very late is put where it's least late" {
@@ -174,8 +164,8 @@ test "doors that are worked in a garage beside the route don't outweigh a trip" 
 
 test "an opening may be 75 m from its stop, 30 minutes early or four hours late" {
   north = there_and_back()[..1]
-  expect aligned(north, [Opening { ..doors("B 8:04")[0], place: place_along(575) }]) == "north2"
-  expect aligned(north, [Opening { ..doors("B 8:04")[0], place: place_along(576) }]) == "-"
+  expect aligned(north, doors("B+75 8:04")) == "north2"
+  expect aligned(north, doors("B+76 8:04")) == "-"
   expect aligned(north, doors(each("B 7:34", "B 12:04"))) == "north2"
   expect aligned(north, doors(each("B 7:33:59", "B 12:04:01"))) == "-"
 }

@@ -1,88 +1,72 @@
 import ./align
 import ./answer
-import ./locate { locate }
-import ./place { Place }
-import ./second_door
-import ./town { assigned, at, describe, doors, marked, place_of }
-
-fn north() -> Assignment { assigned("north", "A 8:00, B 8:04, C 8:08, D 8:12, E 8:16") }
-
-fn south() -> Assignment { assigned("south", "E 8:26, D 8:30, C 8:34, B 8:38, A 8:42") }
-
-fn timeline_of(assignments: [Assignment], log: [Opening]) -> Timeline {
-  openings = second_door.leave_out(assignments, log)
-  build_timeline(assignments, openings, locate(assignments, openings))
+import ./buses {
+  Dwell, Minutes, Offset, Pause, Route, Scatter, Street, bus_to_terminal, bus_with, four_stops,
+  half_hourly, log_of, north, opening_at, south, timeline_of, varied_day,
 }
-
-fn Timeline.tap(self, time: Str) -> Text { describe(@match_at(at(time))) }
+import ./place { Place }
+import ./town { assigned, at, describe, doors, marked, place_along, place_of, tap }
 
 test "by the timetable alone, a tap goes to the nearest stop" {
   bus = timeline_of([north(), south()], [])
-  expect bus.tap("7:29:59") == "out of service"
-  expect bus.tap(each("7:30", "8:01:59")) == "north A1 inferred"
-  expect bus.tap(each("8:02", "8:05:59")) == "north B2 inferred"
-  expect bus.tap(each("8:10", "8:15:59")) == "north D4 inferred"
-  expect bus.tap(each("8:16", "8:27:59")) == "south E1 inferred"
-  expect bus.tap(each("8:42", "9:11:59")) == "south A5 inferred"
-  expect bus.tap("9:12") == "out of service"
+  expect tap(bus, "7:29:59") == "out of service"
+  expect tap(bus, each("7:30", "8:01:59")) == "north A1 inferred"
+  expect tap(bus, each("8:02", "8:05:59")) == "north B2 inferred"
+  expect tap(bus, each("8:10", "8:15:59")) == "north D4 inferred"
+  expect tap(bus, each("8:16", "8:27:59")) == "south E1 inferred"
+  expect tap(bus, each("8:42", "9:11:59")) == "south A5 inferred"
+  expect tap(bus, "9:12") == "out of service"
 }
 
 test "a trip that's due out before the bus is back runs late" {
   bus = timeline_of([north(), assigned("extra", "E 8:06, D 8:10, C 8:14")], [])
-  expect bus.tap("8:15") == "north D4 inferred"
-  expect bus.tap("8:17") == "extra E1 inferred"
-  expect bus.tap("8:20") == "extra D2 inferred"
+  expect tap(bus, "8:15") == "north D4 inferred"
+  expect tap(bus, "8:17") == "extra E1 inferred"
+  expect tap(bus, "8:20") == "extra D2 inferred"
 }
-
-fn bus_with(log: Str) -> Timeline { timeline_of([north(), south()], doors(log)) }
 
 test "a tap is observed within 15 seconds of open doors, and otherwise inferred" {
   bus = bus_with("A 8:10, B 8:14, C 8:18")
-  expect bus.tap("8:13:44") == "north A1 inferred"
-  expect bus.tap(each("8:13:45", "8:14:10", "8:14:35")) == "north B2 observed"
-  expect bus.tap("8:14:36") == "north B2 inferred"
+  expect tap(bus, "8:13:44") == "north A1 inferred"
+  expect tap(bus, each("8:13:45", "8:14:10", "8:14:35")) == "north B2 observed"
+  expect tap(bus, "8:14:36") == "north B2 inferred"
 }
 
 test "the margin doesn't take a tap from doors that are still open" {
   bus = bus_with("A 8:03, B 8:03:25")
-  expect bus.tap("8:03:20") == "north A1 observed"
-  expect bus.tap("8:03:21") == "north B2 observed"
+  expect tap(bus, "8:03:20") == "north A1 observed"
+  expect tap(bus, "8:03:21") == "north B2 observed"
 }
 
 test "a skipped stop gets no taps" {
   bus = bus_with("A 8:00, C 8:08")
-  expect bus.tap(each("8:04", "8:07:44")) == "north A1 inferred"
+  expect tap(bus, each("8:04", "8:07:44")) == "north A1 inferred"
 }
 
 test "the doors are believed to have stayed shut for ten minutes, and no longer" {
-  expect bus_with("A 8:00, C 8:10:20").tap("8:05") == "north A1 inferred"
-  expect bus_with("A 8:00, C 8:10:21").tap("8:05") == "north B2 inferred"
+  expect tap(bus_with("A 8:00, C 8:10:20"), "8:05") == "north A1 inferred"
+  expect tap(bus_with("A 8:00, C 8:10:21"), "8:05") == "north B2 inferred"
 }
 
 test "a short layover keeps its taps, though the log has no opening in it" {
   assignments = [north(), assigned("back", "E 8:18, D 8:21, A 8:30")]
   bus = timeline_of(assignments, doors("D 8:11:40, D 8:21"))
-  expect bus.tap("8:15:59") == "north D4 inferred"
-  expect bus.tap(each("8:16", "8:18")) == "back E1 inferred"
-  expect bus.tap("8:21") == "back D2 observed"
+  expect tap(bus, "8:15:59") == "north D4 inferred"
+  expect tap(bus, each("8:16", "8:18")) == "back E1 inferred"
+  expect tap(bus, "8:21") == "back D2 observed"
 }
 
 test "a gap in the log is filled in between the openings on each side" {
   bus = bus_with("A 8:00, D 8:24:20")  // It takes twice as long as it should.
-  expect bus.tap("8:04:19") == "north A1 inferred"
-  expect bus.tap(each("8:04:20", "8:12:19")) == "north B2 inferred"
-  expect bus.tap(each("8:12:20", "8:24:04")) == "north C3 inferred"
+  expect tap(bus, "8:04:19") == "north A1 inferred"
+  expect tap(bus, each("8:04:20", "8:12:19")) == "north B2 inferred"
+  expect tap(bus, each("8:12:20", "8:24:04")) == "north C3 inferred"
 }
 
 test "a slow tapper has two minutes, even if the log goes silent" {
   bus = timeline_of([assigned("t", "A 8:00, B 8:01, C 8:02, D 8:09")], doors("A 8:00"))
-  expect bus.tap("8:02:19") == "t A1 inferred"
-  expect bus.tap("8:02:20") == "t C3 inferred"
-}
-
-// A bus that drives these stops to D, and leaves there again at 8:30.
-fn bus_to_terminal(stops: Str, log: Str) -> Timeline {
-  timeline_of([assigned("n", stops), assigned("s", "D 8:30, C 8:35, A 8:45")], doors(log))
+  expect tap(bus, "8:02:19") == "t A1 inferred"
+  expect tap(bus, "8:02:20") == "t C3 inferred"
 }
 
 test "if a layover's opening is lost, slow taps get the time to the last stop, from 30 s to 2 min" {
@@ -94,56 +78,53 @@ test "if a layover's opening is lost, slow taps get the time to the last stop, f
   )
   bus = bus_to_terminal("A 8:00, B 8:05, {stops}", "A 7:59-8:00, {log}")
   expect describe(bus.match_at(at(ends) - 1)) == "n C3 inferred"
-  expect bus.tap(ends) == "{next} inferred"
+  expect tap(bus, ends) == "{next} inferred"
 }
 
 test "if a layover's opening is lost, a later opening still cuts the slow taps short" {
   bus = bus_to_terminal("A 8:00, B 8:14, D 8:15", "B 8:33-8:34, C 8:34:40")
-  expect bus.tap("8:34:24") == "n B2 inferred"
-  expect bus.tap("8:34:25") == "s C2 observed"
+  expect tap(bus, "8:34:24") == "n B2 inferred"
+  expect tap(bus, "8:34:25") == "s C2 observed"
 }
 
 test "if a layover's opening is lost, the trip's earlier openings keep their two minutes" {
   bus = bus_to_terminal("A 8:00, B 8:14, E 8:14, F 8:15, D 8:15", "B 8:13-8:14, F 8:25")
-  expect bus.tap("8:15:59") == "n B2 inferred"
-  expect bus.tap("8:16") == "n E3 inferred"
+  expect tap(bus, "8:15:59") == "n B2 inferred"
+  expect tap(bus, "8:16") == "n E3 inferred"
 }
 
 test "slow tappers keep their two minutes where no layover follows" {
   assignments = [assigned("n", "A 8:00, C 8:14, D 8:15"), assigned("s", "D 10:15:01, A 10:30")]
   bus = timeline_of(assignments[..each(1, 2)], doors("C 8:13:45-8:14"))
-  expect bus.tap("8:15:59") == "n C2 inferred"
-  expect bus.tap("8:16") == "n D3 inferred"
+  expect tap(bus, "8:15:59") == "n C2 inferred"
+  expect tap(bus, "8:16") == "n D3 inferred"
 }
 
 test "slow tappers keep their two minutes after a layover's opening at the last stop" {
   assignments = [assigned("n", "A 8:00, D 8:15"), assigned("s", "E 8:15, F 8:16, G 8:30")]
   bus = timeline_of(assignments, doors("D 8:14:45-8:15"))
-  expect bus.tap("8:16:59") == "s E1 inferred"
-  expect bus.tap("8:17") == "s F2 inferred"
+  expect tap(bus, "8:16:59") == "s E1 inferred"
+  expect tap(bus, "8:17") == "s F2 inferred"
 }
 
 test "an opening with no place is put at the stop that the bus had got to" {
-  expect bus_with("A 8:00, ? 8:04, C 8:08").tap(each("8:03:50", "8:04:10")) == "north B2 inferred"
+  expect tap(bus_with("A 8:00, ? 8:04, C 8:08"), each("8:03:50", "8:04:10")) == "north B2 inferred"
 }
 
 test "an opening with no place ends the slow tappers' time, 15 seconds ahead" {
   bus = timeline_of([assigned("t", "A 8:00, B 8:01, C 8:09")], doors("A 8:00, ? 8:01:30"))
-  expect bus.tap("8:01:14") == "t A1 inferred"
-  expect bus.tap("8:01:15") == "t B2 inferred"
+  expect tap(bus, "8:01:14") == "t A1 inferred"
+  expect tap(bus, "8:01:15") == "t B2 inferred"
 }
 
 test "boarding at a terminal with no fix is on the departing trip, though the bus gained time" {
-  var log = doors("D 8:12, ? 8:14:30, D 8:30")
-  log[1].closed = at(each("8:14:50", "8:26"))
-  log[1].place = each(none, town.place_along(2090))  // The bay may be too far from its stop.
-  expect timeline_of([north(), south()], log).tap("8:14:40") == "south E1 inferred"
+  // The bay may be too far from its stop.
+  bus = bus_with("D 8:12, {each("?", "E+90")} 8:14:30-{each("8:14:50", "8:26")}, D 8:30")
+  expect tap(bus, "8:14:40") == "south E1 inferred"
 }
 
 test "doors that stay open through a layover with no fix are at the terminal, even if it's early" {
-  var log = doors("C 8:08, ? 8:11, D 8:30")
-  log[1].closed = at("8:26")
-  expect timeline_of([north(), south()], log).tap(each("8:11", "8:25")) == "south E1 inferred"
+  expect tap(bus_with("C 8:08, ? 8:11-8:26, D 8:30"), each("8:11", "8:25")) == "south E1 inferred"
 }
 
 test "an opening with no fix makes a bus early by ten minutes at most" {
@@ -153,7 +134,7 @@ test "an opening with no fix makes a bus early by ten minutes at most" {
     ("8:49:59-8:51", "8:50:30", "n C3 inferred"),
     ("8:50:01-8:51", "8:50:30", "s D1 inferred"),
   )
-  expect timeline_of(assignments, doors("A 7:59-8:00, ? {opening}")).tap(time) == expected
+  expect tap(timeline_of(assignments, doors("A 7:59-8:00, ? {opening}")), time) == expected
 }
 
 test "an opening with no fix makes a bus early by half its trip at most" {
@@ -163,19 +144,15 @@ test "an opening with no fix makes a bus early by half its trip at most" {
     ("8:01:59-8:06", "8:03", "n A1 inferred"),
     ("8:02:01-8:06", "8:03", "s D1 inferred"),
   )
-  expect timeline_of(assignments, doors("? {opening}")).tap(time) == expected
+  expect tap(timeline_of(assignments, doors("? {opening}")), time) == expected
 }
 
 test "doors that stay open long past a departure with no fix are still at the first stop" {
-  var log = doors("E 8:16, ? 8:25")
-  log[1].closed = at("9:10")
-  expect timeline_of([north(), south()], log).tap(each("8:25", "9:05")) == "south E1 inferred"
+  expect tap(bus_with("E 8:16, ? 8:25-9:10"), each("8:25", "9:05")) == "south E1 inferred"
 }
 
 test "a bus that's held with its doors open and no fix stays where it is" {
-  var log = doors("A 8:00, ? 8:04, D 8:28")
-  log[1].closed = at("8:20")
-  expect timeline_of([north(), south()], log).tap(each("8:04", "8:19")) == "north B2 inferred"
+  expect tap(bus_with("A 8:00, ? 8:04-8:20, D 8:28"), each("8:04", "8:19")) == "north B2 inferred"
 }
 
 test "doors that open again in a garage count once, even with no fix in between" {
@@ -184,20 +161,20 @@ test "doors that open again in a garage count once, even with no fix in between"
     A 8:30-8:30:10, ? 8:31-8:31:10, A 8:32-8:32:10, ? 8:33-8:33:10, A 8:34-8:34:10
     """)
   bus = timeline_of([assigned("n", "A 8:00, B 8:05, C 8:14, D 8:15")], log)
-  expect bus.tap("8:05:30") == "n B2 observed"
+  expect tap(bus, "8:05:30") == "n B2 observed"
 }
 
 test "a delay is carried back to the start of its trip" {
   bus = bus_with("D 8:22")
-  expect bus.tap("8:10") == "north A1 inferred"
-  expect bus.tap("8:14") == "north B2 inferred"
+  expect tap(bus, "8:10") == "north A1 inferred"
+  expect tap(bus, "8:14") == "north B2 inferred"
 }
 
 test "a delay is carried forward, less what the layover takes up" {
   bus = bus_with("A 8:15, B 8:18:40")
-  expect bus.tap("8:30:59") == "north D4 inferred"
-  expect bus.tap("8:31") == "south E1 inferred"
-  expect bus.tap("8:35") == "south D2 inferred"
+  expect tap(bus, "8:30:59") == "north D4 inferred"
+  expect tap(bus, "8:31") == "south E1 inferred"
+  expect tap(bus, "8:35") == "south D2 inferred"
 }
 
 test "a wait in the middle of a trip is cut short by a late bus, but not drawn out by an early one" {
@@ -205,36 +182,34 @@ test "a wait in the middle of a trip is cut short by a late bus, but not drawn o
   (log, arrives) = each(("B 8:01:40", "8:20"), ("B 8:09:40", "8:22"), ("B 8:18:40", "8:27"))
   bus = timeline_of(assignments, doors(log))
   expect describe(bus.match_at(at(arrives) - 1)) == "t C3 inferred"
-  expect bus.tap(arrives) == "t D4 inferred"
+  expect tap(bus, arrives) == "t D4 inferred"
 }
 
 test "a bus enters service 30 minutes before it's due out, or when its doors open if that's sooner" {
-  expect bus_with("A 7:58").tap("7:30") == "north A1 inferred"
-  expect bus_with("A 7:10").tap("7:09:44") == "out of service"
-  expect bus_with("A 7:10").tap("7:20") == "north A1 inferred"
+  expect tap(bus_with("A 7:58"), "7:30") == "north A1 inferred"
+  expect tap(bus_with("A 7:10"), "7:09:44") == "out of service"
+  expect tap(bus_with("A 7:10"), "7:20") == "north A1 inferred"
 }
 
 test "boarding in a layover is on the departing trip, however early the bus came in" {
   bus = bus_with("D 8:09, E 8:12, A 8:42")
-  expect bus.tap("8:11:44") == "north D4 inferred"
-  expect bus.tap("8:12:10") == "south E1 observed"
-  expect bus.tap(each("8:13", "8:26")) == "south E1 inferred"
+  expect tap(bus, "8:11:44") == "north D4 inferred"
+  expect tap(bus, "8:12:10") == "south E1 observed"
+  expect tap(bus, each("8:13", "8:26")) == "south E1 inferred"
 }
 
 // The trip passes its terminal, goes round the block and ends there.
 fn round_the_block() -> Assignment { assigned("north", "A 8:00, C 8:08, E 8:13, F 8:14, E 8:16") }
 
 test "an early bus's layover isn't taken for its first pass of the terminal" {
-  var log = doors("A 8:00, C 8:04, E 8:12, C 8:34")
-  log[2].closed = at("8:26")
-  bus = timeline_of([round_the_block(), south()], log)
-  expect bus.tap(each("8:12", "8:25")) == "south E1 observed"
+  bus = timeline_of([round_the_block(), south()], doors("A 8:00, C 8:04, E 8:12-8:26, C 8:34"))
+  expect tap(bus, each("8:12", "8:25")) == "south E1 observed"
 }
 
 test "a late bus's first pass of the terminal isn't taken for its layover" {
   bus = timeline_of([round_the_block(), south()], doors("C 8:13, E 8:18:30, E 8:22, C 8:34"))
-  expect bus.tap("8:18:40") == "north E3 observed"
-  expect bus.tap("8:22:10") == "south E1 observed"
+  expect tap(bus, "8:18:40") == "north E3 observed"
+  expect tap(bus, "8:22:10") == "south E1 observed"
 }
 
 const beside_terminal = "A 8:00, B 8:05, X 8:14, D 8:15"
@@ -242,22 +217,22 @@ const past_terminal = "A 8:00, B 8:05, D 8:10, C 8:13, D 8:16"
 
 test "a layover doesn't go to a stop beside the terminal" {
   bus = bus_to_terminal(beside_terminal, "A 7:59-8:00, D 8:10-8:30")
-  expect bus.tap(each("8:11", "8:28")) == "s D1 observed"
+  expect tap(bus, each("8:11", "8:28")) == "s D1 observed"
 }
 
 test "a stop beside the terminal keeps its own riders, though the bus lays over there" {
   bus = bus_to_terminal(beside_terminal, "A 7:59-8:00, X 8:14-8:14:10, X 8:15-8:29")
-  expect bus.tap("8:14:05") == "n X3 observed"
-  expect bus.tap("8:28") == "s D1 observed"
+  expect tap(bus, "8:14:05") == "n X3 observed"
+  expect tap(bus, "8:28") == "s D1 observed"
 }
 
 test "a layover doesn't go to an earlier pass of the terminal" {
-  expect bus_to_terminal(past_terminal, "A 7:59-8:00, D 8:11-8:30").tap("8:28") == "s D1 observed"
+  expect tap(bus_to_terminal(past_terminal, "A 7:59-8:00, D 8:11-8:30"), "8:28") == "s D1 observed"
 }
 
 test "a bus that's held as it passes the terminal, and then drives on, isn't in its layover" {
   bus = bus_to_terminal(past_terminal, "A 7:59-8:00, D 8:14-8:17, C 8:20-8:20:10, D 8:23-8:30")
-  expect bus.tap("8:16:30") == "n D3 observed"
+  expect tap(bus, "8:16:30") == "n D3 observed"
 }
 
 test "a layover's opening lasts over two minutes, and closes no earlier than its trip is due in" {
@@ -266,33 +241,32 @@ test "a layover's opening lasts over two minutes, and closes no earlier than its
     ("X 8:13-8:15", "n X3 observed"),
     ("X 8:10-8:14:59", "n X3 observed"),
   )
-  expect bus_to_terminal(beside_terminal, "A 7:59-8:00, {log}").tap("8:14") == expected
+  expect tap(bus_to_terminal(beside_terminal, "A 7:59-8:00, {log}"), "8:14") == expected
 }
 
 test "a layover's opening is within 75 m of the last stop" {
   (meters, expected) = each((75, "s D1 observed"), (76, "n X3 observed"))
-  var log = doors("A 7:59-8:00, X 8:10-8:30")
-  log[1].place = town.place_along(1500 - meters)
+  log = doors("A 7:59-8:00, D-{meters} 8:10-8:30")
   assignments = [assigned("n", beside_terminal), assigned("s", "D 8:30, A 8:45")]
-  expect timeline_of(assignments, log).tap("8:14") == expected
+  expect tap(timeline_of(assignments, log), "8:14") == expected
 }
 
 test "a long opening beside the last stop stays there if no layover follows" {
   assignments = [assigned("n", beside_terminal), assigned("s", "D 10:15:01, A 10:30")]
   bus = timeline_of(assignments[..each(1, 2)], doors("A 7:59-8:00, X 8:10-8:30"))
-  expect bus.tap("8:28") == "n X3 observed"
+  expect tap(bus, "8:28") == "n X3 observed"
 }
 
 test "a long opening at a circuit's first stop stays there" {
   bus = bus_to_terminal("D 8:00, B 8:05, D 8:10", "D 7:55-8:12")
-  expect bus.tap(each("7:56", "8:11")) == "n D1 observed"
+  expect tap(bus, each("7:56", "8:11")) == "n D1 observed"
 }
 
 test "a layover beside the last stop is inferred, if the next trip leaves from another bay" {
   assignments = [assigned("n", beside_terminal), assigned("s", "E 8:30, F 8:35")]
   bus = timeline_of(assignments, doors("A 7:59-8:00, X 8:10-8:25, X 8:26, E 8:29"))
-  expect bus.tap(each("8:11", "8:26:10")) == "s E1 inferred"
-  expect bus.tap("8:29:10") == "s E1 observed"
+  expect tap(bus, each("8:11", "8:26:10")) == "s E1 inferred"
+  expect tap(bus, "8:29:10") == "s E1 observed"
 }
 
 test "an opening that's at no stop also shows that a bus drove on from the terminal" {
@@ -300,65 +274,63 @@ test "an opening that's at no stop also shows that a bus drove on from the termi
     ("A 7:59-8:00, D 8:12-8:17, Z 8:20", "8:16:30"),
     ("A 8:19-8:20, D 8:30-8:33, Z 8:36, D 8:39-8:40", "8:32"),
   )
-  expect bus_to_terminal(past_terminal, log).tap(time) == "n D3 observed"
+  expect tap(bus_to_terminal(past_terminal, log), time) == "n D3 observed"
 }
 
 test "an opening with no fix, or at another bay in the layover, doesn't show that a bus drove on" {
   (stops, later) = each((past_terminal, "? 8:21"), (beside_terminal, "Z 8:21"))
   bus = bus_to_terminal(stops, "A 7:59-8:00, D 8:10-8:20, {later}")
-  expect bus.tap("8:15") == "s D1 observed"
-  expect bus.tap("8:21:10") == "s D1 inferred"
+  expect tap(bus, "8:15") == "s D1 observed"
+  expect tap(bus, "8:21:10") == "s D1 inferred"
 }
 
 test "the next trip's openings that are at no stop are placed from the layover, and don't undo it" {
   bus = bus_to_terminal(past_terminal, "A 7:59-8:00, D 8:11-8:30, {each("?", "Z")} 8:33")
-  expect bus.tap("8:28") == "s D1 observed"
-  expect bus.tap("8:33") == "s C2 inferred"
+  expect tap(bus, "8:28") == "s D1 observed"
+  expect tap(bus, "8:33") == "s C2 inferred"
 }
 
 test "a layover's opening that's too early to be aligned still goes to the departing trip" {
   bus = bus_to_terminal("A 7:00, B 7:30, C 8:00, D 8:15", "A 6:59-7:00, D 7:40-8:30")
-  expect bus.tap(each("7:41", "8:28")) == "s D1 observed"
+  expect tap(bus, each("7:41", "8:28")) == "s D1 observed"
 }
 
 test "a layover may begin at another bay than the next trip leaves from" {
   bus = timeline_of([north(), assigned("back", "F 8:26, A 8:40")], doors("E 8:17, F 8:25"))
-  expect bus.tap("8:17:10") == "back F1 inferred"
-  expect bus.tap("8:25:10") == "back F1 observed"
+  expect tap(bus, "8:17:10") == "back F1 inferred"
+  expect tap(bus, "8:25:10") == "back F1 observed"
 }
 
 test "the next trip waits while the doors are still opening at the last stop" {
   assignments = [north(), assigned("back", "F 8:16, D 8:18, A 8:30")]
-  expect timeline_of(assignments, doors("E 8:16, E 8:25")).tap("8:25:20") == "back F1 inferred"
+  expect tap(timeline_of(assignments, doors("E 8:16, E 8:25")), "8:25:20") == "back F1 inferred"
 }
 
 test "service ends two minutes after the doors close at the last stop" {
   bus = bus_with("A 8:45")
-  expect bus.tap("8:45:10") == "south A5 observed"
-  expect bus.tap("8:47:19") == "south A5 inferred"
-  expect bus.tap("8:47:20") == "out of service"
+  expect tap(bus, "8:45:10") == "south A5 observed"
+  expect tap(bus, "8:47:19") == "south A5 inferred"
+  expect tap(bus, "8:47:20") == "out of service"
 }
 
 test "a bus that comes in very late is on its next trip once it's time to board" {
   // The gap is too long for a layover, but the bus is only in by 10:06.
   later = assigned("later", "E 10:20, D 10:24, C 10:28, A 10:36")
   bus = timeline_of([north(), later], doors("A 9:50, D 10:01:40, C 10:28"))
-  expect bus.tap("10:05:59") == "north D4 inferred"
-  expect bus.tap(each("10:06", "10:20")) == "later E1 inferred"
-  expect bus.tap("10:24") == "later D2 inferred"
+  expect tap(bus, "10:05:59") == "north D4 inferred"
+  expect tap(bus, each("10:06", "10:20")) == "later E1 inferred"
+  expect tap(bus, "10:24") == "later D2 inferred"
 }
 
 test "doors that are left open between the peaks don't keep the next trip's riders" {
-  var log = doors("A 8:00, E 8:16, D 10:34")
-  log[1].closed = at("10:30")
+  log = doors("A 8:00, E 8:16-10:30, D 10:34")
   bus = timeline_of([north(), assigned("later", "E 10:30, D 10:34, A 10:46")], log)
-  expect bus.tap(each("8:16", "9:59:59")) == "north E5 observed"
-  expect bus.tap(each("10:00", "10:30")) == "later E1 inferred"
+  expect tap(bus, each("8:16", "9:59:59")) == "north E5 observed"
+  expect tap(bus, each("10:00", "10:30")) == "later E1 inferred"
 }
 
 test "doors that are left open overnight don't keep the morning's riders on yesterday" {
-  var log = doors("E 25:16")
-  log[0].closed = at("29:00")
+  log = doors("E 25:16-29:00")
   assignments = [assigned("last", "A 25:00, E 25:16"), assigned("first", "E 5:00, A 5:16", day: 8)]
   bus = timeline_of(assignments, log)
   expect bus.match_at(at("25:17"))?.service_day.day == 7
@@ -371,45 +343,15 @@ test "a long wait that the timetable puts at the last stop takes no taps from th
     assigned("out", "E 11:00, D 11:04, A 11:16"),
   ]
   bus = timeline_of(assignments, [])
-  expect bus.tap("10:29:59") == "in E2 inferred"
-  expect bus.tap(each("10:30", "11:00")) == "out E1 inferred"
-  expect bus.tap("11:04") == "out D2 inferred"
+  expect tap(bus, "10:29:59") == "in E2 inferred"
+  expect tap(bus, each("10:30", "11:00")) == "out E1 inferred"
+  expect tap(bus, "11:04") == "out D2 inferred"
 }
 
 test "a door that's stuck open doesn't hold the bus back" {
-  var log = doors("B 8:04, B 8:04:05, C 8:08")
-  log[0].closed = at("12:00")
-  bus = timeline_of([north()], log)
-  expect bus.tap("8:06") == "north B2 observed"
-  expect bus.tap("8:08") == "north C3 observed"
-}
-
-type Street = Int where 0 <= it <= 5  // The last is off the route.
-type Pause = Int where 1 <= it <= 1500
-type Dwell = Int where 0 <= it <= 200
-
-fn varied_day() -> List<Assignment> {
-  [
-    assigned("1", "A 8:00, B 8:04, C 8:04, B 8:12, E 8:16"),
-    assigned("2", "E 8:26, C 8:34, A 8:42"),
-    assigned("3", "B 8:40, D 8:50"),
-    assigned("4", "D 11:00, C 11:05, D 11:10"),
-  ]
-}
-
-fn log_of(entries: [(Street, Pause, Dwell)]) -> List<Opening> {
-  var log = List<Opening>(), now = at("7:45")
-  for (street, pause, dwell) in entries {
-    log.push(Opening {
-      opened: now + pause,
-      closed: now + pause + dwell,
-      place: town.place_along(500 * street),
-    })
-
-    now += pause + dwell
-  }
-
-  log
+  bus = timeline_of([north()], doors("B 8:04-12:00, B 8:04:05, C 8:08"))
+  expect tap(bus, "8:06") == "north B2 observed"
+  expect tap(bus, "8:08") == "north C3 observed"
 }
 
 test "whatever the log says, a tap at open doors goes to the stop that they're aligned with" (
@@ -452,11 +394,7 @@ test "whatever the log says, a bus doesn't move while its doors are open" (
   entries: [(Street, Pause, Dwell); 16],
   has_fix: [Bool; 16],
 ) {
-  var log = log_of(entries)
-  for index, edit opening in log {
-    if not has_fix[index] { opening.place = none }
-  }
-
+  log = log_of(entries, has_fix)
   bus = timeline_of(varied_day(), log)
   for opening in log {
     first = bus.match_at(opening.opened) else continue
@@ -529,7 +467,7 @@ test "a long layover and the trip after it keep their riders, however the route 
   leaves = max(at("8:30"), log[log.size - 1].closed)
   position: Place? = match next_fix {
     :exact => place_of("E")
-    :off_route => town.place_along(2100)
+    :off_route => place_of("E+100")
     :missing => none
   }
 
@@ -581,8 +519,6 @@ test "a layover's riders give way to slow tappers for 30 seconds, or two minutes
   expect describe(bus.match_at(begins - 1)) == "n C2 inferred"
   expect describe(bus.match_at(begins)) == "s E1 inferred"
 }
-
-type Minutes = Int where 0 <= it <= 120
 
 // The proofs take the alignment as given, so this checks both against a bus whose day is known.
 test "a late bus's riders get their own trip and service day, through a layover near midnight" (
@@ -637,29 +573,29 @@ test "a late bus's riders get their own trip and service day, through a layover 
 test "a tap that's moved is observed only within 15 seconds of its new stop's open doors" {
   log = doors("A 8:00, B 8:04, C 8:04:25")
   back = timeline_of([marked(north(), [3])], log)
-  expect back.tap("8:04:35") == "north B2 observed"
-  expect back.tap("8:04:36") == "north B2 inferred"
+  expect tap(back, "8:04:35") == "north B2 observed"
+  expect tap(back, "8:04:36") == "north B2 inferred"
 
   onward = timeline_of([marked(north(), [1, 2])], log)
-  expect onward.tap("8:04:09") == "north C3 inferred"
-  expect onward.tap("8:04:10") == "north C3 observed"
+  expect tap(onward, "8:04:09") == "north C3 inferred"
+  expect tap(onward, "8:04:10") == "north C3 observed"
 }
 
 test "a tap that's moved to another pass of the same stop is inferred" {
   circuit = marked(assigned("c", "A 8:00, B 8:05, A 8:10"), [2, 3])
-  expect timeline_of([circuit], doors("A 8:00, B 8:05, A 8:10")).tap("8:10:10") == "c A1 inferred"
+  expect tap(timeline_of([circuit], doors("A 8:00, B 8:05, A 8:10")), "8:10:10") == "c A1 inferred"
 }
 
 test "a layover's taps stay with the departing trip, even if nobody may board at the terminal" {
   bus = timeline_of([marked(north(), [4, 5]), marked(south(), [1])], doors("E 8:16-8:26"))
-  expect bus.tap("8:15") == "north C3 inferred"
-  expect bus.tap(each("8:16", "8:26")) == "south D2 inferred"
+  expect tap(bus, "8:15") == "north C3 inferred"
+  expect tap(bus, each("8:16", "8:26")) == "south D2 inferred"
 }
 
 test "an opening with no fix can be put at a stop where nobody may board" {
   bus = timeline_of([marked(north(), [3])], doors("A 8:00, ? 8:08-8:11"))
-  expect bus.tap("8:12:59") == "north B2 inferred"
-  expect bus.tap("8:13") == "north D4 inferred"
+  expect tap(bus, "8:12:59") == "north B2 inferred"
+  expect tap(bus, "8:13") == "north D4 inferred"
 }
 
 test "whatever the log says, marking stops moves just their taps, and only along their trips" (
@@ -667,11 +603,7 @@ test "whatever the log says, marking stops moves just their taps, and only along
   has_fix: [Bool; 16],
   is_marked: [[Bool; 5]; 4],
 ) {
-  var log = log_of(entries)
-  for index, edit opening in log {
-    if not has_fix[index] { opening.place = none }
-  }
-
+  log = log_of(entries, has_fix)
   assignments = varied_day()
   marks = List.filled_by(4, run => {
     assignments[run].trip.stops
@@ -710,26 +642,6 @@ test "whatever the log says, marking stops moves just their taps, and only along
   }
 }
 
-// A trip leaves every 30 minutes from 8:00, and is due at its stops after 0, 5, 10 and 25 minutes.
-// They're all A, B, C, A on a circuit, and otherwise A, B, C, D and D, C, B, A by turns.
-fn half_hourly(count: Size, is_circuit: Bool) -> List<Assignment> {
-  List.filled_by(count, run => {
-    stops = if is_circuit {
-      "A 0:00, B 0:05, C 0:10, A 0:25"
-    } else if run % 2 == 0 {
-      "A 0:00, B 0:05, C 0:10, D 0:25"
-    } else {
-      "D 0:00, C 0:05, B 0:10, A 0:25"
-    }
-
-    Assignment { ..assigned("t{run + 1}", stops), origin: at("8:00") + run * 30 * minute }
-  })
-}
-
-fn opening_at(given: Assignment, stop: Size, opened: Instant, closed: Instant) -> Opening {
-  Opening { opened, closed, place: given.trip.stops[stop].place }
-}
-
 test "a bus that keeps getting in early stays on its own trips, even if it missed the first two" {
   (missed, early) = each((0, 6 * minute), (2, 4 * minute))
   assignments = half_hourly(20, false)
@@ -757,18 +669,18 @@ test "a bus that missed a circuit, or had no fix on it, isn't a circuit late fro
     A 8:50-9:00, B 9:05, C 9:10, A 9:20-9:30, B 9:35, C 9:40, A 9:50-10:00
     """)
   bus = timeline_of(half_hourly(4, true), log)
-  expect bus.tap("8:35:10") == "t2 B2 observed"
-  expect bus.tap("8:59") == "t3 A1 observed"
-  expect bus.tap("9:35:10") == "t4 B2 observed"
+  expect tap(bus, "8:35:10") == "t2 B2 observed"
+  expect tap(bus, "8:59") == "t3 A1 observed"
+  expect tap(bus, "9:35:10") == "t4 B2 observed"
 }
 
 test "a bus that leaves between two departures, or was already a trip late, is still late" {
   assignments = half_hourly(4, true)
-  expect timeline_of(assignments, doors("A 8:19-8:20, B 8:25, C 8:30")).tap("8:25:10")
+  expect tap(timeline_of(assignments, doors("A 8:19-8:20, B 8:25, C 8:30")), "8:25:10")
     == "t1 B2 observed"
 
   log = doors("A 8:14-8:15, B 8:26, C 8:39, A 8:54-9:00, B 9:05, C 9:10")
-  expect timeline_of(assignments, log).tap("9:05:10") == "t2 B2 observed"
+  expect tap(timeline_of(assignments, log), "9:05:10") == "t2 B2 observed"
 }
 
 test "a bus that sits out a round trip is on the trip that it leaves on time for" {
@@ -783,12 +695,11 @@ test "a bus that sits out a round trip is on the trip that it leaves on time for
     assignments,
     doors("A 8:05-8:06, C 8:16, D 8:18, D 8:35-8:36, C 8:38, A 8:48-8:49"),
   )
-  expect bus.tap("8:16:10") == "n C2 observed"
-  expect bus.tap("8:35:30") == "q D1 observed"
-  expect bus.tap("8:38:10") == "q C2 observed"
+  expect tap(bus, "8:16:10") == "n C2 observed"
+  expect tap(bus, "8:35:30") == "q D1 observed"
+  expect tap(bus, "8:38:10") == "q C2 observed"
 }
 
-type Offset = Int where -120 <= it <= 120
 type Early = Int where 0 <= it <= 600
 
 // Each tap at open doors is observed at the call that the bus was really at.
@@ -877,17 +788,15 @@ test "a bus that's held up on the way keeps its trips, even if it's more than a 
   expect_true_calls(assignments, truth)
 }
 
-const four_stops = "A 8:00, B 8:05, C 8:10, D 8:15"
-
 test "a late bus's pickup at a moved stop, or with no fix, doesn't begin its layover" {
   bus = bus_to_terminal(four_stops, "A 7:59-8:00, B 8:05, {each("C+100", "?")} 8:13, D 8:18-8:30")
-  expect bus.tap("8:13:10") == "n C3 inferred"
-  expect bus.tap("8:20") == "s D1 observed"
+  expect tap(bus, "8:13:10") == "n C3 inferred"
+  expect tap(bus, "8:20") == "s D1 observed"
 }
 
 test "an opening with no fix still begins the layover if the next at the terminal is long after" {
   bus = bus_to_terminal(four_stops, "A 7:59-8:00, B 8:05, ? 8:14-8:15, D 8:28-8:30")
-  expect bus.tap("8:14:30") == "s D1 inferred"
+  expect tap(bus, "8:14:30") == "s D1 inferred"
 }
 
 type Pickup = Int where 0 <= it <= 120
@@ -940,7 +849,7 @@ test "a pickup lasts two minutes at most, and is half to twice the running time 
     ("? 8:14-8:15, ? 8:20-8:30", "s D1"),
   )
   bus = bus_to_terminal(four_stops, "A 7:59-8:00, B 8:05, {log}")
-  expect bus.tap("8:14:30") == "{expected} inferred"
+  expect tap(bus, "8:14:30") == "{expected} inferred"
 }
 
 test "a short opening with no fix doesn't undo a layover that has begun" {
@@ -950,14 +859,14 @@ test "a short opening with no fix doesn't undo a layover that has begun" {
     (beside_terminal, "D 8:10-8:20, Z 8:24, D 8:25-8:30"),
   )
   bus = bus_to_terminal(stops, "A 7:59-8:00, B 8:05, {log}")
-  expect bus.tap(each("8:15:10", "8:24:10")).starts_with("s D1")
+  expect tap(bus, each("8:15:10", "8:24:10")).starts_with("s D1")
 }
 
 test "an opening with no fix before a bus enters service isn't a pickup on its last trip" {
   assignments = [assigned("n", four_stops), assigned("s", "D 15:00, A 15:15")]
   bus = timeline_of(assignments, doors("C 8:10, ? 14:50, D 14:55"))
-  expect bus.tap("12:00") == "out of service"
-  expect bus.tap("14:50:10") == "s D1 inferred"
+  expect tap(bus, "12:00") == "out of service"
+  expect tap(bus, "14:50:10") == "s D1 inferred"
 }
 
 // From 8:30, the doors open for a minute in every two, at each of these places by turns.
@@ -972,23 +881,15 @@ test "a bus that's moved around a garage beside a stop keeps the trips that it d
   assignments = [assigned("n", four_stops), assigned("m", "D 8:16, E 8:20")]
   log = doors("A 7:59-8:00, B 8:05, C 8:10, D 8:15")
   one = timeline_of(assignments[..1], log + garage_moves(3, [place_of("B+40"), place_of("B-40")]))
-  expect one.tap("8:10:10") == "n C3 observed"
-  expect one.tap("8:30:30") == "out of service"
+  expect tap(one, "8:10:10") == "n C3 observed"
+  expect tap(one, "8:30:30") == "out of service"
 
   moves = garage_moves(9, [place_of("B+40"), place_of("B+120")])
-  expect timeline_of(assignments, log + doors("E 8:20") + moves).tap("8:15:10") == "m D1 observed"
+  expect tap(timeline_of(assignments, log + doors("E 8:20") + moves), "8:15:10") == "m D1 observed"
 }
 
 type Moves = Int where 0 <= it <= 60
 type Spot = Int where -130 <= it <= 130
-
-table Route             | stops: Str {
-  straight              | "A 7:00, B 7:05, C 7:10, D 7:15"
-  with_loop             | "A 7:00, B 7:05, C 7:10, B 7:15, D 7:20"
-  with_close_stops      | "A 7:00, B-80 7:05, B+80 7:10, D 7:15"
-  ending_beside_a_stop  | "A 7:00, B 7:05, X 7:10, D 7:15"
-  passing_its_last_stop | "A 7:00, B 7:05, D 7:10, C 7:15, D 7:20"
-}
 
 test "trips that ran on time keep every answer, however the bus is moved around a garage later" (
   route: Route,
@@ -1008,7 +909,7 @@ test "trips that ran on time keep every answer, however the bus is moved around 
     }
   }
 
-  moves = garage_moves(count, spots[..].map(spot => town.place_along(500 * garage + spot)))
+  moves = garage_moves(count, spots[..].map(spot => place_along(500 * garage + spot)))
   (alone, bus) = (timeline_of(driven, log), timeline_of(driven, log + moves))
   for time in at("6:25")..=log[log.size - 1].closed by 10 {
     expect bus.match_at(time) == alone.match_at(time)
@@ -1018,11 +919,10 @@ test "trips that ran on time keep every answer, however the bus is moved around 
 test "a second door doesn't send slow tappers to a stop that was skipped" {
   log = doors("{each("A", "?")} 7:45-8:00, A 7:45:05-7:45:20, C 8:02")
   bus = timeline_of([assigned("n", "A 8:00, B 8:01, C 8:02, D 8:03")], log)
-  expect bus.tap("8:00:40") == "n A1 inferred"
+  expect tap(bus, "8:00:40") == "n A1 inferred"
 }
 
 type Percent = Int where 0 <= it <= 100
-type Scatter = Int where -70 <= it <= 70
 
 // Its fix may be anywhere that's at the same stop. One that's none has no fix.
 data SecondDoor { from: Percent, to: Percent, fix: Scatter? }
@@ -1036,7 +936,7 @@ test "whatever the log says, an opening within another at the same stop changes 
   for i, (street, pause, dwell) in entries {
     opened = now + pause / 2 + 1
     now = opened + dwell / 2
-    place = fixes[i].map(meters => town.place_along(500 * street + meters))
+    place = fixes[i].map(meters => place_along(500 * street + meters))
     log.push(Opening { opened, closed: now, place })
     for found in second_doors[i] {
       door = found else continue
@@ -1046,7 +946,7 @@ test "whatever the log says, an opening within another at the same stop changes 
         place: if street == 5 or place is none {
           place
         } else {
-          door.fix.map(meters => town.place_along(500 * street + meters))
+          door.fix.map(meters => place_along(500 * street + meters))
         },
       })
     }
@@ -1058,24 +958,24 @@ test "whatever the log says, an opening within another at the same stop changes 
 }
 
 test "an opening within another still counts if it shows more of where the bus was" {
-  expect bus_with("{each("?", "B+80", "A")} 8:03-8:06, B+70 8:04").tap("8:04:10")
+  expect tap(bus_with("{each("?", "B+80", "A")} 8:03-8:06, B+70 8:04"), "8:04:10")
     == "north B2 observed"
 
   // The door is stuck, and the bus comes back to the stop where that happened.
-  expect bus_with("B 8:04-12:00, E 8:16, B 8:38").tap("8:38:10") == "south B4 observed"
+  expect tap(bus_with("B 8:04-12:00, E 8:16, B 8:38"), "8:38:10") == "south B4 observed"
 }
 
 test "a parked bus's doors don't bring its last trip back, once they've been shut for 30 minutes" {
   assignments = [assigned("n", four_stops), assigned("later", "A 15:00, D 15:15")][..each(1, 2)]
   bus = timeline_of(assignments, doors("A 7:59-8:00, D 8:15-8:16, D 11:00-11:01"))
-  expect bus.tap("8:17:59") == "n D4 inferred"
-  expect bus.tap(each("8:18", "9:30", "11:00:30")) == "out of service"
+  expect tap(bus, "8:17:59") == "n D4 inferred"
+  expect tap(bus, each("8:18", "9:30", "11:00:30")) == "out of service"
 }
 
 test "a bus stays in service at its last stop if its doors open again within 30 minutes" {
   (opens, expected) = each(("8:46", "n D4 inferred"), ("8:46:01", "out of service"))
   log = doors("A 7:59-8:00, D 8:15-8:16, D {opens}-8:47")
-  expect timeline_of([assigned("n", four_stops)], log).tap("8:30") == expected
+  expect tap(timeline_of([assigned("n", four_stops)], log), "8:30") == expected
 }
 
 type Shut = Int where 1801 <= it <= 9000
@@ -1114,25 +1014,25 @@ test "once a finished bus has been shut for 30 minutes, its doors can only begin
   (alone, bus) =
     (timeline_of(assignments, log + boarding), timeline_of(assignments, log + more + boarding))
   for time in at("7:00")..at("17:00") by 17 { expect bus.match_at(time) == alone.match_at(time) }
-  if next is :from_there { expect bus.tap("15:10") == "s {last_stop}1 observed" }
+  if next is :from_there { expect tap(bus, "15:10") == "s {last_stop}1 observed" }
 }
 
 test "a bus that's held at its last stop but one is as late as the last opening there shows" {
   held = each("C 8:10-8:39", "C 8:10, C 8:39", "C 8:10, ? 8:20, C 8:39")
   log = doors("A 7:59-8:00, B 8:05, {held}, A 8:54-9:00, B 9:05, C 9:10, A 9:25, B 9:30")
-  expect timeline_of(half_hourly(3, true), log).tap("9:05:10") == "t2 B2 observed"
+  expect tap(timeline_of(half_hourly(3, true), log), "9:05:10") == "t2 B2 observed"
 }
 
 test "a late bus that's moved at a stop isn't taken to have passed it again on the next trip" {
   moved = each("C-40 8:10, C+40 8:39, A 8:54-9:00", "C 8:39, A-40 8:54, A+40 8:59-9:00")
   log = doors("A 7:59-8:00, B 8:05, {moved}, B 9:05, C 9:10, A 9:25, B 9:30")
-  expect timeline_of(half_hourly(3, true), log).tap("9:05:10") == "t2 B2 observed"
+  expect tap(timeline_of(half_hourly(3, true), log), "9:05:10") == "t2 B2 observed"
 }
 
 test "a garage doesn't take the last stop's opening because the doors opened just short of it" {
   log = doors("A 8:00, B 8:05, C 8:10, D-80 8:14, D-20 8:15")
   moves = garage_moves(9, [place_of("C+40"), place_of("C-40")])
-  expect timeline_of([assigned("n", four_stops)], log + moves).tap("8:15:10") == "n D4 observed"
+  expect tap(timeline_of([assigned("n", four_stops)], log + moves), "8:15:10") == "n D4 observed"
 }
 
 // The log has a trip too many, so some openings have to be left out. The cheapest are those of a

@@ -1,4 +1,4 @@
-import ./town { assigned, at, describe }
+import ./town { assigned, at, tap }
 
 fn run_of(assignment: Assignment, starts: Str, end: Str) -> Run {
   Run { assignment, starts: starts.words().map(start => at(start)), end: at(end) }
@@ -14,32 +14,30 @@ fn timeline_of(runs: [Run]) -> Timeline {
   timeline
 }
 
-fn Timeline.tap(self, time: Str) -> Text { describe(@match_at(at(time))) }
-
-expect Timeline {}.tap("8:00") == "out of service"
+expect tap(Timeline {}, "8:00") == "out of service"
 
 test "each stop has the taps from its start until the next one's" {
   timeline = timeline_of([north()])
-  expect timeline.tap("7:29:59") == "out of service"
-  expect timeline.tap(each("7:30", "8:02:59")) == "north A1 inferred"
-  expect timeline.tap(each("8:03", "8:09:59")) == "north B2 inferred"
-  expect timeline.tap(each("8:10", "8:11:59")) == "north C3 inferred"
-  expect timeline.tap("8:12") == "out of service"
+  expect tap(timeline, "7:29:59") == "out of service"
+  expect tap(timeline, each("7:30", "8:02:59")) == "north A1 inferred"
+  expect tap(timeline, each("8:03", "8:09:59")) == "north B2 inferred"
+  expect tap(timeline, each("8:10", "8:11:59")) == "north C3 inferred"
+  expect tap(timeline, "8:12") == "out of service"
 }
 
 test "a layover of up to two hours all belongs to the departing trip" {
   south = run_of(assigned("south", "C 10:10, A 10:20"), "9:40 10:20", "10:22")
   timeline = timeline_of([north(), south])
-  expect timeline.tap("8:09:59") == "north B2 inferred"
-  expect timeline.tap(each("8:10", "9:00", "10:10")) == "south C1 inferred"
+  expect tap(timeline, "8:09:59") == "north B2 inferred"
+  expect tap(timeline, each("8:10", "9:00", "10:10")) == "south C1 inferred"
 }
 
 test "in a longer gap the bus is out of service" {
   south = run_of(assigned("south", "C 10:10:01, A 10:20"), "9:40 10:20", "10:22")
   timeline = timeline_of([north(), south])
-  expect timeline.tap("8:10") == "north C3 inferred"
-  expect timeline.tap("9:00") == "out of service"
-  expect timeline.tap("9:40") == "south C1 inferred"
+  expect tap(timeline, "8:10") == "north C3 inferred"
+  expect tap(timeline, "9:00") == "out of service"
+  expect tap(timeline, "9:40") == "south C1 inferred"
 }
 
 test "a tap after midnight has its trip's service day" {

@@ -6,6 +6,7 @@ import ./assignment { Assignment }
 import ./instant { Instant, hour, minute }
 import ./opening { Opening }
 import ./place { Place }
+import ./timeline { Timeline }
 import ./timetable { ListedStop, Times, make_trip }
 
 // Reads a time such as 8:05 or 24:10:30, which counts from the start of January 7.
@@ -69,3 +70,5 @@ pub fn describe(found: Match?) -> Text {
   matched = found else return "out of service"
   "{matched.trip_id} {matched.stop_id}{matched.stop_sequence} {matched.basis.name}"
 }
+
+pub fn tap(bus: Timeline, time: Str) -> Text { describe(bus.match_at(at(time))) }
