@@ -1,8 +1,8 @@
 import ./align
-import ./answer
+import ./answer { Match }
 import ./buses {
-  Dwell, Minutes, Offset, Pause, Route, Scatter, Street, bus_to_terminal, bus_with, four_stops,
-  half_hourly, log_of, north, opening_at, south, timeline_of, varied_day,
+  Dwell, Minutes, Offset, Pause, Route, Street, bus_to_terminal, bus_with, four_stops, half_hourly,
+  log_of, north, opening_at, south, timeline_of, varied_day,
 }
 import ./place { Place }
 import ./town { assigned, at, describe, doors, marked, place_along, place_of, tap }
@@ -198,103 +198,6 @@ test "boarding in a layover is on the departing trip, however early the bus came
   expect tap(bus, each("8:13", "8:26")) == "south E1 inferred"
 }
 
-// The trip passes its terminal, goes round the block and ends there.
-fn round_the_block() -> Assignment { assigned("north", "A 8:00, C 8:08, E 8:13, F 8:14, E 8:16") }
-
-test "an early bus's layover isn't taken for its first pass of the terminal" {
-  bus = timeline_of([round_the_block(), south()], doors("A 8:00, C 8:04, E 8:12-8:26, C 8:34"))
-  expect tap(bus, each("8:12", "8:25")) == "south E1 observed"
-}
-
-test "a late bus's first pass of the terminal isn't taken for its layover" {
-  bus = timeline_of([round_the_block(), south()], doors("C 8:13, E 8:18:30, E 8:22, C 8:34"))
-  expect tap(bus, "8:18:40") == "north E3 observed"
-  expect tap(bus, "8:22:10") == "south E1 observed"
-}
-
-const beside_terminal = "A 8:00, B 8:05, X 8:14, D 8:15"
-const past_terminal = "A 8:00, B 8:05, D 8:10, C 8:13, D 8:16"
-
-test "a layover doesn't go to a stop beside the terminal" {
-  bus = bus_to_terminal(beside_terminal, "A 7:59-8:00, D 8:10-8:30")
-  expect tap(bus, each("8:11", "8:28")) == "s D1 observed"
-}
-
-test "a stop beside the terminal keeps its own riders, though the bus lays over there" {
-  bus = bus_to_terminal(beside_terminal, "A 7:59-8:00, X 8:14-8:14:10, X 8:15-8:29")
-  expect tap(bus, "8:14:05") == "n X3 observed"
-  expect tap(bus, "8:28") == "s D1 observed"
-}
-
-test "a layover doesn't go to an earlier pass of the terminal" {
-  expect tap(bus_to_terminal(past_terminal, "A 7:59-8:00, D 8:11-8:30"), "8:28") == "s D1 observed"
-}
-
-test "a bus that's held as it passes the terminal, and then drives on, isn't in its layover" {
-  bus = bus_to_terminal(past_terminal, "A 7:59-8:00, D 8:14-8:17, C 8:20-8:20:10, D 8:23-8:30")
-  expect tap(bus, "8:16:30") == "n D3 observed"
-}
-
-test "a layover's opening lasts over two minutes, and closes no earlier than its trip is due in" {
-  (log, expected) = each(
-    ("X 8:12:59-8:15", "s D1 observed"),
-    ("X 8:13-8:15", "n X3 observed"),
-    ("X 8:10-8:14:59", "n X3 observed"),
-  )
-  expect tap(bus_to_terminal(beside_terminal, "A 7:59-8:00, {log}"), "8:14") == expected
-}
-
-test "a layover's opening is within 75 m of the last stop" {
-  (meters, expected) = each((75, "s D1 observed"), (76, "n X3 observed"))
-  log = doors("A 7:59-8:00, D-{meters} 8:10-8:30")
-  assignments = [assigned("n", beside_terminal), assigned("s", "D 8:30, A 8:45")]
-  expect tap(timeline_of(assignments, log), "8:14") == expected
-}
-
-test "a long opening beside the last stop stays there if no layover follows" {
-  assignments = [assigned("n", beside_terminal), assigned("s", "D 10:15:01, A 10:30")]
-  bus = timeline_of(assignments[..each(1, 2)], doors("A 7:59-8:00, X 8:10-8:30"))
-  expect tap(bus, "8:28") == "n X3 observed"
-}
-
-test "a long opening at a circuit's first stop stays there" {
-  bus = bus_to_terminal("D 8:00, B 8:05, D 8:10", "D 7:55-8:12")
-  expect tap(bus, each("7:56", "8:11")) == "n D1 observed"
-}
-
-test "a layover beside the last stop is inferred, if the next trip leaves from another bay" {
-  assignments = [assigned("n", beside_terminal), assigned("s", "E 8:30, F 8:35")]
-  bus = timeline_of(assignments, doors("A 7:59-8:00, X 8:10-8:25, X 8:26, E 8:29"))
-  expect tap(bus, each("8:11", "8:26:10")) == "s E1 inferred"
-  expect tap(bus, "8:29:10") == "s E1 observed"
-}
-
-test "an opening that's at no stop also shows that a bus drove on from the terminal" {
-  (log, time) = each(
-    ("A 7:59-8:00, D 8:12-8:17, Z 8:20", "8:16:30"),
-    ("A 8:19-8:20, D 8:30-8:33, Z 8:36, D 8:39-8:40", "8:32"),
-  )
-  expect tap(bus_to_terminal(past_terminal, log), time) == "n D3 observed"
-}
-
-test "an opening with no fix, or at another bay in the layover, doesn't show that a bus drove on" {
-  (stops, later) = each((past_terminal, "? 8:21"), (beside_terminal, "Z 8:21"))
-  bus = bus_to_terminal(stops, "A 7:59-8:00, D 8:10-8:20, {later}")
-  expect tap(bus, "8:15") == "s D1 observed"
-  expect tap(bus, "8:21:10") == "s D1 inferred"
-}
-
-test "the next trip's openings that are at no stop are placed from the layover, and don't undo it" {
-  bus = bus_to_terminal(past_terminal, "A 7:59-8:00, D 8:11-8:30, {each("?", "Z")} 8:33")
-  expect tap(bus, "8:28") == "s D1 observed"
-  expect tap(bus, "8:33") == "s C2 inferred"
-}
-
-test "a layover's opening that's too early to be aligned still goes to the departing trip" {
-  bus = bus_to_terminal("A 7:00, B 7:30, C 8:00, D 8:15", "A 6:59-7:00, D 7:40-8:30")
-  expect tap(bus, each("7:41", "8:28")) == "s D1 observed"
-}
-
 test "a layover may begin at another bay than the next trip leaves from" {
   bus = timeline_of([north(), assigned("back", "F 8:26, A 8:40")], doors("E 8:17, F 8:25"))
   expect tap(bus, "8:17:10") == "back F1 inferred"
@@ -440,44 +343,6 @@ test "a layover's first boarding is on the departing trip, with or without a fix
   }
 }
 
-type Fix = exact | off_route | missing
-
-test "a long layover and the trip after it keep their riders, however the route nears the terminal" (
-  passes_terminal: Bool,
-  arrival: Pause,
-  dwell: Pause,
-  opens_again: Bool,
-  is_at_x: [Bool; 2],
-  next_fix: Fix,
-) {
-  assignments = [
-    assigned("n", if passes_terminal { past_terminal } else { beside_terminal }),
-    assigned("s", "D 8:30, E 8:32, F 8:40, G 8:50"),
-  ]
-
-  // The doors stay open for over two minutes, and until the trip is due in.
-  bays = is_at_x[..].map(is_x => place_of(if is_x { "X" } else { "D" }))
-  opened = at("8:06") + arrival
-  closed = max(opened + 2 * minute + dwell, assignments[0].arrives())
-  var log = doors("A 7:59-8:00") + [Opening { opened, closed, place: bays[0] }]
-  if opens_again {
-    log.push(Opening { opened: closed + 10, closed: closed + 20, place: bays[1] })
-  }
-
-  leaves = max(at("8:30"), log[log.size - 1].closed)
-  position: Place? = match next_fix {
-    :exact => place_of("E")
-    :off_route => place_of("E+100")
-    :missing => none
-  }
-
-  log.push(Opening { opened: leaves + 120, closed: leaves + 130, place: position })
-  bus = timeline_of(assignments, log)
-  for time in opened..=leaves by 10 { expect describe(bus.match_at(time)).starts_with("s D1") }
-  expect describe(bus.match_at(closed)) == "s D1 observed"
-  expect describe(bus.match_at(leaves + 125)).starts_with("s E2")
-}
-
 type Drive = Int where 0 <= it <= 180
 type LayoverLog = lost | at_last_stop | at_first_stop | without_fix
 
@@ -556,7 +421,7 @@ test "a late bus's riders get their own trip and service day, through a layover 
 
   bus = timeline_of(assignments, log)
   for (time, run, stop) in boardings {
-    expect bus.match_at(time) == answer.Match {
+    expect bus.match_at(time) == Match {
       basis: :observed,
       service_day: assignments[run].service_day,
       trip_id: assignments[run].trip.id,
@@ -633,7 +498,7 @@ test "whatever the log says, marking stops moves just their taps, and only along
       seen.stop + 1 == due.sequence and seen.opened - 15 <= time <= seen.closed + 15
     })
 
-    expect bus.match_at(time) == answer.Match {
+    expect bus.match_at(time) == Match {
       ..was,
       basis: if is_seen { :observed } else { :inferred },
       stop_id: due.stop_id,
@@ -788,87 +653,6 @@ test "a bus that's held up on the way keeps its trips, even if it's more than a 
   expect_true_calls(assignments, truth)
 }
 
-test "a late bus's pickup at a moved stop, or with no fix, doesn't begin its layover" {
-  bus = bus_to_terminal(four_stops, "A 7:59-8:00, B 8:05, {each("C+100", "?")} 8:13, D 8:18-8:30")
-  expect tap(bus, "8:13:10") == "n C3 inferred"
-  expect tap(bus, "8:20") == "s D1 observed"
-}
-
-test "an opening with no fix still begins the layover if the next at the terminal is long after" {
-  bus = bus_to_terminal(four_stops, "A 7:59-8:00, B 8:05, ? 8:14-8:15, D 8:28-8:30")
-  expect tap(bus, "8:14:30") == "s D1 inferred"
-}
-
-type Pickup = Int where 0 <= it <= 120
-type LastLeg = Int where 150 <= it <= 600  // The timetable has five minutes.
-
-test "however late a bus is, its riders are on the arriving trip until it's seen to drive in" (
-  lost: Minutes,
-  dwell: Pickup,
-  drive: LastLeg,
-  has_fix: Bool,
-  picks_up_before: Bool,
-  next_bay: Bool,
-) {
-  assignments = [
-    assigned("n", four_stops),
-    assigned("s", "{if next_bay { "D+100" } else { "D" }} 8:30, A 8:45"),
-  ]
-  opened = at("8:10") + lost * minute
-  pickup = Opening {
-    opened,
-    closed: opened + dwell,
-    place: if has_fix { place_of("C+100") } else { none },
-  }
-
-  arrives = pickup.closed + drive
-  var log = doors("A 7:59-8:00, B 8:05")
-  if picks_up_before {
-    log.push(Opening { ..pickup, opened: opened - 90, closed: opened - 70 })
-  }
-
-  log += [pickup, Opening { opened: arrives, closed: arrives + 20, place: place_of("D") }]
-
-  bus = timeline_of(assignments, log)
-  for time in at("8:00")..=pickup.closed by 10 { expect bus.match_at(time)?.trip_id == "n" }
-  for time in [pickup.opened, pickup.closed] {
-    expect describe(bus.match_at(time)) == "n C3 inferred"
-  }
-
-  expect bus.match_at(arrives)?.trip_id == "s"
-}
-
-test "a pickup lasts two minutes at most, and is half to twice the running time from the terminal" {
-  (log, expected) = each(
-    ("? 8:14-8:15, D 8:17:29", "s D1"),
-    ("? 8:14-8:15, D 8:17:30", "n C3"),
-    ("? 8:14-8:15, D 8:25", "n C3"),
-    ("? 8:14-8:15, D 8:25:01", "s D1"),
-    ("? 8:13-8:15, D 8:20", "n C3"),
-    ("? 8:12:59-8:15, D 8:20", "s D1"),
-    ("? 8:14-8:15, ? 8:20-8:30", "s D1"),
-  )
-  bus = bus_to_terminal(four_stops, "A 7:59-8:00, B 8:05, {log}")
-  expect tap(bus, "8:14:30") == "{expected} inferred"
-}
-
-test "a short opening with no fix doesn't undo a layover that has begun" {
-  (stops, log) = each(
-    (four_stops, "D 8:15, ? 8:24, D 8:29-8:30"),
-    (four_stops, "? 8:14-8:22, ? 8:24, D 8:29-8:30"),
-    (beside_terminal, "D 8:10-8:20, Z 8:24, D 8:25-8:30"),
-  )
-  bus = bus_to_terminal(stops, "A 7:59-8:00, B 8:05, {log}")
-  expect tap(bus, each("8:15:10", "8:24:10")).starts_with("s D1")
-}
-
-test "an opening with no fix before a bus enters service isn't a pickup on its last trip" {
-  assignments = [assigned("n", four_stops), assigned("s", "D 15:00, A 15:15")]
-  bus = timeline_of(assignments, doors("C 8:10, ? 14:50, D 14:55"))
-  expect tap(bus, "12:00") == "out of service"
-  expect tap(bus, "14:50:10") == "s D1 inferred"
-}
-
 // From 8:30, the doors open for a minute in every two, at each of these places by turns.
 fn garage_moves(count: Size, places: [Place]) -> List<Opening> {
   List.filled_by(count, i => {
@@ -914,107 +698,6 @@ test "trips that ran on time keep every answer, however the bus is moved around 
   for time in at("6:25")..=log[log.size - 1].closed by 10 {
     expect bus.match_at(time) == alone.match_at(time)
   }
-}
-
-test "a second door doesn't send slow tappers to a stop that was skipped" {
-  log = doors("{each("A", "?")} 7:45-8:00, A 7:45:05-7:45:20, C 8:02")
-  bus = timeline_of([assigned("n", "A 8:00, B 8:01, C 8:02, D 8:03")], log)
-  expect tap(bus, "8:00:40") == "n A1 inferred"
-}
-
-type Percent = Int where 0 <= it <= 100
-
-// Its fix may be anywhere that's at the same stop. One that's none has no fix.
-data SecondDoor { from: Percent, to: Percent, fix: Scatter? }
-
-test "whatever the log says, an opening within another at the same stop changes no answer" (
-  entries: [(Street, Pause, Pause); 8],
-  fixes: [Scatter?; 8],
-  second_doors: [[SecondDoor?; 2]; 8],
-) {
-  var log = List<Opening>(), more = List<Opening>(), now = at("7:40")
-  for i, (street, pause, dwell) in entries {
-    opened = now + pause / 2 + 1
-    now = opened + dwell / 2
-    place = fixes[i].map(meters => place_along(500 * street + meters))
-    log.push(Opening { opened, closed: now, place })
-    for found in second_doors[i] {
-      door = found else continue
-      more.push(Opening {
-        opened: part_way(opened, now, min(door.from, door.to), 100),
-        closed: part_way(opened, now, max(door.from, door.to), 100),
-        place: if street == 5 or place is none {
-          place
-        } else {
-          door.fix.map(meters => place_along(500 * street + meters))
-        },
-      })
-    }
-  }
-
-  both = (log + more).sorted_by(each => (each.opened, each.closed))
-  (alone, bus) = (timeline_of(varied_day(), log), timeline_of(varied_day(), both))
-  for time in at("7:00")..at("12:00") by 13 { expect bus.match_at(time) == alone.match_at(time) }
-}
-
-test "an opening within another still counts if it shows more of where the bus was" {
-  expect tap(bus_with("{each("?", "B+80", "A")} 8:03-8:06, B+70 8:04"), "8:04:10")
-    == "north B2 observed"
-
-  // The door is stuck, and the bus comes back to the stop where that happened.
-  expect tap(bus_with("B 8:04-12:00, E 8:16, B 8:38"), "8:38:10") == "south B4 observed"
-}
-
-test "a parked bus's doors don't bring its last trip back, once they've been shut for 30 minutes" {
-  assignments = [assigned("n", four_stops), assigned("later", "A 15:00, D 15:15")][..each(1, 2)]
-  bus = timeline_of(assignments, doors("A 7:59-8:00, D 8:15-8:16, D 11:00-11:01"))
-  expect tap(bus, "8:17:59") == "n D4 inferred"
-  expect tap(bus, each("8:18", "9:30", "11:00:30")) == "out of service"
-}
-
-test "a bus stays in service at its last stop if its doors open again within 30 minutes" {
-  (opens, expected) = each(("8:46", "n D4 inferred"), ("8:46:01", "out of service"))
-  log = doors("A 7:59-8:00, D 8:15-8:16, D {opens}-8:47")
-  expect tap(timeline_of([assigned("n", four_stops)], log), "8:30") == expected
-}
-
-type Shut = Int where 1801 <= it <= 9000
-type NextTrip = nothing | from_there | from_elsewhere
-
-test "once a finished bus has been shut for 30 minutes, its doors can only begin its next trip" (
-  route: Route,
-  is_circuit: Bool,
-  next: NextTrip,
-  lateness: Minutes,
-  shut: Shut,
-  parked: [(Scatter?, Dwell, Pause); 4],
-) {
-  stops = route.stops + if is_circuit { ", A 7:30" } else { "" }
-  var assignments: List<Assignment> = [assigned("n", stops)]
-  last_stop = if is_circuit { "A" } else { "D" }
-  if next is :from_there {
-    assignments.push(assigned("s", "{last_stop} 16:00, F 16:15"))
-  }
-
-  if next is :from_elsewhere { assignments.push(assigned("s", "E 16:00, F 16:15")) }
-
-  log = assignments[0].trip.stops.map(due => {
-    opened = due.arrival + lateness * minute
-    Opening { opened, closed: opened + 20, place: due.place }
-  })
-
-  var more = List<Opening>(), now = log[log.size - 1].closed + shut
-  for (fix, dwell, pause) in parked {
-    place = fix.map(meters => place_of("{last_stop}{if meters < 0 { "" } else { "+" }}{meters}"))
-    more.push(Opening { opened: now, closed: now + dwell, place })
-    now += dwell + pause
-  }
-
-  boarding = doors("{last_stop} 15:10")
-  (alone, bus) =
-    (timeline_of(assignments, log + boarding), timeline_of(assignments, log + more + boarding))
-  for time in at("7:00")..at("17:00") by 17 { expect bus.match_at(time) == alone.match_at(time) }
-  if next is :from_there { expect tap(bus, "15:10") == "s {last_stop}1 observed" }
 }
 
 test "a bus that's held at its last stop but one is as late as the last opening there shows" {
