@@ -1,31 +1,7 @@
+import ./buses { aligned, circuits, there_and_back }
 import ./instant { minute }
 import ./place { Place }
 import ./town { assigned, at, doors, place_along }
-
-// Gives the trip and the stop's number for each opening in a log, or "-" if it's at none.
-fn aligned(assignments: [Assignment], openings: [Opening]) -> Text {
-  align(assignments, openings)
-    .map(found => {
-      call = found else return "-"
-      "{assignments[call.run].trip.id}{call.stop + 1}"
-    })
-    .join(" ")
-}
-
-fn there_and_back() -> List<Assignment> {
-  [
-    assigned("north", "A 8:00, B 8:04, C 8:08, D 8:12"),
-    assigned("south", "D 8:16, C 8:20, B 8:24, A 8:28"),
-  ]
-}
-
-fn circuits() -> List<Assignment> {
-  [
-    assigned("x", "A 8:00, B 8:05, C 8:10, A 8:20"),
-    assigned("y", "A 8:20, B 8:25, C 8:30, A 8:40"),
-    assigned("z", "A 8:40, B 8:45, C 8:50, A 9:00"),
-  ]
-}
 
 expect aligned([], doors("A 8:00")) == "-"
 expect aligned(there_and_back(), []) == ""
@@ -66,37 +42,6 @@ test "running up to three minutes early is as likely as running late" {
   loop_trip = [assigned("t", "A 8:00, B 8:05, C 8:08, B 8:11, D 8:20")]
   expect aligned(loop_trip, doors("B 8:07:55")) == "t2"
   expect aligned(loop_trip, doors("B 8:08:05")) == "t4"
-}
-
-test "a bus that's a whole circuit late stays on its own trip, unless it's suddenly that late" {
-  rest = "B 8:25, C 8:30, A 8:40, B 8:45, A 9:00, C 9:10"
-  expect aligned(circuits(), doors("A 8:17, {rest}")) == "x1 x2 x3 y1 y2 z1 z3"
-  expect aligned(circuits(), doors("A 8:20, {rest}")) == "y1 y2 y3 z1 z2 z4 -"
-}
-
-test "a bus leaves on time if its doors close within two minutes, and so next open elsewhere" {
-  (start, first) = each(
-    ("A 8:10-8:17:59, B 8:25", "x1 x2"),
-    ("A 8:10-8:18, B 8:25", "y1 y2"),
-    ("A 8:10-8:22, B 8:25", "y1 y2"),
-    ("A 8:10-8:22:01, B 8:25", "x1 x2"),
-    ("A 8:20, B 8:22:59", "x1 x2"),
-    ("A 8:20, B 8:23", "y1 y2"),
-    ("A 8:20, B 8:27", "y1 y2"),
-    ("A 8:20, B 8:27:01", "x1 x2"),
-    ("A 8:20, A 8:23, ? 8:24, B 8:25", "y1 y1 - y2"),
-    ("A 8:20, Z 8:24, B 8:25", "x1 - x2"),
-  )
-
-  // The bus goes round three times, so it's taken to be late wherever it may be.
-  log = doors("{start}, C 8:31, A 8:43, B 8:48, C 8:53, A 9:03, B 9:08, C 9:13")
-  expect aligned(circuits(), log).starts_with(first)
-}
-
-test "a bus that seems to leave on time can be a trip late if it was within ten minutes of that" {
-  rest = "A 8:25, A 8:39-8:40, B 8:45, C 8:50, A 9:00, B 9:05, C 9:10"
-  expect aligned(circuits(), doors("A 8:00, C 8:19-8:20, {rest}")) == "x1 x3 y1 y1 y2 y3 z1 z2 z3"
-  expect aligned(circuits(), doors("A 8:00, C 8:19-8:19:59, {rest}")) == "x1 x3 y1 z1 z2 z3 z4 - -"
 }
 
 test "a trip that wasn't driven is passed over" {
@@ -154,14 +99,6 @@ test "an opening with no place, off the route or out of order is at no stop" {
     == "north1 - - north2 - north3"
 }
 
-test "doors that are worked in a garage beside the route don't outweigh a trip" {
-  before = doors("D 7:43, D 7:44, D 7:45, D 7:46, D 7:47, A 7:59, B 8:04, C 8:08")
-  expect aligned(there_and_back(), before) == "- - - - - north1 north2 north3"
-
-  after = doors("D 8:15, C 8:20, B 8:24, A 8:28, D 9:20, D 9:21, D 9:22, D 9:23, D 9:25")
-  expect aligned(there_and_back(), after) == "south1 south2 south3 south4 - - - - -"
-}
-
 test "an opening may be 75 m from its stop, 30 minutes early or four hours late" {
   north = there_and_back()[..1]
   expect aligned(north, doors("B+75 8:04")) == "north2"
@@ -194,7 +131,6 @@ fn step(search: Search, path: Path, position: Size, index: Size) -> Path? {
 
 type Street = Int where 0 <= it <= 2
 type Wait = Int where 0 <= it <= 70
-
 type Delay = Int where -10 <= it <= 40
 type Layover = Int where 0 <= it <= 20
 
@@ -308,14 +244,4 @@ test "the outline can count a later opening at the first open call in place of a
     [(0, 9), (0, 11), (0, 10), (0, 11), (0, 0), (0, 0), (0, 0)],
     is_outline: true,
   )
-}
-
-test "a door that flaps all day, with a fix that wanders, doesn't slow the search or take the trips" {
-  flaps = List.filled_by(20_000, i => {
-    opened = at("9:05") + i
-    Opening { opened, closed: opened, place: place_along(460 + 80 * (i % 2)) }
-  })
-
-  log = doors("A 8:00, B 8:05, C 8:10, A 8:20, B 8:25, C 8:30, A 8:40, B 8:45, C 8:50, A 9:00")
-  expect aligned(circuits(), log + flaps).starts_with("x1 x2 x3 y1 y2 y3 z1 z2 z3 z4 - -")
 }

@@ -1,4 +1,5 @@
 // Buses that the tests of several modules share. They drive in the town of town.tests.
+import ./align { align }
 import ./assignment { Assignment }
 import ./estimate { build_timeline }
 import ./instant { Instant, minute }
@@ -21,6 +22,31 @@ pub type Scatter = Int where -70 <= it <= 70
 pub fn timeline_of(assignments: [Assignment], log: [Opening]) -> Timeline {
   openings = second_door.leave_out(assignments, log)
   build_timeline(assignments, openings, locate(assignments, openings))
+}
+
+// Gives the trip and the stop's number for each opening in a log, or "-" if it's at none.
+pub fn aligned(assignments: [Assignment], openings: [Opening]) -> Text {
+  align(assignments, openings)
+    .map(found => {
+      call = found else return "-"
+      "{assignments[call.run].trip.id}{call.stop + 1}"
+    })
+    .join(" ")
+}
+
+pub fn there_and_back() -> List<Assignment> {
+  [
+    assigned("north", "A 8:00, B 8:04, C 8:08, D 8:12"),
+    assigned("south", "D 8:16, C 8:20, B 8:24, A 8:28"),
+  ]
+}
+
+pub fn circuits() -> List<Assignment> {
+  [
+    assigned("x", "A 8:00, B 8:05, C 8:10, A 8:20"),
+    assigned("y", "A 8:20, B 8:25, C 8:30, A 8:40"),
+    assigned("z", "A 8:40, B 8:45, C 8:50, A 9:00"),
+  ]
 }
 
 pub fn north() -> Assignment { assigned("north", "A 8:00, B 8:04, C 8:08, D 8:12, E 8:16") }
