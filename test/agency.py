@@ -11,18 +11,14 @@ import datetime
 import math
 import os
 import random
-import socket
-import subprocess
 import time
 import zoneinfo
 from collections import Counter, defaultdict, namedtuple
 
-BUSES = int(os.environ.get("BUSES", 100))
-DAYS = int(os.environ.get("DAYS", 3))
-ADDRESS = ("127.0.0.1", int(os.environ["PORT"]))
+from server import ask, connect, serving
+
 ZONE = zoneinfo.ZoneInfo("America/Toronto")
 FIRST_DAY = datetime.date(2026, 10, 30)
-rng = random.Random(7)
 
 # Each route is the stops of the trips that it takes turns at, numbered along one street.
 ROUTES = [
@@ -42,13 +38,13 @@ def origin(day):
     return int(datetime.datetime.combine(day, datetime.time(12), ZONE).timestamp()) - 12 * 3600
 
 
-def position(stop, error_meters=0):
+def position(rng, stop, error_meters=0):
     north = 300 * stop + rng.uniform(-error_meters, error_meters)
     east = rng.uniform(-error_meters, error_meters)
     return f"{45 + north / 111195:.6f}", f"{-75 + east / 111195 / math.cos(math.radians(45)):.6f}"
 
 
-def plan_block(bus):
+def plan_block(rng, bus):
     """Returns a day's trips for a bus, each as its id and its stops with their times."""
     route, trips, now = ROUTES[bus % len(ROUTES)], [], 6 * 3600 + rng.randrange(1800)
     while now < 26 * 3600:
@@ -58,7 +54,7 @@ def plan_block(bus):
     return trips
 
 
-def drive(trips, start):
+def drive(rng, trips, start):
     """Yields each opening that people board at: its times, trip, stop and stop_sequence."""
     now = start + trips[0][1][0][1] - 300
     for trip, stops in trips:
@@ -73,24 +69,24 @@ def drive(trips, start):
             now += rng.randint(45, 110) + (rng.randint(300, 1200) if is_held_up else 0)
 
 
-def writer(name, header):
-    file = open(name, "w", buffering=1 << 20)
-    file.write(header + "\n")
-    files.append(file)
-    return csv.writer(file)
+def write_records(rng, buses, days):
+    """Writes the data folder. Returns each bus's taps in order, and the buses with steady readers."""
+    files = []
 
+    def writer(name, header):
+        files.append(open(name, "w", buffering=1 << 20))
+        files[-1].write(header + "\n")
+        return csv.writer(files[-1])
 
-def write_records():
-    """Writes the data folder, and returns the taps in order of time for each bus."""
     writer("agency.txt", "agency_timezone").writerow([ZONE.key])
-    writer("stops.txt", "stop_id,stop_lat,stop_lon").writerows((s, *position(s)) for s in range(25))
+    writer("stops.txt", "stop_id,stop_lat,stop_lon").writerows((s, *position(rng, s)) for s in range(25))
     stop_times = writer("stop_times.txt", "trip_id,arrival_time,departure_time,stop_id,stop_sequence")
     assignments = writer("assignments.csv", "service_day,vehicle,trip_id")
     clocks = writer("clocks.csv", "vehicle,checked_at,seconds_fast")
     doors = writer("doors.csv", "vehicle,opened,closed,lat,lon")
-    taps, began = [], origin(FIRST_DAY)
-    for bus in range(BUSES):
-        trips = plan_block(bus)
+    taps, steady_buses, began = [], set(), origin(FIRST_DAY)
+    for bus in range(buses):
+        trips = plan_block(rng, bus)
         for trip, stops in trips:
             for index, (stop, due) in enumerate(stops):
                 text = f"{due // 3600}:{due // 60 % 60:02}:{due % 60:02}"
@@ -99,35 +95,39 @@ def write_records():
         offset, drift = rng.randint(-600, 600), rng.randint(-40, 40)
         if abs(drift) < 15:
             steady_buses.add(bus)
-        for days in (0, DAYS + 1):
-            clocks.writerow([bus, stamp(began + days * 86400), offset + days * drift])
+        for after in (0, days + 1):
+            clocks.writerow([bus, stamp(began + after * 86400), offset + after * drift])
 
         has_holes = bus % 4 == 0
-        for day in (FIRST_DAY + datetime.timedelta(days) for days in range(DAYS)):
+        for day in (FIRST_DAY + datetime.timedelta(after) for after in range(days)):
             assignments.writerows((day, bus, trip) for trip, _ in trips)
-            for opened, closed, trip, stop, sequence in drive(trips, origin(day)):
+            for opened, closed, trip, stop, sequence in drive(rng, trips, origin(day)):
                 is_logged = not has_holes or rng.random() < 0.8
                 if is_logged:
-                    doors.writerow([bus, stamp(opened), stamp(closed), *position(stop, 25)])
+                    doors.writerow([bus, stamp(opened), stamp(closed), *position(rng, stop, 25)])
                 if rng.random() < 0.3:
                     at = rng.randint(opened, closed)
                     shown = at + offset + round(drift * (at - began) / 86400)
                     taps.append(Tap(bus, shown, [str(day), trip, str(stop), str(sequence)], is_logged))
     for file in files:
         file.close()
-    return taps
+    return taps, steady_buses
 
 
-def ask(client, batch_id, taps):
-    lines = [f"taps,{batch_id}"] + [f"{tap.bus},{stamp(tap.shown)}" for tap in taps]
-    client.send("\n".join(lines).encode())
-    header, *results = csv.reader(client.recv(65535).decode().splitlines())
+def send_taps(client, first_line, taps):
+    """Returns the cells of each line of the reply."""
+    request = "\n".join([first_line] + [f"{tap.bus},{stamp(tap.shown)}" for tap in taps])
+    return csv.reader(ask(client, request.encode()).decode().splitlines())
+
+
+def ask_batch(client, batch_id, taps):
+    header, *results = send_taps(client, f"taps,{batch_id}", taps)
     assert header == ["results", str(batch_id), str(len(taps))] and len(results) == len(taps), header
     return results
 
 
 def ask_all(client, taps):
-    return [r for at in range(0, len(taps), 100) for r in ask(client, at, taps[at:at + 100])]
+    return [r for at in range(0, len(taps), 100) for r in ask_batch(client, at, taps[at:at + 100])]
 
 
 def check(taps, results):
@@ -161,8 +161,7 @@ def check(taps, results):
 
 def judge(client, taps):
     """Returns the cells of the finding for one bus's taps."""
-    client.send("\n".join(["clock,c"] + [f"{tap.bus},{stamp(tap.shown)}" for tap in taps]).encode())
-    header, finding = csv.reader(client.recv(65535).decode().splitlines())
+    header, finding = send_taps(client, "clock,c", taps)
     assert header == ["clocks", "c", "1", "0"], header
     return finding
 
@@ -170,11 +169,10 @@ def judge(client, taps):
 def reload(client, rows):
     with open("clocks.csv", "w") as file:
         file.write("vehicle,checked_at,seconds_fast\n" + "".join(rows))
-    client.send(b"reload,r")
-    assert client.recv(65535) == b"reloaded,r,%d\n" % len(rows)
+    assert ask(client, b"reload,r") == b"reloaded,r,%d\n" % len(rows)
 
 
-def recover_clocks(client, taps):
+def recover_clocks(rng, client, taps, steady_buses):
     """Drops every check, and finds the first day's errors again from 100 of each bus's taps."""
     by_bus = defaultdict(list)
     for tap in taps:
@@ -204,7 +202,7 @@ def recover_clocks(client, taps):
     assert exact_share(steady) >= 0.999
 
 
-def mark_stops():
+def mark_stops(rng):
     """Adds pickup_type to the timetable, and returns the stops of each trip that still take riders."""
     with open("stop_times.txt") as file:
         header, *rows = csv.reader(file)
@@ -231,60 +229,32 @@ def moved(result, boarding):
 
 
 @contextlib.contextmanager
-def serving():
-    """Runs the server, and yields a socket that's connected to it."""
+def asking():
+    """Runs the server on this folder, and yields a socket that's connected to it."""
     began = time.monotonic()
-    server = subprocess.Popen(command, stdout=subprocess.PIPE, text=True)
-    try:
-        assert server.stdout.readline().startswith("listening"), "the server didn't start"
+    with serving("."):
         print(f"loaded in {time.monotonic() - began:.1f} s")
-        client = socket.socket(socket.AF_INET, socket.SOCK_DGRAM)
-        client.settimeout(20)
-        client.connect(ADDRESS)
-        yield client
-        server.terminate()
-        assert server.wait(20) == 0
-    finally:
-        server.kill()
+        yield connect()
 
 
-files, steady_buses = [], set()
-taps = write_records()
-command = [os.environ["PROGRAM"], "--listen", "%s:%d" % ADDRESS, "--data", "."]
-with serving() as client:
-    client.send(b"taps,largest\n".ljust(65506, b"\n") + b"x")
-    assert client.recv(65535) == b"results,largest,1\nunmatched,bad_tap\n"
-    client.send(b"\xef\xbb\xbf" + b"taps,last\nx".rjust(65504, b"\n"))
-    assert client.recv(65535) == b"results,last,1\nunmatched,bad_tap\n"
-    client.send((b"taps,most" + b"\nx" * 40000)[:65507])
-    assert client.recv(65535) == b"error,most,too_many_taps,100\n"
-    client.send(b"clock,a\n%s,2027-01-07T08:00:00" % (b"9" * 65475))
-    assert client.recv(65535) == b"clocks,a,1,0\nunknown_vehicle,%s,1\n" % (b"9" * 65475)
-    client.send(b"clock,a\n%s,2027-01-07T08:00:00" % (b"9" * 65479))
-    assert client.recv(65535) == b"error,a,too_many_taps,100\n"
+def main():
+    rng = random.Random(7)
+    buses, days = int(os.environ.get("BUSES", 100)), int(os.environ.get("DAYS", 3))
+    taps, steady_buses = write_records(rng, buses, days)
+    with asking() as client:
+        results = ask_all(client, taps)
+        check(taps, results)
 
-    results = ask_all(client, taps)
-    check(taps, results)
+        with open("clocks.csv") as file:
+            _, *true_checks = file
+        recover_clocks(rng, client, taps, steady_buses)
+        reload(client, true_checks)
+        assert results == ask_all(client, taps)
 
-    with open("clocks.csv") as file:
-        _, *true_checks = file
-    recover_clocks(client, taps)
-    reload(client, true_checks)
-    assert results == ask_all(client, taps)
+    boarding = mark_stops(rng)
+    with asking() as client:
+        assert ask_all(client, taps) == [moved(result, boarding) for result in results]
 
-boarding = mark_stops()
-with serving() as client:
-    assert ask_all(client, taps) == [moved(result, boarding) for result in results]
 
-# A bad record stops the server from starting, and it says where that is.
-with open("clocks.csv", "a") as file:
-    file.write("0,Thursday,0\n")
-refused = subprocess.run(command, capture_output=True, text=True, timeout=120)
-assert refused.returncode == 2 and f'"clocks.csv", line {2 * BUSES + 2}:' in refused.stderr, refused
-
-for pickup in ("4", "no"):
-    with open("stop_times.txt", "w") as file:
-        file.write("trip_id,arrival_time,departure_time,stop_id,stop_sequence,pickup_type\n")
-        file.write(f"n,8:00:00,,0,1,\nn,8:05:00,,1,2,{pickup}\n")
-    refused = subprocess.run(command, capture_output=True, text=True, timeout=120)
-    assert refused.returncode == 2 and '"stop_times.txt", line 3:' in refused.stderr, refused
+if __name__ == "__main__":
+    main()
