@@ -3,7 +3,13 @@
 
 The buses run late, skip stops, loop and work past midnight, through the night that the clocks go
 back. Their readers drift, and some of their door logs have holes. For a larger run, set BUSES and
-DAYS.
+DAYS, from an empty folder:
+
+    BUSES=1000 DAYS=7 PORT=7400 PROGRAM=$PROJECT/tmp/main $PROJECT/test/agency.py
+
+A larger agency has enough buses that are suddenly a whole trip late to tip the figures, and
+README.md says that the server takes those to have missed a trip. So a larger run doesn't score the
+rest of such a bus's day, which it finds from the simulation alone. The default run scores every tap.
 """
 import contextlib
 import csv
@@ -17,6 +23,7 @@ from collections import Counter, defaultdict, namedtuple
 
 from server import ask, connect, serving
 
+DEFAULT_BUSES, DEFAULT_DAYS = 100, 3
 ZONE = zoneinfo.ZoneInfo("America/Toronto")
 FIRST_DAY = datetime.date(2026, 10, 30)
 
@@ -27,7 +34,8 @@ ROUTES = [
     [[0, 1, 2, 3, 4, 5, 6, 7, 8, 0]],  # a circuit
 ]
 
-Tap = namedtuple("Tap", "bus shown truth is_logged")
+Opening = namedtuple("Opening", "opened closed trip stop sequence")
+Tap = namedtuple("Tap", "bus shown truth is_logged is_scored")
 
 
 def stamp(seconds):
@@ -55,18 +63,39 @@ def plan_block(rng, bus):
 
 
 def drive(rng, trips, start):
-    """Yields each opening that people board at: its times, trip, stop and stop_sequence."""
+    """Yields each opening that people board at."""
     now = start + trips[0][1][0][1] - 300
     for trip, stops in trips:
         for index, (stop, due) in enumerate(stops[:-1]):
             if index == 0 or rng.random() < 0.6:
                 closed = now + rng.randint(12, 40)
-                yield now, closed, trip, stop, index + 1
+                yield Opening(now, closed, trip, stop, index + 1)
                 now = closed
             if index == 0:
                 now = max(now, start + due)
             is_held_up = rng.random() < 0.005
             now += rng.randint(45, 110) + (rng.randint(300, 1200) if is_held_up else 0)
+
+
+def suddenly_a_trip_late(trips, start, log):
+    """Returns when the bus first seems to leave on time for a later trip than its own, having lost
+    over ten minutes since its last logged opening. That's infinity if it never does."""
+    stops_of = dict(trips)
+
+    def delay(opening):
+        return opening.closed - start - stops_of[opening.trip][opening.sequence - 1][1]
+
+    def is_on_time(at, stop, among):
+        return any(stop == where and abs(start + due - at) <= 120 for where, due in among)
+
+    for before, opening, after in zip([None, *log], log, log[1:]):
+        if before and delay(opening) <= delay(before) + 600:
+            continue
+        for _, stops in trips[list(stops_of).index(opening.trip) + 1:]:
+            leaves_on_time = is_on_time(opening.closed, opening.stop, stops[:1])
+            if leaves_on_time and is_on_time(after.opened, after.stop, stops[1:]):
+                return opening.opened
+    return math.inf
 
 
 def write_records(rng, buses, days):
@@ -84,6 +113,7 @@ def write_records(rng, buses, days):
     assignments = writer("assignments.csv", "service_day,vehicle,trip_id")
     clocks = writer("clocks.csv", "vehicle,checked_at,seconds_fast")
     doors = writer("doors.csv", "vehicle,opened,closed,lat,lon")
+    is_larger = buses > DEFAULT_BUSES or days > DEFAULT_DAYS
     taps, steady_buses, began = [], set(), origin(FIRST_DAY)
     for bus in range(buses):
         trips = plan_block(rng, bus)
@@ -101,14 +131,21 @@ def write_records(rng, buses, days):
         has_holes = bus % 4 == 0
         for day in (FIRST_DAY + datetime.timedelta(after) for after in range(days)):
             assignments.writerows((day, bus, trip) for trip, _ in trips)
-            for opened, closed, trip, stop, sequence in drive(rng, trips, origin(day)):
+            log, boardings = [], []
+            for opening in drive(rng, trips, origin(day)):
                 is_logged = not has_holes or rng.random() < 0.8
                 if is_logged:
-                    doors.writerow([bus, stamp(opened), stamp(closed), *position(rng, stop, 25)])
+                    log.append(opening)
+                    place = position(rng, opening.stop, 25)
+                    doors.writerow([bus, stamp(opening.opened), stamp(opening.closed), *place])
                 if rng.random() < 0.3:
-                    at = rng.randint(opened, closed)
-                    shown = at + offset + round(drift * (at - began) / 86400)
-                    taps.append(Tap(bus, shown, [str(day), trip, str(stop), str(sequence)], is_logged))
+                    boardings.append((rng.randint(opening.opened, opening.closed), opening, is_logged))
+
+            scored_until = suddenly_a_trip_late(trips, origin(day), log) if is_larger else math.inf
+            for at, opening, is_logged in boardings:
+                shown = at + offset + round(drift * (at - began) / 86400)
+                truth = [str(day), opening.trip, str(opening.stop), str(opening.sequence)]
+                taps.append(Tap(bus, shown, truth, is_logged, at < scored_until))
     for file in files:
         file.close()
     return taps, steady_buses
@@ -130,9 +167,11 @@ def ask_all(client, taps):
     return [r for at in range(0, len(taps), 100) for r in ask_batch(client, at, taps[at:at + 100])]
 
 
-def check(taps, results):
+def check_rules(taps, results):
     furthest = {}
     for tap, (basis, *match) in zip(taps, results):
+        if not tap.is_scored and [basis, *match] == ["unmatched", "not_in_service"]:
+            continue
         assert basis in ("observed", "inferred"), (tap, basis, match)
         day, trip, _, sequence = match
         assert day == tap.truth[0], (tap, match)
@@ -140,8 +179,14 @@ def check(taps, results):
         furthest[day, trip] = int(sequence)
         assert tap.is_logged or basis == "inferred", (tap, match)
 
+
+def check_accuracy(taps, results):
+    scored = [(tap, result) for tap, result in zip(taps, results) if tap.is_scored]
+    print(f"scored: {len(scored) / len(taps):.1%} of {len(taps)} taps")
+    assert len(scored) >= 0.98 * len(taps)
+
     def share(is_logged, is_right):
-        found = [is_right(tap, r) for tap, r in zip(taps, results) if tap.is_logged == is_logged]
+        found = [is_right(tap, result) for tap, result in scored if tap.is_logged == is_logged]
         return sum(found) / len(found)
 
     exact = share(True, lambda tap, result: result == ["observed", *tap.truth])
@@ -149,7 +194,7 @@ def check(taps, results):
     right_stop = share(False, lambda tap, result: result[1:] == tap.truth)
     at_terminal = [
         result[2] == tap.truth[1]
-        for tap, result in zip(taps, results)
+        for tap, result in scored
         if not tap.is_logged and tap.truth[3] == "1"
     ]
     print(f"unlogged at a terminal: {sum(at_terminal) / len(at_terminal):.1%} right trip")
@@ -194,7 +239,7 @@ def recover_clocks(rng, client, taps, steady_buses):
         assert judge(client, sample) == ["ok", *finding[1:5]], finding
 
     def exact_share(chosen):
-        logged = [tap for sample in chosen for tap in sample if tap.is_logged]
+        logged = [tap for sample in chosen for tap in sample if tap.is_logged and tap.is_scored]
         results = ask_all(client, logged)
         return sum(result == ["observed", *tap.truth] for tap, result in zip(logged, results)) / len(logged)
 
@@ -218,6 +263,8 @@ def mark_stops(rng):
 
 def moved(result, boarding):
     """Returns what a result becomes once the stops are marked."""
+    if result[0] == "unmatched":
+        return result
     _, day, trip, _, sequence = result
     stops = boarding[trip]
     if not stops or int(sequence) in stops:
@@ -239,11 +286,12 @@ def asking():
 
 def main():
     rng = random.Random(7)
-    buses, days = int(os.environ.get("BUSES", 100)), int(os.environ.get("DAYS", 3))
+    buses, days = int(os.environ.get("BUSES", DEFAULT_BUSES)), int(os.environ.get("DAYS", DEFAULT_DAYS))
     taps, steady_buses = write_records(rng, buses, days)
     with asking() as client:
         results = ask_all(client, taps)
-        check(taps, results)
+        check_rules(taps, results)
+        check_accuracy(taps, results)
 
         with open("clocks.csv") as file:
             _, *true_checks = file
