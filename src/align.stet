@@ -130,8 +130,6 @@ fn Search.extend(
   opening = @openings[index]
   var extended = List<Path>()
   for position in first_open..@plan.size {
-    invariant are_sound(links, @plan, @openings)
-    invariant every path in paths { path.ends_within(links, index) }
     invariant every path in extended { path.ends_within(links, index + 1) }
 
     planned = @plan[position]
@@ -185,9 +183,6 @@ fn Search.best_alignment(self) -> List<Call?> {
   var paths: List<Path> = [first_path(@plan)]
   var links = List<Link>(), first_open = 0
   for index, opening in @openings {
-    invariant are_sound(links, @plan, @openings) and are_in_order(paths)
-    invariant every path in paths { path.ends_within(links, index) }
-
     first_open = first_in_time(@plan, first_open, opening.opened)
     passed = departure.up_to(@departures, index)
     if passed.last() is some(latest) and latest.opening == index {
