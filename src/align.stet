@@ -128,13 +128,13 @@ fn Search.extend(
   claim every path in paths { path.ends_within(links, index + 1) }
 
   opening = @openings[index]
+  (from, to) = @stage.positions_for(index, @plan)
   var extended = List<Path>()
-  for position in first_open..@plan.size {
+  for position in max(first_open, from)..to {
     invariant every path in extended { path.ends_within(links, index + 1) }
 
     planned = @plan[position]
     if planned.is_out_of_reach(opening.opened) { break }
-    if not @stage.has_room(index, planned.call) { continue }
     points = points_at(@plan, position, opening) else continue
     stand = @stage.stand_at(@plan, position, @openings, index) else continue
     (best, score) = @best_way_to(stand, paths, passed) else continue

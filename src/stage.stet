@@ -16,11 +16,12 @@ pub type Stage = outline | detail(List<Room>)
 // that it's scored by, and `left` is when the doors last closed.
 pub data Stand { position: Size, first: Opening, left: Instant }
 
-pub fn Stage.has_room(self, index: Size, call: Call) -> Bool {
-  match self {
-    :outline => true
-    :detail(rooms) => rooms[index].has(call)
-  }
+// Returns the first position that this opening has room at, and the one after the last.
+pub fn Stage.positions_for(self, index: Size, plan: [PlannedCall]) -> (Size, Size) {
+  :detail(rooms) = self else return (0, plan.size)
+  Room { first, last } = rooms[index]
+  from = plan.partition_point(each => first is some(call) and each.call < call)
+  (from, plan.partition_point(each => each.call <= (last else each.call)))
 }
 
 // The outline lets a bus off for getting in early, or over a day it would be cheaper to be a whole
