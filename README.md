@@ -108,7 +108,7 @@ All six files are CSV with a header, and sample/ has one of each. Other columns 
 | doors.csv | `vehicle`, `opened`, `closed`, `lat`, `lon`. The place is blank if the bus had no fix. Each door may have its own row |
 | clocks.csv | `vehicle`, `checked_at`, `seconds_fast`, which is negative for a slow reader |
 
-A month of 1,000 buses (11.5 million openings) loads in under a minute and takes 1.4 GB. One script then gets over 200,000 results a second.
+A month of 1,000 buses (11.5 million openings) loads in up to about a minute and takes 1.4 GB. One script then gets over 200,000 results a second.
 
 ### Stops where nobody may board
 A `pickup_type` of `1` means that nobody may board. Blank, `0`, `2` and `3` mean that riders may, as they may everywhere if there's no such column, and any other value is a bad record. The value belongs to its row, so it can differ between trips, or between passes of a loop. It's ignored for a trip that takes no riders at all.
